@@ -1,0 +1,55 @@
+// What the cooperative supplies for one settlement.
+import json { Json }
+import ./stocks { Haul, Name, Stock }
+import ./units { Factor, Kg }
+
+pub data Book {
+  landings: List<Landing> = [],
+  factors: Map<Text, Factor> = Map(),  // by species
+}
+
+pub Book is Json
+
+pub type Form = whole | gutted
+
+// Fish as it was weighed at the auction.
+pub data Landing { boat: Name, stock: Stock, kg: Kg, form: Form, accidental: Bool = false }
+
+// Live weight that needs covering.
+pub data Catch { boat: Name, stock: Stock, kg: Kg, accidental: Bool = false }
+
+pub fn Catch.haul(self) -> Haul { Haul { boat: @boat, stock: @stock, accidental: @accidental } }
+
+pub type Problem = no_factor(species: Text)
+
+Problem is Shown {
+  fn text(self) -> Text {
+    match self {
+      :no_factor(species) => "{species} was landed gutted, but has no factor"
+    }
+  }
+}
+
+// A missing factor is refused, since any guess would miscount the catch.
+pub fn Book.weigh(self, landing: Landing) -> Catch {
+  claim if succeeds {
+    result.boat == landing.boat
+      and result.stock == landing.stock
+      and result.accidental == landing.accidental
+      and result.kg >= landing.kg
+  }
+
+  species = landing.stock.species
+  kg = match landing.form {
+    :whole => landing.kg
+    :gutted => {
+      factor = @factors.get(species) else fail Problem.no_factor(species)
+      units.live_weight(landing.kg, factor)
+    }
+  }
+
+  Catch { boat: landing.boat, stock: landing.stock, kg, accidental: landing.accidental }
+}
+
+// All that has to be covered, in live weight.
+pub fn Book.catches(self) -> List<Catch> { @landings.map(landing => @weigh(landing)) }

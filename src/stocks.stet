@@ -1,0 +1,35 @@
+// What quota and catch are counted by.
+
+// Names are compared exactly, so a stray space would make a second boat or species.
+pub type Name = Text
+  where not it.is_empty() and it.trim().size == it.size,
+    "can't be blank, or begin or end with a space"
+
+// A species in an area. It's written as in "cod/4a".
+pub data Stock { species: Name, area: Name } where not species.has('/')
+
+pub Stock is Ordered
+
+pub Stock is Shown, FromText {
+  misfit = "must be a species and an area, as in cod/4a"
+
+  fn text(self) -> Text { "{@species}/{@area}" }
+
+  fn read(text: Str) -> Stock? {
+    (species, area) = text.cut('/')
+    Stock { species: try Name.of(species), area: try Name.of(try area) }
+  }
+}
+
+// One boat's catch of one stock. Accidental and targeted catch are counted apart.
+pub data Haul { boat: Name, stock: Stock, accidental: Bool = false }
+
+pub Haul is Ordered
+
+test "a stock is a species and an area" {
+  expect Stock.read("cod/4a") == Stock { species: "cod", area: "4a" }
+  expect Stock.read("cod/4a/north") == Stock { species: "cod", area: "4a/north" }
+  expect Stock.read(each("cod", "cod/", "/4a", "cod /4a", "")) is none
+}
+
+test "a stock reads back from its text" (stock: Stock) { expect Stock.read("{stock}") == stock }

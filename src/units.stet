@@ -1,0 +1,27 @@
+// The quantities that the pool works in. All are exact decimals.
+
+// A weight of fish, to the gram.
+pub type Kg = Decimal(3) where it >= 0, "can't be negative"
+
+// Kilograms of live fish for each kilogram of gutted fish.
+pub type Factor = Decimal(4) where it >= 1, "must be at least 1"
+
+// A weight or an amount of money that 64 bits can't hold.
+pub data TooLarge {}
+
+TooLarge is Shown {
+  fn text(self) -> Text { "the amounts are too large to add up" }
+}
+
+// Rounds up to the gram, so that no fish goes uncounted.
+pub fn live_weight(gutted: Kg, factor: Factor) -> Kg {
+  claim if succeeds {
+    0 <= result.units * 10_000 - gutted.units * factor.units < 10_000
+  }
+
+  gutted.mul(factor, :ceiling) else fail TooLarge {}
+}
+
+expect live_weight(100, 1.17) == 117
+expect live_weight(0.001, 1.0001) == 0.002
+expect live_weight(9_000_000_000_000_000, 2) fails TooLarge {}
