@@ -1,14 +1,23 @@
 // What the cooperative supplies for one settlement.
 import json { Json }
-import ./stocks { Haul, Name, Stock }
-import ./units { Factor, Kg }
+import ./stocks { Account, Haul, Name, Stock }
+import ./units { Factor, Kg, Quota, Rate }
 
 pub data Book {
+  holdings: List<Holding> = [],
   landings: List<Landing> = [],
   factors: Map<Text, Factor> = Map(),  // by species
 }
 
 pub Book is Json
+
+// Quota that a boat has left for the year, in live weight.
+pub data Holding { boat: Name, stock: Stock, kg: Quota }
+
+pub fn Holding.account(self) -> Account { Account { boat: @boat, stock: @stock } }
+
+// A rule that lets quota for one stock cover catch of another.
+pub data Conversion { from: Stock, to: Stock, rate: Rate }
 
 pub type Form = whole | gutted
 

@@ -1,4 +1,4 @@
-const cod = Stock { species: "cod", area: "4a" }
+import ./fixtures { cod }
 
 fn landed(form: Form) -> Book {
   Book { landings: [Landing { boat: "Ada", stock: cod, kg: 200, form, accidental: true }] }

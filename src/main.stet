@@ -1,11 +1,12 @@
 // quota-pool [FILE]
 //
-// Reads a book in JSON from the file or standard input, and prints each landing's live weight.
+// Reads a book in JSON from the file or standard input, and prints its settlement.
 import cli
 import io
 import json
 import system
 import ./book { Book }
+import ./settlement
 
 // Covers a harbor's landings from the boats' own quota and the common pool.
 data Options { file: cli.File? }
@@ -15,7 +16,7 @@ Options is cli.Cli { file as "FILE" }
 fn answer(input: [u8]) -> Text {
   // Reading is strict, or a misspelled "accidental" would quietly cost a boat its priority.
   book = json.decode_strict<Book>(input)
-  book.catches().map(each => "{each.boat} {each.stock} {each.kg}\n").join("")
+  json.pretty(json.encode(settlement.settle(book))) + "\n"
 }
 
 fn report_error(exit_code: u8, message: Str) -> u8 {

@@ -12,10 +12,12 @@ fn refusal(input: Str) -> Text {
 
 fn landing_with(fields: Str) -> Text { `{"landings": [{` + fields + `}]}` }
 
-test "a landing's live weight is printed" with scenarios {
+test "the settlement is printed as JSON" with scenarios {
   with_tool(() => {
     input = landing_with(`"boat": "Ada", "stock": "cod/4a", "kg": 12.5, "form": "whole"`)
-    expect run_command("", input: input) == CommandResult { stdout: "Ada cod/4a 12.500\n" }
+    printed = json.parse(run_command("", input: input).stdout)
+    expect printed.at("uncovered").json()
+      == `[{"boat":"Ada","stock":"cod/4a","kg":12.500,"accidental":false}]`
   })
 }
 

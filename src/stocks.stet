@@ -26,6 +26,11 @@ pub data Haul { boat: Name, stock: Stock, accidental: Bool = false }
 
 pub Haul is Ordered
 
+// One boat's quota for one stock.
+pub data Account { boat: Name, stock: Stock }
+
+pub Account is Ordered
+
 test "a stock is a species and an area" {
   expect Stock.read("cod/4a") == Stock { species: "cod", area: "4a" }
   expect Stock.read("cod/4a/north") == Stock { species: "cod", area: "4a/north" }

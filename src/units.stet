@@ -3,6 +3,12 @@
 // A weight of fish, to the gram.
 pub type Kg = Decimal(3) where it >= 0, "can't be negative"
 
+// Kilograms of quota. It has the places of a Kg times a Rate, so spending quota never rounds.
+pub type Quota = Decimal(6) where it >= 0, "can't be negative"
+
+// Kilograms of quota that it takes to cover a kilogram of catch.
+pub type Rate = Decimal(3) where it > 0, "must be above 0"
+
 // Kilograms of live fish for each kilogram of gutted fish.
 pub type Factor = Decimal(4) where it >= 1, "must be at least 1"
 
@@ -22,6 +28,14 @@ pub fn live_weight(gutted: Kg, factor: Factor) -> Kg {
   gutted.mul(factor, :ceiling) else fail TooLarge {}
 }
 
+// The most whole grams that this quota covers.
+pub fn Quota.covers(self, rate: Rate) -> Kg { Kg.units(@units / rate.units) }
+
+// The quota that it takes to cover this weight.
+pub fn Kg.costs(self, rate: Rate) -> Quota { Quota.units(@units * rate.units) }
+
+expect Quota(10).covers(3) == 3.333
+expect Kg(3.333).costs(3) == 9.999
 expect live_weight(100, 1.17) == 117
 expect live_weight(0.001, 1.0001) == 0.002
 expect live_weight(9_000_000_000_000_000, 2) fails TooLarge {}

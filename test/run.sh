@@ -3,5 +3,5 @@
 set -eu
 
 echo '{"landings": [{"boat": "Ada", "stock": "cod/4a", "kg": 5, "form": "whole"}]}' > book.json
-"$PROGRAM" book.json | grep -q 'Ada  *cod/4a  *5.000'
+"$PROGRAM" book.json | grep -q '"kg": 5.000'
 "$PROGRAM" --help | grep -q usage

@@ -1,0 +1,26 @@
+// Short ways to write a book and to read a settlement.
+import ./book { Holding, Landing }
+import ./settlement { Settlement }
+import ./stocks { Name, Stock }
+import ./units { Kg, Quota }
+
+pub const cod = Stock { species: "cod", area: "4a" }
+pub const southern_cod = Stock { species: "cod", area: "7d" }
+pub const ling = Stock { species: "ling", area: "4a" }
+
+pub fn holds(boat: Name, stock: Stock, kg: Quota) -> Holding { Holding { boat, stock, kg } }
+
+pub fn lands(boat: Name, stock: Stock, kg: Kg) -> Landing {
+  Landing { boat, stock, kg, form: :whole }
+}
+
+pub fn lands_by_accident(boat: Name, stock: Stock, kg: Kg) -> Landing {
+  Landing { ..lands(boat, stock, kg), accidental: true }
+}
+
+pub fn uncovered(settlement: Settlement) -> List<Text> {
+  settlement.uncovered.map(each => {
+    kind = if each.accidental { " by accident" } else { "" }
+    "{each.boat} {each.kg.text().without_trailing_zeros()} {each.stock}{kind}"
+  })
+}

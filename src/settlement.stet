@@ -1,0 +1,74 @@
+// The library's entry point: `settle` turns a book into a settlement. It does no input or output.
+import json { Json }
+import ./book { Book, Catch, Conversion, Holding }
+import ./ledger { Cover, Ledger, grams_covered, grams_in, quota_in, quota_used }
+import ./stocks { Account, Haul }
+import ./units { Kg, Quota }
+
+pub data Settlement {
+  own: List<Cover>,          // catch that a boat's own quota covered
+  uncovered: List<Catch>,    // catch that nothing covered
+  remaining: List<Holding>,  // quota that's left
+}
+
+pub Settlement is Json
+
+pub fn settle(book: Book) -> Settlement {
+  // Every gram is either covered once or reported as uncovered.
+  claim if succeeds {
+    every haul: Haul {
+      grams_in(book.catches(), haul)
+        == grams_covered(result.own, haul) + grams_in(result.uncovered, haul)
+    }
+  }
+
+  // No quota is spent twice, or lost.
+  claim if succeeds {
+    every account: Account {
+      quota_in(book.holdings, account)
+        == quota_used(result.own, account) + quota_in(result.remaining, account)
+    }
+  }
+
+  var books = Ledger.new(book.catches(), book.holdings)
+
+  // Targeted catch sorts first, so it's an accident that puts a boat over its limit.
+  for haul in books.caught.keys() {
+    route = Conversion { from: haul.stock, to: haul.stock, rate: 1 }
+    books.cover_own(haul.boat, haul.accidental, route)
+  }
+
+  Settlement {
+    own: books.own,
+    uncovered: list_catches(books.uncovered),
+    remaining: list_holdings(books.spare),
+  }
+}
+
+fn list_catches(weights: Map<Haul, Kg>) -> List<Catch> {
+  claim every haul: Haul { grams_in(result, haul) == ledger.grams_at(weights, haul) }
+
+  var rows = List<Catch>()
+  for haul, kg in weights {
+    if kg > 0 {
+      rows.push(Catch { boat: haul.boat, stock: haul.stock, kg, accidental: haul.accidental })
+    }
+  }
+
+  rows
+}
+
+fn list_holdings(balances: Map<Account, Quota>) -> List<Holding> {
+  claim every account: Account {
+    quota_in(result, account) == ledger.quota_at(balances, account)
+  }
+
+  var rows = List<Holding>()
+  for account, kg in balances {
+    if kg > 0 {
+      rows.push(Holding { boat: account.boat, stock: account.stock, kg })
+    }
+  }
+
+  rows
+}

@@ -1,0 +1,39 @@
+import ./fixtures { cod, holds, lands, lands_by_accident, ling, southern_cod, uncovered }
+import ./units { TooLarge }
+
+test "an empty book settles to nothing" {
+  settled = settle(Book {})
+  expect settled.own.is_empty() and settled.uncovered.is_empty() and settled.remaining.is_empty()
+}
+
+test "a boat's rows are added up, and its quota covers its catch" {
+  settled = settle(Book {
+    holdings: [holds("Ada", cod, 60), holds("Ada", cod, 40)],
+    landings: [lands("Ada", cod, 30), lands("Ada", cod, 45.5)],
+  })
+
+  expect settled.own.map(cover => cover.kg) == [Kg(75.5)]
+  expect settled.uncovered.is_empty() and settled.remaining == [holds("Ada", cod, 24.5)]
+}
+
+test "quota doesn't cover another species, area or boat" {
+  holdings = [holds("Ada", ling, 9), holds("Ada", southern_cod, 9), holds("Bea", cod, 9)]
+  settled = settle(Book { holdings, landings: [lands("Ada", cod, 5)] })
+  expect uncovered(settled) == ["Ada 5 cod/4a"] and settled.remaining.size == 3
+}
+
+test "own quota goes to targeted catch first, whichever was landed first" {
+  settled = settle(Book {
+    holdings: [holds("Ada", cod, 100)],
+    landings: [lands_by_accident("Ada", cod, 50), lands("Ada", cod, 90)],
+  })
+
+  expect uncovered(settled) == ["Ada 40 cod/4a by accident"]
+}
+
+test "totals that don't fit are refused" {
+  landing = lands("Ada", cod, 9_000_000_000_000_000)
+  holding = holds("Ada", cod, 9_000_000_000_000)
+  expect settle(Book { landings: [landing, landing] }) fails TooLarge {}
+  expect settle(Book { holdings: [holding, holding] }) fails TooLarge {}
+}
