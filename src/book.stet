@@ -7,6 +7,7 @@ pub data Book {
   holdings: List<Holding> = [],
   landings: List<Landing> = [],
   factors: Map<Text, Factor> = Map(),  // by species
+  conversions: List<Conversion> = [],  // in the order to try them
 }
 
 pub Book is Json
@@ -29,13 +30,28 @@ pub data Catch { boat: Name, stock: Stock, kg: Kg, accidental: Bool = false }
 
 pub fn Catch.haul(self) -> Haul { Haul { boat: @boat, stock: @stock, accidental: @accidental } }
 
-pub type Problem = no_factor(species: Text)
+pub type Problem =
+  | no_factor(species: Text)
+  | converts_to_itself(Stock)
+  | two_rules(from: Stock, to: Stock)
 
 Problem is Shown {
   fn text(self) -> Text {
     match self {
       :no_factor(species) => "{species} was landed gutted, but has no factor"
+      :converts_to_itself(stock) => "a conversion turns {stock} into itself"
+      :two_rules(from, to) => "there are two conversions from {from} to {to}"
     }
+  }
+}
+
+// Refuses rules that would give one pair of stocks two rates.
+pub fn Book.check_conversions(self) {
+  var seen = Set<(Stock, Stock)>()
+  for rule in @conversions {
+    if rule.from == rule.to { fail Problem.converts_to_itself(rule.from) }
+    if seen.has((rule.from, rule.to)) { fail Problem.two_rules(rule.from, rule.to) }
+    seen.add((rule.from, rule.to))
   }
 }
 

@@ -1,8 +1,8 @@
 // Short ways to write a book and to read a settlement.
-import ./book { Holding, Landing }
+import ./book { Conversion, Holding, Landing }
 import ./settlement { Settlement }
 import ./stocks { Name, Stock }
-import ./units { Kg, Quota }
+import ./units { Kg, Quota, Rate }
 
 pub const cod = Stock { species: "cod", area: "4a" }
 pub const southern_cod = Stock { species: "cod", area: "7d" }
@@ -17,6 +17,8 @@ pub fn lands(boat: Name, stock: Stock, kg: Kg) -> Landing {
 pub fn lands_by_accident(boat: Name, stock: Stock, kg: Kg) -> Landing {
   Landing { ..lands(boat, stock, kg), accidental: true }
 }
+
+pub fn converts(from: Stock, to: Stock, rate: Rate) -> Conversion { Conversion { from, to, rate } }
 
 pub fn uncovered(settlement: Settlement) -> List<Text> {
   settlement.uncovered.map(each => {

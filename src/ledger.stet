@@ -15,9 +15,23 @@ pub data Cover {
   quota: Quota,
 }
 
+fn Cover.new(haul: Haul, route: Conversion, kg: Kg) -> Cover {
+  Haul { boat, stock, accidental } = haul
+  Cover {
+    boat,
+    stock,
+    accidental,
+    kg,
+    from: route.from,
+    rate: route.rate,
+    quota: kg.costs(route.rate),
+  }
+}
+
 pub fn Cover.haul(self) -> Haul { Haul { boat: @boat, stock: @stock, accidental: @accidental } }
 
 pub type Ledger {
+  pub readonly conversions: List<Conversion>,
   pub readonly caught: Map<Haul, Kg>,
   pub readonly held: Map<Account, Quota>,
   pub readonly uncovered: Map<Haul, Kg>,
@@ -30,6 +44,18 @@ pub type Ledger {
   claim every account: Account {
     quota_at(@held, account) == quota_used(@own, account) + quota_at(@spare, account)
   }
+  claim every cover in @own { is_lawful(cover, @conversions) }
+
+// A stock covers itself kilogram for kilogram. Anything else takes a rule.
+pub spec fn allows(conversions: [Conversion], route: Conversion) -> Bool {
+  (route.from == route.to and route.rate == 1) or conversions.has(route)
+}
+
+pub spec fn is_lawful(cover: Cover, conversions: [Conversion]) -> Bool {
+  allows(conversions, Conversion { from: cover.from, to: cover.stock, rate: cover.rate })
+    and cover.quota.units == cover.kg.units * cover.rate.units
+    and cover.kg > 0
+}
 
 pub spec fn grams_at(weights: Map<Haul, Kg>, haul: Haul) -> Int {
   if weights.get(haul) is some(kg) { kg.units } else { 0 }
@@ -57,7 +83,8 @@ pub spec fn quota_used(covers: [Cover], account: Account) -> Int {
   })
 }
 
-pub fn Ledger.new(catches: [Catch], holdings: [Holding]) -> Ledger {
+pub fn Ledger.new(catches: [Catch], holdings: [Holding], conversions: [Conversion]) -> Ledger {
+  claim if succeeds { result.conversions == conversions }
   claim if succeeds {
     every haul: Haul { grams_at(result.caught, haul) == grams_in(catches, haul) }
   }
@@ -71,7 +98,7 @@ pub fn Ledger.new(catches: [Catch], holdings: [Holding]) -> Ledger {
   // The rows are sorted so that their order in the book can't change anyone's share.
   caught = total_catches(catches.sorted_by(each => each.haul()))
   held = total_holdings(holdings.sorted_by(each => each.account()))
-  Ledger { caught, held, uncovered: caught, spare: held }
+  Ledger { conversions, caught, held, uncovered: caught, spare: held }
 }
 
 fn total_catches(catches: [Catch]) -> Map<Haul, Kg> {
@@ -112,23 +139,80 @@ pub fn Ledger.shortfall(self, haul: Haul) -> Kg { @uncovered.get(haul) else 0 }
 
 pub fn Ledger.spare_in(self, account: Account) -> Quota { @spare.get(account) else 0 }
 
-// Covers as much of one boat's catch as its own quota can by this route.
-pub fn Ledger.cover_own(edit self, boat: Name, accidental: Bool, route: Conversion) {
-  haul = Haul { boat, stock: route.to, accidental }
-  account = Account { boat, stock: route.from }
+// The ways to cover catch, in the order to try them: each stock by itself, and then the rules.
+pub fn Ledger.routes(self) -> List<Conversion> {
+  claim every route in result { allows(@conversions, route) }
+  claim every route in @conversions { result.has(route) }
+  claim every haul, _ in @caught {
+    result.has(Conversion { from: haul.stock, to: haul.stock, rate: 1 })
+  }
+
+  stocks = Set.of(@caught.keys().map(haul => haul.stock)).keys().sorted()
+  stocks.map(stock => Conversion { from: stock, to: stock, rate: 1 }) + @conversions
+}
+
+// In order of boat, with each boat's targeted catch before its accidental catch.
+pub fn Ledger.hauls_of(self, stock: Stock) -> List<Haul> {
+  claim every haul: Haul {
+    result.has(haul) == (@caught.has(haul) and haul.stock == stock)
+  }
+
+  @caught.filter_map((haul, _) => if haul.stock == stock { haul } else { none })
+}
+
+// The haul is covered, or its boat has too little left to cover another gram by this route.
+pub spec fn Ledger.is_exhausted(self, haul: Haul, route: Conversion) -> Bool {
+  grams_at(@uncovered, haul) == 0
+    or quota_at(@spare, Account { boat: haul.boat, stock: route.from }) < route.rate.units
+}
+
+// Spends each boat's quota on its own catch. Targeted catch goes first, so that it's the accident
+// that puts a boat over its limit.
+pub fn Ledger.cover_own_catches(edit self) {
+  claim every route: Conversion {
+    every haul: Haul {
+      if allows(@conversions, route) and haul.stock == route.to { @is_exhausted(haul, route) }
+    }
+  }
+
+  routes = @routes()
+  for done, route in routes {
+    invariant every earlier in routes[..done] {
+      every haul: Haul {
+        if haul.stock == earlier.to { @is_exhausted(haul, earlier) }
+      }
+    }
+
+    hauls = @hauls_of(route.to)
+    for at, haul in hauls {
+      invariant every earlier in routes[..done] {
+        every other: Haul {
+          if other.stock == earlier.to { @is_exhausted(other, earlier) }
+        }
+      }
+
+      invariant every other in hauls[..at] { @is_exhausted(other, route) }
+
+      @cover_own(haul, route)
+    }
+  }
+}
+
+fn Ledger.cover_own(edit self, haul: Haul, route: Conversion) {
+  proved require allows(@conversions, route), haul.stock == route.to
+  claim @is_exhausted(haul, route)
+  claim every other: Haul {
+    grams_at(@uncovered, other) <= grams_at(old @uncovered, other)
+  }
+
+  claim every other: Account { quota_at(@spare, other) <= quota_at(old @spare, other) }
+
+  account = Account { boat: haul.boat, stock: route.from }
   kg: Kg = min(@shortfall(haul), @spare_in(account).covers(route.rate))
   if kg == 0 { return }
 
-  quota = kg.costs(route.rate)
+  cover = Cover.new(haul, route, kg)
   @uncovered[haul] -= kg
-  @spare[account] -= quota
-  @own.push(Cover {
-    boat,
-    stock: route.to,
-    accidental,
-    kg,
-    from: route.from,
-    rate: route.rate,
-    quota,
-  })
+  @spare[account] -= cover.quota
+  @own.push(cover)
 }

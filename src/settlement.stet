@@ -1,7 +1,7 @@
 // The library's entry point: `settle` turns a book into a settlement. It does no input or output.
 import json { Json }
 import ./book { Book, Catch, Conversion, Holding }
-import ./ledger { Cover, Ledger, grams_covered, grams_in, quota_in, quota_used }
+import ./ledger { Cover, Ledger, allows, grams_covered, grams_in, is_lawful, quota_in, quota_used }
 import ./stocks { Account, Haul }
 import ./units { Kg, Quota }
 
@@ -30,19 +30,38 @@ pub fn settle(book: Book) -> Settlement {
     }
   }
 
-  var books = Ledger.new(book.catches(), book.holdings)
-
-  // Targeted catch sorts first, so it's an accident that puts a boat over its limit.
-  for haul in books.caught.keys() {
-    route = Conversion { from: haul.stock, to: haul.stock, rate: 1 }
-    books.cover_own(haul.boat, haul.accidental, route)
+  // Quota covers another species or area only by a supplied rule, and at its rate.
+  claim if succeeds {
+    every cover in result.own { is_lawful(cover, book.conversions) }
   }
+
+  // A boat's own quota leaves none of its catch that it could have covered.
+  claim if succeeds {
+    every route: Conversion {
+      every haul: Haul {
+        if allows(book.conversions, route) and haul.stock == route.to {
+          grams_covered(result.own, haul) == grams_in(book.catches(), haul)
+            or unused(book, result, Account { boat: haul.boat, stock: route.from })
+              < route.rate.units
+        }
+      }
+    }
+  }
+
+  book.check_conversions()
+  var books = Ledger.new(book.catches(), book.holdings, book.conversions)
+  books.cover_own_catches()
 
   Settlement {
     own: books.own,
     uncovered: list_catches(books.uncovered),
     remaining: list_holdings(books.spare),
   }
+}
+
+// What a boat didn't spend on its own catch.
+spec fn unused(book: Book, settlement: Settlement, account: Account) -> Int {
+  quota_in(book.holdings, account) - quota_used(settlement.own, account)
 }
 
 fn list_catches(weights: Map<Haul, Kg>) -> List<Catch> {

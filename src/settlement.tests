@@ -1,4 +1,5 @@
-import ./fixtures { cod, holds, lands, lands_by_accident, ling, southern_cod, uncovered }
+import ./book { Problem }
+import ./fixtures { cod, converts, holds, lands, lands_by_accident, ling, southern_cod, uncovered }
 import ./units { TooLarge }
 
 test "an empty book settles to nothing" {
@@ -36,4 +37,46 @@ test "totals that don't fit are refused" {
   holding = holds("Ada", cod, 9_000_000_000_000)
   expect settle(Book { landings: [landing, landing] }) fails TooLarge {}
   expect settle(Book { holdings: [holding, holding] }) fails TooLarge {}
+}
+
+test "a rule converts quota at its rate, after the quota has covered its own stock" {
+  settled = settle(Book {
+    holdings: [holds("Ada", ling, 30)],
+    landings: [lands("Ada", cod, 50), lands("Ada", ling, 20)],
+    conversions: [converts(ling, cod, 3)],
+  })
+
+  expect uncovered(settled) == ["Ada 46.667 cod/4a"]
+  expect settled.remaining == [holds("Ada", ling, 0.001)]
+}
+
+test "rules aren't reversed or chained" {
+  settled = settle(Book {
+    holdings: [holds("Ada", ling, 30)],
+    landings: [lands("Ada", cod, 5)],
+    conversions: [
+      converts(cod, ling, 1),
+      converts(ling, southern_cod, 1),
+      converts(southern_cod, cod, 1),
+    ],
+  })
+
+  expect uncovered(settled) == ["Ada 5 cod/4a"]
+}
+
+test "rules are tried in the order that they're listed" {
+  settled = settle(Book {
+    holdings: [holds("Ada", ling, 30), holds("Ada", southern_cod, 30)],
+    landings: [lands("Ada", cod, 20)],
+    conversions: [converts(ling, cod, 2), converts(southern_cod, cod, 1)],
+  })
+
+  expect settled.remaining == [holds("Ada", southern_cod, 25)]
+}
+
+test "a pair of stocks can't have two rates" {
+  expect settle(Book { conversions: [converts(cod, cod, 2)] }) fails Problem.converts_to_itself(cod)
+  expect settle(Book {
+    conversions: [converts(ling, cod, 2), converts(ling, cod, 3)],
+  }) fails Problem.two_rules(ling, cod)
 }
