@@ -1,0 +1,76 @@
+// Divides a weight among those who want it, to the gram.
+import ./units { Kg }
+
+// Someone who wants up to `kg`. With a handicap of n, their share is 1/(n + 1) of a full one.
+pub data Want { kg: Kg, handicap: Handicap = 0 }
+
+pub type Handicap = Int where it >= 0
+
+// Everyone's share rises together, each at its own pace, and stops once it meets that want. So
+// wanting more never wins a larger part of what's scarce. Odd grams go to the earlier wants.
+pub fn share_out(total: Kg, wants: [Want]) -> List<Kg> {
+  require total.units <= wants.sum(want => i128(want.kg.units))
+  claim result.size == wants.size and result.sum(share => share.units) == total.units
+  claim every i in 0..wants.size { result[i] <= wants[i].kg }
+
+  // Whoever is left short is within a gram of being as well off as anyone, after handicaps.
+  claim every i in 0..wants.size {
+    every j in 0..wants.size {
+      if result[i] < wants[i].kg {
+        result[j].units * (wants[j].handicap + 1) <= (result[i].units + 1) * (wants[i].handicap + 1)
+      }
+    }
+  }
+
+  level = find_level(total, wants)
+  var shares = List<Kg>(), odd_grams = total.units - grams_taken(wants, level)
+  for at, want in wants {
+    invariant shares.size == at
+    invariant every i in 0..at {
+      wants[i].grams_at(level) <= shares[i].units <= wants[i].grams_at(level + 1)
+    }
+
+    invariant shares.sum(share => share.units) + odd_grams + grams_taken(wants[at..], level)
+      == total.units
+    invariant 0
+      <= odd_grams
+      <= grams_taken(wants[at..], level + 1) - grams_taken(wants[at..], level)
+
+    least = want.grams_at(level)
+    extra = min(odd_grams, want.grams_at(level + 1) - least)
+    shares.push(Kg.units(Int(least + extra)))
+    odd_grams -= extra
+  }
+
+  shares
+}
+
+// The size of a full share, in grams. It can pass 64 bits, since handicaps divide it.
+type Level = i128 where it >= 0
+
+fn Want.grams_at(self, level: Level) -> i128 { min(i128(@kg.units), level / (i128(@handicap) + 1)) }
+
+fn Want.level_when_met(self) -> Level { i128(@kg.units) * (i128(@handicap) + 1) }
+
+fn grams_taken(wants: [Want], level: Level) -> i128 { wants.sum(want => want.grams_at(level)) }
+
+fn find_level(total: Kg, wants: [Want]) -> Level {
+  proved require total.units <= wants.sum(want => i128(want.kg.units))
+  claim grams_taken(wants, result) <= total.units <= grams_taken(wants, result + 1)
+
+  var low: Level = 0, high: Level = 1
+  for at, want in wants {
+    invariant high >= 1 and every earlier in wants[..at] { earlier.level_when_met() <= high }
+
+    high = max(high, want.level_when_met())
+  }
+
+  while high - low > 1 {
+    invariant low < high and grams_taken(wants, low) <= total.units <= grams_taken(wants, high)
+
+    middle = low + (high - low) / 2
+    if grams_taken(wants, middle) <= total.units { low = middle } else { high = middle }
+  }
+
+  low
+}
