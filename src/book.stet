@@ -1,12 +1,13 @@
 // What the cooperative supplies for one settlement.
 import json { Json }
-import ./stocks { Account, Haul, Name, Stock }
-import ./units { Factor, Kg, Quota, Rate }
+import ./stocks { Account, Haul, Lot, Name, Stock }
+import ./units { Factor, Kg, Price, Quota, Rate }
 
 pub data Book {
   holdings: List<Holding> = [],
   landings: List<Landing> = [],
   factors: Map<Text, Factor> = Map(),  // by species
+  offers: List<Offer> = [],
   conversions: List<Conversion> = [],  // in the order to try them
 }
 
@@ -16,6 +17,11 @@ pub Book is Json
 pub data Holding { boat: Name, stock: Stock, kg: Quota }
 
 pub fn Holding.account(self) -> Account { Account { boat: @boat, stock: @stock } }
+
+// A member's offer to lend up to `kg` of quota, if their own catch leaves that much.
+pub data Offer { boat: Name, stock: Stock, kg: Quota, price: Price }
+
+pub fn Offer.lot(self) -> Lot { Lot { stock: @stock, price: @price, boat: @boat } }
 
 // A rule that lets quota for one stock cover catch of another.
 pub data Conversion { from: Stock, to: Stock, rate: Rate }

@@ -1,8 +1,8 @@
 // Short ways to write a book and to read a settlement.
-import ./book { Conversion, Holding, Landing }
+import ./book { Conversion, Holding, Landing, Offer }
 import ./settlement { Settlement }
 import ./stocks { Name, Stock }
-import ./units { Kg, Quota, Rate }
+import ./units { Kg, Price, Quota, Rate }
 
 pub const cod = Stock { species: "cod", area: "4a" }
 pub const southern_cod = Stock { species: "cod", area: "7d" }
@@ -16,6 +16,10 @@ pub fn lands(boat: Name, stock: Stock, kg: Kg) -> Landing {
 
 pub fn lands_by_accident(boat: Name, stock: Stock, kg: Kg) -> Landing {
   Landing { ..lands(boat, stock, kg), accidental: true }
+}
+
+pub fn offers(boat: Name, stock: Stock, kg: Quota, price: Price) -> Offer {
+  Offer { boat, stock, kg, price }
 }
 
 pub fn converts(from: Stock, to: Stock, rate: Rate) -> Conversion { Conversion { from, to, rate } }

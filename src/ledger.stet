@@ -1,8 +1,8 @@
 // The balances of one settlement. Only this module can move weight or quota, and its claims say
 // that neither is lost or made, whatever the rest of the program asks for.
-import ./book { Catch, Conversion, Holding }
-import ./stocks { Account, Haul, Name, Stock }
-import ./units { Kg, Quota, Rate, TooLarge }
+import ./book { Catch, Conversion, Holding, Offer }
+import ./stocks { Account, Haul, Lot, Name, Stock }
+import ./units { Kg, Price, Quota, Rate, TooLarge }
 
 // `kg` of a boat's catch of `stock`, covered by `quota` of the stock `from`.
 pub data Cover {
@@ -30,21 +30,35 @@ fn Cover.new(haul: Haul, route: Conversion, kg: Kg) -> Cover {
 
 pub fn Cover.haul(self) -> Haul { Haul { boat: @boat, stock: @stock, accidental: @accidental } }
 
+// A cover whose quota came from another boat.
+pub data Loan { lender: Name, price: Price, cover: Cover }
+
+pub fn Loan.lot(self) -> Lot { Lot { stock: @cover.from, price: @price, boat: @lender } }
+
 pub type Ledger {
   pub readonly conversions: List<Conversion>,
   pub readonly caught: Map<Haul, Kg>,
   pub readonly held: Map<Account, Quota>,
+  pub readonly offered: Map<Lot, Quota>,
   pub readonly uncovered: Map<Haul, Kg>,
   pub readonly spare: Map<Account, Quota>,
+  pub readonly unlent: Map<Lot, Quota>,
   pub readonly own: List<Cover> = [],
+  pub readonly loans: List<Loan> = [],
 }
   claim every haul: Haul {
-    grams_at(@caught, haul) == grams_covered(@own, haul) + grams_at(@uncovered, haul)
+    grams_at(@caught, haul)
+      == grams_covered(@own, haul) + grams_borrowed(@loans, haul) + grams_at(@uncovered, haul)
   }
   claim every account: Account {
-    quota_at(@held, account) == quota_used(@own, account) + quota_at(@spare, account)
+    quota_at(@held, account)
+      == quota_used(@own, account) + quota_lent(@loans, account) + quota_at(@spare, account)
+  }
+  claim every lot: Lot {
+    offer_at(@offered, lot) == lent_from(@loans, lot) + offer_at(@unlent, lot)
   }
   claim every cover in @own { is_lawful(cover, @conversions) }
+  claim every loan in @loans { is_lawful(loan.cover, @conversions) }
 
 // A stock covers itself kilogram for kilogram. Anything else takes a rule.
 pub spec fn allows(conversions: [Conversion], route: Conversion) -> Bool {
@@ -65,12 +79,20 @@ pub spec fn quota_at(balances: Map<Account, Quota>, account: Account) -> Int {
   if balances.get(account) is some(quota) { quota.units } else { 0 }
 }
 
+pub spec fn offer_at(balances: Map<Lot, Quota>, lot: Lot) -> Int {
+  if balances.get(lot) is some(quota) { quota.units } else { 0 }
+}
+
 pub spec fn grams_in(catches: [Catch], haul: Haul) -> Int {
   catches.sum(each => if each.haul() == haul { each.kg.units } else { 0 })
 }
 
 pub spec fn quota_in(holdings: [Holding], account: Account) -> Int {
   holdings.sum(each => if each.account() == account { each.kg.units } else { 0 })
+}
+
+pub spec fn offer_in(offers: [Offer], lot: Lot) -> Int {
+  offers.sum(each => if each.lot() == lot { each.kg.units } else { 0 })
 }
 
 pub spec fn grams_covered(covers: [Cover], haul: Haul) -> Int {
@@ -83,7 +105,28 @@ pub spec fn quota_used(covers: [Cover], account: Account) -> Int {
   })
 }
 
-pub fn Ledger.new(catches: [Catch], holdings: [Holding], conversions: [Conversion]) -> Ledger {
+pub spec fn grams_borrowed(loans: [Loan], haul: Haul) -> Int {
+  loans.sum(loan => if loan.cover.haul() == haul { loan.cover.kg.units } else { 0 })
+}
+
+pub spec fn quota_lent(loans: [Loan], account: Account) -> Int {
+  loans.sum(loan => if loan.lot().account() == account { loan.cover.quota.units } else { 0 })
+}
+
+pub spec fn lent_from(loans: [Loan], lot: Lot) -> Int {
+  loans.sum(loan => if loan.lot() == lot { loan.cover.quota.units } else { 0 })
+}
+
+pub fn Ledger.new(
+  catches: [Catch],
+  holdings: [Holding],
+  offers: [Offer],
+  conversions: [Conversion],
+) -> Ledger {
+  claim if succeeds {
+    every lot: Lot { offer_at(result.offered, lot) == offer_in(offers, lot) }
+  }
+
   claim if succeeds { result.conversions == conversions }
   claim if succeeds {
     every haul: Haul { grams_at(result.caught, haul) == grams_in(catches, haul) }
@@ -98,7 +141,8 @@ pub fn Ledger.new(catches: [Catch], holdings: [Holding], conversions: [Conversio
   // The rows are sorted so that their order in the book can't change anyone's share.
   caught = total_catches(catches.sorted_by(each => each.haul()))
   held = total_holdings(holdings.sorted_by(each => each.account()))
-  Ledger { conversions, caught, held, uncovered: caught, spare: held }
+  offered = total_offers(offers.sorted_by(each => each.lot()))
+  Ledger { conversions, caught, held, offered, uncovered: caught, spare: held, unlent: offered }
 }
 
 fn total_catches(catches: [Catch]) -> Map<Haul, Kg> {
@@ -129,6 +173,20 @@ fn total_holdings(holdings: [Holding]) -> Map<Account, Quota> {
     }
 
     edit total = totals.get_or_insert(each.account(), 0)
+    total = total.checked_add(each.kg) else fail TooLarge {}
+  }
+
+  totals
+}
+
+fn total_offers(offers: [Offer]) -> Map<Lot, Quota> {
+  claim if succeeds {
+    every lot: Lot { offer_at(result, lot) == offer_in(offers, lot) }
+  }
+
+  var totals = Map<Lot, Quota>()
+  for each in offers {
+    edit total = totals.get_or_insert(each.lot(), 0)
     total = total.checked_add(each.kg) else fail TooLarge {}
   }
 
@@ -215,4 +273,21 @@ fn Ledger.cover_own(edit self, haul: Haul, route: Conversion) {
   @uncovered[haul] -= kg
   @spare[account] -= cover.quota
   @own.push(cover)
+}
+
+// The weight that a lot can still cover. An offer doesn't promise that the quota is there.
+pub fn Ledger.lendable(self, lot: Lot, rate: Rate) -> Kg {
+  quota: Quota = min(@unlent.get(lot) else 0, @spare_in(lot.account()))
+  quota.covers(rate)
+}
+
+pub fn Ledger.lend(edit self, lot: Lot, haul: Haul, rate: Rate, kg: Kg) {
+  proved require allows(@conversions, Conversion { from: lot.stock, to: haul.stock, rate })
+  require 0 < kg <= @shortfall(haul), kg <= @lendable(lot, rate)
+
+  cover = Cover.new(haul, Conversion { from: lot.stock, to: haul.stock, rate }, kg)
+  @uncovered[haul] -= kg
+  @spare[lot.account()] -= cover.quota
+  @unlent[lot] -= cover.quota
+  @loans.push(Loan { lender: lot.boat, price: lot.price, cover })
 }

@@ -49,7 +49,7 @@ pub fn settle(book: Book) -> Settlement {
   }
 
   book.check_conversions()
-  var books = Ledger.new(book.catches(), book.holdings, book.conversions)
+  var books = Ledger.new(book.catches(), book.holdings, book.offers, book.conversions)
   books.cover_own_catches()
 
   Settlement {

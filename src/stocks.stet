@@ -1,4 +1,5 @@
 // What quota and catch are counted by.
+import ./units { Price }
 
 // Names are compared exactly, so a stray space would make a second boat or species.
 pub type Name = Text
@@ -30,6 +31,13 @@ pub Haul is Ordered
 pub data Account { boat: Name, stock: Stock }
 
 pub Account is Ordered
+
+// The quota that one boat offers at one price. A stock's cheapest lots sort first.
+pub data Lot { stock: Stock, price: Price, boat: Name }
+
+pub Lot is Ordered
+
+pub fn Lot.account(self) -> Account { Account { boat: @boat, stock: @stock } }
 
 test "a stock is a species and an area" {
   expect Stock.read("cod/4a") == Stock { species: "cod", area: "4a" }

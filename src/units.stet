@@ -12,6 +12,9 @@ pub type Rate = Decimal(3) where it > 0, "must be above 0"
 // Kilograms of live fish for each kilogram of gutted fish.
 pub type Factor = Decimal(4) where it >= 1, "must be at least 1"
 
+// Money for each kilogram of quota.
+pub type Price = Decimal(4) where it >= 0, "can't be negative"
+
 // A weight or an amount of money that 64 bits can't hold.
 pub data TooLarge {}
 
