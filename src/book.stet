@@ -1,5 +1,6 @@
 // What the cooperative supplies for one settlement.
 import json { Json }
+import ./shares { Handicap }
 import ./stocks { Account, Haul, Lot, Name, Stock }
 import ./units { Factor, Kg, Price, Quota, Rate }
 
@@ -8,7 +9,8 @@ pub data Book {
   landings: List<Landing> = [],
   factors: Map<Text, Factor> = Map(),  // by species
   offers: List<Offer> = [],
-  conversions: List<Conversion> = [],  // in the order to try them
+  conversions: List<Conversion> = [],           // in the order to try them
+  times_borrowed: Map<Text, Handicap> = Map(),  // by boat: the settlements in which it has borrowed
 }
 
 pub Book is Json

@@ -30,3 +30,11 @@ pub fn uncovered(settlement: Settlement) -> List<Text> {
     "{each.boat} {each.kg.text().without_trailing_zeros()} {each.stock}{kind}"
   })
 }
+
+pub fn loans(settlement: Settlement) -> List<Text> {
+  settlement.loans.map(loan => {
+    quota = loan.cover.quota.text().without_trailing_zeros()
+    price = loan.price.text().without_trailing_zeros()
+    "{loan.lender} lends {loan.cover.boat} {quota} {loan.cover.from} at {price}"
+  })
+}

@@ -1,12 +1,17 @@
 // The library's entry point: `settle` turns a book into a settlement. It does no input or output.
 import json { Json }
 import ./book { Book, Catch, Conversion, Holding }
-import ./ledger { Cover, Ledger, allows, grams_covered, grams_in, is_lawful, quota_in, quota_used }
-import ./stocks { Account, Haul }
+import ./ledger {
+  Cover, Ledger, Loan, allows, grams_borrowed, grams_covered, grams_in, is_lawful, lent_from,
+  offer_in, quota_in, quota_lent, quota_used,
+}
+import ./pool
+import ./stocks { Account, Haul, Lot }
 import ./units { Kg, Quota }
 
 pub data Settlement {
   own: List<Cover>,          // catch that a boat's own quota covered
+  loans: List<Loan>,         // catch that the pool covered
   uncovered: List<Catch>,    // catch that nothing covered
   remaining: List<Holding>,  // quota that's left
 }
@@ -18,7 +23,9 @@ pub fn settle(book: Book) -> Settlement {
   claim if succeeds {
     every haul: Haul {
       grams_in(book.catches(), haul)
-        == grams_covered(result.own, haul) + grams_in(result.uncovered, haul)
+        == grams_covered(result.own, haul)
+          + grams_borrowed(result.loans, haul)
+          + grams_in(result.uncovered, haul)
     }
   }
 
@@ -26,7 +33,9 @@ pub fn settle(book: Book) -> Settlement {
   claim if succeeds {
     every account: Account {
       quota_in(book.holdings, account)
-        == quota_used(result.own, account) + quota_in(result.remaining, account)
+        == quota_used(result.own, account)
+          + quota_lent(result.loans, account)
+          + quota_in(result.remaining, account)
     }
   }
 
@@ -35,7 +44,16 @@ pub fn settle(book: Book) -> Settlement {
     every cover in result.own { is_lawful(cover, book.conversions) }
   }
 
-  // A boat's own quota leaves none of its catch that it could have covered.
+  claim if succeeds {
+    every loan in result.loans { is_lawful(loan.cover, book.conversions) }
+  }
+
+  // Nobody lends more than they offered, or at another price.
+  claim if succeeds {
+    every lot: Lot { lent_from(result.loans, lot) <= offer_in(book.offers, lot) }
+  }
+
+  // What a boat has to lend, after its own catch, couldn't cover another gram of that catch.
   claim if succeeds {
     every route: Conversion {
       every haul: Haul {
@@ -51,9 +69,11 @@ pub fn settle(book: Book) -> Settlement {
   book.check_conversions()
   var books = Ledger.new(book.catches(), book.holdings, book.offers, book.conversions)
   books.cover_own_catches()
+  pool.lend_out(edit books, book.times_borrowed)
 
   Settlement {
     own: books.own,
+    loans: books.loans,
     uncovered: list_catches(books.uncovered),
     remaining: list_holdings(books.spare),
   }

@@ -1,10 +1,16 @@
 // Divides a weight among those who want it, to the gram.
-import ./units { Kg }
+import ./units { Kg, TooLarge }
 
 // Someone who wants up to `kg`. With a handicap of n, their share is 1/(n + 1) of a full one.
 pub data Want { kg: Kg, handicap: Handicap = 0 }
 
-pub type Handicap = Int where it >= 0
+pub type Handicap = Int where it >= 0, "can't be negative"
+
+pub fn total_wanted(wants: [Want]) -> Kg {
+  claim if succeeds { result.units == wants.sum(want => i128(want.kg.units)) }
+
+  Kg.units(Int.of(wants.sum(want => i128(want.kg.units))) else fail TooLarge {})
+}
 
 // Everyone's share rises together, each at its own pace, and stops once it meets that want. So
 // wanting more never wins a larger part of what's scarce. Odd grams go to the earlier wants.

@@ -1,0 +1,100 @@
+import ./book { Book }
+import ./fixtures { cod, converts, holds, lands, lands_by_accident, ling, loans, offers, uncovered }
+import ./settlement { settle }
+
+// Pia holds 90 kg of cod, and offers it all.
+fn scarce_cod() -> Book {
+  Book { holdings: [holds("Pia", cod, 90)], offers: [offers("Pia", cod, 90, 2)] }
+}
+
+test "equal borrowers get equal shares, and the rest is uncovered" {
+  settled =
+    settle(Book { ..scarce_cod(), landings: [lands("Bea", cod, 500), lands("Ada", cod, 50)] })
+  expect loans(settled) == ["Pia lends Ada 45 cod/4a at 2", "Pia lends Bea 45 cod/4a at 2"]
+  expect uncovered(settled) == ["Ada 5 cod/4a", "Bea 455 cod/4a"]
+}
+
+test "an infrequent borrower gets the larger share" {
+  settled = settle(Book {
+    ..scarce_cod(),
+    landings: [lands("Ada", cod, 100), lands("Bea", cod, 100)],
+    times_borrowed: Map.of_pairs([("Ada", 1)]),
+  })
+
+  expect loans(settled) == ["Pia lends Ada 30 cod/4a at 2", "Pia lends Bea 60 cod/4a at 2"]
+}
+
+test "accidental catch comes first, even a frequent borrower's" {
+  settled = settle(Book {
+    ..scarce_cod(),
+    landings: [lands("Ada", cod, 100), lands_by_accident("Bea", cod, 80)],
+    times_borrowed: Map.of_pairs([("Bea", 40)]),
+  })
+
+  expect loans(settled) == ["Pia lends Bea 80 cod/4a at 2", "Pia lends Ada 10 cod/4a at 2"]
+}
+
+test "accidental catch comes first, even by a conversion" {
+  settled = settle(Book {
+    ..scarce_cod(),
+    landings: [lands("Ada", cod, 100), lands_by_accident("Bea", ling, 100)],
+    conversions: [converts(cod, ling, 0.5)],
+  })
+
+  expect loans(settled) == ["Pia lends Bea 50 cod/4a at 2", "Pia lends Ada 40 cod/4a at 2"]
+  expect uncovered(settled) == ["Ada 60 cod/4a"]
+}
+
+test "a lender's own catch comes before its offer, even by a conversion" {
+  settled = settle(Book {
+    ..scarce_cod(),
+    landings: [lands_by_accident("Ada", cod, 100), lands("Pia", cod, 50), lands("Pia", ling, 15)],
+    conversions: [converts(cod, ling, 2)],
+  })
+
+  expect loans(settled) == ["Pia lends Ada 10 cod/4a at 2"]
+  expect uncovered(settled) == ["Ada 90 cod/4a by accident"]
+}
+
+test "a boat that's short of one stock still lends quota that can't cover it" {
+  settled =
+    settle(Book { ..scarce_cod(), landings: [lands("Ada", cod, 5), lands("Pia", ling, 15)] })
+  expect loans(settled) == ["Pia lends Ada 5 cod/4a at 2"]
+  expect uncovered(settled) == ["Pia 15 ling/4a"]
+}
+
+test "quota that wasn't offered isn't lent, and nor is an offer with nothing behind it" {
+  settled = settle(Book {
+    holdings: [holds("Pia", cod, 90)],
+    offers: [offers("Una", cod, 90, 1)],
+    landings: [lands("Ada", cod, 5)],
+  })
+
+  expect settled.loans.is_empty() and uncovered(settled) == ["Ada 5 cod/4a"]
+}
+
+test "the cheapest quota goes first, and borrowers share each price" {
+  settled = settle(Book {
+    holdings: [holds("Pia", cod, 30), holds("Una", cod, 90)],
+    offers: [offers("Pia", cod, 90, 3), offers("Pia", cod, 20, 1), offers("Una", cod, 90, 4)],
+    landings: [lands("Ada", cod, 15), lands("Bea", cod, 17)],
+  })
+
+  expect loans(settled) == [
+    "Pia lends Ada 10 cod/4a at 1",
+    "Pia lends Bea 10 cod/4a at 1",
+    "Pia lends Ada 5 cod/4a at 3",
+    "Pia lends Bea 5 cod/4a at 3",
+    "Una lends Bea 2 cod/4a at 4",
+  ]
+}
+
+test "lenders at one price lend equal amounts" {
+  settled = settle(Book {
+    holdings: [holds("Pia", cod, 30), holds("Una", cod, 900)],
+    offers: [offers("Pia", cod, 30, 1), offers("Una", cod, 900, 1)],
+    landings: [lands("Ada", cod, 20)],
+  })
+
+  expect loans(settled) == ["Pia lends Ada 10 cod/4a at 1", "Una lends Ada 10 cod/4a at 1"]
+}
