@@ -2,7 +2,7 @@
 // that neither is lost or made, whatever the rest of the program asks for.
 import ./book { Catch, Conversion, Holding, Offer }
 import ./stocks { Account, Haul, Lot, Name, Stock }
-import ./units { Kg, Price, Quota, Rate, TooLarge }
+import ./units { Kg, Money, Price, Quota, Rate, TooLarge, is_fee_for }
 
 // `kg` of a boat's catch of `stock`, covered by `quota` of the stock `from`.
 pub data Cover {
@@ -31,7 +31,7 @@ fn Cover.new(haul: Haul, route: Conversion, kg: Kg) -> Cover {
 pub fn Cover.haul(self) -> Haul { Haul { boat: @boat, stock: @stock, accidental: @accidental } }
 
 // A cover whose quota came from another boat.
-pub data Loan { lender: Name, price: Price, cover: Cover }
+pub data Loan { lender: Name, price: Price, fee: Money, cover: Cover }
 
 pub fn Loan.lot(self) -> Lot { Lot { stock: @cover.from, price: @price, boat: @lender } }
 
@@ -59,6 +59,7 @@ pub type Ledger {
   }
   claim every cover in @own { is_lawful(cover, @conversions) }
   claim every loan in @loans { is_lawful(loan.cover, @conversions) }
+  claim every loan in @loans { is_fee_for(loan.fee, loan.cover.quota, loan.price) }
 
 // A stock covers itself kilogram for kilogram. Anything else takes a rule.
 pub spec fn allows(conversions: [Conversion], route: Conversion) -> Bool {
@@ -286,8 +287,9 @@ pub fn Ledger.lend(edit self, lot: Lot, haul: Haul, rate: Rate, kg: Kg) {
   require 0 < kg <= @shortfall(haul), kg <= @lendable(lot, rate)
 
   cover = Cover.new(haul, Conversion { from: lot.stock, to: haul.stock, rate }, kg)
+  fee = units.fee(cover.quota, lot.price)
   @uncovered[haul] -= kg
   @spare[lot.account()] -= cover.quota
   @unlent[lot] -= cover.quota
-  @loans.push(Loan { lender: lot.boat, price: lot.price, cover })
+  @loans.push(Loan { lender: lot.boat, price: lot.price, fee, cover })
 }

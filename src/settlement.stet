@@ -5,15 +5,18 @@ import ./ledger {
   Cover, Ledger, Loan, allows, grams_borrowed, grams_covered, grams_in, is_lawful, lent_from,
   offer_in, quota_in, quota_lent, quota_used,
 }
+import ./payments { Payment, cents_in }
 import ./pool
 import ./stocks { Account, Haul, Lot }
-import ./units { Kg, Quota }
+import ./units { Kg, Quota, is_fee_for }
 
 pub data Settlement {
   own: List<Cover>,          // catch that a boat's own quota covered
   loans: List<Loan>,         // catch that the pool covered
   uncovered: List<Catch>,    // catch that nothing covered
   remaining: List<Holding>,  // quota that's left
+  earnings: List<Payment>,   // for each lender
+  charges: List<Payment>,    // for each borrower
 }
 
 pub Settlement is Json
@@ -53,6 +56,17 @@ pub fn settle(book: Book) -> Settlement {
     every lot: Lot { lent_from(result.loans, lot) <= offer_in(book.offers, lot) }
   }
 
+  // Lenders earn what borrowers are charged, which is the quota times its price.
+  claim if succeeds {
+    every loan in result.loans { is_fee_for(loan.fee, loan.cover.quota, loan.price) }
+  }
+
+  claim if succeeds {
+    result.earnings == payments.earnings(result.loans)
+      and result.charges == payments.charges(result.loans)
+      and cents_in(result.earnings) == cents_in(result.charges)
+  }
+
   // What a boat has to lend, after its own catch, couldn't cover another gram of that catch.
   claim if succeeds {
     every route: Conversion {
@@ -76,6 +90,8 @@ pub fn settle(book: Book) -> Settlement {
     loans: books.loans,
     uncovered: list_catches(books.uncovered),
     remaining: list_holdings(books.spare),
+    earnings: payments.earnings(books.loans),
+    charges: payments.charges(books.loans),
   }
 }
 

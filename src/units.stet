@@ -15,6 +15,8 @@ pub type Factor = Decimal(4) where it >= 1, "must be at least 1"
 // Money for each kilogram of quota.
 pub type Price = Decimal(4) where it >= 0, "can't be negative"
 
+pub type Money = Decimal(2) where it >= 0
+
 // A weight or an amount of money that 64 bits can't hold.
 pub data TooLarge {}
 
@@ -37,6 +39,20 @@ pub fn Quota.covers(self, rate: Rate) -> Kg { Kg.units(@units / rate.units) }
 // The quota that it takes to cover this weight.
 pub fn Kg.costs(self, rate: Rate) -> Quota { Quota.units(@units * rate.units) }
 
+// Rounds to the nearest cent, and a tie to the even one.
+pub fn fee(quota: Quota, price: Price) -> Money {
+  claim if succeeds { is_fee_for(result, quota, price) }
+
+  Money.units(quota.units.mul_div(price.units, 100_000_000, :half_even) else fail TooLarge {})
+}
+
+// The fee is within half a cent of the quota times the price.
+pub spec fn is_fee_for(amount: Money, quota: Quota, price: Price) -> Bool {
+  -50_000_000 <= amount.units * 100_000_000 - quota.units * price.units <= 50_000_000
+}
+
+expect fee(12.5, 1.2) == 15
+expect fee(0.025, 1) == 0.02 and fee(0.035, 1) == 0.04
 expect Quota(10).covers(3) == 3.333
 expect Kg(3.333).costs(3) == 9.999
 expect live_weight(100, 1.17) == 117
