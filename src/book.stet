@@ -7,6 +7,7 @@ import ./units { Factor, Kg, Price, Quota, Rate }
 pub data Book {
   holdings: List<Holding> = [],
   landings: List<Landing> = [],
+  uncovered: List<Catch> = [],         // left over from earlier mornings
   factors: Map<Text, Factor> = Map(),  // by species
   offers: List<Offer> = [],
   conversions: List<Conversion> = [],           // in the order to try them
@@ -72,6 +73,12 @@ pub fn Book.weigh(self, landing: Landing) -> Catch {
       and result.kg >= landing.kg
   }
 
+  claim if landing.form == :whole { succeeds and result.kg == landing.kg }
+  claim if succeeds and landing.form == :gutted {
+    @factors.get(landing.stock.species) is some(factor)
+      and result.kg == units.live_weight(landing.kg, factor)
+  }
+
   species = landing.stock.species
   kg = match landing.form {
     :whole => landing.kg
@@ -85,4 +92,13 @@ pub fn Book.weigh(self, landing: Landing) -> Catch {
 }
 
 // All that has to be covered, in live weight.
-pub fn Book.catches(self) -> List<Catch> { @landings.map(landing => @weigh(landing)) }
+pub fn Book.catches(self) -> List<Catch> {
+  claim if succeeds { result.size == @landings.size + @uncovered.size }
+  claim if succeeds {
+    every i in 0..@landings.size { result[i] == @weigh(@landings[i]) }
+  }
+
+  claim if succeeds { result[@landings.size..] == @uncovered }
+
+  @landings.map(landing => @weigh(landing)) + @uncovered
+}

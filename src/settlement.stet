@@ -1,6 +1,6 @@
 // The library's entry point: `settle` turns a book into a settlement. It does no input or output.
 import json { Json }
-import ./book { Book, Catch, Conversion, Holding }
+import ./book { Book, Catch, Conversion, Holding, Offer }
 import ./ledger {
   Cover, Ledger, Loan, allows, grams_borrowed, grams_covered, grams_in, is_lawful, lent_from,
   offer_in, quota_in, quota_lent, quota_used,
@@ -15,6 +15,7 @@ pub data Settlement {
   loans: List<Loan>,         // catch that the pool covered
   uncovered: List<Catch>,    // catch that nothing covered
   remaining: List<Holding>,  // quota that's left
+  open_offers: List<Offer>,  // what's left of the offers
   earnings: List<Payment>,   // for each lender
   charges: List<Payment>,    // for each borrower
 }
@@ -53,7 +54,9 @@ pub fn settle(book: Book) -> Settlement {
 
   // Nobody lends more than they offered, or at another price.
   claim if succeeds {
-    every lot: Lot { lent_from(result.loans, lot) <= offer_in(book.offers, lot) }
+    every lot: Lot {
+      offer_in(book.offers, lot) == lent_from(result.loans, lot) + offer_in(result.open_offers, lot)
+    }
   }
 
   // Lenders earn what borrowers are charged, which is the quota times its price.
@@ -90,6 +93,7 @@ pub fn settle(book: Book) -> Settlement {
     loans: books.loans,
     uncovered: list_catches(books.uncovered),
     remaining: list_holdings(books.spare),
+    open_offers: list_offers(books.unlent),
     earnings: payments.earnings(books.loans),
     charges: payments.charges(books.loans),
   }
@@ -122,6 +126,19 @@ fn list_holdings(balances: Map<Account, Quota>) -> List<Holding> {
   for account, kg in balances {
     if kg > 0 {
       rows.push(Holding { boat: account.boat, stock: account.stock, kg })
+    }
+  }
+
+  rows
+}
+
+fn list_offers(balances: Map<Lot, Quota>) -> List<Offer> {
+  claim every lot: Lot { offer_in(result, lot) == ledger.offer_at(balances, lot) }
+
+  var rows = List<Offer>()
+  for lot, kg in balances {
+    if kg > 0 {
+      rows.push(Offer { boat: lot.boat, stock: lot.stock, kg, price: lot.price })
     }
   }
 
