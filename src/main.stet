@@ -1,4 +1,4 @@
-// quota-pool [FILE]
+// quota-pool [FILE] [--output report|json|next]
 //
 // Reads a book in JSON from the file or standard input, and prints its settlement.
 import cli
@@ -6,17 +6,29 @@ import io
 import json
 import system
 import ./book { Book }
+import ./report
+import ./season
 import ./settlement
 
 // Covers a harbor's landings from the boats' own quota and the common pool.
-data Options { file: cli.File? }
+data Options {
+  file: cli.File?,           // the book, in JSON
+  output: Output = :report,  // tables, the same in JSON, or the next morning's book
+}
 
-Options is cli.Cli { file as "FILE" }
+type Output = report | json | next
 
-fn answer(input: [u8]) -> Text {
+Options is cli.Cli { file as "FILE", output as "--output" }
+
+fn answer(input: [u8], output: Output) -> Text {
   // Reading is strict, or a misspelled "accidental" would quietly cost a boat its priority.
   book = json.decode_strict<Book>(input)
-  json.pretty(json.encode(settlement.settle(book))) + "\n"
+  settled = settlement.settle(book)
+  match output {
+    :report => report.render(settled)
+    :json => json.pretty(json.encode(settled)) + "\n"
+    :next => json.pretty(json.encode(season.next_book(book, settled))) + "\n"
+  }
 }
 
 fn report_error(exit_code: u8, message: Str) -> u8 {
@@ -29,7 +41,14 @@ fn main() -> u8 {
     return report_error(2, "{e}")
   }
 
-  output = answer(input) catch e { return report_error(1, "{e}") }
+  output = answer(input, options.output) catch failure {
+    return match failure {
+      // A JSON error's own text hides a map's keys, which here say which species or boat is wrong.
+      json.Error(e) if not e.path.is_empty() => report_error(1, "\"{e.path}\": {e.reason}")
+      else => report_error(1, "{failure}")
+    }
+  }
+
   io.with_stdout(add => add(output)) catch e {
     return report_error(3, "the output is incomplete: {e}")
   }

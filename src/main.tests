@@ -12,10 +12,36 @@ fn refusal(input: Str) -> Text {
 
 fn landing_with(fields: Str) -> Text { `{"landings": [{` + fields + `}]}` }
 
+const monday: [u8] = embed "../example/monday.json"
+const monday_report: [u8] = embed "../example/monday.txt"
+
+test "the example's report" with scenarios {
+  with_tool(() => {
+    expect run_command("", input: monday) == CommandResult { stdout: monday_report.utf8_lossy() }
+  })
+}
+
+test "the next morning's book reads back, and settles nothing twice" with scenarios {
+  with_tool(() => {
+    tuesday = run_command("--output next", input: monday).stdout
+    expect tuesday.contains(`"Ada": 3`)
+    expect run_command("--output next", input: tuesday) == CommandResult { stdout: tuesday }
+  })
+}
+
+test "a factor or a rate that makes fish vanish is refused" with scenarios {
+  with_tool(() => {
+    expect refusal(`{"factors": {"cod": 0.9}}`).ends_with("must be at least 1")
+    expect refusal(`{"conversions": [{"from": "a/1", "to": "b/1", "rate": 0}]}`)
+      == `"conversions[0].rate": must be above 0`
+    expect refusal(`{"factors": {"cod": 1.1, "cod": 1.2}}`) == `"factors.cod": appears twice`
+  })
+}
+
 test "the settlement is printed as JSON" with scenarios {
   with_tool(() => {
     input = landing_with(`"boat": "Ada", "stock": "cod/4a", "kg": 12.5, "form": "whole"`)
-    printed = json.parse(run_command("", input: input).stdout)
+    printed = json.parse(run_command("--output json", input: input).stdout)
     expect printed.at("uncovered").json()
       == `[{"boat":"Ada","stock":"cod/4a","kg":12.500,"accidental":false}]`
   })

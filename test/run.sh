@@ -1,7 +1,19 @@
 #!/bin/sh
-# Runs the built program, $PROGRAM, in an empty folder.
+# Runs the built program, $PROGRAM, over two mornings. It starts in an empty folder.
 set -eu
 
-echo '{"landings": [{"boat": "Ada", "stock": "cod/4a", "kg": 5, "form": "whole"}]}' > book.json
-"$PROGRAM" book.json | grep -q '"kg": 5.000'
-"$PROGRAM" --help | grep -q usage
+cat > monday.json <<'BOOK'
+{
+  "holdings": [{"boat": "Pia", "stock": "cod/4a", "kg": 30}],
+  "offers": [{"boat": "Pia", "stock": "cod/4a", "kg": 30, "price": 2}],
+  "landings": [{"boat": "Ada", "stock": "cod/4a", "kg": 50, "form": "whole"}]
+}
+BOOK
+
+"$PROGRAM" monday.json > monday.txt
+grep -q '^Pia  *60.00$' monday.txt
+
+"$PROGRAM" --output next monday.json > tuesday.json
+"$PROGRAM" < tuesday.json > tuesday.txt
+grep -q '^Loans: none$' tuesday.txt
+grep -q '^Ada  *cod/4a  *20.000$' tuesday.txt

@@ -1,0 +1,223 @@
+// Compares `settle` with a model that moves one gram at a time, on small generated harbors.
+import ./book { Book, Conversion, Holding, Landing, Offer }
+import ./fixtures { cod, ling, southern_cod }
+import ./settlement { settle }
+import ./stocks { Name, Stock }
+import ./units { Kg, Price, Quota, Rate }
+
+// There are few of each, so that boats compete for the same quota.
+table Boat | label: Name {
+  ada      | "Ada"
+  bea      | "Bea"
+  pia      | "Pia"
+  una      | "Una"
+}
+
+table Fish | stock: Stock {
+  north    | cod
+  south    | southern_cod
+  other    | ling
+}
+
+table Ratio | thousandths: Int {
+  half      | 500
+  even      | 1000
+  odd       | 1333
+  triple    | 3000
+}
+
+type Grams = Int where 0 <= it <= 40
+type Small = Int where 0 <= it <= 2
+
+type Row =
+  | holds(Boat, Fish, Grams)
+  | lands(Boat, Fish, Grams, accidental: Bool, gutted: Bool)
+  | offers(Boat, Fish, Grams, price: Small)
+  | holds_and_offers(Boat, Fish, Grams, price: Small)
+  | converts(from: Fish, to: Fish, Ratio)
+  | borrowed(Boat)
+
+data Rule { from: Fish, to: Fish, thousandths: Int }
+
+// Catch is in grams, and quota in milligrams.
+data Model {
+  short: Map<(Boat, Fish, Bool), Int> = Map(),
+  spare: Map<(Boat, Fish), Int> = Map(),
+  offered: Map<(Boat, Fish, Int), Int> = Map(),
+  times: Map<Boat, Int> = Map(),
+  rules: List<Rule> = [],
+  totals: Map<Text, Int> = Map(),  // the outcome, by a description of each amount
+}
+
+// Writes the rows into a book and a model alike.
+fn harbor(rows: [Row]) -> (Book, Model) {
+  var book = Book {}, model = Model {}
+  for species in ["cod", "ling"] { book.factors[species] = 1.25 }
+  for row in rows {
+    if row is :holds(boat, fish, grams) | :holds_and_offers(boat, fish, grams, _) {
+      book.holdings.push(Holding {
+        boat: boat.label,
+        stock: fish.stock,
+        kg: Quota.units(grams * 1000),
+      })
+
+      model.spare.get_or_insert((boat, fish), 0) += grams * 1000
+    }
+
+    if row is :offers(boat, fish, grams, price) | :holds_and_offers(boat, fish, grams, price) {
+      kg = Quota.units(grams * 1000)
+      book.offers.push(Offer { boat: boat.label, stock: fish.stock, kg, price: Price(price) })
+      model.offered.get_or_insert((boat, fish, price), 0) += grams * 1000
+    }
+
+    if row is :lands(boat, fish, grams, accidental, gutted) {
+      book.landings.push(Landing {
+        boat: boat.label,
+        stock: fish.stock,
+        kg: Kg.units(grams),
+        form: if gutted { :gutted } else { :whole },
+        accidental,
+      })
+
+      live = if gutted { (grams * 5).ceil_div(4) } else { grams }
+      model.short.get_or_insert((boat, fish, accidental), 0) += live
+    }
+
+    if row is :converts(from, to, ratio)
+        and from != to
+        and not model.rules.any(rule => rule.from == from and rule.to == to) {
+      book.conversions.push(Conversion {
+        from: from.stock,
+        to: to.stock,
+        rate: Rate.units(ratio.thousandths),
+      })
+
+      model.rules.push(Rule { from, to, thousandths: ratio.thousandths })
+    }
+
+    if row is :borrowed(boat) {
+      book.times_borrowed.get_or_insert(boat.label, 0) += 1
+      model.times.increment(boat)
+    }
+  }
+
+  (book, model)
+}
+
+fn note(edit totals: Map<Text, Int>, what: Text, amount: Int) {
+  if amount != 0 { totals.get_or_insert(what, 0) += amount }
+}
+
+fn Model.is_short(self, boat: Boat, rule: Rule, accidental: Bool) -> Bool {
+  (@short.get((boat, rule.to, accidental)) else 0) > 0
+}
+
+fn Model.can_cover(self, boat: Boat, rule: Rule) -> Bool {
+  (@spare.get((boat, rule.from)) else 0) >= rule.thousandths
+}
+
+fn Model.cover_gram(edit self, boat: Boat, owner: Boat, rule: Rule, accidental: Bool, how: Str) {
+  @short[(boat, rule.to, accidental)] -= 1
+  @spare[(owner, rule.from)] -= rule.thousandths
+  note(edit @totals, "{boat.label} {rule.to.stock} {accidental} by {rule.from.stock} {how}", 1)
+}
+
+// Each gram goes to the boat for which it's the least, counting once more for each earlier loan,
+// and comes from the lender that has lent the least. Ties go by name.
+fn Model.lend_at(edit self, price: Int, rule: Rule, accidental: Bool) {
+  var got = [0; 4], gave = [0; 4]
+  loop {
+    borrowers = Boat.all.filter(boat => @is_short(boat, rule, accidental))
+    lenders = Boat.all.filter(boat => {
+      @can_cover(boat, rule) and (@offered.get((boat, rule.from, price)) else 0) >= rule.thousandths
+    })
+
+    borrower =
+      borrowers.min_by(boat => (got[Int(boat)] + 1) * (1 + (@times.get(boat) else 0))) else return
+    lender = lenders.min_by(boat => gave[Int(boat)]) else return
+    got[Int(borrower)] += 1
+    gave[Int(lender)] += 1
+    @cover_gram(borrower, lender, rule, accidental, "at {Price(price)}")
+    @offered[(lender, rule.from, price)] -= rule.thousandths
+    note(edit @totals, "{lender.label} lent {rule.from.stock} at {Price(price)}", rule.thousandths)
+  }
+}
+
+fn Model.outcome(take self) -> Map<Text, Int> {
+  var model = self
+  rules = Fish.all.map(fish => Rule { from: fish, to: fish, thousandths: 1000 }) + model.rules
+  for boat in Boat.all {
+    for rule in rules {
+      for accidental in [false, true] {
+        while model.is_short(boat, rule, accidental) and model.can_cover(boat, rule) {
+          model.cover_gram(boat, boat, rule, accidental, "own")
+        }
+      }
+    }
+  }
+
+  for accidental in [true, false] {
+    for rule in rules {
+      for price in 0..=2 { model.lend_at(price, rule, accidental) }
+    }
+  }
+
+  for (boat, fish, accidental), grams in model.short {
+    note(edit model.totals, "{boat.label} {fish.stock} {accidental} uncovered", grams)
+  }
+
+  for (boat, fish), quota in model.spare {
+    note(edit model.totals, "{boat.label} {fish.stock} left", quota)
+  }
+
+  model.totals
+}
+
+fn real_outcome(book: Book) -> Map<Text, Int> {
+  settled = settle(book)
+  var totals = Map<Text, Int>()
+  for own in settled.own {
+    note(edit totals, "{own.boat} {own.stock} {own.accidental} by {own.from} own", own.kg.units)
+  }
+
+  for loan in settled.loans {
+    cover = loan.cover
+    note(
+      edit totals,
+      "{cover.boat} {cover.stock} {cover.accidental} by {cover.from} at {loan.price}",
+      cover.kg.units,
+    )
+    note(edit totals, "{loan.lender} lent {cover.from} at {loan.price}", cover.quota.units)
+  }
+
+  for rest in settled.uncovered {
+    note(edit totals, "{rest.boat} {rest.stock} {rest.accidental} uncovered", rest.kg.units)
+  }
+
+  for rest in settled.remaining {
+    note(edit totals, "{rest.boat} {rest.stock} left", rest.kg.units)
+  }
+
+  totals
+}
+
+test "a settlement matches the model" (rows: List<Row>, more: [Row; 20]) {
+  (book, model) = harbor(rows + more[..])
+  expect real_outcome(book) == model.outcome()
+}
+
+test "the order of holdings, landings and offers changes nothing" (rows: [Row; 30]) {
+  (book, _) = harbor(rows)
+  backward = Book {
+    ..book,
+    holdings: book.holdings.reversed(),
+    landings: book.landings.reversed(),
+    offers: book.offers.reversed(),
+  }
+
+  expect settle(backward) == settle(book)
+}
+
+test "any book is settled or refused, without a panic" (book: Book) {
+  _ = settle(book) catch _ { return }
+}

@@ -1,0 +1,78 @@
+// A settlement as tables, for people to read.
+import unicode { Align }
+import ./book { Catch, Holding }
+import ./ledger { Cover, Loan }
+import ./payments { Payment }
+import ./settlement { Settlement }
+import ./stocks { Stock }
+import ./units { Quota }
+
+pub fn render(settled: Settlement) -> Text {
+  [
+    section(
+      "Covered by own quota",
+      [:boat, :stock, :live, :from, :quota],
+      settled.own.map(cover_row),
+    ),
+    section(
+      "Loans",
+      [:borrower, :stock, :live, :from, :quota, :lender, :price, :fee],
+      settled.loans.map(loan_row),
+    ),
+    section("Uncovered", [:boat, :stock, :live], settled.uncovered.map(catch_row)),
+    section("Lenders earn", [:boat, :amount], settled.earnings.map(payment_row)),
+    section("Borrowers owe", [:boat, :amount], settled.charges.map(payment_row)),
+    section("Quota left", [:boat, :from, :quota], settled.remaining.map(holding_row)),
+  ].join("\n")
+}
+
+table Column | heading: Str | align: Align {
+  boat       | "Boat"       | :left
+  borrower   | "Borrower"   | :left
+  lender     | "Lender"     | :left
+  stock      | "Catch"      | :left
+  live       | "Live kg"    | :right
+  from       | "Quota"      | :left
+  quota      | "Quota kg"   | :right
+  price      | "Price"      | :right
+  fee        | "Fee"        | :right
+  amount     | "Amount"     | :right
+}
+
+fn section(title: Str, columns: [Column], rows: [List<Text>]) -> Text {
+  if rows.is_empty() { return "{title}: none\n" }
+
+  headings = columns.map(column => Text(column.heading))
+  "{title}\n" + unicode.format_table([headings] + rows, columns.map(column => column.align))
+}
+
+fn cover_row(cover: Cover) -> List<Text> {
+  [
+    cover.boat,
+    label(cover.stock, cover.accidental),
+    "{cover.kg}",
+    "{cover.from}",
+    quota_text(cover.quota),
+  ]
+}
+
+fn loan_row(loan: Loan) -> List<Text> {
+  cover_row(loan.cover) + [loan.lender, "{loan.price}".trim_suffix("00"), "{loan.fee}"]
+}
+
+fn catch_row(each: Catch) -> List<Text> {
+  [each.boat, label(each.stock, each.accidental), "{each.kg}"]
+}
+
+fn payment_row(each: Payment) -> List<Text> { [each.boat, "{each.amount}"] }
+
+fn holding_row(each: Holding) -> List<Text> { [each.boat, "{each.stock}", quota_text(each.kg)] }
+
+fn label(stock: Stock, accidental: Bool) -> Text {
+  if accidental { "{stock} (accidental)" } else { "{stock}" }
+}
+
+// Only a conversion leaves parts of a gram, so most amounts don't need the last three places.
+fn quota_text(quota: Quota) -> Text { "{quota}".trim_suffix("000") }
+
+expect quota_text(1.5) == "1.500" and quota_text(0.0015) == "0.001500"
