@@ -216,6 +216,8 @@ pub fn Ledger.hauls_of(self, stock: Stock) -> List<Haul> {
     result.has(haul) == (@caught.has(haul) and haul.stock == stock)
   }
 
+  claim result.all_distinct(haul => haul)
+
   @caught.filter_map((haul, _) => if haul.stock == stock { haul } else { none })
 }
 
@@ -276,15 +278,50 @@ fn Ledger.cover_own(edit self, haul: Haul, route: Conversion) {
   @own.push(cover)
 }
 
-// The weight that a lot can still cover. An offer doesn't promise that the quota is there.
+// An offer doesn't promise that the quota is there.
+pub spec fn Ledger.available(self, lot: Lot) -> Int {
+  min(offer_at(@unlent, lot), quota_at(@spare, lot.account()))
+}
+
+// Since `before`, nothing has happened but loans for one kind of catch.
+pub spec fn Ledger.only_lent_since(self, before: Ledger, accidental: Bool) -> Bool {
+  (every haul: Haul {
+    grams_at(@uncovered, haul) <= grams_at(before.uncovered, haul)
+  })
+    and (every lot: Lot { @available(lot) <= before.available(lot) })
+    and every loan in @loans {
+      before.loans.has(loan)
+        or (loan.cover.accidental == accidental
+          and loan.cover.quota.units <= before.available(loan.lot()))
+    }
+}
+
+// The weight that a lot can still cover.
 pub fn Ledger.lendable(self, lot: Lot, rate: Rate) -> Kg {
+  claim result.units == @available(lot) / rate.units
+
   quota: Quota = min(@unlent.get(lot) else 0, @spare_in(lot.account()))
   quota.covers(rate)
 }
 
 pub fn Ledger.lend(edit self, lot: Lot, haul: Haul, rate: Rate, kg: Kg) {
   proved require allows(@conversions, Conversion { from: lot.stock, to: haul.stock, rate })
-  require 0 < kg <= @shortfall(haul), kg <= @lendable(lot, rate)
+  proved require 0 < kg <= @shortfall(haul), kg <= @lendable(lot, rate)
+  claim @only_lent_since(old self, haul.accidental)
+  claim if succeeds {
+    every other: Haul {
+      grams_at(@uncovered, other)
+        == grams_at(old @uncovered, other) - if other == haul { kg.units } else { 0 }
+    }
+  }
+
+  claim if succeeds {
+    @available(lot) == (old self).available(lot) - kg.units * rate.units
+  }
+
+  claim every other: Lot {
+    if other.boat != lot.boat { @available(other) == (old self).available(other) }
+  }
 
   cover = Cover.new(haul, Conversion { from: lot.stock, to: haul.stock, rate }, kg)
   fee = units.fee(cover.quota, lot.price)

@@ -1,27 +1,124 @@
 // Decides who lends to whom, once every boat's own quota has done what it can.
 import ./book { Conversion }
-import ./ledger { Ledger, allows }
+import ./ledger { Ledger, allows, grams_at }
 import ./shares { Handicap, Want, share_out }
 import ./stocks { Haul, Lot }
-import ./units { Kg }
+import ./units { Kg, Rate }
+
+// The haul is covered, or the lot has too little left to cover another gram of it.
+pub spec fn cant_help(books: Ledger, lot: Lot, haul: Haul, rate: Rate) -> Bool {
+  grams_at(books.uncovered, haul) == 0 or books.available(lot) < rate.units
+}
+
+pub spec fn is_used_up(books: Ledger, route: Conversion, accidental: Bool) -> Bool {
+  every haul: Haul {
+    every lot: Lot {
+      if haul.stock == route.to and haul.accidental == accidental and lot.stock == route.from {
+        cant_help(books, lot, haul, route.rate)
+      }
+    }
+  }
+}
 
 // Accidental catch has the whole pool to itself first, conversions included.
 pub fn lend_out(edit books: Ledger, times_borrowed: Map<Text, Handicap>) {
+  proved require books.loans.is_empty()
+  claim if succeeds {
+    every loan in books.loans { loan.cover.quota.units <= (old books).available(loan.lot()) }
+  }
+
+  claim if succeeds {
+    every route: Conversion {
+      if allows(books.conversions, route) {
+        is_used_up(books, route, true) and is_used_up(books, route, false)
+      }
+    }
+  }
+
+  claim if succeeds {
+    every loan in books.loans {
+      every haul: Haul {
+        every rate: Rate {
+          if haul.accidental
+              and not loan.cover.accidental
+              and grams_at(books.uncovered, haul) > 0
+              and allows(books.conversions, Conversion {
+                from: loan.cover.from,
+                to: haul.stock,
+                rate,
+              }) {
+            loan.cover.quota.units < rate.units
+          }
+        }
+      }
+    }
+  }
+
   serve(edit books, accidental: true, times_borrowed)
   serve(edit books, accidental: false, times_borrowed)
 }
 
 fn serve(edit books: Ledger, accidental: Bool, times_borrowed: Map<Text, Handicap>) {
-  for route in books.routes() {
-    var hauls = books.hauls_of(route.to).filter(haul => haul.accidental == accidental)
-    lots = books.unlent.keys().filter(lot => lot.stock == route.from)
-
-    // Each price is shared out by itself, so that no borrower gets all of the cheap quota.
-    for same_price in lots.chunks_by(lot => lot.price) {
-      hauls.retain(haul => books.shortfall(haul) > 0)
-      if hauls.is_empty() { break }
-      lend_round(edit books, same_price, hauls, route, times_borrowed)
+  claim if succeeds { books.only_lent_since(old books, accidental) }
+  claim if succeeds {
+    every route: Conversion {
+      if allows(books.conversions, route) { is_used_up(books, route, accidental) }
     }
+  }
+
+  routes = books.routes()
+  for done, route in routes {
+    invariant books.only_lent_since(old books, accidental)
+    invariant every earlier in routes[..done] { is_used_up(books, earlier, accidental) }
+
+    serve_by(edit books, route, accidental, times_borrowed)
+  }
+}
+
+// Each price is shared out by itself, so that no borrower gets all of the cheap quota.
+fn serve_by(
+  edit books: Ledger,
+  route: Conversion,
+  accidental: Bool,
+  times_borrowed: Map<Text, Handicap>,
+) {
+  proved require allows(books.conversions, route)
+  claim if succeeds { books.only_lent_since(old books, accidental) }
+  claim if succeeds { is_used_up(books, route, accidental) }
+
+  hauls = books.hauls_of(route.to)
+    .filter(haul => haul.accidental == accidental and books.shortfall(haul) > 0)
+  lots = books.unlent.keys().filter(lot => lot.stock == route.from)
+  prove lots.all_distinct(lot => lot)
+  by_price = lots.group_by(lot => lot.price)
+  prices = by_price.keys()
+  prove every lot in lots { prices.has(lot.price) }
+  prove every lot: Lot {
+    if lot.stock == route.from and books.available(lot) > 0 { lots.has(lot) }
+  }
+
+  prove every haul: Haul {
+    if haul.stock == route.to
+        and haul.accidental == accidental
+        and grams_at(books.uncovered, haul) > 0 {
+      hauls.has(haul)
+    }
+  }
+
+  for done, price in prices {
+    invariant books.only_lent_since(old books, accidental)
+    invariant every lot in lots {
+      if prices[..done].has(lot.price) {
+        every haul in hauls { cant_help(books, lot, haul, route.rate) }
+      }
+    }
+
+    if hauls.all(haul => books.shortfall(haul) == 0) { return }
+    same_price = by_price[price]
+    prove same_price == lots.filter(lot => lot.price == price)
+    prove same_price.all_distinct(lot => lot)
+    prove every lot in same_price { lot.stock == route.from and lot.price == price }
+    lend_round(edit books, same_price, hauls, route, accidental, times_borrowed)
   }
 }
 
@@ -31,11 +128,16 @@ fn lend_round(
   lots: [Lot],
   hauls: [Haul],
   route: Conversion,
+  accidental: Bool,
   times_borrowed: Map<Text, Handicap>,
 ) {
-  proved require allows(books.conversions, route)
-  proved require every lot in lots { lot.stock == route.from }
-  proved require every haul in hauls { haul.stock == route.to }
+  proved require can_pair(books, lots, hauls, route, accidental)
+  claim if succeeds { books.only_lent_since(old books, accidental) }
+  claim if succeeds {
+    every lot in lots {
+      every haul in hauls { cant_help(books, lot, haul, route.rate) }
+    }
+  }
 
   supply = lots.map(lot => Want { kg: books.lendable(lot, route.rate) })
   demand = hauls.map(haul => {
@@ -43,9 +145,85 @@ fn lend_round(
   })
 
   total: Kg = min(shares.total_wanted(supply), shares.total_wanted(demand))
-  var to_lend = share_out(total, supply), to_borrow = share_out(total, demand)
+  pair_off(
+    edit books,
+    lots,
+    share_out(total, supply),
+    hauls,
+    share_out(total, demand),
+    route,
+    accidental,
+  )
+}
+
+spec fn can_pair(
+  books: Ledger,
+  lots: [Lot],
+  hauls: [Haul],
+  route: Conversion,
+  accidental: Bool,
+) -> Bool {
+  allows(books.conversions, route)
+    and lots.all(lot => lot.stock == route.from)
+    and hauls.all(haul => haul.stock == route.to and haul.accidental == accidental)
+    and lots.all_distinct(lot => lot.boat)
+    and hauls.all_distinct(haul => haul)
+}
+
+// Turns each lot's part and each haul's share into loans.
+fn pair_off(
+  edit books: Ledger,
+  lots: [Lot],
+  parts: [Kg],
+  hauls: [Haul],
+  portions: [Kg],
+  route: Conversion,
+  accidental: Bool,
+) {
+  proved require can_pair(books, lots, hauls, route, accidental)
+  proved require parts.size == lots.size, portions.size == hauls.size
+  proved require parts.sum(kg => kg.units) == portions.sum(kg => kg.units)
+  proved require every i in 0..lots.size {
+    parts[i].units * route.rate.units <= books.available(lots[i])
+  }
+
+  proved require every i in 0..hauls.size {
+    portions[i].units <= grams_at(books.uncovered, hauls[i])
+  }
+
+  claim if succeeds { books.only_lent_since(old books, accidental) }
+  claim if succeeds {
+    every i in 0..lots.size {
+      books.available(lots[i]) == (old books).available(lots[i]) - parts[i].units * route.rate.units
+    }
+  }
+
+  claim if succeeds {
+    every i in 0..hauls.size {
+      grams_at(books.uncovered, hauls[i])
+        == grams_at(old books.uncovered, hauls[i]) - portions[i].units
+    }
+  }
+
+  var to_lend = copy parts, to_borrow = copy portions
   var lender = 0, borrower = 0
   while lender < lots.size and borrower < hauls.size {
+    invariant books.only_lent_since(old books, accidental)
+    invariant to_lend.size == lots.size and to_borrow.size == hauls.size
+    invariant 0 <= lender <= lots.size and 0 <= borrower <= hauls.size
+    invariant to_lend.sum(kg => kg.units) == to_borrow.sum(kg => kg.units)
+    invariant every i in 0..lender { to_lend[i] == 0 }
+    invariant every i in 0..borrower { to_borrow[i] == 0 }
+    invariant every i in 0..lots.size {
+      books.available(lots[i])
+        == (old books).available(lots[i]) - (parts[i].units - to_lend[i].units) * route.rate.units
+    }
+
+    invariant every i in 0..hauls.size {
+      grams_at(books.uncovered, hauls[i])
+        == grams_at(old books.uncovered, hauls[i]) - portions[i].units + to_borrow[i].units
+    }
+
     kg: Kg = min(to_lend[lender], to_borrow[borrower])
     if kg > 0 { books.lend(lots[lender], hauls[borrower], route.rate, kg) }
     to_lend[lender] -= kg

@@ -7,8 +7,8 @@ import ./ledger {
 }
 import ./payments { Payment, cents_in }
 import ./pool
-import ./stocks { Account, Haul, Lot }
-import ./units { Kg, Quota, is_fee_for }
+import ./stocks { Account, Haul, Lot, Stock }
+import ./units { Kg, Quota, Rate, is_fee_for }
 
 pub data Settlement {
   own: List<Cover>,          // catch that a boat's own quota covered
@@ -83,6 +83,45 @@ pub fn settle(book: Book) -> Settlement {
     }
   }
 
+  // So no boat lends quota that could have covered a gram that it had to borrow or leave uncovered.
+  claim if succeeds {
+    every loan in result.loans {
+      every haul: Haul {
+        if haul.boat == loan.lender
+            and grams_borrowed(result.loans, haul) + grams_in(result.uncovered, haul) > 0 {
+          not could_cover(book, loan.cover.from, loan.cover.quota.units, haul)
+        }
+      }
+    }
+  }
+
+  // No quota goes to targeted catch that could have covered a gram of uncovered accidental catch.
+  claim if succeeds {
+    every loan in result.loans {
+      every haul: Haul {
+        if haul.accidental and not loan.cover.accidental and grams_in(result.uncovered, haul) > 0 {
+          not could_cover(book, loan.cover.from, loan.cover.quota.units, haul)
+        }
+      }
+    }
+  }
+
+  // No catch is left uncovered while quota that could cover it is still on offer.
+  claim if succeeds {
+    every lot: Lot {
+      every haul: Haul {
+        if grams_in(result.uncovered, haul) > 0 {
+          not could_cover(
+            book,
+            lot.stock,
+            min(offer_in(result.open_offers, lot), quota_in(result.remaining, lot.account())),
+            haul,
+          )
+        }
+      }
+    }
+  }
+
   book.check_conversions()
   var books = Ledger.new(book.catches(), book.holdings, book.offers, book.conversions)
   books.cover_own_catches()
@@ -96,6 +135,13 @@ pub fn settle(book: Book) -> Settlement {
     open_offers: list_offers(books.unlent),
     earnings: payments.earnings(books.loans),
     charges: payments.charges(books.loans),
+  }
+}
+
+// Whether this much of the stock `from` is enough for a gram of the haul, by the book's rules.
+spec fn could_cover(book: Book, from: Stock, quota: Int, haul: Haul) -> Bool {
+  any rate: Rate {
+    allows(book.conversions, Conversion { from, to: haul.stock, rate }) and quota >= rate.units
   }
 }
 

@@ -15,9 +15,12 @@ pub fn total_wanted(wants: [Want]) -> Kg {
 // Everyone's share rises together, each at its own pace, and stops once it meets that want. So
 // wanting more never wins a larger part of what's scarce. Odd grams go to the earlier wants.
 pub fn share_out(total: Kg, wants: [Want]) -> List<Kg> {
-  require total.units <= wants.sum(want => i128(want.kg.units))
+  proved require total.units <= wants.sum(want => i128(want.kg.units))
   claim result.size == wants.size and result.sum(share => share.units) == total.units
   claim every i in 0..wants.size { result[i] <= wants[i].kg }
+  claim if total.units == wants.sum(want => i128(want.kg.units)) {
+    every i in 0..wants.size { result[i] == wants[i].kg }
+  }
 
   // Whoever is left short is within a gram of being as well off as anyone, after handicaps.
   claim every i in 0..wants.size {
