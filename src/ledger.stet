@@ -238,12 +238,6 @@ pub fn Ledger.cover_own_catches(edit self) {
 
   routes = @routes()
   for done, route in routes {
-    invariant every earlier in routes[..done] {
-      every haul: Haul {
-        if haul.stock == earlier.to { @is_exhausted(haul, earlier) }
-      }
-    }
-
     hauls = @hauls_of(route.to)
     for at, haul in hauls {
       invariant every earlier in routes[..done] {

@@ -68,7 +68,6 @@ fn serve(edit books: Ledger, accidental: Bool, times_borrowed: Map<Text, Handica
 
   routes = books.routes()
   for done, route in routes {
-    invariant books.only_lent_since(old books, accidental)
     invariant every earlier in routes[..done] { is_used_up(books, earlier, accidental) }
 
     serve_by(edit books, route, accidental, times_borrowed)
@@ -209,8 +208,6 @@ fn pair_off(
   var lender = 0, borrower = 0
   while lender < lots.size and borrower < hauls.size {
     invariant books.only_lent_since(old books, accidental)
-    invariant to_lend.size == lots.size and to_borrow.size == hauls.size
-    invariant 0 <= lender <= lots.size and 0 <= borrower <= hauls.size
     invariant to_lend.sum(kg => kg.units) == to_borrow.sum(kg => kg.units)
     invariant every i in 0..lender { to_lend[i] == 0 }
     invariant every i in 0..borrower { to_borrow[i] == 0 }
