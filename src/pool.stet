@@ -87,7 +87,7 @@ fn serve_by(
 
   hauls = books.hauls_of(route.to)
     .filter(haul => haul.accidental == accidental and books.shortfall(haul) > 0)
-  lots = books.unlent.keys().filter(lot => lot.stock == route.from)
+  lots = books.unlent.filter_map((lot, _) => if lot.stock == route.from { lot } else { none })
   prove lots.all_distinct(lot => lot)
   by_price = lots.group_by(lot => lot.price)
   prices = by_price.keys()
