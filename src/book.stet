@@ -8,10 +8,10 @@ pub data Book {
   holdings: List<Holding> = [],
   landings: List<Landing> = [],
   uncovered: List<Catch> = [],         // left over from earlier mornings
-  factors: Map<Text, Factor> = Map(),  // by species
+  factors: Map<Name, Factor> = Map(),  // by species
   offers: List<Offer> = [],
   conversions: List<Conversion> = [],           // in the order to try them
-  times_borrowed: Map<Text, Handicap> = Map(),  // by boat: the settlements in which it has borrowed
+  times_borrowed: Map<Name, Handicap> = Map(),  // by boat: the settlements in which it has borrowed
 }
 
 pub Book is Json

@@ -5,7 +5,7 @@ fn landed(form: Form) -> Book {
 }
 
 test "gutted weight is converted by its species' factor, and whole weight isn't" {
-  factors: Map<Text, Factor> = Map.of_pairs([("ling", Factor(1.14)), ("cod", Factor(1.17))])
+  factors: Map<Name, Factor> = Map.of_pairs([("ling", Factor(1.14)), ("cod", Factor(1.17))])
   expect Book { ..landed(:gutted), factors }.catches()
     == [Catch { boat: "Ada", stock: cod, kg: 234, accidental: true }]
   expect Book { ..landed(:whole), factors }.catches()[0].kg == 200

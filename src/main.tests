@@ -38,6 +38,12 @@ test "a factor or a rate that makes fish vanish is refused" with scenarios {
   })
 }
 
+test "a stray space can't hide a boat's earlier borrowing" with scenarios {
+  with_tool(() => {
+    expect refusal(`{"times_borrowed": {"Ada ": 4}}`).ends_with("or begin or end with a space")
+  })
+}
+
 test "the settlement is printed as JSON" with scenarios {
   with_tool(() => {
     input = landing_with(`"boat": "Ada", "stock": "cod/4a", "kg": 12.5, "form": "whole"`)

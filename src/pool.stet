@@ -2,7 +2,7 @@
 import ./book { Conversion }
 import ./ledger { Ledger, allows, grams_at }
 import ./shares { Handicap, Want, share_out }
-import ./stocks { Haul, Lot }
+import ./stocks { Haul, Lot, Name }
 import ./units { Kg, Rate }
 
 // The haul is covered, or the lot has too little left to cover another gram of it.
@@ -21,7 +21,7 @@ pub spec fn is_used_up(books: Ledger, route: Conversion, accidental: Bool) -> Bo
 }
 
 // Accidental catch has the whole pool to itself first, conversions included.
-pub fn lend_out(edit books: Ledger, times_borrowed: Map<Text, Handicap>) {
+pub fn lend_out(edit books: Ledger, times_borrowed: Map<Name, Handicap>) {
   proved require books.loans.is_empty()
   claim if succeeds {
     every loan in books.loans { loan.cover.quota.units <= (old books).available(loan.lot()) }
@@ -58,7 +58,7 @@ pub fn lend_out(edit books: Ledger, times_borrowed: Map<Text, Handicap>) {
   serve(edit books, accidental: false, times_borrowed)
 }
 
-fn serve(edit books: Ledger, accidental: Bool, times_borrowed: Map<Text, Handicap>) {
+fn serve(edit books: Ledger, accidental: Bool, times_borrowed: Map<Name, Handicap>) {
   claim if succeeds { books.only_lent_since(old books, accidental) }
   claim if succeeds {
     every route: Conversion {
@@ -79,7 +79,7 @@ fn serve_by(
   edit books: Ledger,
   route: Conversion,
   accidental: Bool,
-  times_borrowed: Map<Text, Handicap>,
+  times_borrowed: Map<Name, Handicap>,
 ) {
   proved require allows(books.conversions, route)
   claim if succeeds { books.only_lent_since(old books, accidental) }
@@ -128,7 +128,7 @@ fn lend_round(
   hauls: [Haul],
   route: Conversion,
   accidental: Bool,
-  times_borrowed: Map<Text, Handicap>,
+  times_borrowed: Map<Name, Handicap>,
 ) {
   proved require can_pair(books, lots, hauls, route, accidental)
   claim if succeeds { books.only_lent_since(old books, accidental) }
