@@ -4,6 +4,8 @@
 - **May a boat that is over on one species lend another?** "A boat's own catch is covered before any of its quota is lent" could forbid it. In a mixed fishery that would shut most members out of the pool, so a boat may lend, but only quota that can't cover what it's still short of.
 - **How strong is "favoring"?** Accidental catch is served in full before any targeted catch. Frequent borrowers aren't shut out: a boat that has borrowed n times gets 1/(n + 1) of a newcomer's share.
 - **Who says that a catch was accidental?** The cooperative does, on each landing. Nothing here judges it.
+- **Should conversions be rearranged to cover the most?** They're tried in the order listed, and never undone. If ling may cover cod or hake, and saithe only cod, list saithe first. Otherwise a boat may spend its ling on cod, stay short of hake and lend its saithe. The order also decides which stock gets pooled quota that two rules could use, whatever the boats' histories.
+- **Should a boat keep quota back for later in the year?** Only the landings in the book are known, so quota that's lent today is gone tomorrow. A member keeps a reserve by offering less.
 
 ## Rules that must always hold
 1. Every kilogram landed is either covered once or reported as uncovered.
@@ -12,3 +14,15 @@
 4. Quota never covers another species or area unless a supplied rule allows it, and then only at that rule's rate.
 5. Nobody lends more than they offered, and lenders earn what borrowers are charged, at the price offered.
 6. When quota is scarce, accidental catch comes first, and infrequent borrowers get the larger shares.
+
+## Other rules
+- Each gutted landing's live weight is rounded up to the gram. If its species has no factor, the whole book is refused.
+- A boat's quota covers its own stock before it's converted, and a stock's targeted catch before its accidental catch.
+- A conversion works one way and isn't chained. Two rules for one pair of stocks, or a rule from a stock to itself, are refused.
+- Catch is covered in whole grams, so a conversion can leave a sliver of quota that's too small to use.
+- Rows for the same boat and stock are added up. A boat may make offers at several prices.
+- A boat that's over its limit borrows without being asked, at any price offered, and needn't hold any quota.
+- An odd gram goes to the boat whose name sorts first. Each loan's fee is rounded by itself, and half a cent goes to the even cent.
+- Uncovered catch stays in the next book until it's covered, so it's a running balance, not to be added up across mornings.
+- What's left of an offer stays open in the next book. A morning with any loans counts as one borrowing.
+- Names are compared exactly. A blank name, a space at either end of one, an unknown field, a factor below 1, a rate of 0, a negative amount and a total too large for 64 bits are refused.

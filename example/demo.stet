@@ -1,0 +1,16 @@
+// Calls the library directly: Pia's spare cod covers most of Ada's catch.
+import /src/book { Book, Holding, Landing, Offer }
+import /src/settlement { settle }
+import /src/stocks { Stock }
+
+fn main() {
+  cod = Stock { species: "cod", area: "4a" }
+  settled = settle(Book {
+    holdings: [Holding { boat: "Pia", stock: cod, kg: 80 }],
+    offers: [Offer { boat: "Pia", stock: cod, kg: 80, price: 1.5 }],
+    landings: [Landing { boat: "Ada", stock: cod, kg: 100, form: :whole }],
+  })
+
+  for each in settled.earnings { Console.print("{each.boat} earns {each.amount}") }
+  for each in settled.uncovered { Console.print("{each.boat} has {each.kg} kg uncovered") }
+}
