@@ -54,10 +54,31 @@ Problem is Shown {
   }
 }
 
-// Refuses rules that would give one pair of stocks two rates.
+// Each pair of stocks has at most one rate. A stock's rate for itself is always 1.
+pub spec fn has_single_rates(conversions: [Conversion]) -> Bool {
+  conversions.all(rule => rule.from != rule.to)
+    and conversions.all_distinct(rule => (rule.from, rule.to))
+}
+
+pub spec fn Book.can_weigh(self, landing: Landing) -> Bool {
+  landing.form == :whole or @factors.has(landing.stock.species)
+}
+
+// The book can be settled without guessing at a rate or a factor.
+pub spec fn Book.is_clear(self) -> Bool {
+  has_single_rates(@conversions) and every landing in @landings { @can_weigh(landing) }
+}
+
 pub fn Book.check_conversions(self) {
+  claim succeeds == has_single_rates(@conversions)
+
   var seen = Set<(Stock, Stock)>()
-  for rule in @conversions {
+  for at, rule in @conversions {
+    invariant has_single_rates(@conversions[..at])
+    invariant every pair: (Stock, Stock) {
+      seen.has(pair) == any i in 0..at { (@conversions[i].from, @conversions[i].to) == pair }
+    }
+
     if rule.from == rule.to { fail Problem.converts_to_itself(rule.from) }
     if seen.has((rule.from, rule.to)) { fail Problem.two_rules(rule.from, rule.to) }
     seen.add((rule.from, rule.to))
@@ -73,6 +94,7 @@ pub fn Book.weigh(self, landing: Landing) -> Catch {
       and result.kg >= landing.kg
   }
 
+  claim (fails Problem) == not @can_weigh(landing)
   claim if landing.form == :whole { succeeds and result.kg == landing.kg }
   claim if succeeds and landing.form == :gutted {
     @factors.get(landing.stock.species) is some(factor)
@@ -93,6 +115,7 @@ pub fn Book.weigh(self, landing: Landing) -> Catch {
 
 // All that has to be covered, in live weight.
 pub fn Book.catches(self) -> List<Catch> {
+  claim if every landing in @landings { @can_weigh(landing) } { never fails Problem } else { fails }
   claim if succeeds { result.size == @landings.size + @uncovered.size }
   claim if succeeds {
     every i in 0..@landings.size { result[i] == @weigh(@landings[i]) }

@@ -38,6 +38,20 @@ test "a factor or a rate that makes fish vanish is refused" with scenarios {
   })
 }
 
+test "unclear rules and oversized totals are refused in plain words" with scenarios {
+  with_tool(() => {
+    rule = `{"from": "a/1", "to": "b/1", "rate": 2}`
+    expect refusal(`{"conversions": [` + rule.replace("b/1", "a/1") + "]}")
+      == "a conversion turns a/1 into itself"
+    expect refusal(`{"conversions": [` + "{rule}, {rule}]}")
+      == "there are two conversions from a/1 to b/1"
+
+    holding = `{"boat": "Ada", "stock": "a/1", "kg": 9000000000000}`
+    expect refusal(`{"holdings": [` + "{holding}, {holding}]}")
+      == "the amounts are too large to add up"
+  })
+}
+
 test "a stray space can't hide a boat's earlier borrowing" with scenarios {
   with_tool(() => {
     expect refusal(`{"times_borrowed": {"Ada ": 4}}`).ends_with("or begin or end with a space")

@@ -1,6 +1,6 @@
 // The library's entry point: `settle` turns a book into a settlement. It does no input or output.
 import json { Json }
-import ./book { Book, Catch, Conversion, Holding, Offer }
+import ./book { Book, Catch, Conversion, Holding, Offer, Problem }
 import ./ledger {
   Cover, Ledger, Loan, allows, grams_borrowed, grams_covered, grams_in, is_lawful, lent_from,
   offer_in, quota_in, quota_lent, quota_used,
@@ -23,6 +23,9 @@ pub data Settlement {
 pub Settlement is Json
 
 pub fn settle(book: Book) -> Settlement {
+  // A book that's unclear is refused, and no other is said to be.
+  claim if book.is_clear() { never fails Problem } else { fails }
+
   // Every gram is either covered once or reported as uncovered.
   claim if succeeds {
     every haul: Haul {
