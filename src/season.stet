@@ -5,6 +5,9 @@ import ./units { TooLarge }
 
 // `settled` is the settlement of `book`. The result lacks only the next landings.
 pub fn next_book(book: Book, settled: Settlement) -> Book {
+  claim never panics
+  claim terminates
+
   // Uncovered catch stays on the books, so quota that its boat gets later can't be lent instead.
   claim if succeeds {
     result.uncovered == settled.uncovered and result.landings.is_empty()

@@ -23,6 +23,9 @@ pub data Settlement {
 pub Settlement is Json
 
 pub fn settle(book: Book) -> Settlement {
+  claim never panics
+  claim terminates
+
   // A book that's unclear is refused, and no other is said to be.
   claim if book.is_clear() { never fails Problem } else { fails }
 
