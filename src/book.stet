@@ -2,7 +2,7 @@
 import json { Json }
 import ./shares { Handicap }
 import ./stocks { Account, Haul, Lot, Name, Stock }
-import ./units { Factor, Kg, Price, Quota, Rate }
+import ./units { Factor, Kg, Price, Quota, Rate, safe_catch, safe_price, safe_quota }
 
 pub data Book {
   holdings: List<Holding> = [],
@@ -69,6 +69,32 @@ pub spec fn Book.is_clear(self) -> Bool {
   has_single_rates(@conversions) and every landing in @landings { @can_weigh(landing) }
 }
 
+// A landing's live weight, rounded up to the gram.
+pub spec fn Book.live_grams(self, landing: Landing) -> Int {
+  if landing.form == :gutted and @factors.get(landing.stock.species) is some(factor) {
+    (landing.kg.units * factor.units + 9_999) / 10_000
+  } else {
+    landing.kg.units
+  }
+}
+
+pub spec fn Book.total_grams(self) -> Int {
+  @landings.sum(landing => @live_grams(landing)) + @uncovered.sum(each => each.kg.units)
+}
+
+pub spec fn are_safe_holdings(holdings: [Holding]) -> Bool {
+  holdings.sum(each => each.kg.units) <= safe_quota.units
+}
+
+pub spec fn are_safe_offers(offers: [Offer]) -> Bool {
+  offers.sum(each => each.kg.units) <= safe_quota.units
+    and every each in offers { each.price <= safe_price }
+}
+
+pub spec fn Book.has_safe_amounts(self) -> Bool {
+  @total_grams() <= safe_catch.units and are_safe_holdings(@holdings) and are_safe_offers(@offers)
+}
+
 pub fn Book.check_conversions(self) {
   claim succeeds == has_single_rates(@conversions)
 
@@ -95,6 +121,8 @@ pub fn Book.weigh(self, landing: Landing) -> Catch {
   }
 
   claim (fails Problem) == not @can_weigh(landing)
+  claim if @can_weigh(landing) and @live_grams(landing) <= safe_catch.units { succeeds }
+  claim if succeeds { result.kg.units == @live_grams(landing) }
   claim if landing.form == :whole { succeeds and result.kg == landing.kg }
   claim if succeeds and landing.form == :gutted {
     @factors.get(landing.stock.species) is some(factor)
@@ -116,6 +144,8 @@ pub fn Book.weigh(self, landing: Landing) -> Catch {
 // All that has to be covered, in live weight.
 pub fn Book.catches(self) -> List<Catch> {
   claim if every landing in @landings { @can_weigh(landing) } { never fails Problem } else { fails }
+  claim if @is_clear() and @total_grams() <= safe_catch.units { succeeds }
+  claim if succeeds { result.sum(each => each.kg.units) == @total_grams() }
   claim if succeeds { result.size == @landings.size + @uncovered.size }
   claim if succeeds {
     every i in 0..@landings.size { result[i] == @weigh(@landings[i]) }

@@ -1,8 +1,10 @@
 // The balances of one settlement. Only this module can move weight or quota, and its claims say
 // that neither is lost or made, whatever the rest of the program asks for.
-import ./book { Catch, Conversion, Holding, Offer }
+import ./book { Catch, Conversion, Holding, Offer, are_safe_holdings, are_safe_offers }
 import ./stocks { Account, Haul, Lot, Name, Stock }
-import ./units { Kg, Money, Price, Quota, Rate, TooLarge, is_fee_for }
+import ./units {
+  Kg, Money, Price, Quota, Rate, TooLarge, is_fee_for, safe_catch, safe_price, safe_quota,
+}
 
 // `kg` of a boat's catch of `stock`, covered by `quota` of the stock `from`.
 pub data Cover {
@@ -57,6 +59,8 @@ pub type Ledger {
   claim every lot: Lot {
     offer_at(@offered, lot) == lent_from(@loans, lot) + offer_at(@unlent, lot)
   }
+  claim @loans.sum(loan => loan.cover.quota.units) + total_offered(@unlent)
+    == total_offered(@offered)
   claim every cover in @own { is_lawful(cover, @conversions) }
   claim every loan in @loans { is_lawful(loan.cover, @conversions) }
   claim every loan in @loans { is_fee_for(loan.fee, loan.cover.quota, loan.price) }
@@ -118,12 +122,35 @@ pub spec fn lent_from(loans: [Loan], lot: Lot) -> Int {
   loans.sum(loan => if loan.lot() == lot { loan.cover.quota.units } else { 0 })
 }
 
+pub spec fn total_caught(weights: Map<Haul, Kg>) -> Int {
+  weights.entry_list().sum(entry => entry.value.units)
+}
+
+pub spec fn total_offered(balances: Map<Lot, Quota>) -> Int {
+  balances.entry_list().sum(entry => entry.value.units)
+}
+
+// No sum of these weights, and no fee, is too large.
+pub spec fn Ledger.has_safe_amounts(self) -> Bool {
+  total_caught(@caught) <= safe_catch.units
+    and total_offered(@offered) <= safe_quota.units
+    and every lot: Lot {
+      if offer_at(@offered, lot) > 0 { lot.price <= safe_price }
+    }
+}
+
 pub fn Ledger.new(
   catches: [Catch],
   holdings: [Holding],
   offers: [Offer],
   conversions: [Conversion],
 ) -> Ledger {
+  claim if catches.sum(each => each.kg.units) <= safe_catch.units
+      and are_safe_holdings(holdings)
+      and are_safe_offers(offers) {
+    succeeds and result.has_safe_amounts()
+  }
+
   claim if succeeds {
     every lot: Lot { offer_at(result.offered, lot) == offer_in(offers, lot) }
   }
@@ -147,6 +174,8 @@ pub fn Ledger.new(
 }
 
 fn total_catches(catches: [Catch]) -> Map<Haul, Kg> {
+  claim if catches.sum(each => each.kg.units) <= safe_catch.units { succeeds }
+  claim if succeeds { total_caught(result) == catches.sum(each => each.kg.units) }
   claim if succeeds {
     every haul: Haul { grams_at(result, haul) == grams_in(catches, haul) }
   }
@@ -163,6 +192,7 @@ fn total_catches(catches: [Catch]) -> Map<Haul, Kg> {
 }
 
 fn total_holdings(holdings: [Holding]) -> Map<Account, Quota> {
+  claim if are_safe_holdings(holdings) { succeeds }
   claim if succeeds {
     every account: Account { quota_at(result, account) == quota_in(holdings, account) }
   }
@@ -181,6 +211,8 @@ fn total_holdings(holdings: [Holding]) -> Map<Account, Quota> {
 }
 
 fn total_offers(offers: [Offer]) -> Map<Lot, Quota> {
+  claim if offers.sum(each => each.kg.units) <= safe_quota.units { succeeds }
+  claim if succeeds { total_offered(result) == offers.sum(each => each.kg.units) }
   claim if succeeds {
     every lot: Lot { offer_at(result, lot) == offer_in(offers, lot) }
   }
@@ -301,6 +333,7 @@ pub fn Ledger.lendable(self, lot: Lot, rate: Rate) -> Kg {
 pub fn Ledger.lend(edit self, lot: Lot, haul: Haul, rate: Rate, kg: Kg) {
   proved require allows(@conversions, Conversion { from: lot.stock, to: haul.stock, rate })
   proved require 0 < kg <= @shortfall(haul), kg <= @lendable(lot, rate)
+  claim if (old self).has_safe_amounts() { succeeds }
   claim @only_lent_since(old self, haul.accidental)
   claim if succeeds {
     every other: Haul {

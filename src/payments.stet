@@ -7,6 +7,7 @@ pub data Payment { boat: Name, amount: Money }
 
 // What each lender earns, in order of name.
 pub fn earnings(loans: [Loan]) -> List<Payment> {
+  claim if loans.sum(loan => loan.fee.units) <= Int.max_value() { succeeds }
   claim if succeeds {
     every boat: Name {
       cents_for(result, boat)
@@ -21,6 +22,7 @@ pub fn earnings(loans: [Loan]) -> List<Payment> {
 
 // What each borrower owes, in order of name.
 pub fn charges(loans: [Loan]) -> List<Payment> {
+  claim if loans.sum(loan => loan.fee.units) <= Int.max_value() { succeeds }
   claim if succeeds {
     every boat: Name {
       cents_for(result, boat)
@@ -40,6 +42,7 @@ pub spec fn cents_for(payments: [Payment], boat: Name) -> Int {
 }
 
 fn by_boat(payments: [Payment]) -> List<Payment> {
+  claim if cents_in(payments) <= Int.max_value() { succeeds }
   claim if succeeds {
     every boat: Name { cents_for(result, boat) == cents_for(payments, boat) }
   }

@@ -3,6 +3,7 @@ import ./book { Conversion }
 import ./ledger { Ledger, allows, grams_at }
 import ./shares { Handicap, Want, share_out }
 import ./stocks { Haul, Lot, Name }
+import ./totals
 import ./units { Kg, Rate }
 
 // The haul is covered, or the lot has too little left to cover another gram of it.
@@ -23,6 +24,7 @@ pub spec fn is_used_up(books: Ledger, route: Conversion, accidental: Bool) -> Bo
 // Accidental catch has the whole pool to itself first, conversions included.
 pub fn lend_out(edit books: Ledger, times_borrowed: Map<Name, Handicap>) {
   proved require books.loans.is_empty()
+  claim if (old books).has_safe_amounts() { succeeds }
   claim if succeeds {
     every loan in books.loans { loan.cover.quota.units <= (old books).available(loan.lot()) }
   }
@@ -59,6 +61,7 @@ pub fn lend_out(edit books: Ledger, times_borrowed: Map<Name, Handicap>) {
 }
 
 fn serve(edit books: Ledger, accidental: Bool, times_borrowed: Map<Name, Handicap>) {
+  claim if (old books).has_safe_amounts() { succeeds }
   claim if succeeds { books.only_lent_since(old books, accidental) }
   claim if succeeds {
     every route: Conversion {
@@ -82,6 +85,7 @@ fn serve_by(
   times_borrowed: Map<Name, Handicap>,
 ) {
   proved require allows(books.conversions, route)
+  claim if (old books).has_safe_amounts() { succeeds }
   claim if succeeds { books.only_lent_since(old books, accidental) }
   claim if succeeds { is_used_up(books, route, accidental) }
 
@@ -131,6 +135,7 @@ fn lend_round(
   times_borrowed: Map<Name, Handicap>,
 ) {
   proved require can_pair(books, lots, hauls, route, accidental)
+  claim if (old books).has_safe_amounts() { succeeds }
   claim if succeeds { books.only_lent_since(old books, accidental) }
   claim if succeeds {
     every lot in lots {
@@ -143,6 +148,11 @@ fn lend_round(
     Want { kg: books.shortfall(haul), handicap: times_borrowed.get(haul.boat) else 0 }
   })
 
+  prove supply.sum(want => want.kg.units)
+    == lots.sum(lot => books.available(lot) / route.rate.units)
+  prove demand.sum(want => want.kg.units) == hauls.sum(haul => grams_at(books.uncovered, haul))
+  proof totals.supply_is_within_offers(books, lots, route.rate)
+  proof totals.demand_is_within_catch(books, hauls)
   total: Kg = min(shares.total_wanted(supply), shares.total_wanted(demand))
   pair_off(
     edit books,
@@ -190,6 +200,7 @@ fn pair_off(
     portions[i].units <= grams_at(books.uncovered, hauls[i])
   }
 
+  claim if (old books).has_safe_amounts() { succeeds }
   claim if succeeds { books.only_lent_since(old books, accidental) }
   claim if succeeds {
     every i in 0..lots.size {

@@ -8,6 +8,7 @@ import ./ledger {
 import ./payments { Payment, cents_in }
 import ./pool
 import ./stocks { Account, Haul, Lot, Stock }
+import ./totals
 import ./units { Kg, Quota, Rate, is_fee_for }
 
 pub data Settlement {
@@ -28,6 +29,9 @@ pub fn settle(book: Book) -> Settlement {
 
   // A book that's unclear is refused, and no other is said to be.
   claim if book.is_clear() { never fails Problem } else { fails }
+
+  // A clear book is accepted, unless its amounts are far beyond any harbor's.
+  claim if book.is_clear() and book.has_safe_amounts() { succeeds }
 
   // Every gram is either covered once or reported as uncovered.
   claim if succeeds {
@@ -132,6 +136,11 @@ pub fn settle(book: Book) -> Settlement {
   var books = Ledger.new(book.catches(), book.holdings, book.offers, book.conversions)
   books.cover_own_catches()
   pool.lend_out(edit books, book.times_borrowed)
+  prove if books.has_safe_amounts() {
+    books.loans.sum(loan => loan.fee.units) <= Int.max_value()
+  } by {
+    totals.fees_fit(books)
+  }
 
   Settlement {
     own: books.own,

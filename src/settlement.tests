@@ -1,5 +1,7 @@
 import ./book { Problem }
-import ./fixtures { cod, converts, holds, lands, lands_by_accident, ling, southern_cod, uncovered }
+import ./fixtures {
+  cod, converts, holds, lands, lands_by_accident, ling, offers, southern_cod, uncovered,
+}
 import ./units { TooLarge }
 
 test "an empty book settles to nothing" {
@@ -91,4 +93,17 @@ test "a pair of stocks can't have two rates" {
   expect settle(Book {
     conversions: [converts(ling, cod, 2), converts(ling, cod, 3)],
   }) fails Problem.two_rules(ling, cod)
+}
+
+test "a book at every safe limit is accepted" {
+  half = Kg.units(units.safe_catch.units / 2)
+  settled = settle(Book {
+    holdings: [holds("Pia", cod, units.safe_quota)],
+    offers: [offers("Pia", cod, units.safe_quota, units.safe_price)],
+    landings: [lands("Ada", cod, half), lands("Bea", ling, half)],
+    conversions: [converts(cod, ling, 1)],
+  })
+
+  expect settled.uncovered.is_empty()
+  expect settled.earnings == [Payment { boat: "Pia", amount: 10_000_000_000_000_000 }]
 }

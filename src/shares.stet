@@ -7,6 +7,7 @@ pub data Want { kg: Kg, handicap: Handicap = 0 }
 pub type Handicap = Int where it >= 0, "can't be negative"
 
 pub fn total_wanted(wants: [Want]) -> Kg {
+  claim succeeds == (wants.sum(want => want.kg.units) <= Int.max_value())
   claim if succeeds { result.units == wants.sum(want => i128(want.kg.units)) }
 
   Kg.units(Int.of(wants.sum(want => i128(want.kg.units))) else fail TooLarge {})

@@ -24,8 +24,15 @@ TooLarge is Shown {
   fn text(self) -> Text { "the amounts are too large to add up" }
 }
 
+// Nothing up to these amounts is too large. They only say what's proved, and more isn't refused for
+// passing them. The weights are ten million tonnes, several times what any harbor lands in a year.
+pub const safe_catch: Kg = 10_000_000_000
+pub const safe_quota: Quota = 10_000_000_000
+pub const safe_price: Price = 1_000_000
+
 // Rounds up to the gram, so that no fish goes uncounted.
 pub fn live_weight(gutted: Kg, factor: Factor) -> Kg {
+  claim if gutted.units * factor.units <= safe_catch.units * 10_000 { succeeds }
   claim if succeeds {
     0 <= result.units * 10_000 - gutted.units * factor.units < 10_000
   }
@@ -41,6 +48,7 @@ pub fn Kg.costs(self, rate: Rate) -> Quota { Quota.units(@units * rate.units) }
 
 // Rounds to the nearest cent, and a tie to the even one.
 pub fn fee(quota: Quota, price: Price) -> Money {
+  claim if quota <= safe_quota and price <= safe_price { succeeds }
   claim if succeeds { is_fee_for(result, quota, price) }
 
   Money.units(quota.units.mul_div(price.units, 100_000_000, :half_even) else fail TooLarge {})
