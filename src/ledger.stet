@@ -1,6 +1,8 @@
 // The balances of one settlement. Only this module can move weight or quota, and its claims say
 // that neither is lost or made, whatever the rest of the program asks for.
-import ./book { Catch, Conversion, Holding, Offer, are_safe_holdings, are_safe_offers }
+import ./book {
+  Catch, Conversion, Holding, Offer, are_safe_holdings, are_safe_offers, has_single_rates,
+}
 import ./stocks { Account, Haul, Lot, Name, Stock }
 import ./units {
   Kg, Money, Price, Quota, Rate, TooLarge, is_fee_for, safe_catch, safe_price, safe_quota,
@@ -61,6 +63,7 @@ pub type Ledger {
   }
   claim @loans.sum(loan => loan.cover.quota.units) + total_offered(@unlent)
     == total_offered(@offered)
+  claim has_single_rates(@conversions)
   claim every cover in @own { is_lawful(cover, @conversions) }
   claim every loan in @loans { is_lawful(loan.cover, @conversions) }
   claim every loan in @loans { is_fee_for(loan.fee, loan.cover.quota, loan.price) }
@@ -68,6 +71,11 @@ pub type Ledger {
 // A stock covers itself kilogram for kilogram. Anything else takes a rule.
 pub spec fn allows(conversions: [Conversion], route: Conversion) -> Bool {
   (route.from == route.to and route.rate == 1) or conversions.has(route)
+}
+
+// A stock's own quota is tried first, and then the rules in their listed order.
+pub spec fn turn(conversions: [Conversion], route: Conversion) -> Int {
+  if conversions.find(route) is some(at) { at + 1 } else { 0 }
 }
 
 pub spec fn is_lawful(cover: Cover, conversions: [Conversion]) -> Bool {
@@ -145,6 +153,7 @@ pub fn Ledger.new(
   offers: [Offer],
   conversions: [Conversion],
 ) -> Ledger {
+  proved require has_single_rates(conversions)
   claim if catches.sum(each => each.kg.units) <= safe_catch.units
       and are_safe_holdings(holdings)
       and are_safe_offers(offers) {
@@ -236,6 +245,14 @@ pub fn Ledger.routes(self) -> List<Conversion> {
   claim every route in @conversions { result.has(route) }
   claim every haul, _ in @caught {
     result.has(Conversion { from: haul.stock, to: haul.stock, rate: 1 })
+  }
+
+  claim every j in 0..result.size {
+    every i in 0..j {
+      if result[i].to == result[j].to {
+        turn(@conversions, result[i]) < turn(@conversions, result[j])
+      }
+    }
   }
 
   stocks = Set.of(@caught.keys().map(haul => haul.stock)).keys().sorted()

@@ -1,6 +1,7 @@
 // Decides who lends to whom, once every boat's own quota has done what it can.
 import ./book { Conversion }
-import ./ledger { Ledger, allows, grams_at }
+import ./ledger { Ledger, allows, grams_at, turn }
+import ./rounds { Round, is_better_offer, round_of }
 import ./shares { Handicap, Want, share_out }
 import ./stocks { Haul, Lot, Name }
 import ./totals
@@ -19,6 +20,21 @@ pub spec fn is_used_up(books: Ledger, route: Conversion, accidental: Bool) -> Bo
       }
     }
   }
+}
+
+// No lot of an earlier round could cover a gram of this round's catch.
+spec fn is_next(books: Ledger, round: Round) -> Bool {
+  every earlier: Round {
+    every lot: Lot {
+      if earlier.is_before(round, books.conversions) and earlier.draws_on(lot) {
+        books.available(lot) < earlier.route.rate.units
+      }
+    }
+  }
+}
+
+pub spec fn is_in_order(books: Ledger) -> Bool {
+  every loan in books.loans { is_next(books, round_of(loan)) }
 }
 
 // Accidental catch has the whole pool to itself first, conversions included.
@@ -56,11 +72,31 @@ pub fn lend_out(edit books: Ledger, times_borrowed: Map<Name, Handicap>) {
     }
   }
 
+  claim if succeeds {
+    every loan in books.loans {
+      every lot: Lot {
+        not is_better_offer(lot, books.available(lot), loan, books.conversions)
+      }
+    }
+  }
+
+  claim if succeeds {
+    every loan in books.loans {
+      every other in books.loans {
+        if loan.cover.accidental and not other.cover.accidental {
+          not is_better_offer(other.lot(), other.cover.quota.units, loan, books.conversions)
+        }
+      }
+    }
+  }
+
   serve(edit books, accidental: true, times_borrowed)
   serve(edit books, accidental: false, times_borrowed)
 }
 
 fn serve(edit books: Ledger, accidental: Bool, times_borrowed: Map<Name, Handicap>) {
+  proved require is_in_order(books)
+  claim if succeeds { is_in_order(books) }
   claim if (old books).has_safe_amounts() { succeeds }
   claim if succeeds { books.only_lent_since(old books, accidental) }
   claim if succeeds {
@@ -72,6 +108,7 @@ fn serve(edit books: Ledger, accidental: Bool, times_borrowed: Map<Name, Handica
   routes = books.routes()
   for done, route in routes {
     invariant every earlier in routes[..done] { is_used_up(books, earlier, accidental) }
+    invariant is_in_order(books)
 
     serve_by(edit books, route, accidental, times_borrowed)
   }
@@ -84,7 +121,16 @@ fn serve_by(
   accidental: Bool,
   times_borrowed: Map<Name, Handicap>,
 ) {
-  proved require allows(books.conversions, route)
+  proved require allows(books.conversions, route), is_in_order(books)
+  proved require every earlier: Conversion {
+    if allows(books.conversions, earlier)
+        and earlier.to == route.to
+        and turn(books.conversions, earlier) < turn(books.conversions, route) {
+      is_used_up(books, earlier, accidental)
+    }
+  }
+
+  claim if succeeds { is_in_order(books) }
   claim if (old books).has_safe_amounts() { succeeds }
   claim if succeeds { books.only_lent_since(old books, accidental) }
   claim if succeeds { is_used_up(books, route, accidental) }
@@ -94,7 +140,7 @@ fn serve_by(
   lots = books.unlent.filter_map((lot, _) => if lot.stock == route.from { lot } else { none })
   prove lots.all_distinct(lot => lot)
   by_price = lots.group_by(lot => lot.price)
-  prices = by_price.keys()
+  prices = by_price.keys().sorted()
   prove every lot in lots { prices.has(lot.price) }
   prove every lot: Lot {
     if lot.stock == route.from and books.available(lot) > 0 { lots.has(lot) }
@@ -110,6 +156,7 @@ fn serve_by(
 
   for done, price in prices {
     invariant books.only_lent_since(old books, accidental)
+    invariant is_in_order(books)
     invariant every lot in lots {
       if prices[..done].has(lot.price) {
         every haul in hauls { cant_help(books, lot, haul, route.rate) }
@@ -121,60 +168,57 @@ fn serve_by(
     prove same_price == lots.filter(lot => lot.price == price)
     prove same_price.all_distinct(lot => lot)
     prove every lot in same_price { lot.stock == route.from and lot.price == price }
-    lend_round(edit books, same_price, hauls, route, accidental, times_borrowed)
+    round = Round { route, accidental, price }
+    prove every lot in lots {
+      if lot.price < price { prices[..done].has(lot.price) }
+    }
+
+    prove is_next(books, round)
+    lend_round(edit books, round, same_price, hauls, times_borrowed)
   }
+}
+
+// Since `before`, nothing has happened but loans in this round.
+spec fn only_lent_in(books: Ledger, before: Ledger, round: Round) -> Bool {
+  books.only_lent_since(before, round.accidental)
+    and every loan in books.loans { before.loans.has(loan) or round_of(loan) == round }
 }
 
 // Lends until the lots are empty or the hauls are covered. Whichever side has more is rationed.
 fn lend_round(
   edit books: Ledger,
+  round: Round,
   lots: [Lot],
   hauls: [Haul],
-  route: Conversion,
-  accidental: Bool,
   times_borrowed: Map<Name, Handicap>,
 ) {
-  proved require can_pair(books, lots, hauls, route, accidental)
+  proved require can_pair(books, round, lots, hauls)
   claim if (old books).has_safe_amounts() { succeeds }
-  claim if succeeds { books.only_lent_since(old books, accidental) }
+  claim if succeeds { only_lent_in(books, old books, round) }
   claim if succeeds {
     every lot in lots {
-      every haul in hauls { cant_help(books, lot, haul, route.rate) }
+      every haul in hauls { cant_help(books, lot, haul, round.route.rate) }
     }
   }
 
-  supply = lots.map(lot => Want { kg: books.lendable(lot, route.rate) })
+  supply = lots.map(lot => Want { kg: books.lendable(lot, round.route.rate) })
   demand = hauls.map(haul => {
     Want { kg: books.shortfall(haul), handicap: times_borrowed.get(haul.boat) else 0 }
   })
 
   prove supply.sum(want => want.kg.units)
-    == lots.sum(lot => books.available(lot) / route.rate.units)
+    == lots.sum(lot => books.available(lot) / round.route.rate.units)
   prove demand.sum(want => want.kg.units) == hauls.sum(haul => grams_at(books.uncovered, haul))
-  proof totals.supply_is_within_offers(books, lots, route.rate)
+  proof totals.supply_is_within_offers(books, lots, round.route.rate)
   proof totals.demand_is_within_catch(books, hauls)
   total: Kg = min(shares.total_wanted(supply), shares.total_wanted(demand))
-  pair_off(
-    edit books,
-    lots,
-    share_out(total, supply),
-    hauls,
-    share_out(total, demand),
-    route,
-    accidental,
-  )
+  pair_off(edit books, round, lots, share_out(total, supply), hauls, share_out(total, demand))
 }
 
-spec fn can_pair(
-  books: Ledger,
-  lots: [Lot],
-  hauls: [Haul],
-  route: Conversion,
-  accidental: Bool,
-) -> Bool {
-  allows(books.conversions, route)
-    and lots.all(lot => lot.stock == route.from)
-    and hauls.all(haul => haul.stock == route.to and haul.accidental == accidental)
+spec fn can_pair(books: Ledger, round: Round, lots: [Lot], hauls: [Haul]) -> Bool {
+  allows(books.conversions, round.route)
+    and lots.all(lot => round.draws_on(lot))
+    and hauls.all(haul => round.serves(haul))
     and lots.all_distinct(lot => lot.boat)
     and hauls.all_distinct(haul => haul)
 }
@@ -182,18 +226,17 @@ spec fn can_pair(
 // Turns each lot's part and each haul's share into loans.
 fn pair_off(
   edit books: Ledger,
+  round: Round,
   lots: [Lot],
   parts: [Kg],
   hauls: [Haul],
   portions: [Kg],
-  route: Conversion,
-  accidental: Bool,
 ) {
-  proved require can_pair(books, lots, hauls, route, accidental)
+  proved require can_pair(books, round, lots, hauls)
   proved require parts.size == lots.size, portions.size == hauls.size
   proved require parts.sum(kg => kg.units) == portions.sum(kg => kg.units)
   proved require every i in 0..lots.size {
-    parts[i].units * route.rate.units <= books.available(lots[i])
+    parts[i].units * round.route.rate.units <= books.available(lots[i])
   }
 
   proved require every i in 0..hauls.size {
@@ -201,10 +244,11 @@ fn pair_off(
   }
 
   claim if (old books).has_safe_amounts() { succeeds }
-  claim if succeeds { books.only_lent_since(old books, accidental) }
+  claim if succeeds { only_lent_in(books, old books, round) }
   claim if succeeds {
     every i in 0..lots.size {
-      books.available(lots[i]) == (old books).available(lots[i]) - parts[i].units * route.rate.units
+      books.available(lots[i])
+        == (old books).available(lots[i]) - parts[i].units * round.route.rate.units
     }
   }
 
@@ -218,13 +262,14 @@ fn pair_off(
   var to_lend = copy parts, to_borrow = copy portions
   var lender = 0, borrower = 0
   while lender < lots.size and borrower < hauls.size {
-    invariant books.only_lent_since(old books, accidental)
+    invariant only_lent_in(books, old books, round)
     invariant to_lend.sum(kg => kg.units) == to_borrow.sum(kg => kg.units)
     invariant every i in 0..lender { to_lend[i] == 0 }
     invariant every i in 0..borrower { to_borrow[i] == 0 }
     invariant every i in 0..lots.size {
       books.available(lots[i])
-        == (old books).available(lots[i]) - (parts[i].units - to_lend[i].units) * route.rate.units
+        == (old books).available(lots[i])
+          - (parts[i].units - to_lend[i].units) * round.route.rate.units
     }
 
     invariant every i in 0..hauls.size {
@@ -233,7 +278,10 @@ fn pair_off(
     }
 
     kg: Kg = min(to_lend[lender], to_borrow[borrower])
-    if kg > 0 { books.lend(lots[lender], hauls[borrower], route.rate, kg) }
+    if kg > 0 {
+      books.lend(lots[lender], hauls[borrower], round.route.rate, kg)
+    }
+
     to_lend[lender] -= kg
     to_borrow[borrower] -= kg
     if to_lend[lender] == 0 { lender += 1 } else { borrower += 1 }

@@ -98,3 +98,24 @@ test "lenders at one price lend equal amounts" {
 
   expect loans(settled) == ["Pia lends Ada 10 cod/4a at 1", "Una lends Ada 10 cod/4a at 1"]
 }
+
+test "accidental catch gets the cheap quota, even when there's enough for everyone" {
+  settled = settle(Book {
+    holdings: [holds("Pia", cod, 10), holds("Una", cod, 10)],
+    offers: [offers("Pia", cod, 10, 10), offers("Una", cod, 10, 9.5)],
+    landings: [lands("Ada", cod, 10), lands_by_accident("Bea", cod, 10)],
+  })
+
+  expect loans(settled) == ["Una lends Bea 10 cod/4a at 9.5", "Pia lends Ada 10 cod/4a at 10"]
+}
+
+test "a stock's own quota is borrowed before a conversion, even a cheaper one" {
+  settled = settle(Book {
+    holdings: [holds("Pia", cod, 10), holds("Una", ling, 10)],
+    offers: [offers("Pia", cod, 10, 5), offers("Una", ling, 10, 1)],
+    landings: [lands("Ada", cod, 12)],
+    conversions: [converts(ling, cod, 1)],
+  })
+
+  expect loans(settled) == ["Pia lends Ada 10 cod/4a at 5", "Una lends Ada 2 ling/4a at 1"]
+}

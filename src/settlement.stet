@@ -7,6 +7,7 @@ import ./ledger {
 }
 import ./payments { Payment, cents_in }
 import ./pool
+import ./rounds { is_better_offer }
 import ./stocks { Account, Haul, Lot, Stock }
 import ./totals
 import ./units { Kg, Quota, Rate, is_fee_for }
@@ -121,12 +122,27 @@ pub fn settle(book: Book) -> Settlement {
     every lot: Lot {
       every haul: Haul {
         if grams_in(result.uncovered, haul) > 0 {
-          not could_cover(
-            book,
-            lot.stock,
-            min(offer_in(result.open_offers, lot), quota_in(result.remaining, lot.account())),
-            haul,
-          )
+          not could_cover(book, lot.stock, on_offer(result, lot), haul)
+        }
+      }
+    }
+  }
+
+  // Nobody borrows while the same stock is on offer for less, or one that's to be tried first.
+  claim if succeeds {
+    every loan in result.loans {
+      every lot: Lot {
+        not is_better_offer(lot, on_offer(result, lot), loan, book.conversions)
+      }
+    }
+  }
+
+  // Nor does such an offer go to targeted catch, while accidental catch takes the worse one.
+  claim if succeeds {
+    every loan in result.loans {
+      every other in result.loans {
+        if loan.cover.accidental and not other.cover.accidental {
+          not is_better_offer(other.lot(), other.cover.quota.units, loan, book.conversions)
         }
       }
     }
@@ -158,6 +174,11 @@ spec fn could_cover(book: Book, from: Stock, quota: Int, haul: Haul) -> Bool {
   any rate: Rate {
     allows(book.conversions, Conversion { from, to: haul.stock, rate }) and quota >= rate.units
   }
+}
+
+// The quota that's both offered and held, once the settlement is done.
+spec fn on_offer(settlement: Settlement, lot: Lot) -> Int {
+  min(offer_in(settlement.open_offers, lot), quota_in(settlement.remaining, lot.account()))
 }
 
 // What a boat didn't spend on its own catch.

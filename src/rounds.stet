@@ -1,0 +1,43 @@
+// The pool lends in rounds. This says what order they come in, without looking at the pool's code.
+import ./book { Conversion }
+import ./ledger { Loan, allows, turn }
+import ./stocks { Haul, Lot }
+import ./units { Price }
+
+// The lending of one stock's quota, at one price, for one stock's accidental or targeted catch.
+pub data Round { route: Conversion, accidental: Bool, price: Price }
+
+pub spec fn round_of(loan: Loan) -> Round {
+  Round {
+    route: Conversion { from: loan.cover.from, to: loan.cover.stock, rate: loan.cover.rate },
+    accidental: loan.cover.accidental,
+    price: loan.price,
+  }
+}
+
+pub spec fn Round.draws_on(self, lot: Lot) -> Bool {
+  lot.stock == @route.from and lot.price == @price
+}
+
+pub spec fn Round.serves(self, haul: Haul) -> Bool {
+  haul.stock == @route.to and haul.accidental == @accidental
+}
+
+// Both are for the same catch, and this one has the earlier route, or the same at a lower price.
+pub spec fn Round.is_before(self, later: Round, conversions: [Conversion]) -> Bool {
+  allows(conversions, @route)
+    and @route.to == later.route.to
+    and @accidental == later.accidental
+    and (turn(conversions, @route) < turn(conversions, later.route)
+      or (@route == later.route and @price < later.price))
+}
+
+// The lot is cheaper than the loan, or has an earlier route to its catch, and `quota` of it would
+// cover a gram.
+pub spec fn is_better_offer(lot: Lot, quota: Int, loan: Loan, conversions: [Conversion]) -> Bool {
+  any round: Round {
+    round.is_before(round_of(loan), conversions)
+      and round.draws_on(lot)
+      and quota >= round.route.rate.units
+  }
+}
