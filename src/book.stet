@@ -69,6 +69,10 @@ pub spec fn Book.is_clear(self) -> Bool {
   has_single_rates(@conversions) and every landing in @landings { @can_weigh(landing) }
 }
 
+pub spec fn borrowings(times_borrowed: Map<Name, Handicap>, boat: Name) -> Int {
+  if times_borrowed.get(boat) is some(times) { times } else { 0 }
+}
+
 // A landing's live weight, rounded up to the gram.
 pub spec fn Book.live_grams(self, landing: Landing) -> Int {
   if landing.form == :gutted and @factors.get(landing.stock.species) is some(factor) {

@@ -1,8 +1,10 @@
 // Decides who lends to whom, once every boat's own quota has done what it can.
-import ./book { Conversion }
-import ./ledger { Ledger, allows, grams_at, turn }
-import ./rounds { Round, is_better_offer, round_of }
-import ./shares { Handicap, Want, share_out }
+part proofs/pool
+
+import ./book { Conversion, borrowings }
+import ./ledger { Ledger, allows, grams_at, grams_borrowed, turn }
+import ./rounds { Round, is_better_offer, is_favored, round_of }
+import ./shares { Handicap, Want, is_fair, share_out }
 import ./stocks { Haul, Lot, Name }
 import ./totals
 import ./units { Kg, Rate }
@@ -33,8 +35,33 @@ spec fn is_next(books: Ledger, round: Round) -> Bool {
   }
 }
 
-pub spec fn is_in_order(books: Ledger) -> Bool {
+spec fn is_in_order(books: Ledger) -> Bool {
   every loan in books.loans { is_next(books, round_of(loan)) }
+}
+
+// `settle`'s two claims on borrowing history, for the loans made so far.
+pub spec fn is_fairly_shared(books: Ledger, times_borrowed: Map<Name, Handicap>) -> Bool {
+  (every round: Round {
+    every haul: Haul {
+      every other: Haul {
+        if round.left_short(haul, grams_at(books.uncovered, haul), books.loans, books.conversions) {
+          is_fair(
+            round.grams_for(books.loans, haul),
+            borrowings(times_borrowed, haul.boat),
+            round.grams_for(books.loans, other),
+            borrowings(times_borrowed, other.boat),
+          )
+        }
+      }
+    }
+  })
+    and every haul: Haul {
+      every other: Haul {
+        if grams_at(books.uncovered, haul) > 0 and is_favored(times_borrowed, haul, other) {
+          grams_borrowed(books.loans, other) <= grams_borrowed(books.loans, haul)
+        }
+      }
+    }
 }
 
 // Accidental catch has the whole pool to itself first, conversions included.
@@ -90,13 +117,19 @@ pub fn lend_out(edit books: Ledger, times_borrowed: Map<Name, Handicap>) {
     }
   }
 
+  claim if succeeds { is_fairly_shared(books, times_borrowed) }
+
   serve(edit books, accidental: true, times_borrowed)
   serve(edit books, accidental: false, times_borrowed)
 }
 
 fn serve(edit books: Ledger, accidental: Bool, times_borrowed: Map<Name, Handicap>) {
-  proved require is_in_order(books)
-  claim if succeeds { is_in_order(books) }
+  proved require is_in_order(books), is_fairly_shared(books, times_borrowed)
+  proved require every loan in books.loans { loan.cover.accidental != accidental }
+  claim if succeeds {
+    is_in_order(books) and is_fairly_shared(books, times_borrowed)
+  }
+
   claim if (old books).has_safe_amounts() { succeeds }
   claim if succeeds { books.only_lent_since(old books, accidental) }
   claim if succeeds {
@@ -108,7 +141,10 @@ fn serve(edit books: Ledger, accidental: Bool, times_borrowed: Map<Name, Handica
   routes = books.routes()
   for done, route in routes {
     invariant every earlier in routes[..done] { is_used_up(books, earlier, accidental) }
-    invariant is_in_order(books)
+    invariant is_in_order(books), is_fairly_shared(books, times_borrowed)
+    invariant every loan in books.loans {
+      if loan.cover.accidental == accidental { routes[..done].has(round_of(loan).route) }
+    }
 
     serve_by(edit books, route, accidental, times_borrowed)
   }
@@ -121,7 +157,15 @@ fn serve_by(
   accidental: Bool,
   times_borrowed: Map<Name, Handicap>,
 ) {
-  proved require allows(books.conversions, route), is_in_order(books)
+  proved require allows(books.conversions, route),
+    is_in_order(books),
+    is_fairly_shared(books, times_borrowed)
+  proved require every loan in books.loans {
+    if loan.cover.stock == route.to and loan.cover.accidental == accidental {
+      turn(books.conversions, round_of(loan).route) < turn(books.conversions, route)
+    }
+  }
+
   proved require every earlier: Conversion {
     if allows(books.conversions, earlier)
         and earlier.to == route.to
@@ -130,7 +174,14 @@ fn serve_by(
     }
   }
 
-  claim if succeeds { is_in_order(books) }
+  claim if succeeds {
+    is_in_order(books) and is_fairly_shared(books, times_borrowed)
+  }
+
+  claim if succeeds {
+    every loan in books.loans { (old books).loans.has(loan) or round_of(loan).route == route }
+  }
+
   claim if (old books).has_safe_amounts() { succeeds }
   claim if succeeds { books.only_lent_since(old books, accidental) }
   claim if succeeds { is_used_up(books, route, accidental) }
@@ -156,7 +207,12 @@ fn serve_by(
 
   for done, price in prices {
     invariant books.only_lent_since(old books, accidental)
-    invariant is_in_order(books)
+    invariant is_in_order(books), is_fairly_shared(books, times_borrowed)
+    invariant every loan in books.loans {
+      (old books).loans.has(loan)
+        or (round_of(loan).route == route and prices[..done].has(loan.price))
+    }
+
     invariant every lot in lots {
       if prices[..done].has(lot.price) {
         every haul in hauls { cant_help(books, lot, haul, route.rate) }
@@ -174,14 +230,11 @@ fn serve_by(
     }
 
     prove is_next(books, round)
+    prove every earlier in prices[..done] { earlier < price }
+    spec before = books
     lend_round(edit books, round, same_price, hauls, times_borrowed)
+    proof stays_fair(before, books, round, times_borrowed)
   }
-}
-
-// Since `before`, nothing has happened but loans in this round.
-spec fn only_lent_in(books: Ledger, before: Ledger, round: Round) -> Bool {
-  books.only_lent_since(before, round.accidental)
-    and every loan in books.loans { before.loans.has(loan) or round_of(loan) == round }
 }
 
 // Lends until the lots are empty or the hauls are covered. Whichever side has more is rationed.
@@ -193,6 +246,11 @@ fn lend_round(
   times_borrowed: Map<Name, Handicap>,
 ) {
   proved require can_pair(books, round, lots, hauls)
+  proved require every haul: Haul {
+    if round.serves(haul) and grams_at(books.uncovered, haul) > 0 { hauls.has(haul) }
+  }
+
+  claim if succeeds { is_fair_round(books, old books, round, times_borrowed) }
   claim if (old books).has_safe_amounts() { succeeds }
   claim if succeeds { only_lent_in(books, old books, round) }
   claim if succeeds {

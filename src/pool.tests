@@ -119,3 +119,30 @@ test "a stock's own quota is borrowed before a conversion, even a cheaper one" {
 
   expect loans(settled) == ["Pia lends Ada 10 cod/4a at 5", "Una lends Ada 2 ling/4a at 1"]
 }
+
+test "history divides the cheap quota, even when there's enough for everyone" {
+  settled = settle(Book {
+    holdings: [holds("Pia", cod, 90)],
+    offers: [offers("Pia", cod, 30, 1), offers("Pia", cod, 60, 2)],
+    landings: [lands("Ada", cod, 40), lands("Bea", cod, 40)],
+    times_borrowed: Map.of_pairs([("Ada", 1)]),
+  })
+
+  expect loans(settled) == [
+    "Pia lends Ada 10 cod/4a at 1",
+    "Pia lends Bea 20 cod/4a at 1",
+    "Pia lends Ada 30 cod/4a at 2",
+    "Pia lends Bea 20 cod/4a at 2",
+  ]
+}
+
+test "history isn't compared across stocks, so the earlier route takes the quota" {
+  settled = settle(Book {
+    ..scarce_cod(),
+    landings: [lands("Ada", cod, 100), lands("Bea", ling, 100)],
+    conversions: [converts(cod, ling, 1)],
+    times_borrowed: Map.of_pairs([("Ada", 40)]),
+  })
+
+  expect loans(settled) == ["Pia lends Ada 90 cod/4a at 2"]
+}

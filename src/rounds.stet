@@ -1,7 +1,8 @@
-// The pool lends in rounds. This says what order they come in, without looking at the pool's code.
-import ./book { Conversion }
+// The pool lends in rounds. This says what order they come in, and what each haul got in them.
+import ./book { Conversion, borrowings }
 import ./ledger { Loan, allows, turn }
-import ./stocks { Haul, Lot }
+import ./shares { Handicap }
+import ./stocks { Haul, Lot, Name }
 import ./units { Price }
 
 // The lending of one stock's quota, at one price, for one stock's accidental or targeted catch.
@@ -40,4 +41,34 @@ pub spec fn is_better_offer(lot: Lot, quota: Int, loan: Loan, conversions: [Conv
       and round.draws_on(lot)
       and quota >= round.route.rate.units
   }
+}
+
+pub spec fn Round.grams_for(self, loans: [Loan], haul: Haul) -> Int {
+  loans.sum(loan => if round_of(loan) == self and loan.cover.haul() == haul {
+    loan.cover.kg.units
+  } else {
+    0
+  })
+}
+
+// The haul still needed quota after this round: it's partly uncovered, or it borrowed in a later
+// one.
+pub spec fn Round.left_short(
+  self,
+  haul: Haul,
+  uncovered_grams: Int,
+  loans: [Loan],
+  conversions: [Conversion],
+) -> Bool {
+  @serves(haul)
+    and (uncovered_grams > 0 or any loan in loans {
+      loan.cover.haul() == haul and @is_before(round_of(loan), conversions)
+    })
+}
+
+// The two hauls compete in the same rounds, and the first one's boat has borrowed less often.
+pub spec fn is_favored(times_borrowed: Map<Name, Handicap>, haul: Haul, other: Haul) -> Bool {
+  haul.stock == other.stock
+    and haul.accidental == other.accidental
+    and borrowings(times_borrowed, haul.boat) < borrowings(times_borrowed, other.boat)
 }

@@ -1,13 +1,14 @@
 // The library's entry point: `settle` turns a book into a settlement. It does no input or output.
 import json { Json }
-import ./book { Book, Catch, Conversion, Holding, Offer, Problem }
+import ./book { Book, Catch, Conversion, Holding, Offer, Problem, borrowings }
 import ./ledger {
   Cover, Ledger, Loan, allows, grams_borrowed, grams_covered, grams_in, is_lawful, lent_from,
   offer_in, quota_in, quota_lent, quota_used,
 }
 import ./payments { Payment, cents_in }
 import ./pool
-import ./rounds { is_better_offer }
+import ./rounds { Round, is_better_offer, is_favored }
+import ./shares { is_fair }
 import ./stocks { Account, Haul, Lot, Stock }
 import ./totals
 import ./units { Kg, Quota, Rate, is_fee_for }
@@ -143,6 +144,42 @@ pub fn settle(book: Book) -> Settlement {
       every other in result.loans {
         if loan.cover.accidental and not other.cover.accidental {
           not is_better_offer(other.lot(), other.cover.quota.units, loan, book.conversions)
+        }
+      }
+    }
+  }
+
+  // A boat that a round leaves short got its full part of it: 1/(n + 1) of a share, after n
+  // borrowings.
+  claim if succeeds {
+    every round: Round {
+      every haul: Haul {
+        every other: Haul {
+          if round.left_short(
+            haul,
+            grams_in(result.uncovered, haul),
+            result.loans,
+            book.conversions,
+          ) {
+            is_fair(
+              round.grams_for(result.loans, haul),
+              borrowings(book.times_borrowed, haul.boat),
+              round.grams_for(result.loans, other),
+              borrowings(book.times_borrowed, other.boat),
+            )
+          }
+        }
+      }
+    }
+  }
+
+  // However many rounds there are, no boat is left uncovered while a more frequent borrower gets
+  // more.
+  claim if succeeds {
+    every haul: Haul {
+      every other: Haul {
+        if grams_in(result.uncovered, haul) > 0 and is_favored(book.times_borrowed, haul, other) {
+          grams_borrowed(result.loans, other) <= grams_borrowed(result.loans, haul)
         }
       }
     }

@@ -13,6 +13,13 @@ pub fn total_wanted(wants: [Want]) -> Kg {
   Kg.units(Int.of(wants.sum(want => i128(want.kg.units))) else fail TooLarge {})
 }
 
+// Whoever is left short with `grams` is within a gram of being as well off as the other, after
+// handicaps. That odd gram never puts a larger handicap ahead.
+pub spec fn is_fair(grams: Int, handicap: Int, other_grams: Int, other_handicap: Int) -> Bool {
+  other_grams * (other_handicap + 1) <= (grams + 1) * (handicap + 1)
+    and if handicap < other_handicap { other_grams <= grams }
+}
+
 // Everyone's share rises together, each at its own pace, and stops once it meets that want. So
 // wanting more never wins a larger part of what's scarce. Odd grams go to the earlier wants.
 pub fn share_out(total: Kg, wants: [Want]) -> List<Kg> {
@@ -23,11 +30,10 @@ pub fn share_out(total: Kg, wants: [Want]) -> List<Kg> {
     every i in 0..wants.size { result[i] == wants[i].kg }
   }
 
-  // Whoever is left short is within a gram of being as well off as anyone, after handicaps.
   claim every i in 0..wants.size {
     every j in 0..wants.size {
       if result[i] < wants[i].kg {
-        result[j].units * (wants[j].handicap + 1) <= (result[i].units + 1) * (wants[i].handicap + 1)
+        is_fair(result[i].units, wants[i].handicap, result[j].units, wants[j].handicap)
       }
     }
   }
