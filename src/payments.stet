@@ -32,6 +32,11 @@ pub fn charges(loans: [Loan]) -> List<Payment> {
 
   claim if succeeds { cents_in(result) == loans.sum(loan => loan.fee.units) }
 
+  // Each borrower has one row, even if it owes nothing. `next_book` counts these rows.
+  claim if succeeds {
+    every boat: Name { rows_for(result, boat) == times_in(loans, boat) }
+  }
+
   by_boat(loans.map(loan => Payment { boat: loan.cover.boat, amount: loan.fee }))
 }
 
@@ -41,6 +46,15 @@ pub spec fn cents_for(payments: [Payment], boat: Name) -> Int {
   payments.sum(each => if each.boat == boat { each.amount.units } else { 0 })
 }
 
+pub spec fn rows_for(payments: [Payment], boat: Name) -> Int {
+  payments.count(each => each.boat == boat)
+}
+
+// A settlement counts as one borrowing, however many loans the boat took.
+pub spec fn times_in(loans: [Loan], boat: Name) -> Int {
+  if loans.any(loan => loan.cover.boat == boat) { 1 } else { 0 }
+}
+
 fn by_boat(payments: [Payment]) -> List<Payment> {
   claim if cents_in(payments) <= Int.max_value() { succeeds }
   claim if succeeds {
@@ -48,11 +62,23 @@ fn by_boat(payments: [Payment]) -> List<Payment> {
   }
 
   claim if succeeds { cents_in(result) == cents_in(payments) }
+  claim if succeeds {
+    every boat: Name { rows_for(result, boat) == min(rows_for(payments, boat), 1) }
+  }
 
   var totals = List<Payment>()
   sorted = payments.sorted_by(each => each.boat[..])
   for at, payment in sorted {
     invariant every boat: Name { cents_for(totals, boat) == cents_for(sorted[..at], boat) }
+    invariant every boat: Name {
+      rows_for(totals, boat) == min(rows_for(sorted[..at], boat), 1)
+    }
+
+    invariant if at > 0 {
+      totals.size > 0 and totals[totals.size - 1].boat == sorted[at - 1].boat
+    } else {
+      totals.is_empty()
+    }
 
     if edit totals.last() is some(total) and total.boat == payment.boat {
       total.amount = total.amount.checked_add(payment.amount) else fail TooLarge {}

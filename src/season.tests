@@ -1,4 +1,4 @@
-import ./fixtures { cod, holds, lands, lands_by_accident, loans, offers, uncovered }
+import ./fixtures { cod, converts, holds, lands, lands_by_accident, ling, loans, offers, uncovered }
 import ./settlement { settle }
 
 fn after(book: Book) -> Book { next_book(book, settle(book)) }
@@ -31,4 +31,23 @@ test "uncovered catch is covered by later quota before that is lent" {
 
   expect loans(settled) == ["Ada lends Bea 5 cod/4a at 1"]
   expect uncovered(settled) == ["Bea 25 cod/4a"]
+}
+
+test "factors, conversions and the history of boats that didn't borrow are kept" {
+  monday = Book {
+    factors: Map.of_pairs([("cod", units.Factor(1.17))]),
+    conversions: [converts(ling, cod, 2)],
+    times_borrowed: Map.of_pairs([("Ada", 3)]),
+  }
+
+  expect after(monday) == monday
+}
+
+test "a history that can't count another borrowing is refused" {
+  expect after(Book {
+    holdings: [holds("Pia", cod, 1)],
+    offers: [offers("Pia", cod, 1, 1)],
+    landings: [lands("Ada", cod, 1)],
+    times_borrowed: Map.of_pairs([("Ada", Int.max_value())]),
+  }) fails TooLarge {}
 }
