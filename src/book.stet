@@ -39,6 +39,10 @@ pub data Catch { boat: Name, stock: Stock, kg: Kg, accidental: Bool = false }
 
 pub fn Catch.haul(self) -> Haul { Haul { boat: @boat, stock: @stock, accidental: @accidental } }
 
+pub spec fn grams_in(catches: [Catch], haul: Haul) -> Int {
+  catches.sum(each => if each.haul() == haul { each.kg.units } else { 0 })
+}
+
 pub type Problem =
   | no_factor(species: Text)
   | converts_to_itself(Stock)
@@ -80,6 +84,16 @@ pub spec fn Book.live_grams(self, landing: Landing) -> Int {
   } else {
     landing.kg.units
   }
+}
+
+// The live weight of this morning's landings of one haul.
+pub spec fn Book.grams_landed(self, haul: Haul) -> Int {
+  @landings.sum(landing => {
+    is_same = landing.boat == haul.boat
+      and landing.stock == haul.stock
+      and landing.accidental == haul.accidental
+    if is_same { @live_grams(landing) } else { 0 }
+  })
 }
 
 pub spec fn Book.total_grams(self) -> Int {
@@ -150,6 +164,12 @@ pub fn Book.catches(self) -> List<Catch> {
   claim if every landing in @landings { @can_weigh(landing) } { never fails Problem } else { fails }
   claim if @is_clear() and @total_grams() <= safe_catch.units { succeeds }
   claim if succeeds { result.sum(each => each.kg.units) == @total_grams() }
+  claim if succeeds {
+    every haul: Haul {
+      grams_in(result, haul) == @grams_landed(haul) + grams_in(@uncovered, haul)
+    }
+  }
+
   claim if succeeds { result.size == @landings.size + @uncovered.size }
   claim if succeeds {
     every i in 0..@landings.size { result[i] == @weigh(@landings[i]) }

@@ -1,7 +1,7 @@
 // The balances of one settlement. Only this module can move weight or quota, and its claims say
 // that neither is lost or made, whatever the rest of the program asks for.
 import ./book {
-  Catch, Conversion, Holding, Offer, are_safe_holdings, are_safe_offers, has_single_rates,
+  Catch, Conversion, Holding, Offer, are_safe_holdings, are_safe_offers, grams_in, has_single_rates,
 }
 import ./stocks { Account, Haul, Lot, Name, Stock }
 import ./units {
@@ -94,10 +94,6 @@ pub spec fn quota_at(balances: Map<Account, Quota>, account: Account) -> Int {
 
 pub spec fn offer_at(balances: Map<Lot, Quota>, lot: Lot) -> Int {
   if balances.get(lot) is some(quota) { quota.units } else { 0 }
-}
-
-pub spec fn grams_in(catches: [Catch], haul: Haul) -> Int {
-  catches.sum(each => if each.haul() == haul { each.kg.units } else { 0 })
 }
 
 pub spec fn quota_in(holdings: [Holding], account: Account) -> Int {

@@ -1,8 +1,13 @@
 // Quota is yearly and auctions are daily, so each settlement opens the next morning's book.
-import ./book { Book, borrowings }
+part proofs/season
+
+import ./book { Book, Holding, Offer, borrowings, grams_in }
+import ./ledger {
+  grams_borrowed, grams_covered, lent_from, offer_in, quota_in, quota_lent, quota_used,
+}
 import ./payments { rows_for, times_in }
 import ./settlement { Settlement, settle }
-import ./stocks { Name }
+import ./stocks { Account, Haul, Lot, Name }
 import ./units { TooLarge }
 
 pub spec fn is_settlement_of(book: Book, settled: Settlement) -> Bool {
@@ -59,5 +64,70 @@ pub fn next_book(book: Book, settled: Settlement) -> Book {
     uncovered: settled.uncovered,
     offers: settled.open_offers,
     times_borrowed,
+  }
+}
+
+// One morning of a season, for `season_adds_up`.
+pub spec data Morning {
+  new_holdings: List<Holding>,
+  new_offers: List<Offer>,
+  book: Book,
+  settled: Settlement,
+  next: Book,
+}
+
+// The morning's book is `last` with its new rows added anywhere. Its landings, factors and
+// conversions may be anything. `returns _` rules out a call that ran out of memory.
+pub spec fn Morning.follows(self, last: Book) -> Bool {
+  is_permutation(@book.holdings, last.holdings + @new_holdings)
+    and is_permutation(@book.offers, last.offers + @new_offers)
+    and is_permutation(@book.uncovered, last.uncovered)
+    and @book.times_borrowed == last.times_borrowed
+    and settle(@book) returns _
+    and is_settlement_of(@book, @settled)
+    and next_book(@book, @settled) returns _
+    and next_book(@book, @settled) returns next
+    and identical(next, @next)
+}
+
+pub spec fn book_after(opening: Book, mornings: [Morning]) -> Book {
+  if mornings.last() is some(last) { last.next } else { opening }
+}
+
+// Over any run of mornings, nothing is lost or counted twice on the way from one book to the next.
+pub proof fn season_adds_up(opening: Book, mornings: [Morning]) {
+  require every at in 0..mornings.size { mornings[at].follows(book_after(opening, mornings[..at])) }
+
+  spec closing = book_after(opening, mornings)
+
+  claim every haul: Haul {
+    grams_in(opening.uncovered, haul) + mornings.sum(each => each.book.grams_landed(haul))
+      == mornings.sum(
+        each => grams_covered(each.settled.own, haul) + grams_borrowed(each.settled.loans, haul)
+      ) + grams_in(closing.uncovered, haul)
+  }
+
+  claim every account: Account {
+    quota_in(opening.holdings, account) + mornings.sum(each => quota_in(each.new_holdings, account))
+      == mornings.sum(
+        each => quota_used(each.settled.own, account) + quota_lent(each.settled.loans, account)
+      ) + quota_in(closing.holdings, account)
+  }
+
+  claim every lot: Lot {
+    offer_in(opening.offers, lot) + mornings.sum(each => offer_in(each.new_offers, lot))
+      == mornings.sum(each => lent_from(each.settled.loans, lot)) + offer_in(closing.offers, lot)
+  }
+
+  claim every boat: Name {
+    borrowings(closing.times_borrowed, boat)
+      == borrowings(opening.times_borrowed, boat)
+        + mornings.sum(each => times_in(each.settled.loans, boat))
+  }
+
+  if mornings.last() is some(last) {
+    earlier = mornings[..mornings.size - 1]
+    season_adds_up(opening, earlier)
+    morning_adds_up(book_after(opening, earlier), last)
   }
 }

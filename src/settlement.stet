@@ -1,9 +1,9 @@
 // The library's entry point: `settle` turns a book into a settlement. It does no input or output.
 import json { Json }
-import ./book { Book, Catch, Conversion, Holding, Offer, Problem, borrowings }
+import ./book { Book, Catch, Conversion, Holding, Offer, Problem, borrowings, grams_in }
 import ./ledger {
-  Cover, Ledger, Loan, allows, grams_borrowed, grams_covered, grams_in, is_lawful, lent_from,
-  offer_in, quota_in, quota_lent, quota_used,
+  Cover, Ledger, Loan, allows, grams_borrowed, grams_covered, is_lawful, lent_from, offer_in,
+  quota_in, quota_lent, quota_used,
 }
 import ./payments { Payment, cents_in }
 import ./pool
