@@ -1,6 +1,8 @@
 // Compares `settle` with a model that moves one gram at a time, on small generated harbors.
+import json
 import ./book { Book, Conversion, Holding, Landing, Offer }
 import ./fixtures { cod, ling, southern_cod }
+import ./season { next_book }
 import ./settlement { settle }
 import ./stocks { Name, Stock }
 import ./units { Kg, Price, Quota, Rate }
@@ -46,13 +48,19 @@ data Model {
   offered: Map<(Boat, Fish, Int), Int> = Map(),
   times: Map<Boat, Int> = Map(),
   rules: List<Rule> = [],
+  borrowers: Set<Boat> = Set(),    // this morning's
   totals: Map<Text, Int> = Map(),  // the outcome, by a description of each amount
 }
 
-// Writes the rows into a book and a model alike.
 fn harbor(rows: [Row]) -> (Book, Model) {
   var book = Book {}, model = Model {}
   for species in ["cod", "ling"] { book.factors[species] = 1.25 }
+  add_rows(edit book, edit model, rows)
+  (book, model)
+}
+
+// Writes the rows into a book and a model alike.
+fn add_rows(edit book: Book, edit model: Model, rows: [Row]) {
   for row in rows {
     if row is :holds(boat, fish, grams) | :holds_and_offers(boat, fish, grams, _) {
       book.holdings.push(Holding {
@@ -100,8 +108,6 @@ fn harbor(rows: [Row]) -> (Book, Model) {
       model.times.increment(boat)
     }
   }
-
-  (book, model)
 }
 
 fn note(edit totals: Map<Text, Int>, what: Text, amount: Int) {
@@ -137,20 +143,21 @@ fn Model.lend_at(edit self, price: Int, rule: Rule, accidental: Bool) {
     lender = lenders.min_by(boat => gave[Int(boat)]) else return
     got[Int(borrower)] += 1
     gave[Int(lender)] += 1
+    @borrowers.add(borrower)
     @cover_gram(borrower, lender, rule, accidental, "at {Price(price)}")
     @offered[(lender, rule.from, price)] -= rule.thousandths
     note(edit @totals, "{lender.label} lent {rule.from.stock} at {Price(price)}", rule.thousandths)
   }
 }
 
-fn Model.outcome(take self) -> Map<Text, Int> {
-  var model = self
-  rules = Fish.all.map(fish => Rule { from: fish, to: fish, thousandths: 1000 }) + model.rules
+// Settles one morning, and leaves the model ready for the next.
+fn Model.outcome(edit self) -> Map<Text, Int> {
+  rules = Fish.all.map(fish => Rule { from: fish, to: fish, thousandths: 1000 }) + @rules
   for boat in Boat.all {
     for rule in rules {
       for accidental in [false, true] {
-        while model.is_short(boat, rule, accidental) and model.can_cover(boat, rule) {
-          model.cover_gram(boat, boat, rule, accidental, "own")
+        while @is_short(boat, rule, accidental) and @can_cover(boat, rule) {
+          @cover_gram(boat, boat, rule, accidental, "own")
         }
       }
     }
@@ -158,19 +165,18 @@ fn Model.outcome(take self) -> Map<Text, Int> {
 
   for accidental in [true, false] {
     for rule in rules {
-      for price in 0..=2 { model.lend_at(price, rule, accidental) }
+      for price in 0..=2 { @lend_at(price, rule, accidental) }
     }
   }
 
-  for (boat, fish, accidental), grams in model.short {
-    note(edit model.totals, "{boat.label} {fish.stock} {accidental} uncovered", grams)
+  for (boat, fish, accidental), grams in @short {
+    note(edit @totals, "{boat.label} {fish.stock} {accidental} uncovered", grams)
   }
 
-  for (boat, fish), quota in model.spare {
-    note(edit model.totals, "{boat.label} {fish.stock} left", quota)
-  }
+  for (boat, fish), quota in @spare { note(edit @totals, "{boat.label} {fish.stock} left", quota) }
 
-  model.totals
+  for boat in replace(edit @borrowers, Set()) { @times.increment(boat) }
+  replace(edit @totals, Map())
 }
 
 fn real_outcome(book: Book) -> Map<Text, Int> {
@@ -202,8 +208,25 @@ fn real_outcome(book: Book) -> Map<Text, Int> {
 }
 
 test "a settlement matches the model" (rows: List<Row>, more: [Row; 20]) {
-  (book, model) = harbor(rows + more[..])
+  var (book, model) = harbor(rows + more[..])
   expect real_outcome(book) == model.outcome()
+}
+
+// The book goes through JSON each night, as it does when a harbor uses the command.
+test "a run of mornings matches the model" (mornings: [[Row; 15]; 4]) {
+  var (book, model) = harbor([])
+  for rows in mornings {
+    add_rows(edit book, edit model, rows)
+    expect real_outcome(book) == model.outcome()
+    book = json.decode_strict<Book>(json.pretty(json.encode(next_book(book, settle(book)))))
+    expect Boat.all.all(boat => book.times_borrowed.get(boat.label) == model.times.get(boat))
+  }
+}
+
+test "a morning with nothing new changes nothing" (rows: [Row; 30]) {
+  (book, _) = harbor(rows)
+  next = next_book(book, settle(book))
+  expect next_book(next, settle(next)) == next
 }
 
 test "the order of holdings, landings and offers changes nothing" (rows: [Row; 30]) {
