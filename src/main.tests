@@ -54,7 +54,10 @@ test "unclear rules and oversized totals are refused in plain words" with scenar
 
 test "a stray space can't hide a boat's earlier borrowing" with scenarios {
   with_tool(() => {
-    expect refusal(`{"times_borrowed": {"Ada ": 4}}`).ends_with("or begin or end with a space")
+    // A spreadsheet or a web page often leaves a no-break space.
+    name = each("Ada ", `Ada\u00a0`, `\u3000Ada`, `\u00a0`)
+    expect refusal(`{"times_borrowed": {"` + name + `": 4}}`)
+      .ends_with("or begin or end with a space")
   })
 }
 

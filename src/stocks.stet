@@ -1,9 +1,10 @@
 // What quota and catch are counted by.
+import unicode
 import ./units { Price }
 
 // Names are compared exactly, so a stray space would make a second boat or species.
 pub type Name = Text
-  where not it.is_empty() and it.trim().size == it.size,
+  where not it.is_empty() and unicode.trim(it).size == it.size,
     "can't be blank, or begin or end with a space"
 
 // A species in an area. It's written as in "cod/4a".
@@ -41,8 +42,9 @@ pub fn Lot.account(self) -> Account { Account { boat: @boat, stock: @stock } }
 
 test "a stock is a species and an area" {
   expect Stock.read("cod/4a") == Stock { species: "cod", area: "4a" }
+  expect Stock.read("blå lange/4a") == Stock { species: "blå lange", area: "4a" }
   expect Stock.read("cod/4a/north") == Stock { species: "cod", area: "4a/north" }
-  expect Stock.read(each("cod", "cod/", "/4a", "cod /4a", "")) is none
+  expect Stock.read(each("cod", "cod/", "/4a", "cod /4a", "cod/4a\u{a0}", "")) is none
 }
 
 test "a stock reads back from its text" (stock: Stock) { expect Stock.read("{stock}") == stock }
