@@ -90,3 +90,10 @@ test "a file that can't be read exits with 2" with scenarios {
       == CommandResult { exit_code: 2, stderr: "quota-pool: \"x\": no such file or folder\n" }
   })
 }
+
+test "a wrong option exits with 2, and settles nothing" with scenarios {
+  with_tool(() => {
+    outcome = run_command("--output tomorrow", input: monday)
+    expect outcome.exit_code == 2 and outcome.stdout == ""
+  })
+}

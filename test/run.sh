@@ -17,3 +17,11 @@ grep -q '^Pia  *60.00$' monday.txt
 "$PROGRAM" < tuesday.json > tuesday.txt
 grep -q '^Loans: none$' tuesday.txt
 grep -q '^Ada  *cod/4a  *20.000$' tuesday.txt
+
+# A book that was cut short mustn't look as if it was saved.
+if [ -w /dev/full ]; then
+  status=0
+  "$PROGRAM" --output next monday.json > /dev/full 2> lost.txt || status=$?
+  [ "$status" = 3 ]
+  grep -q 'the output is incomplete' lost.txt
+fi

@@ -1,0 +1,47 @@
+import ./book { Book }
+import ./fixtures { cod, converts, holds, lands, lands_by_accident, ling, offers }
+import ./settlement { settle }
+
+// No two columns of a row are alike, so that printing one in place of another shows.
+test "every table shows the right amounts, down to parts of a gram" {
+  settled = settle(Book {
+    holdings: [holds("Ada", ling, 4.0001), holds("Pia", ling, 20)],
+    offers: [offers("Pia", ling, 10, 2.1234)],
+    landings: [lands_by_accident("Ada", cod, 30), lands("Pia", ling, 1)],
+    conversions: [converts(ling, cod, 1.5)],
+  })
+
+  expect render(settled) == """
+    Covered by own quota
+    Boat  Catch                Live kg  Quota    Quota kg
+    Pia   ling/4a                1.000  ling/4a     1.000
+    Ada   cod/4a (accidental)    2.666  ling/4a     3.999
+
+    Loans
+    Borrower  Catch                Live kg  Quota    Quota kg  Lender   Price    Fee
+    Ada       cod/4a (accidental)    6.666  ling/4a     9.999  Pia     2.1234  21.23
+
+    Uncovered
+    Boat  Catch                Live kg
+    Ada   cod/4a (accidental)   20.668
+
+    Lenders earn
+    Boat  Amount
+    Pia    21.23
+
+    Borrowers owe
+    Boat  Amount
+    Ada    21.23
+
+    Quota left
+    Boat  Quota    Quota kg
+    Ada   ling/4a  0.001100
+    Pia   ling/4a     9.001
+
+    """
+}
+
+test "a name can't forge a line of the report" {
+  report = render(settle(Book { landings: [lands("Ada\nLoans", cod, 1)] }))
+  expect report.lines().count(line => line.starts_with("Loans")) == 1
+}
