@@ -4,7 +4,7 @@
 - **May a boat that is over on one species lend another?** "A boat's own catch is covered before any of its quota is lent" could forbid it. In a mixed fishery that would shut most members out of the pool, so a boat may lend, but only quota that can't cover what it's still short of.
 - **How strong is "favoring"?** Accidental catch is served in full before any targeted catch. Frequent borrowers aren't shut out: a boat that has borrowed n times gets 1/(n + 1) of a newcomer's share.
 - **Who says that a catch was accidental?** The cooperative does, on each landing. Nothing here judges it.
-- **Should conversions be rearranged to cover the most?** They're tried in the order listed, and never undone. If ling may cover cod or hake, and saithe only cod, list saithe first. Otherwise a boat may spend its ling on cod, stay short of hake and lend its saithe. The order also decides which stock gets pooled quota that two rules could use, whatever the boats' histories.
+- **Should conversions be rearranged to cover the most?** They're tried in the order listed, and never undone. If ling may cover cod or hake, and saithe only cod, list saithe first. Otherwise a boat may spend its ling on cod, stay short of hake and lend its saithe. No order helps along a chain: if cod may cover hake, and saithe cod, a boat spends its cod on cod, and can again stay short of hake and lend its saithe. Both go against a strict reading of "a boat's own catch is covered before any of its quota is lent", and mending them means searching for each boat's best use of its quota. The order also decides which stock gets pooled quota that two rules could use, whatever the boats' histories.
 - **Should a boat keep quota back for later in the year?** Only the landings in the book are known, so quota that's lent today is gone tomorrow. A member keeps a reserve by offering less.
 
 ## Rules that must always hold

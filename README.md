@@ -42,7 +42,7 @@ For every book that `settle` accepts:
 
 - Every gram of live weight is either covered once or reported as uncovered, for each boat and stock. Gutted weight is converted by its species' factor.
 - The quota that a boat used, lent and has left adds up to what it held, and none of those is negative.
-- No boat lends quota that could have covered a gram that it had to borrow or leave uncovered.
+- No boat lends quota that could itself have covered a gram that the boat had to borrow or leave uncovered. **The proof stops there.** A boat can still lend while it's short, even where another use of its own conversions would have covered all of its catch. NOTES.md has that as an open question.
 - Quota covers another species or area only by a supplied rule, and at exactly its rate.
 - Nobody lends more than they offered, or at another price. Each fee is the quota times its price, to the nearest cent, and both earnings and charges are the sums of those fees.
 - No loan for targeted catch could have covered a gram of the accidental catch that's left uncovered.
