@@ -337,7 +337,11 @@ fn pair_off(
 
     kg: Kg = min(to_lend[lender], to_borrow[borrower])
     if kg > 0 {
+      spec before = books
       books.lend(lots[lender], hauls[borrower], round.route.rate, kg)
+
+      // Taking one loan at a time keeps this proof well within the prover's limits.
+      proof stays_in_round(old books, before, books, round)
     }
 
     to_lend[lender] -= kg

@@ -26,6 +26,11 @@ spec fn only_lent_in(books: Ledger, before: Ledger, round: Round) -> Bool {
     }
 }
 
+proof fn stays_in_round(first: Ledger, second: Ledger, third: Ledger, round: Round) {
+  require only_lent_in(second, first, round), only_lent_in(third, second, round)
+  claim only_lent_in(third, first, round)
+}
+
 spec fn is_fair_round(
   books: Ledger,
   before: Ledger,
