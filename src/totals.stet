@@ -7,7 +7,6 @@ pub proof fn supply_is_within_offers(books: Ledger, lots: [Lot], rate: Rate) {
   require lots.all_distinct(lot => lot)
   claim lots.sum(lot => books.available(lot) / rate.units) <= total_offered(books.offered)
 
-  sum_le(lots, lot => books.available(lot) / rate.units, lot => offer_at(books.unlent, lot))
   within_total(books.unlent.entry_list(), lots, quota => quota.units)
 }
 
@@ -15,7 +14,6 @@ pub proof fn demand_is_within_catch(books: Ledger, hauls: [Haul]) {
   require hauls.all_distinct(haul => haul)
   claim hauls.sum(haul => grams_at(books.uncovered, haul)) <= total_caught(books.caught)
 
-  sum_le(hauls, haul => grams_at(books.uncovered, haul), haul => grams_at(books.caught, haul))
   within_total(books.caught.entry_list(), hauls, kg => kg.units)
 }
 
@@ -27,7 +25,6 @@ pub proof fn fees_fit(books: Ledger) {
   prove every loan in books.loans { loan.fee.units <= 100 * loan.cover.quota.units }
 
   sum_le(books.loans, loan => loan.fee.units, loan => 100 * loan.cover.quota.units)
-  sum_scaled(books.loans, 100, loan => loan.cover.quota.units, loan => 100 * loan.cover.quota.units)
 }
 
 // The amounts under some of a map's keys add up to no more than all of its amounts.
@@ -35,11 +32,6 @@ proof fn within_total<K: Key, V: Copy>(entries: [MapEntry<K, V>], keys: [K], amo
   require keys.all_distinct(key => key), every entry in entries { amount(entry.value) >= 0 }
   claim keys.sum(key => if map_get(entries, key) is some(value) { amount(value) } else { 0 })
     <= entries.sum(entry => amount(entry.value))
-
-  prove every key in keys {
-    (if map_get(entries, key) is some(value) { amount(value) } else { 0 })
-      <= entries.sum(entry => if entry.key == key { amount(entry.value) } else { 0 })
-  }
 
   prove every entry in entries {
     keys.sum(key => if entry.key == key { amount(entry.value) } else { 0 }) <= amount(entry.value)

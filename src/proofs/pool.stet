@@ -66,7 +66,6 @@ proof fn stays_fair(
   require only_lent_in(books, before, round), is_fair_round(books, before, round, times_borrowed)
   claim is_fairly_shared(books, times_borrowed)
 
-  prove every loan in before.loans { round_of(loan) != round }
   prove every haul: Haul { round.grams_for(before.loans, haul) == 0 }
   prove every other: Round {
     every haul: Haul {

@@ -30,18 +30,6 @@ proof fn morning_adds_up(last: Book, morning: Morning) {
       == borrowings(last.times_borrowed, boat) + times_in(settled.loans, boat)
   }
 
-  prove morning.next.uncovered == settled.uncovered
-  prove every haul: Haul {
-    grams_in(last.uncovered, haul) == grams_in(morning.book.uncovered, haul)
-  }
-
-  prove every account: Account {
-    quota_in(morning.book.holdings, account)
-      == quota_used(settled.own, account)
-        + quota_lent(settled.loans, account)
-        + quota_in(settled.remaining, account)
-  }
-
   prove every account: Account {
     quota_in(morning.book.holdings, account)
       == quota_in(last.holdings + morning.new_holdings, account)
