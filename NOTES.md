@@ -14,6 +14,8 @@
 4. Quota never covers another species or area unless a supplied rule allows it, and then only at that rule's rate.
 5. Nobody lends more than they offered, and lenders earn what borrowers are charged, at the price offered.
 6. When quota is scarce, accidental catch comes first, and infrequent borrowers get the larger shares.
+7. Weight, quota and offers still add up over a run of mornings, and each borrowing is counted once.
+8. A book isn't refused unless it has one of the faults listed below.
 
 ## Other rules
 - Each gutted landing's live weight is rounded up to the gram. If its species has no factor, the whole book is refused.
@@ -25,4 +27,4 @@
 - An odd gram goes to the boat whose name sorts first. Each loan's fee is rounded by itself, and half a cent goes to the even cent.
 - Uncovered catch stays in the next book until it's covered, so it's a running balance, not to be added up across mornings.
 - What's left of an offer stays open in the next book. A morning with any loans counts as one borrowing.
-- Names are compared exactly. A blank name, a space at either end of one, an unknown field, a factor below 1, a rate of 0, a negative amount and a total too large for 64 bits are refused.
+- Names are compared exactly. A blank name, a space of any kind at either end of one (a no-break space too), an unknown field, a factor below 1, a rate of 0, a negative amount and a total too large for 64 bits are refused.

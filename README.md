@@ -47,11 +47,27 @@ For every book that `settle` accepts:
 - Nobody lends more than they offered, or at another price. Each fee is the quota times its price, to the nearest cent, and both earnings and charges are the sums of those fees.
 - No loan for targeted catch could have covered a gram of the accidental catch that's left uncovered.
 - No catch is left uncovered while quota that could cover it is still held and on offer.
+- Nobody borrows while a better offer could still cover a gram of their catch. A better offer is the same stock for less, or a stock that step 2 tries first. Nor does a better offer go to targeted catch while accidental catch takes the worse one.
+- Infrequent borrowers get the larger shares. A round is the lending of one stock's quota, at one price, for one stock's accidental or targeted catch. A boat that still needs quota after a round got its share of that round by step 4, to within a gram. And over all rounds, a boat that's left with uncovered catch borrowed at least as much for it as any more frequent borrower did for the same stock and kind of catch. **The proof stops there.** History isn't compared between stocks that compete for the same quota by a conversion, and the odd grams of many rounds can add up.
 
-The function that divides a scarce weight is also proved to hand out all of it, in the proportions of rule 4, to within a gram.
+For every book:
+
+- It's refused if a gutted landing has no factor, a pair of stocks has two conversions, or a stock converts to itself.
+- Otherwise it's accepted, provided that its live catch, its holdings and its offers each total at most ten million tonnes, and no price is above 1,000,000 a kg. A larger book may be accepted too, or refused as too large.
+- `settle` and `next_book` always finish and never panic, unless memory runs out.
+
+From one morning to the next:
+
+- The next book has the uncovered catch, the quota and the offers that were left, the same factors and conversions, and no landings. Each boat that borrowed has one more borrowing, and no other history changes. `next_book` accepts a book with its own settlement, unless a count is already the largest that 64 bits hold.
+- Over any run of mornings, every gram landed is covered once or is still uncovered in the last book. All quota is used, lent or still held, all offers are lent or still open, and each boat's history has grown by the mornings on which it borrowed. Landings, holdings and offers may be added each morning, and factors and conversions changed. **The proof stops** at any other edit to a book, and at its trip through JSON. The order of covering and sharing is proved for each morning by itself, so quota that a boat lent on Monday isn't there for its own catch on Tuesday.
+
+## What's checked at run time
+
+Each name, amount, factor and rate is checked as it's read, by the rules in NOTES.md. A total or a fee that doesn't fit in 64 bits makes the book too large.
 
 ## What's only tested
 
-- That each boat's borrowing history reaches that function, the order of prices and conversions, and that the order of other rows doesn't matter. Generated harbors are compared with a model that moves one gram at a time.
-- That good books are accepted and bad ones refused, and that nothing panics. Arithmetic is checked at run time.
-- Reading and printing, and counting borrowings from one morning to the next. A script audits the command's output for 200 boats and 200,000 landings.
+- The order in which a boat spends its own quota, which of two stocks gets pooled quota that could cover either, that lenders at one price lend equal amounts, and who gets an odd gram among equals. Generated harbors are compared with a model that moves one gram at a time, for one morning and for a run of four.
+- That the order of holdings, landings and offers doesn't matter, and that a morning with nothing new changes nothing.
+- That half a cent goes to the even cent.
+- The command: reading, printing, messages and exit codes, and that a book reads back unchanged from its JSON. A script audits its output for 200 boats and 200,000 landings.
