@@ -59,7 +59,7 @@ For every book:
 From one morning to the next:
 
 - The next book has the uncovered catch, the quota and the offers that were left, the same factors and conversions, and no landings. Each boat that borrowed has one more borrowing, and no other history changes. `next_book` accepts a book with its own settlement, unless a count is already the largest that 64 bits hold.
-- Over any run of mornings, every gram landed is covered once or is still uncovered in the last book. All quota is used, lent or still held, all offers are lent or still open, and each boat's history has grown by the mornings on which it borrowed. Landings, holdings and offers may be added each morning, and factors and conversions changed. **The proof stops** at any other edit to a book, and at its trip through JSON. The order of covering and sharing is proved for each morning by itself, so quota that a boat lent on Monday isn't there for its own catch on Tuesday.
+- Over any run of mornings, every gram landed is covered once or is still uncovered in the last book. All quota is used, lent or still held, all offers are lent or still open, and each boat's history has grown by the mornings on which it borrowed. Landings, holdings and offers may be added each morning, and factors and conversions changed. **The proof stops** at any other edit to a book, and at its trip through JSON. That own catch comes first, and who gets what share, are proved for each morning by itself, so quota that a boat lent on Monday isn't there for its own catch on Tuesday.
 
 ## What's checked at run time
 
