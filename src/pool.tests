@@ -150,26 +150,25 @@ test "history isn't compared across stocks, so the earlier route takes the quota
   expect loans(settled) == ["Pia lends Ada 90 cod/4a at 2"]
 }
 
-// This is where rule 3's proof stops. See the open question on conversions in NOTES.md.
-test "a short boat lends quota that another use of its conversions would have needed" {
+test "a boat doesn't lend quota that its own catch needs, whatever the order of conversions" {
   hake = Stock { species: "hake", area: "4a" }
-  book = Book {
-    holdings: [holds("Pia", ling, 10), holds("Pia", southern_cod, 10)],
-    offers: [offers("Pia", southern_cod, 10, 1)],
+  rules: List<Conversion> = [
+    converts(ling, cod, 1),
+    converts(ling, hake, 1),
+    converts(southern_cod, cod, 1),
+  ]
+  settled = settle(Book {
+    holdings: [holds("Pia", ling, 10), holds("Pia", southern_cod, 10), holds("Una", hake, 10)],
+    offers: [offers("Pia", southern_cod, 10, 1), offers("Una", hake, 10, 50)],
     landings: [lands("Pia", cod, 10), lands("Pia", hake, 10), lands("Ada", southern_cod, 10)],
-    conversions: [converts(ling, cod, 1), converts(ling, hake, 1), converts(southern_cod, cod, 1)],
-  }
+    conversions: each(rules, rules.reversed()),
+  })
 
-  settled = settle(book)
-  expect loans(settled) == ["Pia lends Ada 10 cod/7d at 1"]
-  expect uncovered(settled) == ["Pia 10 hake/4a"]
-
-  reordered = settle(Book { ..book, conversions: book.conversions.reversed() })
-  expect reordered.loans.is_empty() and uncovered(reordered) == ["Ada 10 cod/7d"]
+  expect loans(settled) == [] and uncovered(settled) == ["Ada 10 cod/7d"]
 }
 
-// Pia's cod could cover her ling, and her southern cod her cod, but a stock covers itself first.
-test "no order of conversions stops a short boat from lending along a chain" {
+// Pia's cod can cover her ling, if her southern cod covers her cod.
+test "a boat doesn't lend quota that would free its other quota for its own catch" {
   rules: List<Conversion> = [converts(cod, ling, 1), converts(southern_cod, cod, 1)]
   settled = settle(Book {
     holdings: [holds("Pia", cod, 10), holds("Pia", southern_cod, 10)],
@@ -178,6 +177,5 @@ test "no order of conversions stops a short boat from lending along a chain" {
     conversions: each(rules, rules.reversed()),
   })
 
-  expect loans(settled) == ["Pia lends Ada 10 cod/7d at 1"]
-  expect uncovered(settled) == ["Pia 10 ling/4a"]
+  expect loans(settled) == [] and uncovered(settled) == ["Ada 10 cod/7d"]
 }

@@ -76,7 +76,7 @@ test "rules are tried in the order that they're listed" {
   expect settled.remaining == [holds("Ada", southern_cod, 25)]
 }
 
-test "an earlier rule isn't undone to make room for a later one" {
+test "an earlier rule makes room for a later one, if that covers more" {
   hake = Stock { species: "hake", area: "4a" }
   book = Book {
     holdings: [holds("Ada", ling, 10), holds("Ada", southern_cod, 10)],
@@ -84,7 +84,7 @@ test "an earlier rule isn't undone to make room for a later one" {
     conversions: [converts(ling, cod, 1), converts(ling, hake, 1), converts(southern_cod, cod, 1)],
   }
 
-  expect uncovered(settle(book)) == ["Ada 10 hake/4a"]
+  expect uncovered(settle(book)) == []
   expect settle(Book { ..book, conversions: book.conversions.reversed() }).uncovered.is_empty()
 }
 
