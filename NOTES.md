@@ -1,16 +1,18 @@
 # Notes
 
 ## Open questions
-- **May a boat that is over on one species lend another?** "A boat's own catch is covered before any of its quota is lent" could forbid it. In a mixed fishery that would shut most members out of the pool, so a boat may lend, but only quota that can't cover what it's still short of.
+- **May a boat that is over on one species lend another?** "A boat's own catch is covered before any of its quota is lent" could forbid it. In a mixed fishery that would shut most members out of the pool, so a boat may lend, but only quota that's no use for what it's still short of.
 - **How strong is "favoring"?** Accidental catch is served in full before any targeted catch. Frequent borrowers aren't shut out: a boat that has borrowed n times gets 1/(n + 1) of a newcomer's share.
 - **Who says that a catch was accidental?** The cooperative does, on each landing. Nothing here judges it.
-- **Should conversions be rearranged to cover the most?** They're tried in the order listed, and never undone. If ling may cover cod or hake, and saithe only cod, list saithe first. Otherwise a boat may spend its ling on cod, stay short of hake and lend its saithe. No order helps along a chain: if cod may cover hake, and saithe cod, a boat spends its cod on cod, and can again stay short of hake and lend its saithe. Both go against a strict reading of "a boat's own catch is covered before any of its quota is lent", and mending them means searching for each boat's best use of its quota. The order also decides which stock gets pooled quota that two rules could use, whatever the boats' histories.
+- **May a boat's swaps link two conversions?** If cod may cover hake, and saithe cod, a boat that's short of hake puts its saithe on its cod, and its cod on its hake. Each step follows a rule, and otherwise the boat would lend its saithe while it's short. But the effect is that saithe pays for hake, which no one rule allows.
+- **Should a boat swap just for better rates?** It swaps only to use quota that it has to spare. If poor rates are listed first and use up its quota, it stays short, though better ones might have covered it. So list the better rates first.
+- **Should the pool's conversions be rearranged too?** Loans follow the listed order, and are never undone. If ling may cover cod or hake, and saithe only cod, list saithe first. Otherwise the pool's ling may go to cod, and accidental hake stay uncovered while its saithe goes to targeted catch or isn't lent. The order also decides which stock gets pooled quota that two rules could use, whatever the boats' histories.
 - **Should a boat keep quota back for later in the year?** Only the landings in the book are known, so quota that's lent today is gone tomorrow. A member keeps a reserve by offering less.
 
 ## Rules that must always hold
 1. Every kilogram landed is either covered once or reported as uncovered.
 2. No quota is spent twice: what a boat used, lent and has left adds up to what it held.
-3. A boat's own catch is covered before any quota that could cover it is lent.
+3. A boat's own catch is covered before any quota that could cover it, or free other quota for it, is lent.
 4. Quota never covers another species or area unless a supplied rule allows it, and then only at that rule's rate.
 5. Nobody lends more than they offered, and lenders earn what borrowers are charged, at the price offered.
 6. When quota is scarce, accidental catch comes first, and infrequent borrowers get the larger shares.
@@ -20,7 +22,8 @@
 ## Other rules
 - Each gutted landing's live weight is rounded up to the gram. If its species has no factor, the whole book is refused.
 - A boat's quota covers its own stock before it's converted, and a stock's targeted catch before its accidental catch.
-- A conversion works one way and isn't chained. Two rules for one pair of stocks, or a rule from a stock to itself, are refused.
+- A boat that's still short then swaps: spare quota takes over some of that morning's covered catch, to free quota that can cover the shortage. It swaps no more than it needs, by the shortest chain first, and takes its shortages in order of stock. No covered catch becomes uncovered.
+- A conversion works one way, and each cover uses just one. Two rules for one pair of stocks, or a rule from a stock to itself, are refused.
 - Catch is covered in whole grams, so a conversion can leave a sliver of quota that's too small to use.
 - Rows for the same boat and stock are added up. A boat may make offers at several prices.
 - A boat that's over its limit borrows without being asked, at any price offered, and needn't hold any quota.

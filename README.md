@@ -1,6 +1,6 @@
 # Harbor catch quota pool
 
-A library, with a small command, that settles a harbor's landings against its boats' quota. Each boat's own quota covers its catch first. What members offer to lend is then shared among the boats that are over their limit, favoring accidental catch and infrequent borrowers. The result lists the loans, what lenders earn, and the weight that's still uncovered.
+A library, with a small command, that settles a harbor's landings against its boats' quota. Each boat's own quota covers its catch first, and is rearranged if its spare quota can then cover more. What members offer to lend is then shared among the boats that are over their limit, favoring accidental catch and infrequent borrowers. The result lists the loans, what lenders earn, and the weight that's still uncovered.
 
 ## The command
 
@@ -42,7 +42,7 @@ For every book that `settle` accepts:
 
 - Every gram of live weight is either covered once or reported as uncovered, for each boat and stock. Gutted weight is converted by its species' factor.
 - The quota that a boat used, lent and has left adds up to what it held, and none of those is negative.
-- No boat lends quota that could itself have covered a gram that the boat had to borrow or leave uncovered. **The proof stops there.** A boat can still lend while it's short, even where another use of its own conversions would have covered all of its catch. NOTES.md has that as an open question.
+- No boat lends quota that could itself have covered a gram that the boat had to borrow or leave uncovered. **The proof stops there.** That a short boat also rearranges its quota before it lends is only tested.
 - Quota covers another species or area only by a supplied rule, and at exactly its rate.
 - Nobody lends more than they offered, or at another price. Each fee is the quota times its price, to the nearest cent, and both earnings and charges are the sums of those fees.
 - No loan for targeted catch could have covered a gram of the accidental catch that's left uncovered.
@@ -67,7 +67,8 @@ Each name, amount, factor and rate is checked as it's read, by the rules in NOTE
 
 ## What's only tested
 
-- The order in which a boat spends its own quota, which of two stocks gets pooled quota that could cover either, that lenders at one price lend equal amounts, and who gets an odd gram among equals. Generated harbors are compared with a model that moves one gram at a time, for one morning and for a run of four.
+- That a short boat lends no quota that would free other quota for its shortage, apart from grams too few to swap. Books are generated from a known way to cover everything, and with any rates.
+- The order in which a boat spends its own quota, which of two stocks gets pooled quota that could cover either, that lenders at one price lend equal amounts, and who gets an odd gram among equals. Generated harbors are compared with a model that moves one gram at a time, for one morning and for a run of four. The model takes a boat's swaps from `settle`, and only if they cover more.
 - That the order of holdings, landings and offers doesn't matter, and that a morning with nothing new changes nothing.
 - That half a cent goes to the even cent.
 - The command: reading, printing, messages and exit codes, and that a book reads back unchanged from its JSON. A script audits its output for 200 boats and 200,000 landings.

@@ -19,7 +19,7 @@ pub data Cover {
   quota: Quota,
 }
 
-fn Cover.new(haul: Haul, route: Conversion, kg: Kg) -> Cover {
+pub fn Cover.new(haul: Haul, route: Conversion, kg: Kg) -> Cover {
   Haul { boat, stock, accidental } = haul
   Cover {
     boat,
@@ -39,6 +39,19 @@ pub data Loan { lender: Name, price: Price, fee: Money, cover: Cover }
 
 pub fn Loan.lot(self) -> Lot { Lot { stock: @cover.from, price: @price, boat: @lender } }
 
+// A boat's use of its own quota, by one route, for its accidental or its targeted catch.
+pub data Draw { boat: Name, route: Conversion, accidental: Bool }
+
+pub fn Draw.new(haul: Haul, route: Conversion) -> Draw {
+  Draw { boat: haul.boat, route, accidental: haul.accidental }
+}
+
+pub fn Draw.haul(self) -> Haul {
+  Haul { boat: @boat, stock: @route.to, accidental: @accidental }
+}
+
+pub fn Draw.account(self) -> Account { Account { boat: @boat, stock: @route.from } }
+
 pub type Ledger {
   pub readonly conversions: List<Conversion>,
   pub readonly caught: Map<Haul, Kg>,
@@ -47,16 +60,16 @@ pub type Ledger {
   pub readonly uncovered: Map<Haul, Kg>,
   pub readonly spare: Map<Account, Quota>,
   pub readonly unlent: Map<Lot, Quota>,
-  pub readonly own: List<Cover> = [],
+  pub readonly own: Map<Draw, Kg> = Map(),
   pub readonly loans: List<Loan> = [],
 }
   claim every haul: Haul {
     grams_at(@caught, haul)
-      == grams_covered(@own, haul) + grams_borrowed(@loans, haul) + grams_at(@uncovered, haul)
+      == grams_drawn(@own, haul) + grams_borrowed(@loans, haul) + grams_at(@uncovered, haul)
   }
   claim every account: Account {
     quota_at(@held, account)
-      == quota_used(@own, account) + quota_lent(@loans, account) + quota_at(@spare, account)
+      == quota_drawn(@own, account) + quota_lent(@loans, account) + quota_at(@spare, account)
   }
   claim every lot: Lot {
     offer_at(@offered, lot) == lent_from(@loans, lot) + offer_at(@unlent, lot)
@@ -64,7 +77,10 @@ pub type Ledger {
   claim @loans.sum(loan => loan.cover.quota.units) + total_offered(@unlent)
     == total_offered(@offered)
   claim has_single_rates(@conversions)
-  claim every cover in @own { is_lawful(cover, @conversions) }
+  claim every draw, _ in @own { allows(@conversions, draw.route) }
+  claim every draw, kg in @own {
+    kg.units * draw.route.rate.units <= quota_at(@held, draw.account())
+  }
   claim every loan in @loans { is_lawful(loan.cover, @conversions) }
   claim every loan in @loans { is_fee_for(loan.fee, loan.cover.quota, loan.price) }
 
@@ -112,6 +128,18 @@ pub spec fn quota_used(covers: [Cover], account: Account) -> Int {
   covers.sum(cover => {
     if cover.boat == account.boat and cover.from == account.stock { cover.quota.units } else { 0 }
   })
+}
+
+pub spec fn grams_drawn(draws: Map<Draw, Kg>, haul: Haul) -> Int {
+  draws.entry_list().sum(entry => if entry.key.haul() == haul { entry.value.units } else { 0 })
+}
+
+pub spec fn quota_drawn(draws: Map<Draw, Kg>, account: Account) -> Int {
+  draws.entry_list().sum(entry => quota_of(entry, account))
+}
+
+spec fn quota_of(entry: MapEntry<Draw, Kg>, account: Account) -> Int {
+  if entry.key.account() == account { entry.value.units * entry.key.route.rate.units } else { 0 }
 }
 
 pub spec fn grams_borrowed(loans: [Loan], haul: Haul) -> Int {
@@ -235,6 +263,8 @@ pub fn Ledger.shortfall(self, haul: Haul) -> Kg { @uncovered.get(haul) else 0 }
 
 pub fn Ledger.spare_in(self, account: Account) -> Quota { @spare.get(account) else 0 }
 
+pub fn Ledger.covered_by(self, draw: Draw) -> Kg { @own.get(draw) else 0 }
+
 // The ways to cover catch, in the order to try them: each stock by itself, and then the rules.
 pub fn Ledger.routes(self) -> List<Conversion> {
   claim every route in result { allows(@conversions, route) }
@@ -272,9 +302,9 @@ pub spec fn Ledger.is_exhausted(self, haul: Haul, route: Conversion) -> Bool {
     or quota_at(@spare, Account { boat: haul.boat, stock: route.from }) < route.rate.units
 }
 
-// Spends each boat's quota on its own catch. Targeted catch goes first, so that it's the accident
-// that puts a boat over its limit.
-pub fn Ledger.cover_own_catches(edit self) {
+// Spends each boat's spare quota on its own catch. Targeted catch goes first, so that it's the
+// accident that puts a boat over its limit.
+pub fn Ledger.spend_spare_quota(edit self) {
   claim every route: Conversion {
     every haul: Haul {
       if allows(@conversions, route) and haul.stock == route.to { @is_exhausted(haul, route) }
@@ -298,7 +328,8 @@ pub fn Ledger.cover_own_catches(edit self) {
   }
 }
 
-fn Ledger.cover_own(edit self, haul: Haul, route: Conversion) {
+// Covers as much of the haul as its boat's spare quota can by this route.
+pub fn Ledger.cover_own(edit self, haul: Haul, route: Conversion) {
   proved require allows(@conversions, route), haul.stock == route.to
   claim @is_exhausted(haul, route)
   claim every other: Haul {
@@ -311,10 +342,52 @@ fn Ledger.cover_own(edit self, haul: Haul, route: Conversion) {
   kg: Kg = min(@shortfall(haul), @spare_in(account).covers(route.rate))
   if kg == 0 { return }
 
-  cover = Cover.new(haul, route, kg)
+  draw = Draw.new(haul, route)
   @uncovered[haul] -= kg
-  @spare[account] -= cover.quota
-  @own.push(cover)
+  @spare[account] -= kg.costs(route.rate)
+  set_draw(edit @own, draw, (@own.get(draw) else 0) + kg)
+}
+
+// Covers up to `most` of a draw's catch by another route, and gives back the quota that it took.
+pub fn Ledger.swap(edit self, draw: Draw, route: Conversion, most: Kg) {
+  proved require allows(@conversions, route), route.to == draw.route.to
+
+  other = Draw { ..draw, route }
+  kg: Kg = min(most, min(@covered_by(draw), @spare_in(other.account()).covers(route.rate)))
+  if kg == 0 { return }
+
+  prove kg.units * draw.route.rate.units <= @covered_by(draw).units * draw.route.rate.units
+  prove @covered_by(draw).units * draw.route.rate.units <= quota_drawn(@own, draw.account())
+  prove kg.units * draw.route.rate.units + quota_at(@spare, draw.account())
+    <= quota_at(@held, draw.account())
+  prove @covered_by(other).units + kg.units
+    <= @covered_by(other).units * route.rate.units + kg.units * route.rate.units
+  prove @covered_by(other).units * route.rate.units <= quota_drawn(@own, other.account())
+  prove @covered_by(other).units + kg.units <= quota_at(@held, other.account())
+  @spare[other.account()] -= kg.costs(route.rate)
+  set_draw(edit @own, draw, (@own.get(draw) else 0) - kg)
+  @spare.get_or_insert(draw.account(), 0) += kg.costs(draw.route.rate)
+  set_draw(edit @own, other, (@own.get(other) else 0) + kg)
+}
+
+// The claims say how the ledger's sums change, which the prover can't work out for a product.
+fn set_draw(edit draws: Map<Draw, Kg>, draw: Draw, kg: Kg) {
+  spec added = kg.units - ((old draws).get(draw) else 0).units
+
+  claim every haul: Haul {
+    grams_drawn(draws, haul)
+      == grams_drawn(old draws, haul) + if haul == draw.haul() { added } else { 0 }
+  }
+
+  claim every account: Account {
+    quota_drawn(draws, account)
+      == quota_drawn(old draws, account)
+        + if account == draw.account() { added * draw.route.rate.units } else { 0 }
+  } by {
+    map_sum_with((old draws).entry_list(), draw, kg, entry => quota_of(entry, account))
+  }
+
+  draws[draw] = kg
 }
 
 // An offer doesn't promise that the quota is there.

@@ -2,6 +2,7 @@
 import json
 import ./book { Book, Conversion, Holding, Landing, Offer }
 import ./fixtures { cod, ling, southern_cod }
+import ./ledger { Cover }
 import ./season { next_book }
 import ./settlement { settle }
 import ./stocks { Name, Stock }
@@ -150,18 +151,35 @@ fn Model.lend_at(edit self, price: Int, rule: Rule, accidental: Bool) {
   }
 }
 
-// Settles one morning, and leaves the model ready for the next.
-fn Model.outcome(edit self) -> Map<Text, Int> {
-  rules = Fish.all.map(fish => Rule { from: fish, to: fish, thousandths: 1000 }) + @rules
-  for boat in Boat.all {
-    for rule in rules {
-      for accidental in [false, true] {
-        while @is_short(boat, rule, accidental) and @can_cover(boat, rule) {
-          @cover_gram(boat, boat, rule, accidental, "own")
-        }
+// Quota is spent in the listed order, unless the boat's covers in `own` leave less of some catch
+// short and no more of any. own_catch.tests checks that such a way is found when there is one.
+fn Model.cover_own(edit self, boat: Boat, rules: [Rule], own: [Cover]) {
+  var swapped = copy self
+  for rule in rules {
+    for accidental in [false, true] {
+      while @is_short(boat, rule, accidental) and @can_cover(boat, rule) {
+        @cover_gram(boat, boat, rule, accidental, "own")
       }
     }
   }
+
+  for cover in own.filter(each => each.boat == boat.label) {
+    rule = rules.first_where(each => each.from.stock == cover.from and each.to.stock == cover.stock)
+      else panic("a cover has a rule")
+    for _ in 0..cover.kg.units {
+      swapped.cover_gram(boat, boat, rule, cover.accidental, "own")
+    }
+  }
+
+  if swapped.short != @short and swapped.short.all((haul, grams) => grams <= @short[haul]) {
+    self = swapped
+  }
+}
+
+// Settles one morning, and leaves the model ready for the next.
+fn Model.outcome(edit self, own: [Cover]) -> Map<Text, Int> {
+  rules = Fish.all.map(fish => Rule { from: fish, to: fish, thousandths: 1000 }) + @rules
+  for boat in Boat.all { @cover_own(boat, rules, own) }
 
   for accidental in [true, false] {
     for rule in rules {
@@ -209,7 +227,7 @@ fn real_outcome(book: Book) -> Map<Text, Int> {
 
 test "a settlement matches the model" (rows: List<Row>, more: [Row; 20]) {
   var (book, model) = harbor(rows + more[..])
-  expect real_outcome(book) == model.outcome()
+  expect real_outcome(book) == model.outcome(settle(book).own)
 }
 
 // The book goes through JSON each night, as it does when a harbor uses the command.
@@ -217,7 +235,7 @@ test "a run of mornings matches the model" (mornings: [[Row; 15]; 4]) {
   var (book, model) = harbor([])
   for rows in mornings {
     add_rows(edit book, edit model, rows)
-    expect real_outcome(book) == model.outcome()
+    expect real_outcome(book) == model.outcome(settle(book).own)
     book = json.decode_strict<Book>(json.pretty(json.encode(next_book(book, settle(book)))))
     expect Boat.all.all(boat => book.times_borrowed.get(boat.label) == model.times.get(boat))
   }

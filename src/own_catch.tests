@@ -1,5 +1,4 @@
-// A boat's own catch comes before its lending, however its quota has to be arranged. These tests
-// don't depend on the order in which quota is spent.
+// A boat's own catch comes before its lending, however its quota has to be arranged.
 import ./book { Book, Landing }
 import ./fixtures { converts, holds, lands, offers }
 import ./settlement { Settlement, settle }
@@ -94,4 +93,73 @@ test "a short boat lends only quota that no arrangement could use for its shorta
   settled = settle(book)
   useful = useful_quota(book, settled)
   expect settled.loans.filter(loan => useful.has(loan.cover.from) and loan.cover.quota >= 10) == []
+}
+
+fn covers(settled: Settlement) -> List<Text> {
+  settled.own.map(cover => {
+    "{cover.kg.text().without_trailing_zeros()} {cover.stock.species} by {cover.from.species}"
+  })
+}
+
+// Saithe can cover cod, cod ling, and ling hake. Pia has used all of her cod and her ling.
+fn chain_of(saithe: Quota, hake: Kg) -> Book {
+  Book {
+    holdings: [
+      holds("Pia", Fish.saithe.stock(), saithe),
+      holds("Pia", Fish.cod.stock(), 100),
+      holds("Pia", Fish.ling.stock(), 100),
+    ],
+    landings: [
+      lands("Pia", Fish.cod.stock(), 100),
+      lands("Pia", Fish.ling.stock(), 100),
+      lands("Pia", Fish.hake.stock(), hake),
+    ],
+    conversions: [
+      converts(Fish.saithe.stock(), Fish.cod.stock(), 0.5),
+      converts(Fish.cod.stock(), Fish.ling.stock(), 3),
+      converts(Fish.ling.stock(), Fish.hake.stock(), 2),
+    ],
+  }
+}
+
+test "a chain swaps no more than the shortage takes" {
+  settled = settle(chain_of(saithe: 500, hake: 5))
+  expect covers(settled)
+    == ["70 cod by cod", "90 ling by ling", "30 cod by saithe", "10 ling by cod", "5 hake by ling"]
+  expect settled.remaining == [holds("Pia", Fish.saithe.stock(), 485)]
+}
+
+test "a chain covers what its spare quota allows" {
+  expect settle(chain_of(saithe: 15, hake: 80)).own == settle(chain_of(saithe: 500, hake: 5)).own
+}
+
+test "nothing is swapped unless that covers another gram" {
+  expect covers(settle(chain_of(saithe: 0.002999, hake: 5)))
+    == ["100 cod by cod", "100 ling by ling"]
+  expect covers(settle(chain_of(saithe: 0.003, hake: 5))).has("0.001 hake by ling")
+}
+
+test "a chain copes with the largest amounts" {
+  most = Kg.units(Int.max_value())
+  settled = settle(chain_of(saithe: Quota.units(Int.max_value()), hake: most))
+  expect covers(settled).has("16.666 hake by ling")
+}
+
+// See the open question on better rates in NOTES.md.
+test "a boat with nothing to spare doesn't swap just for better rates" {
+  (cod, hake) = (Fish.cod.stock(), Fish.hake.stock())
+  (ling, saithe) = (Fish.ling.stock(), Fish.saithe.stock())
+  book = Book {
+    holdings: [holds("Pia", ling, 30), holds("Pia", saithe, 30)],
+    landings: [lands("Pia", cod, 30), lands("Pia", hake, 30)],
+    conversions: [
+      converts(ling, cod, 3),
+      converts(saithe, hake, 3),
+      converts(ling, hake, 1),
+      converts(saithe, cod, 1),
+    ],
+  }
+
+  expect covers(settle(book)) == ["10 cod by ling", "10 hake by saithe"]
+  expect shortages(settle(Book { ..book, conversions: book.conversions.reversed() })) == []
 }

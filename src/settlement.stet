@@ -10,6 +10,7 @@ import ./pool
 import ./rounds { Round, is_better_offer, is_favored }
 import ./shares { is_fair }
 import ./stocks { Account, Haul, Lot, Stock }
+import ./own_catch
 import ./totals
 import ./units { Kg, Quota, Rate, is_fee_for }
 
@@ -187,7 +188,7 @@ pub fn settle(book: Book) -> Settlement {
 
   book.check_conversions()
   var books = Ledger.new(book.catches(), book.holdings, book.offers, book.conversions)
-  books.cover_own_catches()
+  own_catch.cover(edit books)
   pool.lend_out(edit books, book.times_borrowed)
   prove if books.has_safe_amounts() {
     books.loans.sum(loan => loan.fee.units) <= Int.max_value()
@@ -196,7 +197,7 @@ pub fn settle(book: Book) -> Settlement {
   }
 
   Settlement {
-    own: books.own,
+    own: list_covers(books),
     loans: books.loans,
     uncovered: list_catches(books.uncovered),
     remaining: list_holdings(books.spare),
@@ -221,6 +222,25 @@ spec fn on_offer(settlement: Settlement, lot: Lot) -> Int {
 // What a boat didn't spend on its own catch.
 spec fn unused(book: Book, settlement: Settlement, account: Account) -> Int {
   quota_in(book.holdings, account) - quota_used(settlement.own, account)
+}
+
+fn list_covers(books: Ledger) -> List<Cover> {
+  claim every haul: Haul {
+    grams_covered(result, haul) == ledger.grams_drawn(books.own, haul)
+  }
+
+  claim every account: Account {
+    quota_used(result, account) == ledger.quota_drawn(books.own, account)
+  }
+
+  claim every cover in result { is_lawful(cover, books.conversions) }
+
+  var rows = List<Cover>()
+  for draw, kg in books.own {
+    if kg > 0 { rows.push(Cover.new(draw.haul(), draw.route, kg)) }
+  }
+
+  rows
 }
 
 fn list_catches(weights: Map<Haul, Kg>) -> List<Catch> {

@@ -1,0 +1,137 @@
+// Covers each boat's catch from its own quota, before the pool lends any of that.
+//
+// Spending quota in the listed order can leave a boat short when it holds enough. Its ling may have
+// gone to cod, which its saithe could have covered, when only ling can cover its hake. So a short
+// boat looks for a chain of swaps that ends at quota it can spare.
+import ./book { Conversion }
+import ./ledger { Draw, Ledger, allows }
+import ./stocks { Haul, Stock }
+import ./units { Kg }
+
+// Moves a draw's catch to another route, which frees the draw's quota.
+data Swap { draw: Draw, route: Conversion }
+
+// A way to cover more of a haul by `route`. The first swap frees quota for that, and each later one
+// frees quota for the swap before it.
+data Chain { route: Conversion, swaps: List<Swap> = [] }
+
+spec fn Chain.is_lawful(self, haul: Haul, conversions: [Conversion]) -> Bool {
+  allows(conversions, @route) and @route.to == haul.stock and every swap in @swaps {
+    allows(conversions, swap.route) and swap.route.to == swap.draw.route.to
+  }
+}
+
+// A chain that would cover a gram, if its `last` draw had the quota for `kg` more catch.
+data Lead { chain: Chain, last: Draw, kg: Kg }
+
+// The ledger's routes, in their order, by the stock at each end.
+data Routes { from: Map<Stock, List<Conversion>>, to: Map<Stock, List<Conversion>> }
+
+fn Routes.new(books: Ledger) -> Routes {
+  claim result.are_lawful(books.conversions)
+
+  all = books.routes()
+  Routes { from: all.group_by(route => route.from), to: all.group_by(route => route.to) }
+}
+
+spec fn Routes.are_lawful(self, conversions: [Conversion]) -> Bool {
+  every stock: Stock {
+    if @to.get(stock) is some(routes) {
+      every route in routes { allows(conversions, route) and route.to == stock }
+    }
+  }
+}
+
+pub fn cover(edit books: Ledger) {
+  claim every route: Conversion {
+    every haul: Haul {
+      if allows(books.conversions, route) and haul.stock == route.to {
+        books.is_exhausted(haul, route)
+      }
+    }
+  }
+
+  books.spend_spare_quota()
+
+  routes = Routes.new(books)
+  for haul in books.caught.keys() {
+    while books.shortfall(haul) > 0 and find_chain(books, routes, haul) is some(chain) {
+      decreases books.shortfall(haul).units
+
+      before = books.shortfall(haul)
+      follow(edit books, haul, chain)
+
+      // A chain always covers a gram. That's only tested, so the proof that this ends rests here.
+      if books.shortfall(haul) >= before { break }
+    }
+  }
+
+  // Swaps are in whole grams, so one can free a little more quota than its chain uses.
+  books.spend_spare_quota()
+}
+
+// A chain that covers another gram. Each stock of quota is tried once, the nearest first.
+fn find_chain(books: Ledger, routes: Routes, haul: Haul) -> Chain? {
+  proved require routes.are_lawful(books.conversions)
+  claim if result is some(chain) { chain.is_lawful(haul, books.conversions) }
+
+  var leads = List<Lead>(), tried = Set<Stock>()
+  for route in routes.to.get(haul.stock) else [] {
+    invariant every each in leads { each.chain.is_lawful(haul, books.conversions) }
+
+    tried.add(route.from)
+    leads.push(Lead { chain: Chain { route }, last: Draw.new(haul, route), kg: 0.001 })
+  }
+
+  // The leads are a queue, which gets at most one for each stock.
+  for at in 0..routes.from.size {
+    invariant every each in leads { each.chain.is_lawful(haul, books.conversions) }
+
+    Lead { chain, last, kg } = copy (try leads.get(at))
+    if books.spare_in(last.account()).covers(last.route.rate) >= kg { return chain }
+
+    for spent in routes.from.get(last.route.from) else [] {
+      for accidental in [false, true] {
+        draw = Draw { boat: haul.boat, route: spent, accidental }
+        grams = grams_to_move(books, draw, last.route, kg)
+        if grams > books.covered_by(draw).units { continue }
+        for route in routes.to.get(spent.to) else [] {
+          invariant every each in leads { each.chain.is_lawful(haul, books.conversions) }
+
+          if tried.add(route.from) {
+            leads.push(Lead {
+              chain: Chain { ..chain, swaps: chain.swaps + [Swap { draw, route }] },
+              last: Draw { ..draw, route },
+              kg: Kg.units(Int(grams)),
+            })
+          }
+        }
+      }
+    }
+  }
+
+  none
+}
+
+// How much catch has to leave a draw, for its quota to cover `kg` more by `route`.
+fn grams_to_move(books: Ledger, draw: Draw, route: Conversion, kg: Kg) -> i128 {
+  lack = i128(kg.units) * i128(route.rate.units) - i128(books.spare_in(draw.account()).units)
+  rate = i128(draw.route.rate.units)
+  (max(lack, 0) + rate - 1) / rate
+}
+
+// Covers as much as the chain can, and swaps no more than that takes.
+fn follow(edit books: Ledger, haul: Haul, chain: Chain) {
+  proved require chain.is_lawful(haul, books.conversions)
+
+  var wanted = List<Kg>(), route = chain.route, kg = books.shortfall(haul)
+  for swap in chain.swaps {
+    grams = grams_to_move(books, swap.draw, route, kg)
+    kg = Kg.units(Int(min(grams, i128(books.covered_by(swap.draw).units))))
+    route = swap.route
+    wanted.push(kg)
+  }
+
+  for at, swap in reverse chain.swaps { books.swap(swap.draw, swap.route, wanted[at]) }
+  books.cover_own(haul, chain.route)
+}
