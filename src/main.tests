@@ -97,3 +97,17 @@ test "a wrong option exits with 2, and settles nothing" with scenarios {
     expect outcome.exit_code == 2 and outcome.stdout == ""
   })
 }
+
+test "a name that only looks like a boat's own isn't settled as a second boat" with scenarios {
+  with_tool(() => {
+    name = each(`Bla\u030a Måke`, `Blå\u00a0Måke`, `Blå Måke\u200b`, `\ufeffBlå Måke`)
+    book = `
+      {
+        "holdings": [{"boat": "Blå Måke", "stock": "cod/4a", "kg": 10}],
+        "offers": [{"boat": "Blå Måke", "stock": "cod/4a", "kg": 10, "price": 1}],
+        "landings": [{"boat": "NAME", "stock": "cod/4a", "kg": 10, "form": "whole"}]
+      }
+      `
+    expect refusal(book.replace("NAME", name)).starts_with(`"landings[0].boat"`)
+  })
+}
