@@ -30,4 +30,5 @@
 - An odd gram goes to the boat whose name sorts first. Each loan's fee is rounded by itself, and half a cent goes to the even cent.
 - Uncovered catch stays in the next book until it's covered, so it's a running balance, not to be added up across mornings.
 - What's left of an offer stays open in the next book. A morning with any loans counts as one borrowing.
-- Names are compared exactly. A blank name, a space of any kind at either end of one (a no-break space too), an unknown field, a factor below 1, a rate of 0, a negative amount and a total too large for 64 bits are refused.
+- Names are compared exactly, so capitals count. A name is refused if it's blank, begins or ends with a space, or has an invisible character (a joiner too), a special space such as a no-break one, or an accent that's typed apart from its letter (it must be in Unicode's NFC form).
+- An unknown field, a factor below 1, a rate of 0, a negative amount and a total too large for 64 bits are refused.

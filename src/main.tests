@@ -77,7 +77,7 @@ test "a bad landing is refused, with the place and the reason" with scenarios {
     expect refusal(good.replace("Ada", "Ada "))
       == `"landings[0].boat": can't be blank, or begin or end with a space`
     expect refusal(good.replace("cod/4a", "cod"))
-      == `"landings[0].stock": must be a species and an area, as in cod/4a`
+      == `"landings[0].stock": must be a species and an area, as in cod/4a, with no stray space, invisible character or separate accent`
     expect refusal(good.replace("whole", "gutted")) == "cod was landed gutted, but has no factor"
     expect refusal(good.replace("5", "5.0001")).starts_with(`"landings[0].kg"`)
     expect refusal(good.replace("5", `5, "acidental": true`)).contains("acidental")
@@ -108,6 +108,7 @@ test "a name that only looks like a boat's own isn't settled as a second boat" w
         "landings": [{"boat": "NAME", "stock": "cod/4a", "kg": 10, "form": "whole"}]
       }
       `
-    expect refusal(book.replace("NAME", name)).starts_with(`"landings[0].boat"`)
+    expect refusal(book.replace("NAME", name))
+      == `"landings[0].boat": can't have an invisible character, a special space or a separate accent`
   })
 }

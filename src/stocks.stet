@@ -2,10 +2,21 @@
 import unicode
 import ./units { Price }
 
-// Names are compared exactly, so a stray space would make a second boat or species.
+// Names are compared exactly, so a stray space, or another way to type the same letters, would
+// make a second boat or species.
 pub type Name = Text
   where not it.is_empty() and unicode.trim(it).size == it.size,
-    "can't be blank, or begin or end with a space"
+    "can't be blank, or begin or end with a space",
+    is_plainly_typed(it), "can't have an invisible character, a special space or a separate accent"
+
+fn is_plainly_typed(name: Str) -> Bool {
+  name.is_ascii() or (unicode.nfc(name) == name and not name.chars.any(is_hidden))
+}
+
+// The character looks like nothing, or like an ordinary space.
+fn is_hidden(c: Char) -> Bool {
+  unicode.is_default_ignorable(c) or (c != ' ' and unicode.category(c) == :space_separator)
+}
 
 // A species in an area. It's written as in "cod/4a".
 pub data Stock { species: Name, area: Name } where not species.has('/')
@@ -13,7 +24,7 @@ pub data Stock { species: Name, area: Name } where not species.has('/')
 pub Stock is Ordered
 
 pub Stock is Shown, FromText {
-  misfit = "must be a species and an area, as in cod/4a"
+  misfit = "must be a species and an area, as in cod/4a, with no stray space, invisible character or separate accent"
 
   fn text(self) -> Text { "{@species}/{@area}" }
 
