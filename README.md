@@ -25,7 +25,9 @@ A book is a JSON object, as in [example/monday.json](example/monday.json). Any o
 
 ## The library
 
-`settle(book)` in src/settlement.stet returns a `Settlement`, and `next_book(book, settled)` in src/season.stet carries it forward. Neither does any input or output. [example/demo.stet](example/demo.stet) is a whole program to start from.
+Add it to your project with `stet add DIR harbor/quota_pool`, where DIR is this folder, and write `import harbor/quota_pool`. [quota_pool.stet](quota_pool.stet) lists all that it offers.
+
+`settle(book)` returns a `Settlement`, and `next_book(book, settled)` carries it forward. Neither does any input or output. [example/demo.stet](example/demo.stet) is a whole program to start from.
 
 ## How the pool is shared
 
@@ -72,3 +74,4 @@ Each name, amount, factor and rate is checked as it's read, by the rules in NOTE
 - That the order of holdings, landings and offers doesn't matter, and that a morning with nothing new changes nothing.
 - That half a cent goes to the even cent.
 - The command: reading, printing, messages and exit codes, and that a book reads back unchanged from its JSON. A script audits its output for 200 boats and 200,000 landings.
+- That another project can add the library and call it.

@@ -1,7 +1,5 @@
 // Calls the library directly: Pia's spare cod covers most of Ada's catch.
-import /src/book { Book, Holding, Landing, Offer }
-import /src/settlement { settle }
-import /src/stocks { Stock }
+import quota_pool { Book, Holding, Landing, Offer, Stock, settle }
 
 fn main() {
   cod = Stock { species: "cod", area: "4a" }

@@ -113,7 +113,7 @@ pub spec fn Book.has_safe_amounts(self) -> Bool {
   @total_grams() <= safe_catch.units and are_safe_holdings(@holdings) and are_safe_offers(@offers)
 }
 
-pub fn Book.check_conversions(self) {
+internal fn Book.check_conversions(self) {
   claim succeeds == has_single_rates(@conversions)
 
   var seen = Set<(Stock, Stock)>()
@@ -130,7 +130,7 @@ pub fn Book.check_conversions(self) {
 }
 
 // A missing factor is refused, since any guess would miscount the catch.
-pub fn Book.weigh(self, landing: Landing) -> Catch {
+internal fn Book.weigh(self, landing: Landing) -> Catch {
   claim if succeeds {
     result.boat == landing.boat
       and result.stock == landing.stock
@@ -160,7 +160,7 @@ pub fn Book.weigh(self, landing: Landing) -> Catch {
 }
 
 // All that has to be covered, in live weight.
-pub fn Book.catches(self) -> List<Catch> {
+internal fn Book.catches(self) -> List<Catch> {
   claim if every landing in @landings { @can_weigh(landing) } { never fails Problem } else { fails }
   claim if @is_clear() and @total_grams() <= safe_catch.units { succeeds }
   claim if succeeds { result.sum(each => each.kg.units) == @total_grams() }
