@@ -383,8 +383,6 @@ fn set_draw(edit draws: Map<Draw, Kg>, draw: Draw, kg: Kg) {
     quota_drawn(draws, account)
       == quota_drawn(old draws, account)
         + if account == draw.account() { added * draw.route.rate.units } else { 0 }
-  } by {
-    map_sum_with((old draws).entry_list(), draw, kg, entry => quota_of(entry, account))
   }
 
   draws[draw] = kg
