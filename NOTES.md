@@ -7,6 +7,9 @@
 - **May a boat's swaps link two conversions?** If cod may cover hake, and saithe cod, a boat that's short of hake puts its saithe on its cod, and its cod on its hake. Each step follows a rule, and otherwise the boat would lend its saithe while it's short. But the effect is that saithe pays for hake, which no one rule allows.
 - **Should a boat swap just for better rates?** It swaps only to use quota that it has to spare. If poor rates are listed first and use up its quota, it stays short, though better ones might have covered it. So list the better rates first.
 - **Should the pool's conversions be rearranged too?** Loans follow the listed order, and are never undone. If ling may cover cod or hake, and saithe only cod, list saithe first. Otherwise the pool's ling may go to cod, and accidental hake stay uncovered while its saithe goes to targeted catch or isn't lent. The order also decides which stock gets pooled quota that two rules could use, whatever the boats' histories.
+- **Should a borrower be able to cap the price?** A boat that's over its limit borrows without being asked, at any price offered, and its own stock comes before a cheaper conversion. One member who offers cod at 1,000,000 a kg is paid that, even if ling at 1 could have covered the catch.
+- **Should borrowing history fade, or count by weight?** It never resets, even at the year's end, unless the cooperative edits it. A morning's loan of one gram counts as much as one of ten tonnes.
+- **Should a boat that isn't known be refused?** There's no list of members, so "ada" for "Ada" is a new boat, with no quota and no history. Ada's quota is then lent without covering that landing.
 - **Should a boat keep quota back for later in the year?** Only the landings in the book are known, so quota that's lent today is gone tomorrow. A member keeps a reserve by offering less.
 
 ## Rules that must always hold
@@ -26,7 +29,7 @@
 - A conversion works one way, and each cover uses just one. Two rules for one pair of stocks, or a rule from a stock to itself, are refused.
 - Catch is covered in whole grams, so a conversion can leave a sliver of quota that's too small to use.
 - Rows for the same boat and stock are added up. A boat may make offers at several prices.
-- A boat that's over its limit borrows without being asked, at any price offered, and needn't hold any quota.
+- A boat needn't hold any quota to borrow.
 - An odd gram goes to the boat whose name sorts first. Each loan's fee is rounded by itself, and half a cent goes to the even cent.
 - Uncovered catch stays in the next book until it's covered, so it's a running balance, not to be added up across mornings.
 - What's left of an offer stays open in the next book. A morning with any loans counts as one borrowing.

@@ -40,7 +40,7 @@ NOTES.md has the smaller rules, and the questions that the spec leaves open.
 
 ## What's proved
 
-For every book that `settle` accepts:
+These hold for every book that `settle` accepts. "Could cover" means directly or by one conversion. The pool doesn't rearrange its loans, so other loans might have covered more, even of the accidental catch.
 
 - Every gram of live weight is either covered once or reported as uncovered, for each boat and stock. Gutted weight is converted by its species' factor.
 - The quota that a boat used, lent and has left adds up to what it held, and none of those is negative.
@@ -73,5 +73,6 @@ Each name, amount, factor and rate is checked as it's read, by the rules in NOTE
 - The order in which a boat spends its own quota, which of two stocks gets pooled quota that could cover either, that lenders at one price lend equal amounts, and who gets an odd gram among equals. Generated harbors are compared with a model that moves one gram at a time, for one morning and for a run of four. The model takes a boat's swaps from `settle`, and only if they cover more.
 - That the order of holdings, landings and offers doesn't matter, and that a morning with nothing new changes nothing.
 - That half a cent goes to the even cent.
+- That names which differ only by invisible characters, special spaces or how an accent was typed can't both be accepted.
 - The command: reading, printing, messages and exit codes, and that a book reads back unchanged from its JSON. A script audits its output for 200 boats and 200,000 landings.
 - That another project can add the library and call it.
