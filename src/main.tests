@@ -112,3 +112,53 @@ test "a name that only looks like a boat's own isn't settled as a second boat" w
       == `"landings[0].boat": can't have an invisible character, a special space or a separate accent`
   })
 }
+
+// Returns the next morning's book.
+fn carried_forward(input: Str) -> json.Doc {
+  outcome = run_command("--output next", input: input)
+  expect outcome.stderr == "" and outcome.exit_code == 0
+  json.parse(outcome.stdout)
+}
+
+test "a misspelt name doesn't lend a listed boat's quota away" with scenarios {
+  with_tool(() => {
+    book = `
+      {
+        "boats": ["Ada", "Bea"],
+        "holdings": [{"boat": "Ada", "stock": "cod/4a", "kg": 100}],
+        "offers": [{"boat": "Ada", "stock": "cod/4a", "kg": 100, "price": 2.00}],
+        "landings": [
+          {"boat": "ada", "stock": "cod/4a", "kg": 100, "form": "whole"},
+          {"boat": "Bea", "stock": "cod/4a", "kg": 100, "form": "whole"}
+        ]
+      }
+      `
+    expect refusal(book) == `the boat "ada" in landings isn't listed in boats`
+
+    next = carried_forward(book.replace("ada", "Ada")).root()
+    expect next.at("uncovered").json().replace(" ", "").replace("\n", "")
+      == `[{"boat":"Bea","stock":"cod/4a","kg":100.000,"accidental":false}]`
+    expect next.at("boats").items().map(boat => boat.text()) == ["Ada", "Bea"]
+    expect refusal(next.json().replace(`"times_borrowed": {}`, `"times_borrowed": {"Adda": 1}`))
+      == `the boat "Adda" in times_borrowed isn't listed in boats`
+  })
+}
+
+test "a stock that isn't listed is refused, unless the list is empty" with scenarios {
+  with_tool(() => {
+    (rows, message) = each(
+      (
+        `"landings": [{"boat": "Ada", "stock": "Cod/4a", "kg": 5, "form": "whole"}]`,
+        `the stock "Cod/4a" in landings isn't listed in stocks`,
+      ),
+      (
+        `"conversions": [{"from": "ling/4a", "to": "cod/4a", "rate": 1}]`,
+        `the stock "ling/4a" in conversions isn't listed in stocks`,
+      ),
+    )
+
+    expect refusal(`{"stocks": ["cod/4a", "hake/4a"], ` + rows + "}") == message
+    expect run_command("", input: `{"stocks": [], ` + rows + "}")
+      == run_command("", input: "\{" + rows + "}")
+  })
+}
