@@ -10,8 +10,10 @@ pub data Book {
   uncovered: List<Catch> = [],         // left over from earlier mornings
   factors: Map<Name, Factor> = Map(),  // by species
   offers: List<Offer> = [],
-  conversions: List<Conversion> = [],           // in the order to try them
+  conversions: List<Conversion> = [],  // in the order to try them
   times_borrowed: Map<Name, Handicap> = Map(),  // by boat: the settlements in which it has borrowed
+  boats: List<Name> = [],  // the only boats that it may name, unless this is empty
+  stocks: List<Stock> = [],  // the same, for stocks
 }
 
 pub Book is Json
@@ -68,9 +70,31 @@ pub spec fn Book.can_weigh(self, landing: Landing) -> Bool {
   landing.form == :whole or @factors.has(landing.stock.species)
 }
 
-// The book can be settled without guessing at a rate or a factor.
+// An empty list rules nothing out.
+pub spec fn is_listed<T: Equal + Exact>(listed: [T], name: T) -> Bool {
+  listed.is_empty() or listed.has(name)
+}
+
+pub spec fn Book.lists(self, boat: Name, stock: Stock) -> Bool {
+  is_listed(@boats, boat) and is_listed(@stocks, stock)
+}
+
+pub spec fn Book.keeps_to_lists(self) -> Bool {
+  (every row in @holdings { @lists(row.boat, row.stock) })
+    and (every row in @landings { @lists(row.boat, row.stock) })
+    and (every row in @uncovered { @lists(row.boat, row.stock) })
+    and (every row in @offers { @lists(row.boat, row.stock) })
+    and (every rule in @conversions {
+      is_listed(@stocks, rule.from) and is_listed(@stocks, rule.to)
+    })
+    and every boat, _ in @times_borrowed { is_listed(@boats, boat) }
+}
+
+// The book can be settled without guessing at a name, a rate or a factor.
 pub spec fn Book.is_clear(self) -> Bool {
-  has_single_rates(@conversions) and every landing in @landings { @can_weigh(landing) }
+  @keeps_to_lists()
+    and has_single_rates(@conversions)
+    and every landing in @landings { @can_weigh(landing) }
 }
 
 pub spec fn borrowings(times_borrowed: Map<Name, Handicap>, boat: Name) -> Int {

@@ -32,6 +32,8 @@ pub fn next_book(book: Book, settled: Settlement) -> Book {
     identical(result.factors, book.factors) and result.conversions == book.conversions
   }
 
+  claim if succeeds { result.boats == book.boats and result.stocks == book.stocks }
+
   // Each boat that borrowed has borrowed once more, and nobody else's history changes.
   claim if succeeds and is_settlement_of(book, settled) {
     every boat: Name {

@@ -207,6 +207,23 @@ pub fn settle(book: Book) -> Settlement {
   }
 }
 
+// Nothing is settled under a name that the book's lists rule out.
+pub proof fn settles_listed_names(book: Book, settled: Settlement, haul: Haul, account: Account) {
+  require settle(book) returns answer and identical(answer, settled)
+
+  claim if not book.lists(haul.boat, haul.stock) {
+    grams_covered(settled.own, haul) == 0
+      and grams_borrowed(settled.loans, haul) == 0
+      and grams_in(settled.uncovered, haul) == 0
+  }
+
+  claim if not book.lists(account.boat, account.stock) {
+    quota_used(settled.own, account) == 0
+      and quota_lent(settled.loans, account) == 0
+      and quota_in(settled.remaining, account) == 0
+  }
+}
+
 // Whether this much of the stock `from` is enough for a gram of the haul, by the book's rules.
 spec fn could_cover(book: Book, from: Stock, quota: Int, haul: Haul) -> Bool {
   any rate: Rate {
