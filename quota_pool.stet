@@ -27,6 +27,7 @@ pub type Cover = ledger.Cover
 pub type Loan = ledger.Loan
 pub type Payment = payments.Payment
 pub type Problem = books.Problem
+pub type Part = books.Part
 pub type TooLarge = units.TooLarge
 
 // What quota and catch are counted by.

@@ -45,7 +45,12 @@ pub spec fn grams_in(catches: [Catch], haul: Haul) -> Int {
   catches.sum(each => if each.haul() == haul { each.kg.units } else { 0 })
 }
 
+// The parts of a book that name boats or stocks.
+pub type Part = holdings | landings | uncovered | offers | conversions | times_borrowed
+
 pub type Problem =
+  | unlisted_boat(Name, Part)
+  | unlisted_stock(Stock, Part)
   | no_factor(species: Text)
   | converts_to_itself(Stock)
   | two_rules(from: Stock, to: Stock)
@@ -53,6 +58,9 @@ pub type Problem =
 Problem is Shown {
   fn text(self) -> Text {
     match self {
+      :unlisted_boat(boat, place) => "the boat \"{boat}\" in {place.name} isn't listed in boats"
+      :unlisted_stock(stock, place) =>
+        "the stock \"{stock}\" in {place.name} isn't listed in stocks"
       :no_factor(species) => "{species} was landed gutted, but has no factor"
       :converts_to_itself(stock) => "a conversion turns {stock} into itself"
       :two_rules(from, to) => "there are two conversions from {from} to {to}"
@@ -135,6 +143,37 @@ pub spec fn are_safe_offers(offers: [Offer]) -> Bool {
 
 pub spec fn Book.has_safe_amounts(self) -> Bool {
   @total_grams() <= safe_catch.units and are_safe_holdings(@holdings) and are_safe_offers(@offers)
+}
+
+internal fn Book.check_names(self) {
+  claim succeeds == @keeps_to_lists()
+
+  lists = Lists { boats: Set.of(@boats), stocks: Set.of(@stocks) }
+  for row in @holdings { lists.check_row(row.boat, row.stock, :holdings) }
+  for row in @landings { lists.check_row(row.boat, row.stock, :landings) }
+  for row in @uncovered { lists.check_row(row.boat, row.stock, :uncovered) }
+  for row in @offers { lists.check_row(row.boat, row.stock, :offers) }
+  for rule in @conversions {
+    lists.check_stock(rule.from, :conversions)
+    lists.check_stock(rule.to, :conversions)
+  }
+
+  for boat, _ in @times_borrowed { lists.check_boat(boat, :times_borrowed) }
+}
+
+data Lists { boats: Set<Name>, stocks: Set<Stock> }
+
+fn Lists.check_boat(self, boat: Name, place: Part) {
+  if not @boats.is_empty() and not @boats.has(boat) { fail Problem.unlisted_boat(boat, place) }
+}
+
+fn Lists.check_stock(self, stock: Stock, place: Part) {
+  if not @stocks.is_empty() and not @stocks.has(stock) { fail Problem.unlisted_stock(stock, place) }
+}
+
+fn Lists.check_row(self, boat: Name, stock: Stock, place: Part) {
+  @check_boat(boat, place)
+  @check_stock(stock, place)
 }
 
 internal fn Book.check_conversions(self) {

@@ -136,10 +136,10 @@ test "a misspelt name doesn't lend a listed boat's quota away" with scenarios {
     expect refusal(book) == `the boat "ada" in landings isn't listed in boats`
 
     next = carried_forward(book.replace("ada", "Ada")).root()
-    expect next.at("uncovered").json().replace(" ", "").replace("\n", "")
+    expect next.at("uncovered").json()
       == `[{"boat":"Bea","stock":"cod/4a","kg":100.000,"accidental":false}]`
     expect next.at("boats").items().map(boat => boat.text()) == ["Ada", "Bea"]
-    expect refusal(next.json().replace(`"times_borrowed": {}`, `"times_borrowed": {"Adda": 1}`))
+    expect refusal(next.json().replace(`"times_borrowed":{}`, `"times_borrowed":{"Adda":1}`))
       == `the boat "Adda" in times_borrowed isn't listed in boats`
   })
 }

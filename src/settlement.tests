@@ -1,7 +1,8 @@
-import ./book { Problem }
+import ./book { Landing, Part, Problem }
 import ./fixtures {
   cod, converts, holds, lands, lands_by_accident, ling, offers, southern_cod, uncovered,
 }
+import ./stocks { Name }
 import ./units { TooLarge }
 
 test "an empty book settles to nothing" {
@@ -93,6 +94,47 @@ test "a pair of stocks can't have two rates" {
   expect settle(Book {
     conversions: [converts(ling, cod, 2), converts(ling, cod, 3)],
   }) fails Problem.two_rules(ling, cod)
+}
+
+// A book that names the boat and the stock in just one part.
+fn naming(boat: Name, stock: Stock, place: Part) -> Book {
+  var book = Book { boats: ["Ada", "Bea", "Ada"], stocks: [cod, ling, cod] }
+  match place {
+    :holdings => book.holdings.push(holds(boat, stock, 0))
+    :landings => book.landings.push(lands(boat, stock, 0))
+    :uncovered => book.uncovered.push(Catch { boat, stock, kg: 0 })
+    :offers => book.offers.push(offers(boat, stock, 0, 1))
+    :conversions => book.conversions.push(each(converts(stock, ling, 1), converts(ling, stock, 1)))
+    :times_borrowed => book.times_borrowed[boat] = 0
+  }
+
+  book
+}
+
+test "a name may be listed twice, or never used" {
+  expect settle(naming("Ada", cod, each(Part.all))) succeeds
+}
+
+test "a refusal gives the unlisted boat and its part" {
+  place = each(Part.holdings, :landings, :uncovered, :offers, :times_borrowed)
+  expect settle(naming("ada", cod, place)) fails Problem.unlisted_boat("ada", place)
+}
+
+test "a refusal gives the unlisted stock and its part" {
+  place = each(Part.holdings, :landings, :uncovered, :offers, :conversions)
+  expect settle(naming("Ada", southern_cod, place)) fails Problem.unlisted_stock(
+    southern_cod, place,
+  )
+}
+
+test "a misspelt stock is refused as that, and a factor's species isn't checked" {
+  misspelt = Stock { ..cod, species: "Cod" }
+  book = Book { stocks: [cod], factors: Map.of_pairs([("eel", units.Factor(1.1))]) }
+  expect settle(book) succeeds
+  expect settle(Book {
+    ..book,
+    landings: [Landing { ..lands("Ada", misspelt, 5), form: :gutted }],
+  }) fails Problem.unlisted_stock(misspelt, :landings)
 }
 
 test "a book at every safe limit is accepted" {
