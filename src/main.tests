@@ -162,3 +162,37 @@ test "a stock that isn't listed is refused, unless the list is empty" with scena
       == run_command("", input: "\{" + rows + "}")
   })
 }
+
+// Pia offers her 100 kg of cod, which may cost at most 5 a kg, and ling, which has no ceiling.
+fn cod_at(price: Str, landings: Str) -> Text {
+  book = `
+    {
+      "max_prices": {"cod/4a": 5},
+      "holdings": [{"boat": "Pia", "stock": "cod/4a", "kg": 100}],
+      "offers": [
+        {"boat": "Pia", "stock": "ling/4a", "kg": 100, "price": 1000},
+        {"boat": "Pia", "stock": "cod/4a", "kg": 100, "price": PRICE}
+      ],
+      "landings": [LANDINGS]
+    }
+    `
+  book.replace("PRICE", price).replace("LANDINGS", landings)
+}
+
+const adas_cod = `{"boat": "Ada", "stock": "cod/4a", "kg": 100, "form": "whole"}`
+
+test "an offer above its stock's highest price is refused, even if nobody needs it" with scenarios {
+  with_tool(() => {
+    expect refusal(cod_at("5.0001", each(adas_cod, "")))
+      == "Pia offers cod/4a at 5.0001, above its highest price of 5.0000"
+  })
+}
+
+test "an offer at the highest price is lent, and the next book keeps that price" with scenarios {
+  with_tool(() => {
+    book = cod_at("5", adas_cod)
+    expect carried_forward(book).at("max_prices").json() == `{"cod/4a":5.0000}`
+    expect json.parse(run_command("--output json", input: book).stdout).at("charges").json()
+      == `[{"boat":"Ada","amount":500.00}]`
+  })
+}
