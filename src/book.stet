@@ -14,6 +14,7 @@ pub data Book {
   times_borrowed: Map<Name, Handicap> = Map(),  // by boat: the settlements in which it has borrowed
   boats: List<Name> = [],  // the only boats that it may name, unless this is empty
   stocks: List<Stock> = [],  // the same, for stocks
+  max_prices: Map<Stock, Price> = Map(),  // the most that an offer of each stock may ask
 }
 
 pub Book is Json
@@ -46,7 +47,7 @@ pub spec fn grams_in(catches: [Catch], haul: Haul) -> Int {
 }
 
 // The parts of a book that name boats or stocks.
-pub type Part = holdings | landings | uncovered | offers | conversions | times_borrowed
+pub type Part = holdings | landings | uncovered | offers | conversions | times_borrowed | max_prices
 
 pub type Problem =
   | unlisted_boat(Name, Part)
@@ -95,12 +96,23 @@ pub spec fn Book.keeps_to_lists(self) -> Bool {
     and (every rule in @conversions {
       is_listed(@stocks, rule.from) and is_listed(@stocks, rule.to)
     })
-    and every boat, _ in @times_borrowed { is_listed(@boats, boat) }
+    and (every boat, _ in @times_borrowed { is_listed(@boats, boat) })
+    and every stock, _ in @max_prices { is_listed(@stocks, stock) }
 }
 
-// The book can be settled without guessing at a name, a rate or a factor.
+// A stock that's left out has no ceiling.
+pub spec fn Book.allows_price(self, stock: Stock, price: Price) -> Bool {
+  if @max_prices.get(stock) is some(highest) { price <= highest }
+}
+
+pub spec fn Book.keeps_to_prices(self) -> Bool {
+  every offer in @offers { @allows_price(offer.stock, offer.price) }
+}
+
+// The book can be settled without guessing at a name, a rate or a factor, or charging too much.
 pub spec fn Book.is_clear(self) -> Bool {
   @keeps_to_lists()
+    and @keeps_to_prices()
     and has_single_rates(@conversions)
     and every landing in @landings { @can_weigh(landing) }
 }
@@ -159,6 +171,7 @@ internal fn Book.check_names(self) {
   }
 
   for boat, _ in @times_borrowed { lists.check_boat(boat, :times_borrowed) }
+  for stock, _ in @max_prices { lists.check_stock(stock, :max_prices) }
 }
 
 data Lists { boats: Set<Name>, stocks: Set<Stock> }

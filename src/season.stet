@@ -32,7 +32,11 @@ pub fn next_book(book: Book, settled: Settlement) -> Book {
     identical(result.factors, book.factors) and result.conversions == book.conversions
   }
 
-  claim if succeeds { result.boats == book.boats and result.stocks == book.stocks }
+  claim if succeeds {
+    result.boats == book.boats
+      and result.stocks == book.stocks
+      and identical(result.max_prices, book.max_prices)
+  }
 
   // Each boat that borrowed has borrowed once more, and nobody else's history changes.
   claim if succeeds and is_settlement_of(book, settled) {

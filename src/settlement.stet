@@ -225,6 +225,13 @@ pub proof fn settles_listed_names(book: Book, settled: Settlement, haul: Haul, a
   }
 }
 
+// Nobody is charged more for a kilogram than its stock's highest price.
+pub proof fn charges_allowed_prices(book: Book, settled: Settlement) {
+  require settle(book) returns answer and identical(answer, settled)
+
+  claim every loan in settled.loans { book.allows_price(loan.cover.from, loan.price) }
+}
+
 // Whether this much of the stock `from` is enough for a gram of the haul, by the book's rules.
 spec fn could_cover(book: Book, from: Stock, quota: Int, haul: Haul) -> Bool {
   any rate: Rate {

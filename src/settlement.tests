@@ -106,6 +106,7 @@ fn naming(boat: Name, stock: Stock, place: Part) -> Book {
     :offers => book.offers.push(offers(boat, stock, 0, 1))
     :conversions => book.conversions.push(each(converts(stock, ling, 1), converts(ling, stock, 1)))
     :times_borrowed => book.times_borrowed[boat] = 0
+    :max_prices => book.max_prices[stock] = 1
   }
 
   book
@@ -121,7 +122,7 @@ test "a refusal gives the unlisted boat and its part" {
 }
 
 test "a refusal gives the unlisted stock and its part" {
-  place = each(Part.holdings, :landings, :uncovered, :offers, :conversions)
+  place = each(Part.holdings, :landings, :uncovered, :offers, :conversions, :max_prices)
   expect settle(naming("Ada", southern_cod, place)) fails Problem.unlisted_stock(
     southern_cod, place,
   )
