@@ -7,7 +7,6 @@
 - **May a boat's swaps link two conversions?** If cod may cover hake, and saithe cod, a boat that's short of hake puts its saithe on its cod, and its cod on its hake. Each step follows a rule, and otherwise the boat would lend its saithe while it's short. But the effect is that saithe pays for hake, which no one rule allows.
 - **Should a boat swap just for better rates?** It swaps only to use quota that it has to spare. If poor rates are listed first and use up its quota, it stays short, though better ones might have covered it. So list the better rates first.
 - **Should the pool's conversions be rearranged too?** Loans follow the listed order, and are never undone. If ling may cover cod or hake, and saithe only cod, list saithe first. Otherwise the pool's ling may go to cod, and accidental hake stay uncovered while its saithe goes to targeted catch or isn't lent. The order also decides which stock gets pooled quota that two rules could use, whatever the boats' histories.
-- **Should a borrower be able to cap the price?** A boat that's over its limit borrows without being asked, at any price offered, and its own stock comes before a cheaper conversion. One member who offers cod at 1,000,000 a kg is paid that, even if ling at 1 could have covered the catch.
 - **Should borrowing history fade, or count by weight?** It never resets, even at the year's end, unless the cooperative edits it. A morning's loan of one gram counts as much as one of ten tonnes.
 - **Should a boat keep quota back for later in the year?** Only the landings in the book are known, so quota that's lent today is gone tomorrow. A member keeps a reserve by offering less.
 
@@ -20,7 +19,7 @@
 6. When quota is scarce, accidental catch comes first, and infrequent borrowers get the larger shares.
 7. Weight, quota and offers still add up over a run of mornings, and each borrowing is counted once.
 8. A book isn't refused unless it has one of the faults listed below.
-9. Nothing is settled under a name that the cooperative's lists rule out.
+9. Nothing is settled under a name that the cooperative's lists rule out, or above its highest price.
 
 ## Other rules
 - Each gutted landing's live weight is rounded up to the gram. If its species has no factor, the whole book is refused.
@@ -34,5 +33,6 @@
 - Uncovered catch stays in the next book until it's covered, so it's a running balance, not to be added up across mornings.
 - What's left of an offer stays open in the next book. A morning with any loans counts as one borrowing.
 - If `boats` or `stocks` isn't empty, a book that names any other is refused, with the first such name and its part. A name may be listed twice, or never used. With no list, a misspelt name is a new boat or stock.
+- A book with an offer above its stock's price in `max_prices` is refused, even if nobody would borrow it. Up to that price, a boat that's over its limit borrows without being asked.
 - Names are compared exactly, so capitals count. A name is refused if it's blank, begins or ends with a space, or has an invisible character (a joiner too), a special space such as a no-break one, or an accent that's typed apart from its letter (it must be in Unicode's NFC form).
 - An unknown field, a factor below 1, a rate of 0, a negative amount and a total too large for 64 bits are refused.

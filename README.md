@@ -23,6 +23,7 @@ A book is a JSON object, as in [example/monday.json](example/monday.json). Any o
 | `conversions` | Rows of `from`, `to` and `rate`: `rate` kg of `from` quota covers 1 kg of `to` catch, to 3 places |
 | `times_borrowed` | For each boat, the number of earlier settlements in which it borrowed |
 | `boats`, `stocks` | The names that the book may use. If a list isn't empty, a book that names any other boat, or stock, in any part is refused. The species in `factors` aren't checked |
+| `max_prices` | For each stock, the highest `price` that an offer may ask. A book with a dearer offer is refused. A stock that's left out has no ceiling |
 
 ## The library
 
@@ -43,7 +44,7 @@ NOTES.md has the smaller rules, and the questions that the spec leaves open.
 
 These hold for every book that `settle` accepts. "Could cover" means directly or by one conversion. The pool doesn't rearrange its loans, so other loans might have covered more, even of the accidental catch.
 
-- No catch or quota is settled under a name that the book's lists rule out.
+- No catch or quota is settled under a name that the book's lists rule out, and no loan is above its stock's highest price.
 - Every gram of live weight is either covered once or reported as uncovered, for each boat and stock. Gutted weight is converted by its species' factor.
 - The quota that a boat used, lent and has left adds up to what it held, and none of those is negative.
 - No boat lends quota that could itself have covered a gram that the boat had to borrow or leave uncovered. **The proof stops there.** That a short boat also rearranges its quota before it lends is only tested.
@@ -56,13 +57,13 @@ These hold for every book that `settle` accepts. "Could cover" means directly or
 
 For every book:
 
-- It's refused if it names a boat or a stock that its lists rule out, a gutted landing has no factor, a pair of stocks has two conversions, or a stock converts to itself.
+- It's refused if it names a boat or a stock that its lists rule out, an offer is above its stock's highest price, a gutted landing has no factor, a pair of stocks has two conversions, or a stock converts to itself.
 - Otherwise it's accepted, provided that its live catch, its holdings and its offers each total at most ten million tonnes, and no price is above 1,000,000 a kg. A larger book may be accepted too, or refused as too large.
 - `settle` and `next_book` always finish and never panic, unless memory runs out.
 
 From one morning to the next:
 
-- The next book has the uncovered catch, the quota and the offers that were left, the same factors, conversions and lists of names, and no landings. Each boat that borrowed has one more borrowing, and no other history changes. `next_book` accepts a book with its own settlement, unless a count is already the largest that 64 bits hold.
+- The next book has the uncovered catch, the quota and the offers that were left, the same factors, conversions, lists of names and highest prices, and no landings. Each boat that borrowed has one more borrowing, and no other history changes. `next_book` accepts a book with its own settlement, unless a count is already the largest that 64 bits hold.
 - Over any run of mornings, every gram landed is covered once or is still uncovered in the last book. All quota is used, lent or still held, all offers are lent or still open, and each boat's history has grown by the mornings on which it borrowed. Landings, holdings and offers may be added each morning, and factors and conversions changed. **The proof stops** at any other edit to a book, and at its trip through JSON. That own catch comes first, and who gets what share, are proved for each morning by itself, so quota that a boat lent on Monday isn't there for its own catch on Tuesday.
 
 ## What's checked at run time

@@ -52,6 +52,7 @@ pub type Part = holdings | landings | uncovered | offers | conversions | times_b
 pub type Problem =
   | unlisted_boat(Name, Part)
   | unlisted_stock(Stock, Part)
+  | too_dear(Offer, highest: Price)
   | no_factor(species: Text)
   | converts_to_itself(Stock)
   | two_rules(from: Stock, to: Stock)
@@ -62,6 +63,8 @@ Problem is Shown {
       :unlisted_boat(boat, place) => "the boat \"{boat}\" in {place.name} isn't listed in boats"
       :unlisted_stock(stock, place) =>
         "the stock \"{stock}\" in {place.name} isn't listed in stocks"
+      :too_dear(offer, highest) =>
+        "{offer.boat} offers {offer.stock} at {offer.price}, above its highest price of {highest}"
       :no_factor(species) => "{species} was landed gutted, but has no factor"
       :converts_to_itself(stock) => "a conversion turns {stock} into itself"
       :two_rules(from, to) => "there are two conversions from {from} to {to}"
@@ -187,6 +190,16 @@ fn Lists.check_stock(self, stock: Stock, place: Part) {
 fn Lists.check_row(self, boat: Name, stock: Stock, place: Part) {
   @check_boat(boat, place)
   @check_stock(stock, place)
+}
+
+internal fn Book.check_prices(self) {
+  claim succeeds == @keeps_to_prices()
+
+  for offer in @offers {
+    if @max_prices.get(offer.stock) is some(highest) and offer.price > highest {
+      fail Problem.too_dear(offer, highest)
+    }
+  }
 }
 
 internal fn Book.check_conversions(self) {

@@ -33,11 +33,14 @@ test "uncovered catch is covered by later quota before that is lent" {
   expect uncovered(settled) == ["Bea 25 cod/4a"]
 }
 
-test "factors, conversions and the history of boats that didn't borrow are kept" {
+test "factors, conversions, lists, highest prices and the history of boats that didn't borrow are kept" {
   monday = Book {
     factors: Map.of_pairs([("cod", units.Factor(1.17))]),
     conversions: [converts(ling, cod, 2)],
     times_borrowed: Map.of_pairs([("Ada", 3)]),
+    boats: ["Ada", "Bea", "Ada"],
+    stocks: [ling, cod],
+    max_prices: Map.of_pairs([(cod, units.Price(5))]),
   }
 
   expect after(monday) == monday

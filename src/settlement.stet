@@ -187,6 +187,7 @@ pub fn settle(book: Book) -> Settlement {
   }
 
   book.check_names()
+  book.check_prices()
   book.check_conversions()
   var books = Ledger.new(book.catches(), book.holdings, book.offers, book.conversions)
   own_catch.cover(edit books)

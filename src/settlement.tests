@@ -138,6 +138,14 @@ test "a misspelt stock is refused as that, and a factor's species isn't checked"
   }) fails Problem.unlisted_stock(misspelt, :landings)
 }
 
+test "an offer above the highest price is refused, even with no quota behind it" {
+  dear = offers("Pia", cod, 0, 0.0001)
+  expect settle(Book {
+    offers: [offers("Una", cod, 5, 0), dear],
+    max_prices: Map.of_pairs([(cod, units.Price(0))]),
+  }) fails Problem.too_dear(dear, 0)
+}
+
 test "a book at every safe limit is accepted" {
   half = Kg.units(units.safe_catch.units / 2)
   settled = settle(Book {
