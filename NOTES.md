@@ -24,7 +24,7 @@
 ## Other rules
 - Each gutted landing's live weight is rounded up to the gram. If its species has no factor, the whole book is refused.
 - A boat's quota covers its own stock before it's converted, and a stock's targeted catch before its accidental catch.
-- A boat that's still short then swaps: spare quota takes over some of that morning's covered catch, to free quota that can cover the shortage. It swaps no more than it needs, by the shortest chain first, and takes its shortages in order of stock. No covered catch becomes uncovered.
+- A boat that's still short then swaps: spare quota takes over some of that morning's covered catch, to free quota that can cover the shortage. It swaps no more than it needs, by the shortest chain first, and takes its shortages in order of stock, with a stock's targeted catch first. No covered catch becomes uncovered.
 - A conversion works one way, and each cover uses just one. Two rules for one pair of stocks, or a rule from a stock to itself, are refused.
 - Catch is covered in whole grams, so a conversion can leave a sliver of quota that's too small to use.
 - Rows for the same boat and stock are added up. A boat may make offers at several prices.

@@ -1,6 +1,6 @@
 // A boat's own catch comes before its lending, however its quota has to be arranged.
 import ./book { Book, Landing }
-import ./fixtures { converts, holds, lands, offers }
+import ./fixtures { converts, holds, lands, lands_by_accident, offers, uncovered }
 import ./settlement { Settlement, settle }
 import ./stocks { Stock }
 import ./units { Kg, Quota, Rate }
@@ -143,6 +143,25 @@ test "a chain copes with the largest amounts" {
   most = Kg.units(Int.max_value())
   settled = settle(chain_of(saithe: Quota.units(Int.max_value()), hake: most))
   expect covers(settled).has("16.666 hake by ling")
+}
+
+test "shortages are taken in order of stock, and targeted catch first, whatever the rules' order" {
+  (cod, hake) = (Fish.cod.stock(), Fish.hake.stock())
+  (ling, saithe) = (Fish.ling.stock(), Fish.saithe.stock())
+  settled = settle(Book {
+    holdings: [holds("Pia", cod, 100), holds("Pia", saithe, 40)],
+    landings: [
+      lands("Pia", cod, 100),
+      lands("Pia", hake, 30),
+      lands("Pia", ling, 30),
+      lands_by_accident("Pia", hake, 30),
+    ],
+    conversions: [converts(cod, ling, 1), converts(cod, hake, 1), converts(saithe, cod, 1)],
+  })
+
+  expect covers(settled)
+    == ["60 cod by cod", "40 cod by saithe", "30 hake by cod", "10 hake by cod"]
+  expect uncovered(settled) == ["Pia 20 hake/4a by accident", "Pia 30 ling/4a"]
 }
 
 // See the open question on better rates in NOTES.md.
