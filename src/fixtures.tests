@@ -7,6 +7,8 @@ import ./units { Kg, Price, Quota, Rate }
 pub const cod = Stock { species: "cod", area: "4a" }
 pub const southern_cod = Stock { species: "cod", area: "7d" }
 pub const ling = Stock { species: "ling", area: "4a" }
+pub const hake = Stock { species: "hake", area: "4a" }
+pub const saithe = Stock { species: "saithe", area: "4a" }
 
 pub fn holds(boat: Name, stock: Stock, kg: Quota) -> Holding { Holding { boat, stock, kg } }
 

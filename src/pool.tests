@@ -1,9 +1,10 @@
 import ./book { Book }
 import ./fixtures {
-  cod, converts, holds, lands, lands_by_accident, ling, loans, offers, southern_cod, uncovered,
+  cod, converts, hake, saithe, holds, lands, lands_by_accident, ling, loans, offers, southern_cod,
+  uncovered,
 }
-import ./settlement { settle }
-import ./stocks { Stock }
+import ./settlement { Settlement, settle }
+import ./units { Price }
 
 // Pia holds 90 kg of cod, and offers it all.
 fn scarce_cod() -> Book {
@@ -151,7 +152,6 @@ test "history isn't compared across stocks, so the earlier route takes the quota
 }
 
 test "a boat doesn't lend quota that its own catch needs, whatever the order of conversions" {
-  hake = Stock { species: "hake", area: "4a" }
   rules: List<Conversion> = [
     converts(ling, cod, 1),
     converts(ling, hake, 1),
@@ -178,4 +178,99 @@ test "a boat doesn't lend quota that would free its other quota for its own catc
   })
 
   expect loans(settled) == [] and uncovered(settled) == ["Ada 10 cod/7d"]
+}
+
+// Pia's cod can cover hake, and her saithe cod. The rules are listed in either order.
+fn cod_and_saithe(saithe_price: Price = 1, saithe_rate: Rate = 1) -> Book {
+  rules: List<Conversion> = [converts(cod, hake, 1), converts(saithe, cod, saithe_rate)]
+  Book {
+    holdings: [holds("Pia", cod, 100), holds("Pia", saithe, 100)],
+    offers: [offers("Pia", cod, 100, 1), offers("Pia", saithe, 100, saithe_price)],
+    conversions: each(rules, rules.reversed()),
+  }
+}
+
+fn charges(settled: Settlement) -> List<Text> {
+  settled.charges.map(each => "{each.boat} {each.amount}")
+}
+
+test "quota that would go to targeted catch frees quota for accidental catch" {
+  settled = settle(Book {
+    ..cod_and_saithe(),
+    landings: [
+      lands_by_accident("Ada", cod, 100),
+      lands_by_accident("Bea", hake, 100),
+      lands("Cleo", saithe, 100),
+    ],
+  })
+
+  expect loans(settled).sorted()
+    == ["Pia lends Ada 100 saithe/4a at 1", "Pia lends Bea 100 cod/4a at 1"]
+  expect charges(settled) == ["Ada 100.00", "Bea 100.00"]
+  expect uncovered(settled) == ["Cleo 100 saithe/4a"]
+}
+
+test "the pool moves no more than is needed, and a borrower pays for the quota that it ends up with" {
+  settled = settle(Book {
+    ..cod_and_saithe(saithe_price: 3, saithe_rate: 2),
+    landings: [
+      lands_by_accident("Ada", cod, 100),
+      lands_by_accident("Bea", hake, 30),
+      lands("Cleo", saithe, 100),
+    ],
+  })
+
+  expect loans(settled).sorted() == [
+    "Pia lends Ada 60 saithe/4a at 3",
+    "Pia lends Ada 70 cod/4a at 1",
+    "Pia lends Bea 30 cod/4a at 1",
+    "Pia lends Cleo 40 saithe/4a at 3",
+  ]
+
+  expect charges(settled) == ["Ada 250.00", "Bea 30.00", "Cleo 120.00"]
+  expect settled.earnings.map(each => "{each.boat} {each.amount}") == ["Pia 400.00"]
+  expect uncovered(settled) == ["Cleo 60 saithe/4a"]
+}
+
+test "borrowers share each round by history after a swap too" {
+  settled = settle(Book {
+    ..cod_and_saithe(),
+    holdings: [holds("Pia", cod, 120), holds("Pia", saithe, 60)],
+    offers: [offers("Pia", cod, 120, 1), offers("Pia", saithe, 60, 2)],
+    landings: [
+      lands_by_accident("Ada", cod, 60),
+      lands_by_accident("Una", cod, 60),
+      lands_by_accident("Bea", hake, 80),
+    ],
+    times_borrowed: Map.of_pairs([("Ada", 2)]),
+  })
+
+  expect loans(settled).sorted() == [
+    "Pia lends Ada 15 cod/4a at 1",
+    "Pia lends Ada 45 saithe/4a at 2",
+    "Pia lends Bea 60 cod/4a at 1",
+    "Pia lends Una 15 saithe/4a at 2",
+    "Pia lends Una 45 cod/4a at 1",
+  ]
+
+  expect charges(settled) == ["Ada 105.00", "Bea 60.00", "Una 75.00"]
+  expect uncovered(settled) == ["Bea 20 hake/4a by accident"]
+}
+
+test "the pool swaps for targeted catch too" {
+  settled =
+    settle(Book { ..cod_and_saithe(), landings: [lands("Ada", cod, 100), lands("Bea", hake, 100)] })
+  expect loans(settled).sorted()
+    == ["Pia lends Ada 100 saithe/4a at 1", "Pia lends Bea 100 cod/4a at 1"]
+  expect uncovered(settled) == []
+}
+
+test "targeted catch never moves a loan for accidental catch" {
+  settled = settle(Book {
+    ..cod_and_saithe(),
+    landings: [lands_by_accident("Ada", cod, 100), lands("Bea", hake, 100)],
+  })
+
+  expect loans(settled) == ["Pia lends Ada 100 cod/4a at 1"]
+  expect uncovered(settled) == ["Bea 100 hake/4a"]
 }
