@@ -4,11 +4,11 @@
 // a point of any catch that it may, and the model can move one point at a time with nothing to
 // round.
 import ./book { Book, Landing }
-import ./fixtures { converts, holds, lands }
+import ./fixtures { converts, holds, lands, offers }
 import ./ledger { Cover }
 import ./settlement { settle }
 import ./stocks { Name, Stock }
-import ./units { Kg, Quota, Rate }
+import ./units { Kg, Price, Quota, Rate }
 
 type Fish = cod | hake | ling | pollack | saithe  // in order of stock
 
@@ -153,4 +153,47 @@ test "a boat takes its shortages in order of stock, targeted first, by the short
 
   expect settle(Book { ..harbor.book("Pia"), holdings }).own.map(describe).sorted()
     == expected.sorted()
+}
+
+// What a boat offers of each fish.
+data Lender { boat: Name, price: Price, points: List<Int> }
+
+test "the pool swaps as a boat does, for accidental catch and then for targeted" (
+  harbor: Harbor,
+  cheap: [Points; 5],
+  dear: [Points; 5],
+) {
+  var lenders = [
+    Lender { boat: "Una", price: 1, points: cheap.map(points => Int(points)) },
+    Lender { boat: "Pia", price: 2, points: with_plenty(dear, each(Fish.all)) },
+  ]
+  var book = harbor.book("Ada"), expected = List<Text>()
+  for lender in lenders {
+    for fish in Fish.all {
+      quota = Quota(harbor.kg(fish, lender.points[Int(fish)]))
+      book.holdings.push(holds(lender.boat, fish.stock(), quota))
+      book.offers.push(offers(lender.boat, fish.stock(), quota, lender.price))
+    }
+  }
+
+  for kind in [true, false] {
+    model = Model.new(
+      harbor,
+      Fish.all.map(fish => lenders.sum(lender => lender.points[Int(fish)])),
+      [kind],
+    )
+    for rule in model.rules {
+      var wanted = model.covered[(rule, kind)]
+      for edit lender in lenders {
+        points = min(wanted, lender.points[Int(rule.from)])
+        wanted -= points
+        lender.points[Int(rule.from)] -= points
+        if points > 0 {
+          expected.push("{harbor.describe(rule, kind, points)} at {lender.price}")
+        }
+      }
+    }
+  }
+
+  expect settle(book).loans.map(loan => "{describe(loan.cover)} at {loan.price}") == expected
 }
