@@ -5,6 +5,7 @@
 // boat looks for a chain of swaps that ends at quota it can spare.
 import ./book { Conversion }
 import ./ledger { Draw, Ledger, allows }
+import ./routes { Routes }
 import ./stocks { Haul, Stock }
 import ./units { Kg }
 
@@ -23,24 +24,6 @@ spec fn Chain.is_lawful(self, haul: Haul, conversions: [Conversion]) -> Bool {
 
 // A chain that would cover a gram, if its `last` draw had the quota for `kg` more catch.
 data Lead { chain: Chain, last: Draw, kg: Kg }
-
-// The ledger's routes, in their order, by the stock at each end.
-data Routes { from: Map<Stock, List<Conversion>>, to: Map<Stock, List<Conversion>> }
-
-fn Routes.new(books: Ledger) -> Routes {
-  claim result.are_lawful(books.conversions)
-
-  all = books.routes()
-  Routes { from: all.group_by(route => route.from), to: all.group_by(route => route.to) }
-}
-
-spec fn Routes.are_lawful(self, conversions: [Conversion]) -> Bool {
-  every stock: Stock {
-    if @to.get(stock) is some(routes) {
-      every route in routes { allows(conversions, route) and route.to == stock }
-    }
-  }
-}
 
 pub fn cover(edit books: Ledger) {
   claim every route: Conversion {
