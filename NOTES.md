@@ -6,7 +6,6 @@
 - **Who says that a catch was accidental?** The cooperative does, on each landing. Nothing here judges it.
 - **May a boat's swaps link two conversions?** If cod may cover hake, and saithe cod, a boat that's short of hake puts its saithe on its cod, and its cod on its hake. Each step follows a rule, and otherwise the boat would lend its saithe while it's short. But the effect is that saithe pays for hake, which no one rule allows.
 - **Should a boat swap just for better rates?** It swaps only to use quota that it has to spare. If poor rates are listed first and use up its quota, it stays short, though better ones might have covered it. So list the better rates first.
-- **Should the pool's conversions be rearranged too?** Loans follow the listed order, and are never undone. If ling may cover cod or hake, and saithe only cod, list saithe first. Otherwise the pool's ling may go to cod, and accidental hake stay uncovered while its saithe goes to targeted catch or isn't lent. The order also decides which stock gets pooled quota that two rules could use, whatever the boats' histories.
 - **Should borrowing history fade, or count by weight?** It never resets, even at the year's end, unless the cooperative edits it. A morning's loan of one gram counts as much as one of ten tonnes.
 - **Should a boat keep quota back for later in the year?** Only the landings in the book are known, so quota that's lent today is gone tomorrow. A member keeps a reserve by offering less.
 
@@ -20,13 +19,16 @@
 7. Weight, quota and offers still add up over a run of mornings, and each borrowing is counted once.
 8. A book isn't refused unless it has one of the faults listed below.
 9. Nothing is settled under a name that the cooperative's lists rule out, or above its highest price.
+10. Apart from grams too few to move, no accidental catch is left uncovered while quota that could cover it, or free pooled quota for it, goes to targeted catch or stays on offer.
 
 ## Other rules
 - Each gutted landing's live weight is rounded up to the gram. If its species has no factor, the whole book is refused.
 - A boat's quota covers its own stock before it's converted, and a stock's targeted catch before its accidental catch.
 - A boat that's still short then swaps: spare quota takes over some of that morning's covered catch, to free quota that can cover the shortage. It swaps no more than it needs, by the shortest chain first, and takes its shortages in order of stock, with a stock's targeted catch first. No covered catch becomes uncovered.
+- The pool swaps in the same way, first for accidental catch, and then for targeted catch from what's left. No stock ends with less of that kind of catch covered than the listed order gave it. A swap never moves a boat's own cover, and one for targeted catch never moves a loan for accidental catch. If no swap covers more, the listed order stands.
+- The pool's swaps only decide how much each conversion covers. The loans are then made in the usual order, so an earlier conversion gets a stock's cheaper offers, and a borrower pays the price of the quota that it ends up with.
 - A conversion works one way, and each cover uses just one. Two rules for one pair of stocks, or a rule from a stock to itself, are refused.
-- Catch is covered in whole grams, so a conversion can leave a sliver of quota that's too small to use.
+- Catch is covered in whole grams, so a conversion can leave a sliver of quota that's too small to use. A swap can free a little more than it needs in each offer. That covers uncovered catch if it can, but no loan is moved back to use it up.
 - Rows for the same boat and stock are added up. A boat may make offers at several prices.
 - A boat needn't hold any quota to borrow.
 - An odd gram goes to the boat whose name sorts first. Each loan's fee is rounded by itself, and half a cent goes to the even cent.

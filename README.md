@@ -35,14 +35,15 @@ Add it to your project with `stet add DIR harbor/quota_pool`, where DIR is this 
 
 1. Accidental catch is served first, and then targeted catch.
 2. For each of those, every stock's quota goes to its own stock, and then the conversions are tried in their listed order.
-3. The cheapest offers go first, and each price is shared out by itself.
-4. Borrowers get equal shares, up to what they need, but a boat that has borrowed n times gets 1/(n + 1) of a share. Lenders at the same price lend equal amounts, up to what they can spare.
+3. If that would leave some of it uncovered, spare pooled quota takes over other catch of the same kind, to free quota for the shortage. These swaps go by the shortest chain, take shortages in order of stock, and move no more than is needed.
+4. The cheapest offers go first, and each price is shared out by itself.
+5. Borrowers get equal shares, up to what they need, but a boat that has borrowed n times gets 1/(n + 1) of a share. Lenders at the same price lend equal amounts, up to what they can spare.
 
 NOTES.md has the smaller rules, and the questions that the spec leaves open.
 
 ## What's proved
 
-These hold for every book that `settle` accepts. "Could cover" means directly or by one conversion. The pool doesn't rearrange its loans, so other loans might have covered more, even of the accidental catch.
+These hold for every book that `settle` accepts. "Could cover" means directly or by one conversion. That the pool finds the swaps which cover more is only tested.
 
 - No catch or quota is settled under a name that the book's lists rule out, and no loan is above its stock's highest price.
 - Every gram of live weight is either covered once or reported as uncovered, for each boat and stock. Gutted weight is converted by its species' factor.
@@ -52,8 +53,8 @@ These hold for every book that `settle` accepts. "Could cover" means directly or
 - Nobody lends more than they offered, or at another price. Each fee is the quota times its price, to the nearest cent, and both earnings and charges are the sums of those fees.
 - No loan for targeted catch could have covered a gram of the accidental catch that's left uncovered.
 - No catch is left uncovered while quota that could cover it is still held and on offer.
-- Nobody borrows while a better offer could still cover a gram of their catch. A better offer is the same stock for less, or a stock that step 2 tries first. Nor does a better offer go to targeted catch while accidental catch takes the worse one.
-- Infrequent borrowers get the larger shares. A round is the lending of one stock's quota, at one price, for one stock's accidental or targeted catch. A boat that still needs quota after a round got its share of that round by step 4, to within a gram. And over all rounds, a boat that's left with uncovered catch borrowed at least as much for it as any more frequent borrower did for the same stock and kind of catch. **The proof stops there.** History isn't compared between stocks that compete for the same quota by a conversion, and the odd grams of many rounds can add up.
+- Nobody borrows while a better offer could still cover a gram of their catch. A better offer is the same stock for less, or a stock that step 2 tries first. Nor does a better offer go to targeted catch while accidental catch takes the worse one. **Once the pool has made a swap, the proof is only about the same stock for less,** since a swap can leave a sliver of an earlier stock on offer.
+- Infrequent borrowers get the larger shares. A round is the lending of one stock's quota, at one price, for one stock's accidental or targeted catch. A boat that still needs quota after a round got its share of that round by step 5, to within a gram. And over all rounds, a boat that's left with uncovered catch borrowed at least as much for it as any more frequent borrower did for the same stock and kind of catch. **The proof stops there.** History isn't compared between stocks that compete for the same quota by a conversion, and the odd grams of many rounds can add up.
 
 For every book:
 
@@ -70,10 +71,14 @@ From one morning to the next:
 
 Each name, amount, factor and rate is checked as it's read, by the rules in NOTES.md. A total or a fee that doesn't fit in 64 bits makes the book too large.
 
+The pool's swaps are checked on every call that has any: no catch may be left uncovered, or borrow at a higher price, while an offer could still cover a gram of it by the same route. Swaps that failed would be dropped, and the listed order used, which is why those two rules hold for every book. That they pass is only tested.
+
 ## What's only tested
 
 - That a short boat lends no quota that would free other quota for its shortage, apart from grams too few to swap. Books are generated from a known way to cover everything, and with any rates.
-- The order in which a boat spends its own quota, which of two stocks gets pooled quota that could cover either, that lenders at one price lend equal amounts, and who gets an odd gram among equals. Generated harbors are compared with a model that moves one gram at a time, for one morning and for a run of four. The model takes a boat's swaps from `settle`, and only if they cover more.
+- That no catch is left uncovered while quota that could free pooled quota for it stays on offer, or goes to targeted catch if the shortage is accidental, apart from grams too few to move. Books are generated with rates from 0.5 to 3 and several lenders, and anything under 100 kg is let off.
+- Which swaps a boat and the pool make: the order of shortages, the shortest chain first, no more than is needed, and the prices paid. Generated books are compared with a model that finds its own swaps, at rates that leave nothing to round.
+- The order in which a boat spends its own quota, which of two stocks gets pooled quota that could cover either, that lenders at one price lend equal amounts, and who gets an odd gram among equals. Also that the pool's swaps leave no stock with less covered, and are only made to cover more. Generated harbors are compared with a second model, which has odd rates and moves one gram at a time, for one morning and for a run of four. It takes the swaps from `settle`, with each lender's part in the pool's, and only if they cover more.
 - That the order of holdings, landings and offers doesn't matter, and that a morning with nothing new changes nothing.
 - That half a cent goes to the even cent.
 - That names which differ only by invisible characters, special spaces or how an accent was typed can't both be accepted.

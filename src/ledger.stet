@@ -406,6 +406,15 @@ pub spec fn Ledger.only_lent_since(self, before: Ledger, accidental: Bool) -> Bo
     }
 }
 
+// Both started from the same book, and have the same own covers.
+pub spec fn Ledger.differs_only_in_loans(self, other: Ledger) -> Bool {
+  @conversions == other.conversions
+    and identical(@caught, other.caught)
+    and identical(@held, other.held)
+    and identical(@offered, other.offered)
+    and identical(@own, other.own)
+}
+
 // The weight that a lot can still cover.
 pub fn Ledger.lendable(self, lot: Lot, rate: Rate) -> Kg {
   claim result.units == @available(lot) / rate.units

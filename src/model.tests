@@ -2,9 +2,9 @@
 import json
 import ./book { Book, Conversion, Holding, Landing, Offer }
 import ./fixtures { cod, ling, southern_cod }
-import ./ledger { Cover }
+import ./ledger { Cover, Loan }
 import ./season { next_book }
-import ./settlement { settle }
+import ./settlement { Settlement, settle }
 import ./stocks { Name, Stock }
 import ./units { Kg, Price, Quota, Rate }
 
@@ -130,13 +130,16 @@ fn Model.cover_gram(edit self, boat: Boat, owner: Boat, rule: Rule, accidental: 
 }
 
 // Each gram goes to the boat for which it's the least, counting once more for each earlier loan,
-// and comes from the lender that has lent the least. Ties go by name.
-fn Model.lend_at(edit self, price: Int, rule: Rule, accidental: Bool) {
+// and comes from the lender that has lent the least. Ties go by name. Each lender covers no more
+// than its grams in `most`.
+fn Model.lend_at(edit self, price: Int, rule: Rule, accidental: Bool, most: [Int]) {
   var got = [0; 4], gave = [0; 4]
   loop {
     borrowers = Boat.all.filter(boat => @is_short(boat, rule, accidental))
     lenders = Boat.all.filter(boat => {
-      @can_cover(boat, rule) and (@offered.get((boat, rule.from, price)) else 0) >= rule.thousandths
+      gave[Int(boat)] < most[Int(boat)]
+        and @can_cover(boat, rule)
+        and (@offered.get((boat, rule.from, price)) else 0) >= rule.thousandths
     })
 
     borrower =
@@ -152,7 +155,7 @@ fn Model.lend_at(edit self, price: Int, rule: Rule, accidental: Bool) {
 }
 
 // Quota is spent in the listed order, unless the boat's covers in `own` leave less of some catch
-// short and no more of any. own_catch.tests checks that such a way is found when there is one.
+// short and no more of any. swap_order.tests and own_catch.tests check the swaps themselves.
 fn Model.cover_own(edit self, boat: Boat, rules: [Rule], own: [Cover]) {
   var swapped = copy self
   for rule in rules {
@@ -176,16 +179,41 @@ fn Model.cover_own(edit self, boat: Boat, rules: [Rule], own: [Cover]) {
   }
 }
 
-// Settles one morning, and leaves the model ready for the next.
-fn Model.outcome(edit self, own: [Cover]) -> Map<Text, Int> {
-  rules = Fish.all.map(fish => Rule { from: fish, to: fish, thousandths: 1000 }) + @rules
-  for boat in Boat.all { @cover_own(boat, rules, own) }
+// The pool lends in the listed order, unless each lender's part in `loans` leaves less of some
+// stock short and no more of any. swap_order.tests and pool.tests check the swaps themselves.
+fn Model.lend_out(edit self, rules: [Rule], accidental: Bool, loans: [Loan]) {
+  var swapped = copy self
+  for rule in rules {
+    for price in 0..=2 {
+      @lend_at(price, rule, accidental, most: Boat.all.map(_ => Int.max_value()))
 
-  for accidental in [true, false] {
-    for rule in rules {
-      for price in 0..=2 { @lend_at(price, rule, accidental) }
+      round = loans.filter(loan => {
+        loan.cover.from == rule.from.stock
+          and loan.cover.stock == rule.to.stock
+          and loan.cover.accidental == accidental
+          and loan.price == Price(price)
+      })
+
+      parts = Boat.all.map(
+        boat => round.filter(loan => loan.lender == boat.label).sum(loan => loan.cover.kg.units)
+      )
+      swapped.lend_at(price, rule, accidental, most: parts)
     }
   }
+
+  gains = Fish.all.map(fish => @grams_short(fish) - swapped.grams_short(fish))
+  if gains.all(grams => grams >= 0) and gains.sum() > 0 { self = swapped }
+}
+
+fn Model.grams_short(self, fish: Fish) -> Int {
+  @short.map((haul, grams) => if haul.1 == fish { grams } else { 0 }).sum()
+}
+
+// Settles one morning, and leaves the model ready for the next.
+fn Model.outcome(edit self, settled: Settlement) -> Map<Text, Int> {
+  rules = Fish.all.map(fish => Rule { from: fish, to: fish, thousandths: 1000 }) + @rules
+  for boat in Boat.all { @cover_own(boat, rules, settled.own) }
+  for accidental in [true, false] { @lend_out(rules, accidental, settled.loans) }
 
   for (boat, fish, accidental), grams in @short {
     note(edit @totals, "{boat.label} {fish.stock} {accidental} uncovered", grams)
@@ -227,7 +255,7 @@ fn real_outcome(book: Book) -> Map<Text, Int> {
 
 test "a settlement matches the model" (rows: List<Row>, more: [Row; 20]) {
   var (book, model) = harbor(rows + more[..])
-  expect real_outcome(book) == model.outcome(settle(book).own)
+  expect real_outcome(book) == model.outcome(settle(book))
 }
 
 // The book goes through JSON each night, as it does when a harbor uses the command.
@@ -235,7 +263,7 @@ test "a run of mornings matches the model" (mornings: [[Row; 15]; 4]) {
   var (book, model) = harbor([])
   for rows in mornings {
     add_rows(edit book, edit model, rows)
-    expect real_outcome(book) == model.outcome(settle(book).own)
+    expect real_outcome(book) == model.outcome(settle(book))
     book = json.decode_strict<Book>(json.pretty(json.encode(next_book(book, settle(book)))))
     expect Boat.all.all(boat => book.times_borrowed.get(boat.label) == model.times.get(boat))
   }

@@ -2,7 +2,9 @@
 part proofs/pool
 
 import ./book { Conversion, borrowings }
-import ./ledger { Ledger, allows, grams_at, grams_borrowed, turn }
+import ./ledger { Ledger, Loan, allows, grams_at, grams_borrowed, turn }
+import ./market { Plan }
+import ./pool_swaps
 import ./rounds { Round, is_better_offer, is_favored, round_of }
 import ./shares { Handicap, Want, is_fair, share_out }
 import ./stocks { Haul, Lot, Name }
@@ -35,8 +37,25 @@ spec fn is_next(books: Ledger, round: Round) -> Bool {
   }
 }
 
-spec fn is_in_order(books: Ledger) -> Bool {
-  every loan in books.loans { is_next(books, round_of(loan)) }
+spec fn is_in_order(books: Ledger, accidental: Bool) -> Bool {
+  every loan in books.loans {
+    if loan.cover.accidental == accidental { is_next(books, round_of(loan)) }
+  }
+}
+
+// No cheaper lot of the same stock could cover a gram of the loan's catch.
+spec fn is_cheapest(books: Ledger, loan: Loan) -> Bool {
+  every lot: Lot {
+    if lot.stock == loan.cover.from and lot.price < loan.price {
+      books.available(lot) < loan.cover.rate.units
+    }
+  }
+}
+
+spec fn is_cheapest_first(books: Ledger, accidental: Bool) -> Bool {
+  every loan in books.loans {
+    if loan.cover.accidental == accidental { is_cheapest(books, loan) }
+  }
 }
 
 // `settle`'s two claims on borrowing history, for the loans made so far.
@@ -64,9 +83,11 @@ pub spec fn is_fairly_shared(books: Ledger, times_borrowed: Map<Name, Handicap>)
     }
 }
 
-// Accidental catch has the whole pool to itself first, conversions included.
-pub fn lend_out(edit books: Ledger, times_borrowed: Map<Name, Handicap>) {
+// Accidental catch has the whole pool to itself first, conversions and swaps included. Returns
+// whether there were any swaps.
+pub fn lend_out(edit books: Ledger, times_borrowed: Map<Name, Handicap>) -> Bool {
   proved require books.loans.is_empty()
+  claim books.differs_only_in_loans(old books)
   claim if (old books).has_safe_amounts() { succeeds }
   claim if succeeds {
     every loan in books.loans { loan.cover.quota.units <= (old books).available(loan.lot()) }
@@ -103,6 +124,7 @@ pub fn lend_out(edit books: Ledger, times_borrowed: Map<Name, Handicap>) {
     every loan in books.loans {
       every lot: Lot {
         not is_better_offer(lot, books.available(lot), loan, books.conversions)
+          or (result and lot.stock != loan.cover.from)
       }
     }
   }
@@ -112,6 +134,7 @@ pub fn lend_out(edit books: Ledger, times_borrowed: Map<Name, Handicap>) {
       every other in books.loans {
         if loan.cover.accidental and not other.cover.accidental {
           not is_better_offer(other.lot(), other.cover.quota.units, loan, books.conversions)
+            or (result and other.cover.from != loan.cover.from)
         }
       }
     }
@@ -119,17 +142,19 @@ pub fn lend_out(edit books: Ledger, times_borrowed: Map<Name, Handicap>) {
 
   claim if succeeds { is_fairly_shared(books, times_borrowed) }
 
-  serve(edit books, accidental: true, times_borrowed)
-  serve(edit books, accidental: false, times_borrowed)
+  swapped_accidental = serve(edit books, accidental: true, times_borrowed)
+  swapped_targeted = serve(edit books, accidental: false, times_borrowed)
+  swapped_accidental or swapped_targeted
 }
 
-fn serve(edit books: Ledger, accidental: Bool, times_borrowed: Map<Name, Handicap>) {
-  proved require is_in_order(books), is_fairly_shared(books, times_borrowed)
+// Lends for one kind of catch, and returns whether that took swaps.
+fn serve(edit books: Ledger, accidental: Bool, times_borrowed: Map<Name, Handicap>) -> Bool {
+  proved require is_fairly_shared(books, times_borrowed)
   proved require every loan in books.loans { loan.cover.accidental != accidental }
-  claim if succeeds {
-    is_in_order(books) and is_fairly_shared(books, times_borrowed)
-  }
-
+  claim if succeeds { is_fairly_shared(books, times_borrowed) }
+  claim books.differs_only_in_loans(old books)
+  claim if succeeds { is_cheapest_first(books, accidental) }
+  claim if succeeds { result or is_in_order(books, accidental) }
   claim if (old books).has_safe_amounts() { succeeds }
   claim if succeeds { books.only_lent_since(old books, accidental) }
   claim if succeeds {
@@ -138,15 +163,92 @@ fn serve(edit books: Ledger, accidental: Bool, times_borrowed: Map<Name, Handica
     }
   }
 
+  if pool_swaps.plan(books, accidental) is some(plan) {
+    var swapped = copy books
+    serve_in_order(edit swapped, accidental, times_borrowed, plan)
+
+    // Every plan should pass this check. That's only tested, so the claims rest on the check.
+    routes = swapped.routes()
+    if routes.all(route => is_well_used(swapped, route, accidental)) {
+      prove every route in routes { is_well_used(swapped, route, accidental) }
+      prove every route in routes { is_used_up(swapped, route, accidental) }
+      prove every loan in swapped.loans { grams_at(swapped.caught, loan.cover.haul()) > 0 }
+      prove every loan in swapped.loans { routes.has(round_of(loan).route) }
+      books = swapped
+      return true
+    }
+  }
+
+  serve_in_order(edit books, accidental, times_borrowed, plan: none)
+  proof order_is_cheapest_first(books, accidental)
+  false
+}
+
+// If a lot could cover another gram by this route, then none of the route's catch is uncovered, or
+// borrowed at a higher price.
+fn is_well_used(books: Ledger, route: Conversion, accidental: Bool) -> Bool {
+  claim if result { is_used_up(books, route, accidental) }
+  claim if result {
+    every loan in books.loans {
+      if round_of(loan).route == route and loan.cover.accidental == accidental {
+        is_cheapest(books, loan)
+      }
+    }
+  }
+
+  left = books.unlent.filter_map((lot, _) => {
+    if lot.stock == route.from and books.lendable(lot, route.rate) > 0 { lot } else { none }
+  })
+
+  prove every lot: Lot {
+    if lot.stock == route.from and books.available(lot) >= route.rate.units { left.has(lot) }
+  }
+
+  cheapest = left.min_by(lot => lot.price) else return true
+  is_short = books.hauls_of(route.to)
+    .any(haul => haul.accidental == accidental and books.shortfall(haul) > 0)
+  is_overcharged = books.loans.any(loan => {
+    loan.price > cheapest.price
+      and loan.cover.accidental == accidental
+      and loan.cover.from == route.from
+      and loan.cover.stock == route.to
+  })
+
+  not is_short and not is_overcharged
+}
+
+// Each route in turn lends what the plan gives it, or with no plan, all that it can.
+fn serve_in_order(
+  edit books: Ledger,
+  accidental: Bool,
+  times_borrowed: Map<Name, Handicap>,
+  plan: Plan?,
+) {
+  proved require is_fairly_shared(books, times_borrowed)
+  proved require every loan in books.loans { loan.cover.accidental != accidental }
+  claim if succeeds { is_fairly_shared(books, times_borrowed) }
+  claim if succeeds and plan is none { is_in_order(books, accidental) }
+  claim if (old books).has_safe_amounts() { succeeds }
+  claim if succeeds { books.only_lent_since(old books, accidental) }
+  claim if succeeds and plan is none {
+    every route: Conversion {
+      if allows(books.conversions, route) { is_used_up(books, route, accidental) }
+    }
+  }
+
   routes = books.routes()
   for done, route in routes {
-    invariant every earlier in routes[..done] { is_used_up(books, earlier, accidental) }
-    invariant is_in_order(books), is_fairly_shared(books, times_borrowed)
+    invariant if plan is none {
+      every earlier in routes[..done] { is_used_up(books, earlier, accidental) }
+    }
+
+    invariant if plan is none { is_in_order(books, accidental) }
+    invariant is_fairly_shared(books, times_borrowed)
     invariant every loan in books.loans {
       if loan.cover.accidental == accidental { routes[..done].has(round_of(loan).route) }
     }
 
-    serve_by(edit books, route, accidental, times_borrowed)
+    serve_by(edit books, route, accidental, times_borrowed, plan)
   }
 }
 
@@ -156,10 +258,10 @@ fn serve_by(
   route: Conversion,
   accidental: Bool,
   times_borrowed: Map<Name, Handicap>,
+  plan: Plan?,
 ) {
-  proved require allows(books.conversions, route),
-    is_in_order(books),
-    is_fairly_shared(books, times_borrowed)
+  proved require allows(books.conversions, route), is_fairly_shared(books, times_borrowed)
+  proved require if plan is none { is_in_order(books, accidental) }
   proved require every loan in books.loans {
     if loan.cover.stock == route.to and loan.cover.accidental == accidental {
       turn(books.conversions, round_of(loan).route) < turn(books.conversions, route)
@@ -167,16 +269,16 @@ fn serve_by(
   }
 
   proved require every earlier: Conversion {
-    if allows(books.conversions, earlier)
+    if plan is none
+        and allows(books.conversions, earlier)
         and earlier.to == route.to
         and turn(books.conversions, earlier) < turn(books.conversions, route) {
       is_used_up(books, earlier, accidental)
     }
   }
 
-  claim if succeeds {
-    is_in_order(books) and is_fairly_shared(books, times_borrowed)
-  }
+  claim if succeeds { is_fairly_shared(books, times_borrowed) }
+  claim if succeeds and plan is none { is_in_order(books, accidental) }
 
   claim if succeeds {
     every loan in books.loans { (old books).loans.has(loan) or round_of(loan).route == route }
@@ -184,7 +286,7 @@ fn serve_by(
 
   claim if (old books).has_safe_amounts() { succeeds }
   claim if succeeds { books.only_lent_since(old books, accidental) }
-  claim if succeeds { is_used_up(books, route, accidental) }
+  claim if succeeds and plan is none { is_used_up(books, route, accidental) }
 
   hauls = books.hauls_of(route.to)
     .filter(haul => haul.accidental == accidental and books.shortfall(haul) > 0)
@@ -207,14 +309,15 @@ fn serve_by(
 
   for done, price in prices {
     invariant books.only_lent_since(old books, accidental)
-    invariant is_in_order(books), is_fairly_shared(books, times_borrowed)
+    invariant if plan is none { is_in_order(books, accidental) }
+    invariant is_fairly_shared(books, times_borrowed)
     invariant every loan in books.loans {
       (old books).loans.has(loan)
         or (round_of(loan).route == route and prices[..done].has(loan.price))
     }
 
     invariant every lot in lots {
-      if prices[..done].has(lot.price) {
+      if plan is none and prices[..done].has(lot.price) {
         every haul in hauls { cant_help(books, lot, haul, route.rate) }
       }
     }
@@ -229,21 +332,23 @@ fn serve_by(
       if lot.price < price { prices[..done].has(lot.price) }
     }
 
-    prove is_next(books, round)
+    prove if plan is none { is_next(books, round) }
     prove every earlier in prices[..done] { earlier < price }
     spec before = books
-    lend_round(edit books, round, same_price, hauls, times_borrowed)
+    lend_round(edit books, round, same_price, hauls, times_borrowed, plan)
     proof stays_fair(before, books, round, times_borrowed)
   }
 }
 
-// Lends until the lots are empty or the hauls are covered. Whichever side has more is rationed.
+// Lends until the lots have given their supply or the hauls are covered. Whichever side has more is
+// rationed.
 fn lend_round(
   edit books: Ledger,
   round: Round,
   lots: [Lot],
   hauls: [Haul],
   times_borrowed: Map<Name, Handicap>,
+  plan: Plan?,
 ) {
   proved require can_pair(books, round, lots, hauls)
   proved require every haul: Haul {
@@ -253,24 +358,29 @@ fn lend_round(
   claim if succeeds { is_fair_round(books, old books, round, times_borrowed) }
   claim if (old books).has_safe_amounts() { succeeds }
   claim if succeeds { only_lent_in(books, old books, round) }
-  claim if succeeds {
+  claim if succeeds and plan is none {
     every lot in lots {
       every haul in hauls { cant_help(books, lot, haul, round.route.rate) }
     }
   }
 
-  supply = lots.map(lot => Want { kg: books.lendable(lot, round.route.rate) })
+  supply = lots.map(lot => Want { kg: supply_of(books, lot, round.route, plan) })
   demand = hauls.map(haul => {
     Want { kg: books.shortfall(haul), handicap: times_borrowed.get(haul.boat) else 0 }
   })
 
   prove supply.sum(want => want.kg.units)
-    == lots.sum(lot => books.available(lot) / round.route.rate.units)
+    <= lots.sum(lot => books.available(lot) / round.route.rate.units)
   prove demand.sum(want => want.kg.units) == hauls.sum(haul => grams_at(books.uncovered, haul))
   proof totals.supply_is_within_offers(books, lots, round.route.rate)
   proof totals.demand_is_within_catch(books, hauls)
   total: Kg = min(shares.total_wanted(supply), shares.total_wanted(demand))
   pair_off(edit books, round, lots, share_out(total, supply), hauls, share_out(total, demand))
+}
+
+fn supply_of(books: Ledger, lot: Lot, route: Conversion, plan: Plan?) -> Kg {
+  lendable = books.lendable(lot, route.rate)
+  if plan is some(parts) { min(lendable, parts.get((route, lot)) else 0) } else { lendable }
 }
 
 spec fn can_pair(books: Ledger, round: Round, lots: [Lot], hauls: [Haul]) -> Bool {

@@ -276,6 +276,30 @@ test "targeted catch never moves a loan for accidental catch" {
   expect uncovered(settled) == ["Bea 100 hake/4a"]
 }
 
+test "a swap leaves a sliver on offer, rather than move a loan that it needn't" {
+  settled = settle(Book {
+    holdings: [holds("Pia", cod, 3), holds("Pia", saithe, 2)],
+    offers: [offers("Pia", cod, 3, 1), offers("Pia", saithe, 2, 1)],
+    landings: [lands("Ada", hake, 1), lands("Bea", ling, 1), lands("Cleo", southern_cod, 0.001)],
+    conversions: [
+      converts(cod, hake, 3),
+      converts(cod, ling, 0.5),
+      converts(cod, southern_cod, 0.5),
+      converts(saithe, hake, 1),
+      converts(saithe, ling, 1),
+    ],
+  })
+
+  expect loans(settled) == [
+    "Pia lends Ada 2.997 cod/4a at 1",
+    "Pia lends Cleo 0.0005 cod/4a at 1",
+    "Pia lends Ada 0.001 saithe/4a at 1",
+    "Pia lends Bea 1 saithe/4a at 1",
+  ]
+
+  expect settled.open_offers == [offers("Pia", cod, 0.0025, 1), offers("Pia", saithe, 0.999, 1)]
+}
+
 type Fish = cod | hake | ling | pollack | saithe
 
 fn Fish.stock(self) -> Stock { Stock { species: @name, area: "4a" } }

@@ -131,10 +131,13 @@ pub fn settle(book: Book) -> Settlement {
   }
 
   // Nobody borrows while the same stock is on offer for less, or one that's to be tried first.
+  // - A swap can free a little more quota than it needs, and that isn't used to move loans back. So
+  //   once the pool has made swaps, this claim and the next are only about the same stock.
   claim if succeeds {
     every loan in result.loans {
       every lot: Lot {
         not is_better_offer(lot, on_offer(result, lot), loan, book.conversions)
+          or (balance(book).has_pool_swaps and lot.stock != loan.cover.from)
       }
     }
   }
@@ -145,6 +148,7 @@ pub fn settle(book: Book) -> Settlement {
       every other in result.loans {
         if loan.cover.accidental and not other.cover.accidental {
           not is_better_offer(other.lot(), other.cover.quota.units, loan, book.conversions)
+            or (balance(book).has_pool_swaps and other.cover.from != loan.cover.from)
         }
       }
     }
@@ -186,12 +190,7 @@ pub fn settle(book: Book) -> Settlement {
     }
   }
 
-  book.check_names()
-  book.check_prices()
-  book.check_conversions()
-  var books = Ledger.new(book.catches(), book.holdings, book.offers, book.conversions)
-  own_catch.cover(edit books)
-  pool.lend_out(edit books, book.times_borrowed)
+  books = balance(book).books
   prove if books.has_safe_amounts() {
     books.loans.sum(loan => loan.fee.units) <= Int.max_value()
   } by {
@@ -207,6 +206,21 @@ pub fn settle(book: Book) -> Settlement {
     earnings: payments.earnings(books.loans),
     charges: payments.charges(books.loans),
   }
+}
+
+data Balanced { books: Ledger, has_pool_swaps: Bool }
+
+fn balance(book: Book) -> Balanced {
+  claim never panics
+  claim terminates
+
+  book.check_names()
+  book.check_prices()
+  book.check_conversions()
+  var books = Ledger.new(book.catches(), book.holdings, book.offers, book.conversions)
+  own_catch.cover(edit books)
+  has_pool_swaps = pool.lend_out(edit books, book.times_borrowed)
+  Balanced { books, has_pool_swaps }
 }
 
 // Nothing is settled under a name that the book's lists rule out.

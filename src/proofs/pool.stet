@@ -1,4 +1,4 @@
-// Why a series of fair rounds makes a fair settlement.
+// Why a series of rounds, each fair and in its turn, makes a fair settlement.
 part of pool
 
 spec fn grams_since(books: Ledger, before: Ledger, haul: Haul) -> Int {
@@ -72,6 +72,22 @@ proof fn stays_fair(
       if other.left_short(haul, grams_at(books.uncovered, haul), books.loans, books.conversions) {
         other.left_short(haul, grams_at(before.uncovered, haul), before.loans, before.conversions)
           and (other != round or grams_at(books.uncovered, haul) > 0)
+      }
+    }
+  }
+}
+
+proof fn order_is_cheapest_first(books: Ledger, accidental: Bool) {
+  require is_in_order(books, accidental)
+  claim is_cheapest_first(books, accidental)
+
+  prove every loan in books.loans {
+    every lot: Lot {
+      if loan.cover.accidental == accidental
+          and lot.stock == loan.cover.from
+          and lot.price < loan.price {
+        Round { ..round_of(loan), price: lot.price }.is_before(round_of(loan), books.conversions)
+          and Round { ..round_of(loan), price: lot.price }.draws_on(lot)
       }
     }
   }

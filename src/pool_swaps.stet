@@ -1,0 +1,149 @@
+// Works out how much each lot should lend by each route, where the listed order leaves catch
+// uncovered that other loans would cover. It only proposes, and pool.stet makes the loans.
+//
+// The pool's cod may have gone to cod catch that its saithe could have covered, when only cod can
+// cover hake. So, like a short boat, the pool looks for a chain of swaps that ends at spare quota.
+// But each of its lots can be left with a sliver that's too small for a gram, so the amounts can't
+// be worked out from a stock's total. They're found by trying them on a Shelf.
+import ./book { Conversion }
+import ./ledger { Ledger }
+import ./market { Market, Plan, any_weight }
+import ./routes { Routes }
+import ./stocks { Stock }
+import ./units { Kg }
+
+// Returns none if no swap covers more of this kind of catch than the listed order does.
+pub fn plan(books: Ledger, accidental: Bool) -> Plan? {
+  order = books.routes()
+  var draft = Draft { routes: Routes.new(books), opening: Market.new(books, accidental) }
+  var listed = copy draft.opening
+  for route in order { draft.loads[route] = listed.lend(route, any_weight) }
+
+  unswapped = copy draft.loads
+  for need in listed.needs.entry_list().sorted_by(each => each.key) {
+    draft.swap_for(need.key, need.value)
+  }
+
+  if draft.loads == unswapped { return none }
+
+  var swapped = copy draft.opening
+  for route in order { _ = swapped.lend(route, draft.load(route)) }
+
+  // A sliver that one route leaves may be enough for a gram by another.
+  for route in order { _ = swapped.lend(route, any_weight) }
+  swapped.lent
+}
+
+// The catch that each route is to cover. The opening offers are always enough for these loads.
+data Draft { routes: Routes, opening: Market, loads: Map<Conversion, Kg> = Map() }
+
+data Load { route: Conversion, kg: Kg }
+
+// Moves catch off one route and onto another, which frees the first one's quota.
+data Swap { off: Conversion, onto: Conversion }
+
+// A way to cover more catch by `route`. The first swap frees quota for that, and each later one
+// frees quota for the swap before it.
+data Chain { route: Conversion, swaps: List<Swap> = [] }
+
+// A chain that would cover a gram, if there were quota for its `last` load.
+data Lead { chain: Chain, last: Load }
+
+const gram: Kg = 0.001
+
+fn Draft.load(self, route: Conversion) -> Kg { @loads.get(route) else 0 }
+
+fn Draft.raised(self, route: Conversion, kg: Kg) -> Load? {
+  Load { route, kg: try @load(route).checked_add(kg) }
+}
+
+// Covers as much of a stock's shortage as swaps can.
+fn Draft.swap_for(edit self, stock: Stock, shortage: Kg) {
+  var short = shortage
+  while short > 0 and @find_chain(stock) is some(chain) {
+    decreases short.units
+
+    extra =
+      (short.units - 1).partition_point(grams => @follow(chain, Kg.units(grams + 2)) is not none)
+    kg = Kg.units(extra + 1)
+    for load in @follow(chain, kg) else return { @loads[load.route] = load.kg }
+    short -= kg
+  }
+}
+
+// A chain that covers another gram. Each stock of quota is tried once, the nearest first.
+fn Draft.find_chain(self, stock: Stock) -> Chain? {
+  var leads = List<Lead>(), tried = Set<Stock>()
+  for route in @routes.to.get(stock) else [] {
+    tried.add(route.from)
+    leads.push(Lead { chain: Chain { route }, last: try @raised(route, gram) })
+  }
+
+  // The leads are a queue, which gets at most one for each stock.
+  for at in 0..@routes.from.size {
+    Lead { chain, last } = copy (try leads.get(at))
+    if @fits(last, none) { return chain }
+
+    for off in @routes.from.get(last.route.from) else [] {
+      if off == last.route or @load(off) == 0 { continue }
+
+      others = (@routes.to.get(off.to) else []).filter(onto => not tried.has(onto.from))
+      if others.is_empty() { continue }
+
+      kg = @kg_to_move(off, last) else continue
+      for onto in others {
+        tried.add(onto.from)
+        leads.push(Lead {
+          chain: Chain { ..chain, swaps: chain.swaps + [Swap { off, onto }] },
+          last: try @raised(onto, kg),
+        })
+      }
+    }
+  }
+
+  none
+}
+
+// The loads that change if the chain covers `kg` more, and swaps no more than that takes. Returns
+// none if it can't cover so much.
+fn Draft.follow(self, chain: Chain, kg: Kg) -> List<Load>? {
+  var changed = List<Load>(), last = try @raised(chain.route, kg)
+  for swap in chain.swaps {
+    moved = try @kg_to_move(swap.off, last)
+    changed.push(last)
+    changed.push(Load { route: swap.off, kg: @load(swap.off) - moved })
+    last = try @raised(swap.onto, moved)
+  }
+
+  if @fits(last, none) { changed + [last] } else { none }
+}
+
+// How much catch has to leave a route, to make room for another load on the same quota.
+fn Draft.kg_to_move(self, off: Conversion, load: Load) -> Kg? {
+  if not @fits(load, Load { route: off, kg: 0 }) { return none }
+
+  all = @load(off).units
+  Kg.units(all.partition_point(grams => not @fits(load, Load {
+    route: off,
+    kg: Kg.units(all - grams),
+  })))
+}
+
+// Whether a stock's offers are enough for all of its routes' loads, with one or two of them
+// changed.
+fn Draft.fits(self, raised: Load, lowered: Load?) -> Bool {
+  var shelf = copy @opening.shelves.get(raised.route.from) else return false
+  for route in @routes.from.get(raised.route.from) else [] {
+    kg = if route == raised.route {
+      raised.kg
+    } else if lowered is some(load) and route == load.route {
+      load.kg
+    } else {
+      @load(route)
+    }
+
+    if kg > 0 and shelf.lend(route.rate, kg).sum(part => part.units) < kg.units { return false }
+  }
+
+  true
+}
