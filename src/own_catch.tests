@@ -139,6 +139,30 @@ test "nothing is swapped unless that covers another gram" {
   expect covers(settle(chain_of(saithe: 0.003, hake: 5))).has("0.001 hake by ling")
 }
 
+// By way of her cod catch, a gram of hake would take 100 kg of saithe, which is more than she has.
+test "a chain that's too steep to move a gram doesn't hide another to the boat's spare quota" {
+  (cod, hake) = (Fish.cod.stock(), Fish.hake.stock())
+  (ling, saithe) = (Fish.ling.stock(), Fish.saithe.stock())
+  settled = settle(Book {
+    holdings: [holds("Pia", cod, 200), holds("Pia", saithe, 90)],
+    offers: [offers("Pia", saithe, 90, 1)],
+    landings: [
+      lands("Pia", cod, 100),
+      lands("Pia", ling, 100),
+      lands("Pia", hake, 50),
+      lands("Ada", saithe, 90),
+    ],
+    conversions: [
+      converts(cod, ling, 1),
+      converts(cod, hake, 1),
+      converts(saithe, cod, 100_000),
+      converts(saithe, ling, 1),
+    ],
+  })
+
+  expect shortages(settled) == [] and uncovered(settled) == ["Ada 50 saithe/4a"]
+}
+
 test "a chain copes with the largest amounts" {
   most = Kg.units(Int.max_value())
   settled = settle(chain_of(saithe: Quota.units(Int.max_value()), hake: most))

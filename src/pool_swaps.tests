@@ -65,6 +65,22 @@ test "a sliver that a swap frees covers what it can, before targeted catch gets 
   expect uncovered(settled) == ["Cleo 0.998 ling/4a by accident", "Dina 1 ling/4a"]
 }
 
+// By way of the cod catch, a gram of hake would take 100 kg of saithe, which is more than there is.
+test "a chain that's too steep to move a gram doesn't hide another to the same quota" {
+  settled = settle(Book {
+    ..pool_of([(holds("Pia", cod, 200), 1), (holds("Pia", saithe, 90), 1)]),
+    landings: [lands("Ada", cod, 100), lands("Ada", ling, 100), lands("Bea", hake, 50)],
+    conversions: [
+      converts(cod, ling, 1),
+      converts(cod, hake, 1),
+      converts(saithe, cod, 100_000),
+      converts(saithe, ling, 1),
+    ],
+  })
+
+  expect uncovered(settled) == []
+}
+
 test "a chain may have any length" {
   stocks = List.filled_by(60, at => Stock { species: "fish {at}", area: "4a" })
   settled = settle(Book {
