@@ -197,3 +197,24 @@ test "the pool swaps as a boat does, for accidental catch and then for targeted"
 
   expect settle(book).loans.map(loan => "{describe(loan.cover)} at {loan.price}") == expected
 }
+
+// A gram at this rate takes a tonne, which nobody holds. Ada lands all of the catch.
+test "rules that are too steep to use change nothing, for a boat or for the pool" (
+  harbor: Harbor,
+  amounts: [Points; 5],
+  steep: [Rule; 10],
+) {
+  holder = each("Ada", "Pia")
+  held = with_plenty(amounts, each(Fish.all))
+  var book = harbor.book("Ada")
+  for fish in Fish.all {
+    quota = Quota(harbor.kg(fish, held[Int(fish)]))
+    book.holdings.push(holds(holder, fish.stock(), quota))
+    book.offers.push(offers(holder, fish.stock(), quota, 1))
+  }
+
+  extra = Harbor { ..harbor, rules: steep }.conversions()
+    .filter(rule => not harbor.rules.has(rule))
+    .map(rule => converts(rule.from.stock(), rule.to.stock(), 1_000_000))
+  expect settle(Book { ..book, conversions: extra + book.conversions }) == settle(book)
+}
