@@ -27,6 +27,7 @@
 - A boat that's still short then swaps: spare quota takes over some of that morning's covered catch, to free quota that can cover the shortage. It swaps no more than it needs, by the shortest chain first, and takes its shortages in order of stock, with a stock's targeted catch first. No covered catch becomes uncovered.
 - The pool swaps in the same way, first for accidental catch, and then for targeted catch from what's left. No stock ends with less of that kind of catch covered than the listed order gave it. A swap never moves a boat's own cover, and one for targeted catch never moves a loan for accidental catch. If no swap covers more, the listed order stands.
 - The pool's swaps only decide how much each conversion covers. The loans are then made in the usual order, so an earlier conversion gets a stock's cheaper offers, and a borrower pays the price of the quota that it ends up with.
+- A chain that's too steep to move a gram doesn't hide a better one to the same quota, unless the better one saves too little to matter: less than half for the pool, or a factor under 1,000 for a boat.
 - A conversion works one way, and each cover uses just one. Two rules for one pair of stocks, or a rule from a stock to itself, are refused.
 - Catch is covered in whole grams, so a conversion can leave a sliver of quota that's too small to use. A swap can free a little more than it needs in each offer. That covers uncovered catch if it can, but no loan is moved back to use it up.
 - Rows for the same boat and stock are added up. A boat may make offers at several prices.

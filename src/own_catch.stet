@@ -5,7 +5,7 @@
 // boat looks for a chain of swaps that ends at quota it can spare.
 import ./book { Conversion }
 import ./ledger { Draw, Ledger, allows }
-import ./routes { Routes }
+import ./routes { Routes, Tried }
 import ./stocks { Haul, Stock }
 import ./units { Kg }
 
@@ -20,6 +20,10 @@ spec fn Chain.is_lawful(self, haul: Haul, conversions: [Conversion]) -> Bool {
   allows(conversions, @route) and @route.to == haul.stock and every swap in @swaps {
     allows(conversions, swap.route) and swap.route.to == swap.draw.route.to
   }
+}
+
+fn Chain.draws_on(self, stock: Stock) -> Bool {
+  @route.from == stock or @swaps.any(swap => swap.route.from == stock)
 }
 
 // A chain that would cover a gram, if its `last` draw had the quota for `kg` more catch.
@@ -53,21 +57,23 @@ pub fn cover(edit books: Ledger) {
   books.spend_spare_quota()
 }
 
-// A chain that covers another gram. Each stock of quota is tried once, the nearest first.
+// A chain that covers another gram, trying the nearest quota first. A boat's covers aren't
+// rearranged for the few grams that a smaller saving could find.
 fn find_chain(books: Ledger, routes: Routes, haul: Haul) -> Chain? {
   proved require routes.are_lawful(books.conversions)
   claim if result is some(chain) { chain.is_lawful(haul, books.conversions) }
 
-  var leads = List<Lead>(), tried = Set<Stock>()
+  var leads = List<Lead>(), tried = Tried { saving: 1000 }
   for route in routes.to.get(haul.stock) else [] {
     invariant every each in leads { each.chain.is_lawful(haul, books.conversions) }
 
-    tried.add(route.from)
-    leads.push(Lead { chain: Chain { route }, last: Draw.new(haul, route), kg: 0.001 })
+    if tried.add(route, 0.001) {
+      leads.push(Lead { chain: Chain { route }, last: Draw.new(haul, route), kg: 0.001 })
+    }
   }
 
-  // The leads are a queue, which gets at most one for each stock.
-  for at in 0..routes.from.size {
+  // The leads are a queue.
+  for at in 0..routes.most_leads() {
     invariant every each in leads { each.chain.is_lawful(haul, books.conversions) }
 
     Lead { chain, last, kg } = copy (try leads.get(at))
@@ -78,14 +84,16 @@ fn find_chain(books: Ledger, routes: Routes, haul: Haul) -> Chain? {
         draw = Draw { boat: haul.boat, route: spent, accidental }
         grams = grams_to_move(books, draw, last.route, kg)
         if grams > books.covered_by(draw).units { continue }
+
+        moved = Kg.units(Int(grams))
         for route in routes.to.get(spent.to) else [] {
           invariant every each in leads { each.chain.is_lawful(haul, books.conversions) }
 
-          if tried.add(route.from) {
+          if not chain.draws_on(route.from) and tried.add(route, moved) {
             leads.push(Lead {
               chain: Chain { ..chain, swaps: chain.swaps + [Swap { draw, route }] },
               last: Draw { ..draw, route },
-              kg: Kg.units(Int(grams)),
+              kg: moved,
             })
           }
         }

@@ -8,7 +8,7 @@
 import ./book { Conversion }
 import ./ledger { Ledger }
 import ./market { Market, Plan, any_weight }
-import ./routes { Routes }
+import ./routes { Routes, Tried }
 import ./stocks { Stock }
 import ./units { Kg }
 
@@ -46,6 +46,10 @@ data Swap { off: Conversion, onto: Conversion }
 // frees quota for the swap before it.
 data Chain { route: Conversion, swaps: List<Swap> = [] }
 
+fn Chain.draws_on(self, stock: Stock) -> Bool {
+  @route.from == stock or @swaps.any(swap => swap.onto.from == stock)
+}
+
 // A chain that would cover a gram, if there were quota for its `last` load.
 data Lead { chain: Chain, last: Load }
 
@@ -71,32 +75,36 @@ fn Draft.swap_for(edit self, stock: Stock, shortage: Kg) {
   }
 }
 
-// A chain that covers another gram. Each stock of quota is tried once, the nearest first.
+// A chain that covers another gram, trying the nearest quota first.
 fn Draft.find_chain(self, stock: Stock) -> Chain? {
-  var leads = List<Lead>(), tried = Set<Stock>()
+  var leads = List<Lead>(), tried = Tried { saving: 2 }
   for route in @routes.to.get(stock) else [] {
-    tried.add(route.from)
-    leads.push(Lead { chain: Chain { route }, last: try @raised(route, gram) })
+    if tried.add(route, gram) {
+      leads.push(Lead { chain: Chain { route }, last: try @raised(route, gram) })
+    }
   }
 
-  // The leads are a queue, which gets at most one for each stock.
-  for at in 0..@routes.from.size {
+  // The leads are a queue.
+  for at in 0..@routes.most_leads() {
     Lead { chain, last } = copy (try leads.get(at))
     if @fits(last, none) { return chain }
 
     for off in @routes.from.get(last.route.from) else [] {
       if off == last.route or @load(off) == 0 { continue }
 
-      others = (@routes.to.get(off.to) else []).filter(onto => not tried.has(onto.from))
+      others = (@routes.to.get(off.to) else []).filter(
+        onto => not chain.draws_on(onto.from) and tried.is_open(onto, gram)
+      )
       if others.is_empty() { continue }
 
       kg = @kg_to_move(off, last) else continue
       for onto in others {
-        tried.add(onto.from)
-        leads.push(Lead {
-          chain: Chain { ..chain, swaps: chain.swaps + [Swap { off, onto }] },
-          last: try @raised(onto, kg),
-        })
+        if tried.add(onto, kg) {
+          leads.push(Lead {
+            chain: Chain { ..chain, swaps: chain.swaps + [Swap { off, onto }] },
+            last: try @raised(onto, kg),
+          })
+        }
       }
     }
   }

@@ -2,6 +2,7 @@
 import ./book { Conversion }
 import ./ledger { Ledger, allows }
 import ./stocks { Stock }
+import ./units { Kg }
 
 // The ledger's routes, in their order, by the stock at each end.
 pub data Routes { from: Map<Stock, List<Conversion>>, to: Map<Stock, List<Conversion>> }
@@ -20,3 +21,30 @@ pub spec fn Routes.are_lawful(self, conversions: [Conversion]) -> Bool {
     }
   }
 }
+
+// The least quota of each stock that a search's leads have needed to cover a gram. A stock is only
+// tried again by a lead that needs `saving` times less. If it never were, a chain that's too steep
+// to move a gram would hide one that can move tonnes.
+pub data Tried { saving: Saving, least: Map<Stock, i128> = Map() }
+
+pub type Saving = Int where it >= 2
+
+// Whether a lead that needs to cover `kg` by this route is worth trying.
+pub fn Tried.is_open(self, route: Conversion, kg: Kg) -> Bool {
+  least = @least.get(route.from) else return true
+  quota_for(route, kg) <= least / i128(@saving)
+}
+
+// The same, but it also notes the lead if so.
+pub fn Tried.add(edit self, route: Conversion, kg: Kg) -> Bool {
+  if not @is_open(route, kg) { return false }
+
+  @least[route.from] = quota_for(route, kg)
+  true
+}
+
+fn quota_for(route: Conversion, kg: Kg) -> i128 { i128(kg.units) * i128(route.rate.units) }
+
+// Each of a stock's leads needs at most half as much as the last, which an i128 only allows so
+// often.
+pub fn Routes.most_leads(self) -> Int { 128 * @from.size }
