@@ -39,7 +39,7 @@ Add it to your project with `stet add DIR harbor/quota_pool`, where DIR is this 
 4. The cheapest offers go first, and each price is shared out by itself.
 5. Borrowers get equal shares, up to what they need, but a boat that has borrowed n times gets 1/(n + 1) of a share. Lenders at the same price lend equal amounts, up to what they can spare.
 
-NOTES.md has the smaller rules, and the questions that the spec leaves open.
+NOTES.md has the smaller rules, and an open question.
 
 ## What's proved
 

@@ -188,7 +188,6 @@ test "shortages are taken in order of stock, and targeted catch first, whatever 
   expect uncovered(settled) == ["Pia 20 hake/4a by accident", "Pia 30 ling/4a"]
 }
 
-// See the open question on better rates in NOTES.md.
 test "a boat with nothing to spare doesn't swap just for better rates" {
   (cod, hake) = (Fish.cod.stock(), Fish.hake.stock())
   (ling, saithe) = (Fish.ling.stock(), Fish.saithe.stock())
