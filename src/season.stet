@@ -59,6 +59,9 @@ pub fn next_book(book: Book, settled: Settlement) -> Book {
         == borrowings(book.times_borrowed, boat) + rows_for(settled.charges[..at], boat)
     }
 
+    // A boat has one charge, so its count only goes up once.
+    prove rows_for(settled.charges[..at], charge.boat) < rows_for(settled.charges, charge.boat)
+    prove if is_settlement_of(book, settled) { rows_for(settled.charges, charge.boat) <= 1 }
     edit times = times_borrowed.get_or_insert(charge.boat, 0)
     times = times.checked_add(1) else fail TooLarge {}
   }
