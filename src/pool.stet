@@ -310,6 +310,8 @@ fn serve_by(
   for done, price in prices {
     invariant books.only_lent_since(old books, accidental)
     invariant if plan is none { is_in_order(books, accidental) }
+
+    // A plan only limits what lots supply, so the borrowers' shares are fair with or without one.
     invariant is_fairly_shared(books, times_borrowed)
     invariant every loan in books.loans {
       (old books).loans.has(loan)

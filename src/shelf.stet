@@ -21,7 +21,6 @@ pub fn Shelf.new(books: Ledger, lots: [Lot]) -> Shelf {
 
   var slots = List<Slot>(), first_lots = Map<Name, Size>()
   for at, lot in lots {
-    invariant slots.size == at
     invariant every boat, first in first_lots { first < at and lots[first].boat == boat }
     invariant every i in 0..at {
       slots[i].price == lots[i].price
@@ -44,7 +43,6 @@ pub fn Shelf.lend(edit self, rate: Rate, most: Kg) -> List<Kg> {
 
   var parts = List<Kg>(), wanted = most
   while wanted > 0 and parts.size < @slots.size {
-    invariant @slots.size == (old self).size() and parts.size <= @slots.size
     invariant parts.sum(part => part.units) + wanted.units == most.units
     decreases @slots.size - parts.size
 
@@ -67,11 +65,6 @@ fn Shelf.lend_at_one_price(edit self, first: Size, rate: Rate, edit wanted: Kg) 
   wanted -= total
   parts = share_out(total, supply)
   for at, part in parts {
-    invariant @slots.size == old @slots.size and @spare.size == old @spare.size
-    invariant every i in 0..@slots.size {
-      @slots[i].price == (old @slots)[i].price and @slots[i].lender == (old @slots)[i].lender
-    }
-
     invariant every i in at..parts.size {
       parts[i].units * rate.units <= @available(@slots[first + i]).units
     }
