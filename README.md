@@ -71,11 +71,11 @@ From one morning to the next:
 
 Each name, amount, factor and rate is checked as it's read, by the rules in NOTES.md. A total or a fee that doesn't fit in 64 bits makes the book too large.
 
-The pool's swaps are checked on every call that has any: no catch may be left uncovered, or borrow at a higher price, while an offer could still cover a gram of it by the same route. Swaps that failed would be dropped, and the listed order used, which is why those two rules hold for every book. That they pass is only tested.
+The pool's swaps are checked on every call that has any: no catch may be left uncovered while an offer could still cover a gram of it, or borrow while the same stock is on offer for less. Swaps that failed would be dropped, and the listed order used, which is why those two rules hold for every book. That they pass is only tested.
 
 ## What's only tested
 
-- That a short boat lends no quota that would free other quota for its shortage, apart from grams too few to swap. Books are generated from a known way to cover everything, and with any rates.
+- That a short boat lends no quota that would free other quota for its shortage, apart from grams too few to swap. Books are generated from a known way to cover everything, and with rates from 0.5 to 3.
 - That no catch is left uncovered while quota that could free pooled quota for it stays on offer, or goes to targeted catch if the shortage is accidental, apart from grams too few to move. Books are generated with rates from 0.5 to 3 and several lenders, and anything under 100 kg is let off.
 - That a rule too steep to use doesn't change the swaps.
 - Which swaps a boat and the pool make: the order of shortages, the shortest chain first, no more than is needed, and the prices paid. Generated books are compared with a model that finds its own swaps, at rates that leave nothing to round.
@@ -83,5 +83,5 @@ The pool's swaps are checked on every call that has any: no catch may be left un
 - That the order of holdings, landings and offers doesn't matter, and that a morning with nothing new changes nothing.
 - That half a cent goes to the even cent.
 - That names which differ only by invisible characters, special spaces or how an accent was typed can't both be accepted.
-- The command: reading, printing, messages and exit codes, and that a book reads back unchanged from its JSON. A script audits its output for 200 boats and 200,000 landings.
+- The command: reading, printing, messages and exit codes, and that a book reads back unchanged from its JSON. A script audits its output for 200 boats and 200,000 landings, and another the pool's swaps among 400 boats and 100 conversions.
 - That another project can add the library and call it.

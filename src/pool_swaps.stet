@@ -67,6 +67,7 @@ fn Draft.swap_for(edit self, stock: Stock, shortage: Kg) {
   while short > 0 and @find_chain(stock) is some(chain) {
     decreases short.units
 
+    // The chain covers one gram. This finds how many more, up to the shortage.
     extra =
       (short.units - 1).partition_point(grams => @follow(chain, Kg.units(grams + 2)) is not none)
     kg = Kg.units(extra + 1)
