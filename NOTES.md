@@ -1,7 +1,7 @@
 # Notes
 
 ## Open questions
-- **Should the pool move loans back to use up slivers?** Swaps are in whole grams from each offer, so one can free a few grams more than it needs. Those stay on offer, even while some catch borrows by a later conversion that they could have covered. I took "move no more than is needed" to say so.
+- **How much is a sliver?** The ticket lets slivers stay on offer, but gives no size. I took it to be less, in one offer, than would cover 100 g at the steepest rate of that stock's quota. Only a steep chain of swaps leaves more, and the pool then moves loans back, so such a book settles a little differently than it did.
 
 ## Rules that must always hold
 1. Every kilogram landed is either covered once or reported as uncovered.
@@ -14,6 +14,10 @@
 8. A book isn't refused unless it has one of the faults listed below.
 9. Nothing is settled under a name that the cooperative's lists rule out, or above its highest price.
 10. Apart from grams too few to move, no accidental catch is left uncovered while quota that could cover it, or free pooled quota for it, goes to targeted catch or stays on offer.
+11. Apart from slivers that the pool's swaps leave, no catch borrows by a later conversion while an earlier stock stays on offer, nor accidental catch while that stock covers targeted catch.
+12. Over any run of mornings and corrections, every kilogram that still counts as landed is recorded once or uncovered, and each boat's quota used, lent and left adds up to what it held.
+13. Refunds never exceed what was paid, and members' balances add up to zero.
+14. A correction undoes no cover of any other catch.
 
 ## Other rules
 The owner has settled the first five.
@@ -21,7 +25,7 @@ The owner has settled the first five.
 - Accidental catch is served in full before any targeted catch, and a boat that has borrowed n times gets 1/(n + 1) of a newcomer's share. The cooperative says on each landing whether it's accidental.
 - Swaps may link conversions: if cod may cover hake, and saithe cod, then saithe can in effect pay for hake. Neither a boat nor the pool swaps just for better rates, so list the better rates first.
 - The listed order, not history, decides between stocks that compete for one quota. What swaps then free goes to the shortages in order of stock.
-- History counts the mornings with any loans, whatever weight was borrowed, and doesn't fade. Quota that's lent today is gone tomorrow, so a member keeps a reserve by offering less.
+- History counts the mornings with any loans, whatever weight was borrowed, and doesn't fade. Quota that's lent today is gone tomorrow, unless a correction returns it, so a member keeps a reserve by offering less.
 - Each gutted landing's live weight is rounded up to the gram. If its species has no factor, the whole book is refused.
 - A boat's quota covers its own stock before it's converted, and a stock's targeted catch before its accidental catch.
 - A boat that's still short then swaps: spare quota takes over some of that morning's covered catch, to free quota that can cover the shortage. It swaps no more than it needs, by the shortest chain first, and takes its shortages in order of stock, with a stock's targeted catch first. No covered catch becomes uncovered.
@@ -35,6 +39,13 @@ The owner has settled the first five.
 - An odd gram goes to the boat whose name sorts first. Each loan's fee is rounded by itself, and half a cent goes to the even cent.
 - Uncovered catch stays in the next book until it's covered, so it's a running balance, not to be added up across mornings.
 - What's left of an offer stays open in the next book.
+- The next book's record has the year's own covers and loans, in order of boat and catch. Rows that differ only in `kg` and `fee` are added together, also before a correction undoes any.
+- A recorded row is refused if it has no weight, only some of `lender`, `price` and `fee`, or a stock that covers itself at a rate other than 1. Its rate and price stand, whatever today's conversions and highest prices are.
+- Each correction is weighed by itself, by today's factor, and those for one boat, stock and kind are then added up. If they exceed that catch, the book is refused.
+- A correction comes off uncovered catch, including this morning's landings, then loans, dearest first by price times rate, then converted own covers, highest rate first, and the stock's own quota last. Ties go by the quota's stock, then the lender's name, then the lower rate.
+- Undone quota returns to its holder at the recorded rate, before the morning is settled. A lender's goes back on offer at the recorded price, unless that's now above the stock's highest price.
+- A refund is the row's fee in proportion to the weight undone, and half a cent goes to the even cent. `earnings` and `charges` leave refunds out, and the statement is net of them.
+- The statement adds a stock's accidental and targeted catch together. It leaves out a boat that has caught, lent and holds nothing, and knows nothing of mornings from before the book had a record.
 - If `boats` or `stocks` isn't empty, a book that names any other is refused, with the first such name and its part. A name may be listed twice, or never used. With no list, a misspelt name is a new boat or stock.
 - A book with an offer above its stock's price in `max_prices` is refused, even if nobody would borrow it. Up to that price, a boat that's over its limit borrows without being asked.
 - Names are compared exactly, so capitals count. A name is refused if it's blank, begins or ends with a space, or has an invisible character (a joiner too), a special space such as a no-break one, or an accent that's typed apart from its letter (it must be in Unicode's NFC form).
