@@ -5,6 +5,7 @@ pub module
 import ./src/book as books
 import ./src/ledger
 import ./src/payments
+import ./src/record
 import ./src/season
 import ./src/settlement
 import ./src/shares
@@ -20,6 +21,7 @@ pub type Catch = books.Catch
 pub type Offer = books.Offer
 pub type Conversion = books.Conversion
 pub type Handicap = shares.Handicap
+pub type Entry = record.Entry
 
 // What it gets back.
 pub type Settlement = settlement.Settlement
@@ -28,6 +30,7 @@ pub type Loan = ledger.Loan
 pub type Payment = payments.Payment
 pub type Problem = books.Problem
 pub type Part = books.Part
+pub type Fault = record.Fault
 pub type TooLarge = units.TooLarge
 
 // What quota and catch are counted by.

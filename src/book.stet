@@ -1,5 +1,6 @@
 // What the cooperative supplies for one settlement.
 import json { Json }
+import ./record { Entry, Fault }
 import ./shares { Handicap }
 import ./stocks { Account, Haul, Lot, Name, Stock }
 import ./units { Factor, Kg, Price, Quota, Rate, safe_catch, safe_price, safe_quota }
@@ -15,6 +16,7 @@ pub data Book {
   boats: List<Name> = [],  // the only boats that it may name, unless this is empty
   stocks: List<Stock> = [],  // the same, for stocks
   max_prices: Map<Stock, Price> = Map(),  // the most that an offer of each stock may ask
+  record: List<Entry> = [],  // what was covered on earlier mornings
 }
 
 pub Book is Json
@@ -47,7 +49,15 @@ pub spec fn grams_in(catches: [Catch], haul: Haul) -> Int {
 }
 
 // The parts of a book that name boats or stocks.
-pub type Part = holdings | landings | uncovered | offers | conversions | times_borrowed | max_prices
+pub type Part =
+  | holdings
+  | landings
+  | uncovered
+  | offers
+  | conversions
+  | times_borrowed
+  | max_prices
+  | record
 
 pub type Problem =
   | unlisted_boat(Name, Part)
@@ -56,6 +66,7 @@ pub type Problem =
   | no_factor(species: Text)
   | converts_to_itself(Stock)
   | two_rules(from: Stock, to: Stock)
+  | bad_entry(at: Int, Fault)
 
 Problem is Shown {
   fn text(self) -> Text {
@@ -68,6 +79,7 @@ Problem is Shown {
       :no_factor(species) => "{species} was landed gutted, but has no factor"
       :converts_to_itself(stock) => "a conversion turns {stock} into itself"
       :two_rules(from, to) => "there are two conversions from {from} to {to}"
+      :bad_entry(at, fault) => "record[{at}] {fault.message}"
     }
   }
 }
@@ -100,7 +112,10 @@ pub spec fn Book.keeps_to_lists(self) -> Bool {
       is_listed(@stocks, rule.from) and is_listed(@stocks, rule.to)
     })
     and (every boat, _ in @times_borrowed { is_listed(@boats, boat) })
-    and every stock, _ in @max_prices { is_listed(@stocks, stock) }
+    and (every stock, _ in @max_prices { is_listed(@stocks, stock) })
+    and every row in @record {
+      @lists(row.boat, row.stock) and @lists(row.holder(), row.from)
+    }
 }
 
 // A stock that's left out has no ceiling.
@@ -117,6 +132,7 @@ pub spec fn Book.is_clear(self) -> Bool {
   @keeps_to_lists()
     and @keeps_to_prices()
     and has_single_rates(@conversions)
+    and (every row in @record { row.is_sound() })
     and every landing in @landings { @can_weigh(landing) }
 }
 
@@ -175,6 +191,10 @@ internal fn Book.check_names(self) {
 
   for boat, _ in @times_borrowed { lists.check_boat(boat, :times_borrowed) }
   for stock, _ in @max_prices { lists.check_stock(stock, :max_prices) }
+  for row in @record {
+    lists.check_row(row.boat, row.stock, :record)
+    lists.check_row(row.holder(), row.from, :record)
+  }
 }
 
 data Lists { boats: Set<Name>, stocks: Set<Stock> }
@@ -215,6 +235,14 @@ internal fn Book.check_conversions(self) {
     if rule.from == rule.to { fail Problem.converts_to_itself(rule.from) }
     if seen.has((rule.from, rule.to)) { fail Problem.two_rules(rule.from, rule.to) }
     seen.add((rule.from, rule.to))
+  }
+}
+
+internal fn Book.check_record(self) {
+  claim succeeds == every row in @record { row.is_sound() }
+
+  for at, row in @record {
+    if row.fault() is some(fault) { fail Problem.bad_entry(at, fault) }
   }
 }
 

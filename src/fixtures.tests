@@ -1,8 +1,9 @@
 // Short ways to write a book and to read a settlement.
 import ./book { Conversion, Holding, Landing, Offer }
+import ./record { Entry }
 import ./settlement { Settlement }
 import ./stocks { Name, Stock }
-import ./units { Kg, Price, Quota, Rate }
+import ./units { Kg, Money, Price, Quota, Rate }
 
 pub const cod = Stock { species: "cod", area: "4a" }
 pub const southern_cod = Stock { species: "cod", area: "7d" }
@@ -25,6 +26,19 @@ pub fn offers(boat: Name, stock: Stock, kg: Quota, price: Price) -> Offer {
 }
 
 pub fn converts(from: Stock, to: Stock, rate: Rate) -> Conversion { Conversion { from, to, rate } }
+
+// A recorded cover of targeted catch, by the boat's own quota for that stock.
+pub fn covered(boat: Name, stock: Stock, kg: Kg) -> Entry {
+  Entry { boat, stock, kg, from: stock, rate: 1 }
+}
+
+pub fn converted(boat: Name, stock: Stock, kg: Kg, from: Stock, rate: Rate) -> Entry {
+  Entry { boat, stock, kg, from, rate }
+}
+
+pub fn lent(cover: Entry, lender: Name, price: Price, fee: Money) -> Entry {
+  Entry { ..cover, lender, price, fee }
+}
 
 pub fn uncovered(settlement: Settlement) -> List<Text> {
   settlement.uncovered.map(each => {

@@ -196,3 +196,39 @@ test "an offer at the highest price is lent, and the next book keeps that price"
       == `[{"boat":"Ada","amount":500.00}]`
   })
 }
+
+const adas_cover = `"boat": "Ada", "stock": "cod/4a", "kg": 5, "from": "cod/4a", "rate": 1`
+
+fn record_with(fields: Str) -> Text { `{"boats": ["Ada", "Pia"], "record": [{` + fields + `}]}` }
+
+test "a recorded row with no weight, or a stock's own quota at another rate, is refused"
+    with scenarios {
+  with_tool(() => {
+    good = record_with(adas_cover)
+    expect run_command("", input: good).exit_code == 0
+    expect refusal(good.replace("5", "0")) == "record[0] has no weight"
+    expect refusal(good.replace("1", each("2", "0.999")))
+      == "record[0] covers a stock by itself at a rate other than 1"
+  })
+}
+
+test "a recorded row with only some of a loan's fields is refused" with scenarios {
+  with_tool(() => {
+    fields = [each("", `, "lender": "Pia"`), each("", `, "price": 1`), each("", `, "fee": 5`)]
+    book = record_with(adas_cover + fields.join(""))
+    if fields.count(field => field.is_empty()) is 0 | 3 {
+      expect run_command("", input: book).exit_code == 0
+    } else {
+      expect refusal(book) == "record[0] must have all of lender, price and fee, or none of them"
+    }
+  })
+}
+
+test "a recorded loan from an unlisted boat, or with a negative fee, is refused" with scenarios {
+  with_tool(() => {
+    good = record_with(adas_cover + `, "lender": "Pia", "price": 1, "fee": 7`)
+    expect refusal(good.replace(`"Pia",`, `"Una",`))
+      == `the boat "Una" in record isn't listed in boats`
+    expect refusal(good.replace("7", "-7")) == `"record[0].fee": can't be negative`
+  })
+}

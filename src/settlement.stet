@@ -217,6 +217,7 @@ fn balance(book: Book) -> Balanced {
   book.check_names()
   book.check_prices()
   book.check_conversions()
+  book.check_record()
   var books = Ledger.new(book.catches(), book.holdings, book.offers, book.conversions)
   own_catch.cover(edit books)
   has_pool_swaps = pool.lend_out(edit books, book.times_borrowed)

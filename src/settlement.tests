@@ -1,6 +1,7 @@
 import ./book { Landing, Part, Problem }
 import ./fixtures {
-  cod, converts, holds, lands, lands_by_accident, ling, offers, southern_cod, uncovered,
+  cod, converted, converts, holds, lands, lands_by_accident, lent, ling, offers, southern_cod,
+  uncovered,
 }
 import ./stocks { Name }
 import ./units { TooLarge }
@@ -107,6 +108,12 @@ fn naming(boat: Name, stock: Stock, place: Part) -> Book {
     :conversions => book.conversions.push(each(converts(stock, ling, 1), converts(ling, stock, 1)))
     :times_borrowed => book.times_borrowed[boat] = 0
     :max_prices => book.max_prices[stock] = 1
+    :record => book.record.push(
+      each(
+        lent(converted(boat, stock, 1, ling, 2), "Bea", 1, 2),
+        lent(converted("Bea", ling, 1, stock, 2), boat, 1, 2),
+      )
+    )
   }
 
   book
@@ -117,12 +124,12 @@ test "a name may be listed twice, or never used" {
 }
 
 test "a refusal gives the unlisted boat and its part" {
-  place = each(Part.holdings, :landings, :uncovered, :offers, :times_borrowed)
+  place = each(Part.holdings, :landings, :uncovered, :offers, :times_borrowed, :record)
   expect settle(naming("ada", cod, place)) fails Problem.unlisted_boat("ada", place)
 }
 
 test "a refusal gives the unlisted stock and its part" {
-  place = each(Part.holdings, :landings, :uncovered, :offers, :conversions, :max_prices)
+  place = each(Part.holdings, :landings, :uncovered, :offers, :conversions, :max_prices, :record)
   expect settle(naming("Ada", southern_cod, place)) fails Problem.unlisted_stock(
     southern_cod, place,
   )
@@ -157,4 +164,12 @@ test "a book at every safe limit is accepted" {
 
   expect settled.uncovered.is_empty()
   expect settled.earnings == [Payment { boat: "Pia", amount: 10_000_000_000_000_000 }]
+}
+
+test "a recorded rate and price stand, whatever today's rules are" {
+  expect settle(Book {
+    record: [lent(converted("Ada", cod, 1, ling, 2), "Pia", 9, 18)],
+    conversions: each([], [converts(ling, cod, 3)]),
+    max_prices: Map.of_pairs([(ling, units.Price(1))]),
+  }) succeeds
 }

@@ -15,7 +15,7 @@ pub type Factor = Decimal(4) where it >= 1, "must be at least 1"
 // Money for each kilogram of quota.
 pub type Price = Decimal(4) where it >= 0, "can't be negative"
 
-pub type Money = Decimal(2) where it >= 0
+pub type Money = Decimal(2) where it >= 0, "can't be negative"
 
 // A weight or an amount of money that 64 bits can't hold.
 pub data TooLarge {}
