@@ -3,6 +3,7 @@
 import ./book {
   Catch, Conversion, Holding, Offer, are_safe_holdings, are_safe_offers, grams_in, has_single_rates,
 }
+import ./record { Entry }
 import ./stocks { Account, Haul, Lot, Name, Stock }
 import ./units {
   Kg, Money, Price, Quota, Rate, TooLarge, is_fee_for, safe_catch, safe_price, safe_quota,
@@ -34,10 +35,18 @@ pub fn Cover.new(haul: Haul, route: Conversion, kg: Kg) -> Cover {
 
 pub fn Cover.haul(self) -> Haul { Haul { boat: @boat, stock: @stock, accidental: @accidental } }
 
+pub fn Cover.entry(self) -> Entry {
+  Entry { boat: @boat, stock: @stock, accidental: @accidental, kg: @kg, from: @from, rate: @rate }
+}
+
 // A cover whose quota came from another boat.
 pub data Loan { lender: Name, price: Price, fee: Money, cover: Cover }
 
 pub fn Loan.lot(self) -> Lot { Lot { stock: @cover.from, price: @price, boat: @lender } }
+
+pub fn Loan.entry(self) -> Entry {
+  Entry { ..@cover.entry(), lender: @lender, price: @price, fee: @fee }
+}
 
 // A boat's use of its own quota, by one route, for its accidental or its targeted catch.
 pub data Draw { boat: Name, route: Conversion, accidental: Bool }

@@ -232,3 +232,17 @@ test "a recorded loan from an unlisted boat, or with a negative fee, is refused"
     expect refusal(good.replace("7", "-7")) == `"record[0].fee": can't be negative`
   })
 }
+
+test "the next book's record has a loan's fields only for a loan" with scenarios {
+  with_tool(() => {
+    pias_cod = adas_cod.replace("Ada", "Pia").replace("100", "40")
+    expect carried_forward(cod_at("2", "{adas_cod}, {pias_cod}"))
+        .at("record")
+        .items()
+        .map(row => row.json())
+      == [
+        `{"boat":"Ada","stock":"cod/4a","accidental":false,"kg":60.000,"from":"cod/4a","rate":1.000,"lender":"Pia","price":2.0000,"fee":120.00}`,
+        `{"boat":"Pia","stock":"cod/4a","accidental":false,"kg":40.000,"from":"cod/4a","rate":1.000}`,
+      ]
+  })
+}

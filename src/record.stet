@@ -1,6 +1,6 @@
 // The year's own covers and loans, which each book hands on to the next.
-import ./stocks { Name, Stock }
-import ./units { Kg, Money, Price, Rate }
+import ./stocks { Account, Haul, Name, Stock }
+import ./units { Kg, Money, Price, Rate, TooLarge }
 
 // `kg` of a boat's catch of `stock`, covered by quota of the stock `from`. Only a loan has the last
 // three fields.
@@ -16,8 +16,15 @@ pub data Entry {
   fee: Money? = none,
 }
 
+pub fn Entry.haul(self) -> Haul { Haul { boat: @boat, stock: @stock, accidental: @accidental } }
+
 // The boat whose quota it was.
 pub fn Entry.holder(self) -> Name { @lender else @boat }
+
+pub fn Entry.account(self) -> Account { Account { boat: @holder(), stock: @from } }
+
+// An own cover costs nothing.
+pub fn Entry.paid(self) -> Money { @fee else 0 }
 
 // Today's conversions and highest prices don't come into it, since the row may be older than they.
 pub spec fn Entry.is_sound(self) -> Bool {
@@ -43,4 +50,56 @@ pub fn Entry.fault(self) -> Fault? {
 
   if @from == @stock and @rate != 1 { return :own_rate }
   none
+}
+
+// All of a row but its amounts. A haul's own covers sort before its loans.
+pub data Terms { haul: Haul, is_loan: Bool, holder: Name, from: Stock, rate: Rate, price: Price }
+
+pub Terms is Ordered
+
+internal fn Entry.terms(self) -> Terms {
+  Terms {
+    haul: @haul(),
+    is_loan: @lender is not none,
+    holder: @holder(),
+    from: @from,
+    rate: @rate,
+    price: @price else 0,
+  }
+}
+
+data Total { kg: Kg = 0, fee: Money = 0 }
+
+// One row for each set of terms, in their order.
+pub fn add_up(rows: [Entry]) -> List<Entry> {
+  var totals = Map<Terms, Total>()
+  add_rows(edit totals, rows)
+  list_rows(totals)
+}
+
+fn add_rows(edit totals: Map<Terms, Total>, rows: [Entry]) {
+  for row in rows {
+    edit total = totals.get_or_insert(row.terms(), Total {})
+    total.kg = total.kg.checked_add(row.kg) else fail TooLarge {}
+    total.fee = total.fee.checked_add(row.paid()) else fail TooLarge {}
+  }
+}
+
+fn list_rows(totals: Map<Terms, Total>) -> List<Entry> {
+  var rows = List<Entry>()
+  for entry in totals.entry_list().sorted_by(each => each.key) {
+    if entry.value.kg > 0 { rows.push(entry.key.row(entry.value)) }
+  }
+
+  rows
+}
+
+fn Terms.row(self, total: Total) -> Entry {
+  Haul { boat, stock, accidental } = @haul
+  cover = Entry { boat, stock, accidental, kg: total.kg, from: @from, rate: @rate }
+  if @is_loan {
+    Entry { ..cover, lender: @holder, price: @price, fee: total.fee }
+  } else {
+    cover
+  }
 }

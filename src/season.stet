@@ -6,6 +6,7 @@ import ./ledger {
   grams_borrowed, grams_covered, lent_from, offer_in, quota_in, quota_lent, quota_used,
 }
 import ./payments { rows_for, times_in }
+import ./record { Entry }
 import ./settlement { Settlement, settle }
 import ./stocks { Account, Haul, Lot, Name }
 import ./units { TooLarge }
@@ -73,7 +74,14 @@ pub fn next_book(book: Book, settled: Settlement) -> Book {
     uncovered: settled.uncovered,
     offers: settled.open_offers,
     times_borrowed,
+    record: record_after(book, settled),
   }
+}
+
+// The year's covers and loans, including this morning's.
+pub fn record_after(book: Book, settled: Settlement) -> List<Entry> {
+  morning = settled.own.map(cover => cover.entry()) + settled.loans.map(loan => loan.entry())
+  record.add_up(book.record + morning)
 }
 
 // One morning of a season, for `season_adds_up`.

@@ -1,4 +1,7 @@
-import ./fixtures { cod, converts, holds, lands, lands_by_accident, ling, loans, offers, uncovered }
+import ./fixtures {
+  cod, converted, converts, covered, holds, lands, lands_by_accident, lent, ling, loans, offers,
+  uncovered,
+}
 import ./settlement { settle }
 
 fn after(book: Book) -> Book { next_book(book, settle(book)) }
@@ -53,4 +56,52 @@ test "a history that can't count another borrowing is refused" {
     landings: [lands("Ada", cod, 1)],
     times_borrowed: Map.of_pairs([("Ada", Int.max_value())]),
   }) fails TooLarge {}
+}
+
+test "the next book records the morning's own covers and loans" {
+  tuesday = after(Book {
+    holdings: [holds("Ada", cod, 300), holds("Pia", cod, 1000)],
+    offers: [offers("Pia", cod, 1000, 2)],
+    landings: [lands("Ada", cod, 2000), lands("Bea", cod, 700)],
+  })
+
+  expect tuesday.record == [
+    covered("Ada", cod, 300),
+    lent(covered("Ada", cod, 500), "Pia", 2, 1000),
+    lent(covered("Bea", cod, 500), "Pia", 2, 1000),
+  ]
+}
+
+test "rows that differ only in weight and fee are added together, with each fee as it was charged" {
+  var book = Book { holdings: [holds("Pia", cod, 10)], offers: [offers("Pia", cod, 10, 0.015)] }
+  for _ in 0..3 {
+    book = after(Book { ..book, landings: [lands("Ada", cod, 1)] })
+  }
+
+  expect book.record == [lent(covered("Ada", cod, 3), "Pia", 0.015, 0.06)]
+}
+
+test "rows that differ in anything else are kept apart" {
+  row = lent(converted("Ada", cod, 1, ling, 2), "Pia", 3, 6)
+  other = each(
+    Entry { ..row, boat: "Bea" },
+    Entry { ..row, stock: fixtures.hake },
+    Entry { ..row, accidental: true },
+    Entry { ..row, from: fixtures.saithe },
+    Entry { ..row, rate: 2.001 },
+    Entry { ..row, lender: "Una" },
+    Entry { ..row, price: 3.0001 },
+  )
+
+  expect after(Book { record: [other, row, row] }).record
+    == [Entry { ..row, kg: 2, fee: 12 }, other]
+}
+
+test "a record that can't be added up is refused" {
+  row = each(
+    covered("Ada", cod, 9_000_000_000_000_000),
+    lent(covered("Ada", cod, 1), "Pia", 1, 90_000_000_000_000_000),
+  )
+
+  expect after(Book { record: [row, row] }) fails TooLarge {}
 }
