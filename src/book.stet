@@ -17,6 +17,7 @@ pub data Book {
   stocks: List<Stock> = [],  // the same, for stocks
   max_prices: Map<Stock, Price> = Map(),  // the most that an offer of each stock may ask
   record: List<Entry> = [],  // what was covered on earlier mornings
+  corrections: List<Landing> = [],  // weight to take off the catch
 }
 
 pub Book is Json
@@ -58,6 +59,7 @@ pub type Part =
   | times_borrowed
   | max_prices
   | record
+  | corrections
 
 pub type Problem =
   | unlisted_boat(Name, Part)
@@ -67,6 +69,7 @@ pub type Problem =
   | converts_to_itself(Stock)
   | two_rules(from: Stock, to: Stock)
   | bad_entry(at: Int, Fault)
+  | more_than_caught(Haul, corrected: Kg, caught: Kg)
 
 Problem is Shown {
   fn text(self) -> Text {
@@ -80,6 +83,10 @@ Problem is Shown {
       :converts_to_itself(stock) => "a conversion turns {stock} into itself"
       :two_rules(from, to) => "there are two conversions from {from} to {to}"
       :bad_entry(at, fault) => "record[{at}] {fault.message}"
+      :more_than_caught(haul, corrected, caught) => {
+        kind = if haul.accidental { "accidental" } else { "targeted" }
+        "corrections take {corrected} kg off {haul.boat}'s {kind} catch of {haul.stock}, which is only {caught} kg"
+      }
     }
   }
 }
@@ -106,6 +113,7 @@ pub spec fn Book.lists(self, boat: Name, stock: Stock) -> Bool {
 pub spec fn Book.keeps_to_lists(self) -> Bool {
   (every row in @holdings { @lists(row.boat, row.stock) })
     and (every row in @landings { @lists(row.boat, row.stock) })
+    and (every row in @corrections { @lists(row.boat, row.stock) })
     and (every row in @uncovered { @lists(row.boat, row.stock) })
     and (every row in @offers { @lists(row.boat, row.stock) })
     and (every rule in @conversions {
@@ -195,6 +203,8 @@ internal fn Book.check_names(self) {
     lists.check_row(row.boat, row.stock, :record)
     lists.check_row(row.holder(), row.from, :record)
   }
+
+  for row in @corrections { lists.check_row(row.boat, row.stock, :corrections) }
 }
 
 data Lists { boats: Set<Name>, stocks: Set<Stock> }

@@ -35,7 +35,7 @@ pub fn Cover.new(haul: Haul, route: Conversion, kg: Kg) -> Cover {
 
 pub fn Cover.haul(self) -> Haul { Haul { boat: @boat, stock: @stock, accidental: @accidental } }
 
-pub fn Cover.entry(self) -> Entry {
+internal fn Cover.entry(self) -> Entry {
   Entry { boat: @boat, stock: @stock, accidental: @accidental, kg: @kg, from: @from, rate: @rate }
 }
 
@@ -44,7 +44,7 @@ pub data Loan { lender: Name, price: Price, fee: Money, cover: Cover }
 
 pub fn Loan.lot(self) -> Lot { Lot { stock: @cover.from, price: @price, boat: @lender } }
 
-pub fn Loan.entry(self) -> Entry {
+internal fn Loan.entry(self) -> Entry {
   Entry { ..@cover.entry(), lender: @lender, price: @price, fee: @fee }
 }
 
@@ -215,7 +215,7 @@ pub fn Ledger.new(
   Ledger { conversions, caught, held, offered, uncovered: caught, spare: held, unlent: offered }
 }
 
-fn total_catches(catches: [Catch]) -> Map<Haul, Kg> {
+pub fn total_catches(catches: [Catch]) -> Map<Haul, Kg> {
   claim if catches.sum(each => each.kg.units) <= safe_catch.units { succeeds }
   claim if succeeds { total_caught(result) == catches.sum(each => each.kg.units) }
   claim if succeeds {

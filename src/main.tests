@@ -246,3 +246,16 @@ test "the next book's record has a loan's fields only for a loan" with scenarios
       ]
   })
 }
+
+test "a correction for an unlisted boat, or of more than was caught, is refused" with scenarios {
+  with_tool(() => {
+    book = `{"boats": ["Ada", "Pia"], "record": [{COVER}], "corrections": [LANDING]}`.replace(
+      "COVER",
+      adas_cover.replace("5", "2000"),
+    )
+    expect refusal(book.replace("LANDING", adas_cod.replace("Ada", "ada")))
+      == `the boat "ada" in corrections isn't listed in boats`
+    expect refusal(book.replace("LANDING", adas_cod.replace("100", "2000.001")))
+      == "corrections take 2000.001 kg off Ada's targeted catch of cod/4a, which is only 2000.000 kg"
+  })
+}

@@ -1,6 +1,6 @@
 // The year's own covers and loans, which each book hands on to the next.
 import ./stocks { Account, Haul, Name, Stock }
-import ./units { Kg, Money, Price, Rate, TooLarge }
+import ./units { Kg, Money, Price, Quota, Rate, TooLarge }
 
 // `kg` of a boat's catch of `stock`, covered by quota of the stock `from`. Only a loan has the last
 // three fields.
@@ -23,8 +23,12 @@ pub fn Entry.holder(self) -> Name { @lender else @boat }
 
 pub fn Entry.account(self) -> Account { Account { boat: @holder(), stock: @from } }
 
+internal fn Entry.quota(self) -> Quota {
+  Quota.units(@kg.units.checked_mul(@rate.units) else fail TooLarge {})
+}
+
 // An own cover costs nothing.
-pub fn Entry.paid(self) -> Money { @fee else 0 }
+internal fn Entry.paid(self) -> Money { @fee else 0 }
 
 // Today's conversions and highest prices don't come into it, since the row may be older than they.
 pub spec fn Entry.is_sound(self) -> Bool {
@@ -40,7 +44,7 @@ pub table Fault  | message: Str {
   own_rate       | "covers a stock by itself at a rate other than 1"
 }
 
-pub fn Entry.fault(self) -> Fault? {
+internal fn Entry.fault(self) -> Fault? {
   claim (result is none) == @is_sound()
 
   if @kg == 0 { return :no_weight }
@@ -77,11 +81,30 @@ pub fn add_up(rows: [Entry]) -> List<Entry> {
   list_rows(totals)
 }
 
+// The same for a record with some parts undone and some rows added. A row with no weight goes.
+pub fn update(rows: [Entry], undone: [Entry], added: [Entry]) -> List<Entry> {
+  var totals = Map<Terms, Total>()
+  add_rows(edit totals, rows)
+  subtract_rows(edit totals, undone)
+  add_rows(edit totals, added)
+  list_rows(totals)
+}
+
 fn add_rows(edit totals: Map<Terms, Total>, rows: [Entry]) {
   for row in rows {
     edit total = totals.get_or_insert(row.terms(), Total {})
     total.kg = total.kg.checked_add(row.kg) else fail TooLarge {}
     total.fee = total.fee.checked_add(row.paid()) else fail TooLarge {}
+  }
+}
+
+// Only another book's settlement can undo more than was recorded.
+fn subtract_rows(edit totals: Map<Terms, Total>, rows: [Entry]) {
+  for row in rows {
+    edit total = totals.get_or_insert(row.terms(), Total {})
+    if row.kg > total.kg or row.paid() > total.fee { fail TooLarge {} }
+    total.kg -= row.kg
+    total.fee -= row.paid()
   }
 }
 

@@ -75,13 +75,14 @@ pub fn next_book(book: Book, settled: Settlement) -> Book {
     offers: settled.open_offers,
     times_borrowed,
     record: record_after(book, settled),
+    corrections: [],
   }
 }
 
 // The year's covers and loans, including this morning's.
 pub fn record_after(book: Book, settled: Settlement) -> List<Entry> {
   morning = settled.own.map(cover => cover.entry()) + settled.loans.map(loan => loan.entry())
-  record.add_up(book.record + morning)
+  record.update(book.record, settled.undone, morning)
 }
 
 // One morning of a season, for `season_adds_up`.

@@ -105,3 +105,8 @@ test "a record that can't be added up is refused" {
 
   expect after(Book { record: [row, row] }) fails TooLarge {}
 }
+
+test "a settlement that undoes more than the book recorded is refused" {
+  settled = settle(Book { record: [covered("Ada", cod, 2)], corrections: [lands("Ada", cod, 2)] })
+  expect next_book(Book { record: [covered("Ada", cod, 1)] }, settled) fails TooLarge {}
+}

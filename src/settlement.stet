@@ -1,12 +1,14 @@
 // The library's entry point: `settle` turns a book into a settlement. It does no input or output.
 import json { Json }
 import ./book { Book, Catch, Conversion, Holding, Offer, Problem, borrowings, grams_in }
+import ./corrections
 import ./ledger {
   Cover, Ledger, Loan, allows, grams_borrowed, grams_covered, is_lawful, lent_from, offer_in,
   quota_in, quota_lent, quota_used,
 }
 import ./payments { Payment, cents_in }
 import ./pool
+import ./record { Entry }
 import ./rounds { Round, is_better_offer, is_favored }
 import ./shares { is_fair }
 import ./stocks { Account, Haul, Lot, Stock }
@@ -22,6 +24,7 @@ pub data Settlement {
   open_offers: List<Offer>,  // what's left of the offers
   earnings: List<Payment>,   // for each lender
   charges: List<Payment>,    // for each borrower
+  undone: List<Entry> = [],  // what corrections took off the record, with each refund as its fee
 }
 
 pub Settlement is Json
@@ -190,7 +193,7 @@ pub fn settle(book: Book) -> Settlement {
     }
   }
 
-  books = balance(book).books
+  Balanced { books, undone, .. } = balance(book)
   prove if books.has_safe_amounts() {
     books.loans.sum(loan => loan.fee.units) <= Int.max_value()
   } by {
@@ -205,10 +208,11 @@ pub fn settle(book: Book) -> Settlement {
     open_offers: list_offers(books.unlent),
     earnings: payments.earnings(books.loans),
     charges: payments.charges(books.loans),
+    undone,
   }
 }
 
-data Balanced { books: Ledger, has_pool_swaps: Bool }
+data Balanced { books: Ledger, undone: List<Entry>, has_pool_swaps: Bool }
 
 fn balance(book: Book) -> Balanced {
   claim never panics
@@ -218,10 +222,11 @@ fn balance(book: Book) -> Balanced {
   book.check_prices()
   book.check_conversions()
   book.check_record()
-  var books = Ledger.new(book.catches(), book.holdings, book.offers, book.conversions)
+  opening = corrections.apply(book)
+  var books = Ledger.new(opening.catches, opening.holdings, opening.offers, book.conversions)
   own_catch.cover(edit books)
   has_pool_swaps = pool.lend_out(edit books, book.times_borrowed)
-  Balanced { books, has_pool_swaps }
+  Balanced { books, undone: opening.undone, has_pool_swaps }
 }
 
 // Nothing is settled under a name that the book's lists rule out.

@@ -108,6 +108,7 @@ fn naming(boat: Name, stock: Stock, place: Part) -> Book {
     :conversions => book.conversions.push(each(converts(stock, ling, 1), converts(ling, stock, 1)))
     :times_borrowed => book.times_borrowed[boat] = 0
     :max_prices => book.max_prices[stock] = 1
+    :corrections => book.corrections.push(lands(boat, stock, 0))
     :record => book.record.push(
       each(
         lent(converted(boat, stock, 1, ling, 2), "Bea", 1, 2),
@@ -124,12 +125,15 @@ test "a name may be listed twice, or never used" {
 }
 
 test "a refusal gives the unlisted boat and its part" {
-  place = each(Part.holdings, :landings, :uncovered, :offers, :times_borrowed, :record)
+  place =
+    each(Part.holdings, :landings, :uncovered, :offers, :times_borrowed, :record, :corrections)
   expect settle(naming("ada", cod, place)) fails Problem.unlisted_boat("ada", place)
 }
 
 test "a refusal gives the unlisted stock and its part" {
-  place = each(Part.holdings, :landings, :uncovered, :offers, :conversions, :max_prices, :record)
+  place = each(
+    Part.holdings, :landings, :uncovered, :offers, :conversions, :max_prices, :record, :corrections,
+  )
   expect settle(naming("Ada", southern_cod, place)) fails Problem.unlisted_stock(
     southern_cod, place,
   )
