@@ -1,14 +1,15 @@
 // A settlement as tables, for people to read.
 import unicode { Align }
-import ./book { Catch, Holding }
+import ./book { Catch, Conversion, Holding }
 import ./ledger { Cover, Loan }
 import ./payments { Payment }
+import ./record { Entry }
 import ./settlement { Settlement }
 import ./stocks { Stock }
-import ./units { Quota }
+import ./units { Money, Price, Quota }
 
 pub fn render(settled: Settlement) -> Text {
-  [
+  sections: List<Text> = [
     section(
       "Covered by own quota",
       [:boat, :stock, :live, :from, :quota],
@@ -23,7 +24,16 @@ pub fn render(settled: Settlement) -> Text {
     section("Lenders earn", [:boat, :amount], settled.earnings.map(payment_row)),
     section("Borrowers owe", [:boat, :amount], settled.charges.map(payment_row)),
     section("Quota left", [:boat, :from, :quota], settled.remaining.map(holding_row)),
-  ].join("\n")
+  ]
+
+  if settled.undone.is_empty() { return sections.join("\n") }
+
+  undone = section(
+    "Undone by corrections",
+    [:boat, :stock, :live, :from, :quota, :lender, :price, :refund],
+    settled.undone.map(undone_row),
+  )
+  ([undone] + sections).join("\n")
 }
 
 table Column | heading: Str | align: Align {
@@ -36,6 +46,7 @@ table Column | heading: Str | align: Align {
   quota      | "Quota kg"   | :right
   price      | "Price"      | :right
   fee        | "Fee"        | :right
+  refund     | "Refund"     | :right
   amount     | "Amount"     | :right
 }
 
@@ -57,7 +68,18 @@ fn cover_row(cover: Cover) -> List<Text> {
 }
 
 fn loan_row(loan: Loan) -> List<Text> {
-  cover_row(loan.cover) + [loan.lender, "{loan.price}".trim_suffix("00"), "{loan.fee}"]
+  cover_row(loan.cover) + loan_cells(loan.lender, loan.price, loan.fee)
+}
+
+fn undone_row(row: Entry) -> List<Text> {
+  route = Conversion { from: row.from, to: row.stock, rate: row.rate }
+  cells = cover_row(Cover.new(row.haul(), route, row.kg))
+  (some(lender), some(price)) = (row.lender, row.price) else return cells
+  cells + loan_cells(lender, price, row.paid())
+}
+
+fn loan_cells(lender: Str, price: Price, fee: Money) -> List<Text> {
+  [Text(lender), "{price}".trim_suffix("00"), "{fee}"]
 }
 
 fn catch_row(each: Catch) -> List<Text> {

@@ -1,5 +1,7 @@
 import ./book { Book }
-import ./fixtures { cod, converts, holds, lands, lands_by_accident, ling, offers }
+import ./fixtures {
+  cod, converted, converts, covered, holds, lands, lands_by_accident, lent, ling, offers,
+}
 import ./settlement { settle }
 
 // No two columns of a row are alike, so that printing one in place of another shows.
@@ -44,4 +46,20 @@ test "every table shows the right amounts, down to parts of a gram" {
 test "a name can't forge a line of the report" {
   report = render(settle(Book { landings: [lands("Ada\nLoans", cod, 1)] }))
   expect report.lines().count(line => line.starts_with("Loans")) == 1
+}
+
+test "what corrections undid comes first, with each refund" {
+  loan = lent(converted("Ada", cod, 4, ling, 1.5), "Pia", 2.5, 15)
+  settled = settle(Book {
+    record: [Entry { ..loan, accidental: true }, covered("Bea", cod, 9)],
+    corrections: [lands_by_accident("Ada", cod, 3), lands("Bea", cod, 7)],
+  })
+
+  expect render(settled).lines()[..5] == [
+    "Undone by corrections",
+    "Boat  Catch                Live kg  Quota    Quota kg  Lender  Price  Refund",
+    "Ada   cod/4a (accidental)    3.000  ling/4a     4.500  Pia      2.50   11.25",
+    "Bea   cod/4a                 7.000  cod/4a      7.000",
+    "",
+  ]
 }
