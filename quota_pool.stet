@@ -9,6 +9,7 @@ import ./src/record
 import ./src/season
 import ./src/settlement
 import ./src/shares
+import ./src/statements
 import ./src/stocks
 import ./src/units
 
@@ -28,6 +29,9 @@ pub type Settlement = settlement.Settlement
 pub type Cover = ledger.Cover
 pub type Loan = ledger.Loan
 pub type Payment = payments.Payment
+pub type Statement = statements.Statement
+pub type StockLine = statements.StockLine
+pub type Balance = statements.Balance
 pub type Problem = books.Problem
 pub type Part = books.Part
 pub type Fault = record.Fault
@@ -47,6 +51,7 @@ pub type Rate = units.Rate
 pub type Factor = units.Factor
 pub type Price = units.Price
 pub type Money = units.Money
+pub type SignedMoney = units.SignedMoney
 
 // Settles one morning. It does no input or output.
 pub fn settle(book: Book) -> Settlement fails Problem | TooLarge {
@@ -60,4 +65,11 @@ pub fn next_book(book: Book, settled: Settlement) -> Book fails TooLarge {
   claim same as season.next_book
 
   season.next_book(book, settled)
+}
+
+// Each member's year so far. `settled` is the settlement of `book`, and is included.
+pub fn statement(book: Book, settled: Settlement) -> Statement fails TooLarge {
+  claim same as statements.statement
+
+  statements.statement(book, settled)
 }

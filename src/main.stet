@@ -1,4 +1,4 @@
-// quota-pool [FILE] [--output report|json|next]
+// quota-pool [FILE] [--output report|json|next|statement]
 //
 // Reads a book in JSON from the file or standard input, and prints its settlement.
 import cli
@@ -9,14 +9,16 @@ import ./book { Book }
 import ./report
 import ./season
 import ./settlement
+import ./statements
 
 // Covers a harbor's landings from the boats' own quota and the common pool.
 data Options {
-  file: cli.File?,           // the book, in JSON
-  output: Output = :report,  // tables, the same in JSON, or the next morning's book
+  file: cli.File?,  // the book, in JSON
+  // tables, the same in JSON, the next morning's book, or the year so far
+  output: Output = :report,
 }
 
-type Output = report | json | next
+type Output = report | json | next | statement
 
 Options is cli.Cli { file as "FILE", output as "--output" }
 
@@ -28,6 +30,7 @@ fn answer(input: [u8], output: Output) -> Text {
     :report => report.render(settled)
     :json => json.pretty(json.encode(settled)) + "\n"
     :next => json.pretty(json.encode(season.next_book(book, settled))) + "\n"
+    :statement => report.render_statement(statements.statement(book, settled))
   }
 }
 

@@ -259,3 +259,44 @@ test "a correction for an unlisted boat, or of more than was caught, is refused"
       == "corrections take 2000.001 kg off Ada's targeted catch of cod/4a, which is only 2000.000 kg"
   })
 }
+
+test "the statement totals the year, after this morning's correction" with scenarios {
+  with_tool(() => {
+    first = `
+      {
+        "holdings": [
+          {"boat": "Pia", "stock": "cod/4a", "kg": 1000},
+          {"boat": "Ada", "stock": "cod/4a", "kg": 300}
+        ],
+        "offers": [{"boat": "Pia", "stock": "cod/4a", "kg": 1000, "price": 2.00}],
+        "landings": [
+          {"boat": "Bea", "stock": "cod/4a", "kg": 700, "form": "whole"},
+          {"boat": "Ada", "stock": "cod/4a", "kg": 2000, "form": "whole"}
+        ]
+      }
+      `
+    second = carried_forward(first)
+      .root()
+      .json()
+      .replace(`"corrections":[`, `"corrections":[` + adas_cod.replace("100", "1800"))
+    expect run_command("--output statement", input: second).stdout == """
+      Catch and quota so far this year
+      Boat  Stock   Live kg  Own quota  Borrowed  Uncovered  Quota lent  Quota left
+      Ada   cod/4a  200.000    200.000     0.000      0.000       0.000     100.000
+      Bea   cod/4a  700.000      0.000   700.000      0.000       0.000       0.000
+      Pia   cod/4a    0.000      0.000     0.000      0.000     700.000     300.000
+
+      Balances
+      Boat  Earnings  Charges   Balance
+      Ada       0.00     0.00      0.00
+      Bea       0.00  1400.00  -1400.00
+      Pia    1400.00     0.00   1400.00
+
+      """
+
+    undone = json.parse(run_command("--output json", input: second).stdout).at("undone").json()
+    expect undone.contains(
+      `"kg":500.000,"from":"cod/4a","rate":1.000,"lender":"Pia","price":2.0000,"fee":1000.00}`
+    )
+  })
+}

@@ -1,10 +1,11 @@
-// A settlement as tables, for people to read.
+// A settlement or a statement as tables, for people to read.
 import unicode { Align }
 import ./book { Catch, Conversion, Holding }
 import ./ledger { Cover, Loan }
 import ./payments { Payment }
 import ./record { Entry }
 import ./settlement { Settlement }
+import ./statements { Balance, Statement, StockLine }
 import ./stocks { Stock }
 import ./units { Money, Price, Quota }
 
@@ -36,6 +37,17 @@ pub fn render(settled: Settlement) -> Text {
   ([undone] + sections).join("\n")
 }
 
+pub fn render_statement(year: Statement) -> Text {
+  [
+    section(
+      "Catch and quota so far this year",
+      [:boat, :any_stock, :live, :own, :borrowed, :uncovered, :lent, :left],
+      year.lines.map(line_row),
+    ),
+    section("Balances", [:boat, :earnings, :charges, :balance], year.balances.map(balance_row)),
+  ].join("\n")
+}
+
 table Column | heading: Str | align: Align {
   boat       | "Boat"       | :left
   borrower   | "Borrower"   | :left
@@ -48,6 +60,15 @@ table Column | heading: Str | align: Align {
   fee        | "Fee"        | :right
   refund     | "Refund"     | :right
   amount     | "Amount"     | :right
+  any_stock  | "Stock"      | :left
+  own        | "Own quota"  | :right
+  borrowed   | "Borrowed"   | :right
+  uncovered  | "Uncovered"  | :right
+  lent       | "Quota lent" | :right
+  left       | "Quota left" | :right
+  earnings   | "Earnings"   | :right
+  charges    | "Charges"    | :right
+  balance    | "Balance"    | :right
 }
 
 fn section(title: Str, columns: [Column], rows: [List<Text>]) -> Text {
@@ -89,6 +110,23 @@ fn catch_row(each: Catch) -> List<Text> {
 fn payment_row(each: Payment) -> List<Text> { [each.boat, "{each.amount}"] }
 
 fn holding_row(each: Holding) -> List<Text> { [each.boat, "{each.stock}", quota_text(each.kg)] }
+
+fn line_row(line: StockLine) -> List<Text> {
+  [
+    line.boat,
+    "{line.stock}",
+    "{line.caught}",
+    "{line.own}",
+    "{line.borrowed}",
+    "{line.uncovered}",
+    quota_text(line.lent),
+    quota_text(line.left),
+  ]
+}
+
+fn balance_row(each: Balance) -> List<Text> {
+  [each.boat, "{each.earnings}", "{each.charges}", "{each.balance}"]
+}
 
 fn label(stock: Stock, accidental: Bool) -> Text {
   if accidental { "{stock} (accidental)" } else { "{stock}" }

@@ -63,3 +63,32 @@ test "what corrections undid comes first, with each refund" {
     "",
   ]
 }
+
+test "each of a statement's amounts is under its own heading" {
+  year = Statement {
+    lines: [
+      StockLine {
+        boat: "Ada",
+        stock: cod,
+        caught: 6,
+        own: 1,
+        borrowed: 2,
+        uncovered: 3,
+        lent: 4.0005,
+        left: 5,
+      },
+    ],
+    balances: [Balance { boat: "Ada", earnings: 7, charges: 7.05, balance: -0.05 }],
+  }
+
+  expect render_statement(year) == """
+    Catch and quota so far this year
+    Boat  Stock   Live kg  Own quota  Borrowed  Uncovered  Quota lent  Quota left
+    Ada   cod/4a    6.000      1.000     2.000      3.000    4.000500       5.000
+
+    Balances
+    Boat  Earnings  Charges  Balance
+    Ada       7.00     7.05    -0.05
+
+    """
+}

@@ -17,6 +17,9 @@ pub type Price = Decimal(4) where it >= 0, "can't be negative"
 
 pub type Money = Decimal(2) where it >= 0, "can't be negative"
 
+// A balance, which is negative for a boat that owes.
+pub type SignedMoney = Decimal(2)
+
 // A weight or an amount of money that 64 bits can't hold.
 pub data TooLarge {}
 
