@@ -8,6 +8,7 @@
 import ./book { Conversion }
 import ./ledger { Ledger }
 import ./market { Market, Plan, any_weight }
+import ./rounds { exceeds_sliver }
 import ./routes { Routes, Tried }
 import ./stocks { Stock }
 import ./units { Kg }
@@ -20,17 +21,22 @@ pub fn plan(books: Ledger, accidental: Bool) -> Plan? {
   for route in order { draft.loads[route] = listed.lend(route, any_weight) }
 
   unswapped = copy draft.loads
-  for need in listed.needs.entry_list().sorted_by(each => each.key) {
-    draft.swap_for(need.key, need.value)
-  }
-
+  draft.swap_for_all(listed.needs)
   if draft.loads == unswapped { return none }
 
-  var swapped = copy draft.opening
-  for route in order { _ = swapped.lend(route, draft.load(route)) }
+  // Moving loans back frees quota, which more swaps may use, or which is itself an earlier stock.
+  var swapped = draft.outcome(order), cost = draft.cost(order)
+  while draft.move_back(swapped, books.conversions) {
+    decreases (cost.0, cost.1)
 
-  // A sliver that one route leaves may be enough for a gram by another.
-  for route in order { _ = swapped.lend(route, any_weight) }
+    draft.swap_for_all(draft.loaded(order).needs)
+    swapped = draft.outcome(order)
+
+    // Each pass lowers the cost. That's only tested, so the proof that this ends rests here.
+    before = replace(edit cost, draft.cost(order))
+    if cost >= before { break }
+  }
+
   swapped.lent
 }
 
@@ -59,6 +65,66 @@ fn Draft.load(self, route: Conversion) -> Kg { @loads.get(route) else 0 }
 
 fn Draft.raised(self, route: Conversion, kg: Kg) -> Load? {
   Load { route, kg: try @load(route).checked_add(kg) }
+}
+
+// The market once each route has lent its load.
+fn Draft.loaded(self, order: [Conversion]) -> Market {
+  var market = copy @opening
+  for route in order { _ = market.lend(route, @load(route)) }
+  market
+}
+
+// A sliver that one route leaves may be enough for a gram by another.
+fn Draft.outcome(self, order: [Conversion]) -> Market {
+  var market = @loaded(order)
+  for route in order { _ = market.lend(route, any_weight) }
+  market
+}
+
+// Falls as more catch is covered, or else as it moves to earlier routes. It's only there to end a
+// loop, so a total beyond 64 bits needn't be exact.
+fn Draft.cost(self, order: [Conversion]) -> (Int, Int) {
+  claim result.0 >= 0 and result.1 >= 0
+
+  var covered = 0, lateness = 0
+  for at, route in order {
+    invariant covered >= 0 and lateness >= 0
+
+    covered = covered.saturating_add(@load(route).units)
+    lateness = lateness.saturating_add(@load(route).units.saturating_mul(at))
+  }
+
+  (Int.max_value() - covered, lateness)
+}
+
+// A steep chain passes over a stock that has too little to cover a gram of the shortage. If that
+// leaves more than a sliver, it takes over catch from later routes. Returns whether any moved.
+fn Draft.move_back(edit self, outcome: Market, conversions: [Conversion]) -> Bool {
+  var has_moved = false
+  for routes in @routes.to.values() {
+    for at, onto in routes {
+      shelf = outcome.shelves.get(onto.from) else continue
+      if not exceeds_sliver(onto.from, shelf.largest_offer(), conversions) { continue }
+
+      for off in reverse routes[at + 1..] {
+        kg = Kg.units(@load(off).units.partition_point(grams => {
+          @raised(onto, Kg.units(grams + 1)) is some(load) and @fits(load, none)
+        }))
+
+        if kg > 0 and @raised(onto, kg) is some(load) {
+          @loads[onto] = load.kg
+          @loads[off] = @load(off) - kg
+          has_moved = true
+        }
+      }
+    }
+  }
+
+  has_moved
+}
+
+fn Draft.swap_for_all(edit self, needs: Map<Stock, Kg>) {
+  for need in needs.entry_list().sorted_by(each => each.key) { @swap_for(need.key, need.value) }
 }
 
 // Covers as much of a stock's shortage as swaps can.

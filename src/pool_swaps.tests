@@ -1,10 +1,12 @@
 // The pool's swaps among several lenders, along long chains and at the largest amounts.
-import ./book { Book, Holding }
+import ./book { Book, Holding, Landing }
 import ./fixtures {
-  cod, converts, hake, holds, lands, lands_by_accident, ling, loans, offers, saithe, uncovered,
+  cod, converts, hake, holds, lands, lands_by_accident, ling, loans, offers, saithe, southern_cod,
+  uncovered,
 }
 import ./settlement { settle }
-import ./units { Price, Quota, TooLarge }
+import ./stocks { Name }
+import ./units { Price, Quota, Rate, TooLarge }
 
 // Each holding is offered in full at its price.
 fn pool_of(rows: [(Holding, Price)]) -> Book {
@@ -132,4 +134,123 @@ test "a swap copes with the largest amounts" {
     ..book,
     offers: book.offers + [offers("Una", ling, 1, 0)],
   }) fails TooLarge {}
+}
+
+// A gram of hake takes 100 kg of cod, so the swap passes over saithe that can't replace so much.
+fn steep_hake(saithe_kg: Quota, ling_kg: Quota, hake_kg: Kg) -> Book {
+  Book {
+    ..pool_of([
+      (holds("Pia", cod, 200), 1),
+      (holds("Pia", saithe, saithe_kg), 1),
+      (holds("Pia", ling, ling_kg), 1),
+    ]),
+    landings: [lands_by_accident("Ada", cod, 200), lands_by_accident("Bea", hake, hake_kg)],
+    conversions: [converts(cod, hake, 100_000), converts(saithe, cod, 1), converts(ling, cod, 1)],
+  }
+}
+
+test "after a swap, an earlier stock neither stays on offer nor goes to targeted catch" {
+  book = steep_hake(saithe_kg: 90, ling_kg: 500, hake_kg: 0.001)
+  targeted = lands("Cleo", saithe, each(0, 90))
+  expect loans(settle(Book { ..book, landings: book.landings + [targeted] })) == [
+    "Pia lends Ada 100 cod/4a at 1",
+    "Pia lends Bea 100 cod/4a at 1",
+    "Pia lends Ada 90 saithe/4a at 1",
+    "Pia lends Ada 10 ling/4a at 1",
+  ]
+}
+
+test "less than 100 g is a sliver, and stays on offer" {
+  expect settle(steep_hake(0.099, 100, 0.001)).remaining == [holds("Pia", saithe, 0.099)]
+  expect settle(steep_hake(0.1, 100, 0.001)).remaining == [holds("Pia", ling, 0.1)]
+}
+
+test "quota that's freed by moving a loan back is swapped for what's still short" {
+  settled = settle(steep_hake(saithe_kg: 90, ling_kg: 110, hake_kg: 0.002))
+  expect uncovered(settled) == [] and settled.remaining == []
+}
+
+// The swaps for g and h leave a and b covering each other's catch. The one for i passes over 1 kg
+// of d. Using that frees 1 kg of a, which frees 1 kg of b, which frees a again, 300 times.
+test "loans are moved back for as long as that frees an earlier stock" {
+  [a, b, c, d, e, f, g, h, i] =
+    "abcdefghi".char_list().map(letter => Stock { species: "{letter}", area: "4a" }) else never
+  held = [(a, 700), (b, 600), (c, 400), (d, 1), (e, 100)]
+  caught = [(a, 300), (b, 300), (e, 100), (f, 400), (g, 300), (h, 300)]
+  rules = [(b, a), (a, b), (a, f), (c, f), (a, g), (b, h), (d, e), (a, e)]
+  settled = settle(Book {
+    ..pool_of(held.map(((stock, kg)) => (holds("Pia", stock, Quota(kg)), Price(1)))),
+    landings: caught.map(((stock, kg)) => lands("Ada", stock, Kg(kg))) + [lands("Ada", i, 0.001)],
+    conversions: rules.map(((from, to)) => converts(from, to, 1)) + [converts(e, i, 100_000)],
+  })
+
+  expect uncovered(settled) == [] and settled.remaining == [holds("Pia", c, 1)]
+  expect settled.loans.all(loan => loan.cover.from == loan.cover.stock or loan.cover.stock > b)
+}
+
+table Species | stock: Stock {
+  first       | cod
+  second      | hake
+  third       | ling
+  fourth      | saithe
+  fifth       | southern_cod
+}
+
+table Ratio | rate: Rate {
+  shallow   | 0.01
+  half      | 0.5
+  even      | 1
+  odd       | 1.333
+  triple    | 3
+}
+
+type Kilos = Int where 0 <= it <= 40
+
+// Lenders offer all that they hold, so all that they have left is on offer.
+test "no catch borrows by a later rule while more than a sliver of an earlier stock goes elsewhere" (
+  offered: [(Species, Kilos, Bool); 7],
+  landed: [(Species, Kilos, Bool); 7],
+  rules: [(Species, Species, Ratio); 14],
+) {
+  (plentiful, steep_from) = (each(Species.all).stock, each(Species.all).stock)
+  lenders: List<Name> = ["Pia", "Una"]
+  var book = Book {
+    ..pool_of(offered[..].map(((fish, kg, is_dear)) => {
+      (holds(lenders[kg % 2], fish.stock, Quota(kg)), if is_dear { Price(2) } else { 1 })
+    })),
+    landings: landed[..].map(((fish, kg, accidental)) => Landing {
+      ..lands("Ada", fish.stock, Kg(kg)),
+      accidental,
+    }),
+    conversions: Map
+      .of(rules.filter(((from, to, _)) => from != to), ((from, to, ratio)) => {
+        ((from, to), converts(from.stock, to.stock, ratio.rate))
+      })
+      .values(),
+  }
+
+  // One stock is there to swap with, and a gram of eel takes 10 kg of another.
+  eel = Stock { species: "eel", area: "4a" }
+  book.holdings.push(holds("Vera", plentiful, 500))
+  book.offers.push(offers("Vera", plentiful, 500, 1))
+  book.conversions.push(converts(steep_from, eel, 10_000))
+  book.landings.push(Landing { ..lands("Ada", eel, 0.001), accidental: landed[0].2 })
+
+  settled = settle(book)
+  covers = settled.loans.map(loan => loan.cover)
+  for cover in covers {
+    order =
+      [cover.stock] + book.conversions.filter(rule => rule.to == cover.stock).map(rule => rule.from)
+    for earlier in order[..order.find(cover.from) else panic("a loan has a rule")] {
+      rates =
+        [Rate(1)] + book.conversions.filter(rule => rule.from == earlier).map(rule => rule.rate)
+      sliver = Kg(0.1).costs(rates.max() else never)
+      expect settled.open_offers.filter(left => left.stock == earlier and left.kg >= sliver) == []
+      if cover.accidental {
+        expect covers.filter(
+          other => not other.accidental and other.from == earlier and other.quota >= sliver
+        ) == []
+      }
+    }
+  }
 }

@@ -2,8 +2,8 @@
 import ./book { Conversion, borrowings }
 import ./ledger { Loan, allows, turn }
 import ./shares { Handicap }
-import ./stocks { Haul, Lot, Name }
-import ./units { Price }
+import ./stocks { Haul, Lot, Name, Stock }
+import ./units { Kg, Price, Quota }
 
 // The lending of one stock's quota, at one price, for one stock's accidental or targeted catch.
 pub data Round { route: Conversion, accidental: Bool, price: Price }
@@ -41,6 +41,22 @@ pub spec fn is_better_offer(lot: Lot, quota: Int, loan: Loan, conversions: [Conv
       and round.draws_on(lot)
       and quota >= round.route.rate.units
   }
+}
+
+// Swaps are in whole grams, so they can leave a little of an offer unused. A sliver is too little
+// to cover 100 g at the steepest rate of its stock.
+pub spec fn is_sliver(stock: Stock, quota: Int, conversions: [Conversion]) -> Bool {
+  quota < 100 * 1000
+    or any rule in conversions { rule.from == stock and quota < 100 * rule.rate.units }
+}
+
+const sliver_weight: Kg = 0.1
+
+pub fn exceeds_sliver(stock: Stock, quota: Quota, conversions: [Conversion]) -> Bool {
+  claim result == not is_sliver(stock, quota.units, conversions)
+
+  quota.covers(1) >= sliver_weight
+    and conversions.all(rule => rule.from != stock or quota.covers(rule.rate) >= sliver_weight)
 }
 
 pub spec fn Round.grams_for(self, loans: [Loan], haul: Haul) -> Int {

@@ -77,4 +77,7 @@ fn Shelf.lend_at_one_price(edit self, first: Size, rate: Rate, edit wanted: Kg) 
   parts
 }
 
+// The most that any one lot has left.
+pub fn Shelf.largest_offer(self) -> Quota { @slots.map(slot => @available(slot)).max() else 0 }
+
 fn Shelf.available(self, slot: Slot) -> Quota { min(slot.unlent, @spare[slot.lender]) }
