@@ -5,7 +5,7 @@ import ./book { Conversion, borrowings }
 import ./ledger { Ledger, Loan, allows, grams_at, grams_borrowed, turn }
 import ./market { Plan }
 import ./pool_swaps
-import ./rounds { Round, is_better_offer, is_favored, round_of }
+import ./rounds { Round, exceeds_sliver, is_better_offer, is_favored, is_sliver, round_of }
 import ./shares { Handicap, Want, is_fair, share_out }
 import ./stocks { Haul, Lot, Name }
 import ./totals
@@ -55,6 +55,26 @@ spec fn is_cheapest(books: Ledger, loan: Loan) -> Bool {
 spec fn is_cheapest_first(books: Ledger, accidental: Bool) -> Bool {
   every loan in books.loans {
     if loan.cover.accidental == accidental { is_cheapest(books, loan) }
+  }
+}
+
+// No lot of an earlier route to this round's catch has more than a sliver left.
+spec fn is_next_but_for_slivers(books: Ledger, round: Round) -> Bool {
+  every earlier: Conversion {
+    every lot: Lot {
+      if allows(books.conversions, earlier)
+          and earlier.to == round.route.to
+          and turn(books.conversions, earlier) < turn(books.conversions, round.route)
+          and lot.stock == earlier.from {
+        is_sliver(lot.stock, books.available(lot), books.conversions)
+      }
+    }
+  }
+}
+
+spec fn is_in_order_but_for_slivers(books: Ledger, accidental: Bool) -> Bool {
+  every loan in books.loans {
+    if loan.cover.accidental == accidental { is_next_but_for_slivers(books, round_of(loan)) }
   }
 }
 
@@ -124,7 +144,9 @@ pub fn lend_out(edit books: Ledger, times_borrowed: Map<Name, Handicap>) -> Bool
     every loan in books.loans {
       every lot: Lot {
         not is_better_offer(lot, books.available(lot), loan, books.conversions)
-          or (result and lot.stock != loan.cover.from)
+          or (result
+            and lot.stock != loan.cover.from
+            and is_sliver(lot.stock, books.available(lot), books.conversions))
       }
     }
   }
@@ -134,7 +156,9 @@ pub fn lend_out(edit books: Ledger, times_borrowed: Map<Name, Handicap>) -> Bool
       every other in books.loans {
         if loan.cover.accidental and not other.cover.accidental {
           not is_better_offer(other.lot(), other.cover.quota.units, loan, books.conversions)
-            or (result and other.cover.from != loan.cover.from)
+            or (result
+              and other.cover.from != loan.cover.from
+              and is_sliver(other.cover.from, other.cover.quota.units, books.conversions))
         }
       }
     }
@@ -155,6 +179,7 @@ fn serve(edit books: Ledger, accidental: Bool, times_borrowed: Map<Name, Handica
   claim books.differs_only_in_loans(old books)
   claim if succeeds { is_cheapest_first(books, accidental) }
   claim if succeeds { result or is_in_order(books, accidental) }
+  claim if succeeds and result { is_in_order_but_for_slivers(books, accidental) }
   claim if (old books).has_safe_amounts() { succeeds }
   claim if succeeds { books.only_lent_since(old books, accidental) }
   claim if succeeds {
@@ -168,12 +193,7 @@ fn serve(edit books: Ledger, accidental: Bool, times_borrowed: Map<Name, Handica
     serve_in_order(edit swapped, accidental, times_borrowed, plan)
 
     // Every plan should pass this check. That's only tested, so the claims rest on the check.
-    routes = swapped.routes()
-    if routes.all(route => is_well_used(swapped, route, accidental)) {
-      prove every route in routes { is_well_used(swapped, route, accidental) }
-      prove every route in routes { is_used_up(swapped, route, accidental) }
-      prove every loan in swapped.loans { grams_at(swapped.caught, loan.cover.haul()) > 0 }
-      prove every loan in swapped.loans { routes.has(round_of(loan).route) }
+    if is_well_served(swapped, accidental) {
       books = swapped
       return true
     }
@@ -182,6 +202,32 @@ fn serve(edit books: Ledger, accidental: Bool, times_borrowed: Map<Name, Handica
   serve_in_order(edit books, accidental, times_borrowed, plan: none)
   proof order_is_cheapest_first(books, accidental)
   false
+}
+
+fn is_well_served(books: Ledger, accidental: Bool) -> Bool {
+  claim if result { is_cheapest_first(books, accidental) }
+  claim if result { is_in_order_but_for_slivers(books, accidental) }
+  claim if result {
+    every route: Conversion {
+      if allows(books.conversions, route) { is_used_up(books, route, accidental) }
+    }
+  }
+
+  routes = books.routes()
+  if not routes.all(route => is_well_used(books, route, accidental)) { return false }
+  prove every route in routes { is_well_used(books, route, accidental) }
+  prove every route in routes { is_used_up(books, route, accidental) }
+  prove every loan in books.loans { grams_at(books.caught, loan.cover.haul()) > 0 }
+  prove every loan in books.loans { routes.has(round_of(loan).route) }
+  prove every loan in books.loans {
+    every route: Conversion {
+      if allows(books.conversions, route) and route.to == loan.cover.stock { routes.has(route) }
+    }
+  }
+
+  if routes.any(route => is_passed_over(books, route, accidental)) { return false }
+  prove every route in routes { not is_passed_over(books, route, accidental) }
+  true
 }
 
 // If a lot could cover another gram by this route, then none of the route's catch is uncovered, or
@@ -215,6 +261,39 @@ fn is_well_used(books: Ledger, route: Conversion, accidental: Bool) -> Bool {
   })
 
   not is_short and not is_overcharged
+}
+
+// A lot has more than a sliver left for this route, and some of its catch borrowed by a later one.
+fn is_passed_over(books: Ledger, route: Conversion, accidental: Bool) -> Bool {
+  claim if not result {
+    every loan in books.loans {
+      every lot: Lot {
+        if loan.cover.accidental == accidental
+            and loan.cover.stock == route.to
+            and turn(books.conversions, route) < turn(books.conversions, round_of(loan).route)
+            and lot.stock == route.from {
+          is_sliver(lot.stock, books.available(lot), books.conversions)
+        }
+      }
+    }
+  }
+
+  later = if books.conversions.find(route) is some(at) {
+    books.conversions[at + 1..]
+  } else {
+    books.conversions[..]
+  }
+
+  is_skipped = books.loans.any(loan => {
+    loan.cover.accidental == accidental
+      and loan.cover.stock == route.to
+      and later.has(Conversion { from: loan.cover.from, to: route.to, rate: loan.cover.rate })
+  })
+
+  is_skipped and books.unlent.any((lot, offered) => {
+    lot.stock == route.from
+      and exceeds_sliver(lot.stock, min(offered, books.spare_in(lot.account())), books.conversions)
+  })
 }
 
 // Each route in turn lends what the plan gives it, or with no plan, all that it can.

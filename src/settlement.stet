@@ -9,7 +9,7 @@ import ./ledger {
 import ./payments { Payment, cents_in }
 import ./pool
 import ./record { Entry }
-import ./rounds { Round, is_better_offer, is_favored }
+import ./rounds { Round, is_better_offer, is_favored, is_sliver }
 import ./shares { is_fair }
 import ./stocks { Account, Haul, Lot, Stock }
 import ./own_catch
@@ -134,13 +134,15 @@ pub fn settle(book: Book) -> Settlement {
   }
 
   // Nobody borrows while the same stock is on offer for less, or one that's to be tried first.
-  // - A swap can free a little more quota than it needs, and that isn't used to move loans back. So
-  //   once the pool has made swaps, this claim and the next are only about the same stock.
+  // - The pool's swaps may leave a sliver of an earlier stock, which this claim and the next let
+  //   off.
   claim if succeeds {
     every loan in result.loans {
       every lot: Lot {
         not is_better_offer(lot, on_offer(result, lot), loan, book.conversions)
-          or (balance(book).has_pool_swaps and lot.stock != loan.cover.from)
+          or (balance(book).has_pool_swaps
+            and lot.stock != loan.cover.from
+            and is_sliver(lot.stock, on_offer(result, lot), book.conversions))
       }
     }
   }
@@ -151,7 +153,9 @@ pub fn settle(book: Book) -> Settlement {
       every other in result.loans {
         if loan.cover.accidental and not other.cover.accidental {
           not is_better_offer(other.lot(), other.cover.quota.units, loan, book.conversions)
-            or (balance(book).has_pool_swaps and other.cover.from != loan.cover.from)
+            or (balance(book).has_pool_swaps
+              and other.cover.from != loan.cover.from
+              and is_sliver(other.cover.from, other.cover.quota.units, book.conversions))
         }
       }
     }
