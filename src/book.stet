@@ -1,6 +1,6 @@
 // What the cooperative supplies for one settlement.
 import json { Json }
-import ./record { Entry, Fault }
+import ./record { Entry, Fault, grams_recorded, total_quota }
 import ./shares { Handicap }
 import ./stocks { Account, Haul, Lot, Name, Stock }
 import ./units { Factor, Kg, Price, Quota, Rate, safe_catch, safe_price, safe_quota }
@@ -141,7 +141,7 @@ pub spec fn Book.is_clear(self) -> Bool {
     and @keeps_to_prices()
     and has_single_rates(@conversions)
     and (every row in @record { row.is_sound() })
-    and every landing in @landings { @can_weigh(landing) }
+    and @has_clear_weights()
 }
 
 pub spec fn borrowings(times_borrowed: Map<Name, Handicap>, boat: Name) -> Int {
@@ -157,14 +157,30 @@ pub spec fn Book.live_grams(self, landing: Landing) -> Int {
   }
 }
 
-// The live weight of this morning's landings of one haul.
-pub spec fn Book.grams_landed(self, haul: Haul) -> Int {
-  @landings.sum(landing => {
-    is_same = landing.boat == haul.boat
-      and landing.stock == haul.stock
-      and landing.accidental == haul.accidental
-    if is_same { @live_grams(landing) } else { 0 }
+// The live weight that these landings or corrections give for one haul.
+pub spec fn Book.grams_weighed(self, rows: [Landing], haul: Haul) -> Int {
+  rows.sum(row => {
+    is_same =
+      row.boat == haul.boat and row.stock == haul.stock and row.accidental == haul.accidental
+    if is_same { @live_grams(row) } else { 0 }
   })
+}
+
+pub spec fn Book.grams_landed(self, haul: Haul) -> Int { @grams_weighed(@landings, haul) }
+
+pub spec fn Book.grams_corrected(self, haul: Haul) -> Int { @grams_weighed(@corrections, haul) }
+
+// The catch that isn't yet covered, less its corrections. If that's negative, they reach the
+// record.
+pub spec fn Book.net_grams(self, haul: Haul) -> Int {
+  @grams_landed(haul) + grams_in(@uncovered, haul) - @grams_corrected(haul)
+}
+
+// Every row can be weighed, and no correction is of more than was caught.
+pub spec fn Book.has_clear_weights(self) -> Bool {
+  (every landing in @landings { @can_weigh(landing) })
+    and (every row in @corrections { @can_weigh(row) })
+    and every haul: Haul { @net_grams(haul) + grams_recorded(@record, haul) >= 0 }
 }
 
 pub spec fn Book.total_grams(self) -> Int {
@@ -180,8 +196,15 @@ pub spec fn are_safe_offers(offers: [Offer]) -> Bool {
     and every each in offers { each.price <= safe_price }
 }
 
+// Corrections could return all of the recorded quota, so it counts as held and as offered.
 pub spec fn Book.has_safe_amounts(self) -> Bool {
-  @total_grams() <= safe_catch.units and are_safe_holdings(@holdings) and are_safe_offers(@offers)
+  @total_grams() <= safe_catch.units
+    and @corrections.sum(row => @live_grams(row)) <= safe_catch.units
+    and @holdings.sum(each => each.kg.units) + total_quota(@record) <= safe_quota.units
+    and @offers.sum(each => each.kg.units) + total_quota(@record) <= safe_quota.units
+    and (every each in @offers { each.price <= safe_price })
+    and (every row in @record { (row.price else 0) <= safe_price })
+    and @record.sum(row => row.paid().units) <= Int.max_value()
 }
 
 internal fn Book.check_names(self) {
@@ -189,22 +212,37 @@ internal fn Book.check_names(self) {
 
   lists = Lists { boats: Set.of(@boats), stocks: Set.of(@stocks) }
   for row in @holdings { lists.check_row(row.boat, row.stock, :holdings) }
+  prove every row in @holdings { @lists(row.boat, row.stock) }
   for row in @landings { lists.check_row(row.boat, row.stock, :landings) }
+  prove every row in @landings { @lists(row.boat, row.stock) }
   for row in @uncovered { lists.check_row(row.boat, row.stock, :uncovered) }
+  prove every row in @uncovered { @lists(row.boat, row.stock) }
   for row in @offers { lists.check_row(row.boat, row.stock, :offers) }
+  prove every row in @offers { @lists(row.boat, row.stock) }
   for rule in @conversions {
     lists.check_stock(rule.from, :conversions)
     lists.check_stock(rule.to, :conversions)
   }
 
+  prove every rule in @conversions {
+    is_listed(@stocks, rule.from) and is_listed(@stocks, rule.to)
+  }
+
   for boat, _ in @times_borrowed { lists.check_boat(boat, :times_borrowed) }
+  prove every boat, _ in @times_borrowed { is_listed(@boats, boat) }
   for stock, _ in @max_prices { lists.check_stock(stock, :max_prices) }
+  prove every stock, _ in @max_prices { is_listed(@stocks, stock) }
   for row in @record {
     lists.check_row(row.boat, row.stock, :record)
     lists.check_row(row.holder(), row.from, :record)
   }
 
+  prove every row in @record {
+    @lists(row.boat, row.stock) and @lists(row.holder(), row.from)
+  }
+
   for row in @corrections { lists.check_row(row.boat, row.stock, :corrections) }
+  prove every row in @corrections { @lists(row.boat, row.stock) }
 }
 
 data Lists { boats: Set<Name>, stocks: Set<Stock> }
@@ -289,7 +327,11 @@ internal fn Book.weigh(self, landing: Landing) -> Catch {
 // All that has to be covered, in live weight.
 internal fn Book.catches(self) -> List<Catch> {
   claim if every landing in @landings { @can_weigh(landing) } { never fails Problem } else { fails }
-  claim if @is_clear() and @total_grams() <= safe_catch.units { succeeds }
+  claim if (every landing in @landings { @can_weigh(landing) })
+      and @total_grams() <= safe_catch.units {
+    succeeds
+  }
+
   claim if succeeds { result.sum(each => each.kg.units) == @total_grams() }
   claim if succeeds {
     every haul: Haul {
@@ -305,4 +347,21 @@ internal fn Book.catches(self) -> List<Catch> {
   claim if succeeds { result[@landings.size..] == @uncovered }
 
   @landings.map(landing => @weigh(landing)) + @uncovered
+}
+
+// The corrections, in live weight.
+internal fn Book.corrected_catches(self) -> List<Catch> {
+  spec total = @corrections.sum(row => @live_grams(row))
+
+  claim if every row in @corrections { @can_weigh(row) } { never fails Problem } else { fails }
+  claim if (every row in @corrections { @can_weigh(row) }) and total <= safe_catch.units {
+    succeeds
+  }
+
+  claim if succeeds { result.sum(each => each.kg.units) == total }
+  claim if succeeds {
+    every haul: Haul { grams_in(result, haul) == @grams_corrected(haul) }
+  }
+
+  @corrections.map(row => @weigh(row))
 }

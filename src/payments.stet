@@ -32,6 +32,12 @@ pub fn charges(loans: [Loan]) -> List<Payment> {
 
   claim if succeeds { cents_in(result) == loans.sum(loan => loan.fee.units) }
 
+  claim if succeeds {
+    every boat: Name { cents_for(result, boat) <= Int.max_value() }
+  } by {
+    rows_fit(result)
+  }
+
   // Each borrower has one row, even if it owes nothing. `next_book` counts these rows.
   claim if succeeds {
     every boat: Name { rows_for(result, boat) == times_in(loans, boat) }
@@ -44,6 +50,12 @@ pub spec fn cents_in(payments: [Payment]) -> Int { payments.sum(each => each.amo
 
 pub spec fn cents_for(payments: [Payment], boat: Name) -> Int {
   payments.sum(each => if each.boat == boat { each.amount.units } else { 0 })
+}
+
+proof fn rows_fit(payments: [Payment]) {
+  claim every boat: Name {
+    cents_for(payments, boat) <= rows_for(payments, boat) * Int.max_value()
+  }
 }
 
 pub spec fn rows_for(payments: [Payment], boat: Name) -> Int {

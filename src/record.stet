@@ -1,7 +1,7 @@
 // The year's own covers and loans, which each book hands on to the next.
 part proofs/record
 
-import ./stocks { Account, Haul, Name, Stock }
+import ./stocks { Account, Haul, Lot, Name, Stock }
 import ./units { Kg, Money, Price, Quota, Rate, TooLarge }
 
 // `kg` of a boat's catch of `stock`, covered by quota of the stock `from`. Only a loan has the last
@@ -89,6 +89,22 @@ pub spec fn grams_recorded(rows: [Entry], haul: Haul) -> Int {
 // What the account's holder used or lent.
 pub spec fn quota_recorded(rows: [Entry], account: Account) -> Int {
   rows.sum(row => if row.account() == account { row.kg.units * row.rate.units } else { 0 })
+}
+
+// What was lent from the lot.
+pub spec fn lent_in(rows: [Entry], lot: Lot) -> Int {
+  rows.sum(row => {
+    is_same = row.lender == lot.boat and row.from == lot.stock and row.price == lot.price
+    if is_same { row.kg.units * row.rate.units } else { 0 }
+  })
+}
+
+pub spec fn cents_earned(rows: [Entry], boat: Name) -> Int {
+  rows.sum(row => if row.lender == boat { row.paid().units } else { 0 })
+}
+
+pub spec fn cents_charged(rows: [Entry], boat: Name) -> Int {
+  rows.sum(row => if row.boat == boat { row.paid().units } else { 0 })
 }
 
 pub spec fn total_quota(rows: [Entry]) -> Int { rows.sum(row => row.kg.units * row.rate.units) }

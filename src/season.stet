@@ -1,13 +1,17 @@
 // Quota is yearly and auctions are daily, so each settlement opens the next morning's book.
 part proofs/season
 
-import ./book { Book, Holding, Offer, borrowings, grams_in }
+import ./book { Book, Conversion, Holding, Offer, borrowings, grams_in, has_single_rates }
+import ./corrections { offered_again }
 import ./ledger {
-  grams_borrowed, grams_covered, lent_from, offer_in, quota_in, quota_lent, quota_used,
+  grams_borrowed, grams_covered, is_lawful, lent_from, offer_in, quota_in, quota_lent, quota_used,
 }
 import ./payments { rows_for, times_in }
-import ./record { Entry }
-import ./settlement { Settlement, settle }
+import ./record {
+  Entry, Terms, can_add_up, cents_charged, cents_earned, cents_under, grams_recorded, grams_under,
+  quota_recorded,
+}
+import ./settlement { Settlement, has_small_totals, settle }
 import ./stocks { Account, Haul, Lot, Name }
 import ./units { TooLarge }
 
@@ -22,7 +26,9 @@ pub fn next_book(book: Book, settled: Settlement) -> Book {
 
   // Uncovered catch stays on the books, so quota that its boat gets later can't be lent instead.
   claim if succeeds {
-    result.uncovered == settled.uncovered and result.landings.is_empty()
+    result.uncovered == settled.uncovered
+      and result.landings.is_empty()
+      and result.corrections.is_empty()
   }
 
   claim if succeeds {
@@ -39,6 +45,10 @@ pub fn next_book(book: Book, settled: Settlement) -> Book {
       and identical(result.max_prices, book.max_prices)
   }
 
+  claim if succeeds and is_settlement_of(book, settled) {
+    is_record_after(result.record, book, settled)
+  }
+
   // Each boat that borrowed has borrowed once more, and nobody else's history changes.
   claim if succeeds and is_settlement_of(book, settled) {
     every boat: Name {
@@ -48,7 +58,8 @@ pub fn next_book(book: Book, settled: Settlement) -> Book {
   }
 
   claim if is_settlement_of(book, settled)
-      and book.times_borrowed.all((_, times) => times < Int.max_value()) {
+      and book.times_borrowed.all((_, times) => times < Int.max_value())
+      and has_room(book, settled) {
     succeeds
   }
 
@@ -81,8 +92,40 @@ pub fn next_book(book: Book, settled: Settlement) -> Book {
 
 // The year's covers and loans, including this morning's.
 pub fn record_after(book: Book, settled: Settlement) -> List<Entry> {
-  morning = settled.own.map(cover => cover.entry()) + settled.loans.map(loan => loan.entry())
-  record.update(book.record, settled.undone, morning)
+  claim if is_settlement_of(book, settled) and has_room(book, settled) { succeeds }
+  claim if succeeds and is_settlement_of(book, settled) { is_record_after(result, book, settled) }
+
+  added = settled.own.map(cover => cover.entry()) + settled.loans.map(loan => loan.entry())
+  prove added == new_rows(settled)
+  prove if is_settlement_of(book, settled) { has_lawful_covers(settled, book.conversions) }
+  prove if has_lawful_covers(settled, book.conversions) {
+    (every row in added { row.is_sound() }) and if has_small_totals(settled) { can_add_up(added) }
+  } by {
+    new_rows_match(settled, book.conversions)
+    if has_small_totals(settled) { rows_fit(added) }
+  }
+
+  record.update(book.record, settled.undone, added)
+}
+
+// The rows are the book's, less what was undone and with the morning's added. The next morning
+// won't refuse any of them.
+pub spec fn is_record_after(rows: [Entry], book: Book, settled: Settlement) -> Bool {
+  (every row in rows { row.is_sound() }) and every terms: Terms {
+    grams_under(rows, terms) + grams_under(settled.undone, terms)
+        == grams_under(book.record, terms) + grams_under(new_rows(settled), terms)
+      and cents_under(rows, terms) + cents_under(settled.undone, terms)
+        == cents_under(book.record, terms) + cents_under(new_rows(settled), terms)
+  }
+}
+
+spec fn new_rows(settled: Settlement) -> [Entry] {
+  settled.own.map(cover => cover.entry()) + settled.loans.map(loan => loan.entry())
+}
+
+// No row of the record outgrows 64 bits, which one morning alone can't make it do.
+spec fn has_room(book: Book, settled: Settlement) -> Bool {
+  book.record.is_empty() or can_add_up(book.record + new_rows(settled))
 }
 
 // One morning of a season, for `season_adds_up`.
@@ -94,12 +137,14 @@ pub spec data Morning {
   next: Book,
 }
 
-// The morning's book is `last` with its new rows added anywhere. Its landings, factors and
-// conversions may be anything. `returns _` rules out a call that ran out of memory.
+// The morning's book is `last` with its new rows added anywhere. Its landings, corrections,
+// factors, conversions and highest prices may be anything. `returns _` rules out a call that ran
+// out of memory.
 pub spec fn Morning.follows(self, last: Book) -> Bool {
   is_permutation(@book.holdings, last.holdings + @new_holdings)
     and is_permutation(@book.offers, last.offers + @new_offers)
     and is_permutation(@book.uncovered, last.uncovered)
+    and is_permutation(@book.record, last.record)
     and @book.times_borrowed == last.times_borrowed
     and settle(@book) returns _
     and is_settlement_of(@book, @settled)
@@ -119,22 +164,29 @@ pub proof fn season_adds_up(opening: Book, mornings: [Morning]) {
   spec closing = book_after(opening, mornings)
 
   claim every haul: Haul {
-    grams_in(opening.uncovered, haul) + mornings.sum(each => each.book.grams_landed(haul))
+    grams_in(opening.uncovered, haul) + mornings.sum(
+      each => each.book.grams_landed(haul)
+        - each.book.grams_corrected(haul)
+        + grams_recorded(each.settled.undone, haul)
+    )
       == mornings.sum(
         each => grams_covered(each.settled.own, haul) + grams_borrowed(each.settled.loans, haul)
       ) + grams_in(closing.uncovered, haul)
   }
 
   claim every account: Account {
-    quota_in(opening.holdings, account) + mornings.sum(each => quota_in(each.new_holdings, account))
+    quota_in(opening.holdings, account) + mornings.sum(
+      each => quota_in(each.new_holdings, account) + quota_recorded(each.settled.undone, account)
+    )
       == mornings.sum(
         each => quota_used(each.settled.own, account) + quota_lent(each.settled.loans, account)
       ) + quota_in(closing.holdings, account)
   }
 
   claim every lot: Lot {
-    offer_in(opening.offers, lot) + mornings.sum(each => offer_in(each.new_offers, lot))
-      == mornings.sum(each => lent_from(each.settled.loans, lot)) + offer_in(closing.offers, lot)
+    offer_in(opening.offers, lot) + mornings.sum(
+      each => offer_in(each.new_offers, lot) + offered_again(each.book, each.settled.undone, lot)
+    ) == mornings.sum(each => lent_from(each.settled.loans, lot)) + offer_in(closing.offers, lot)
   }
 
   claim every boat: Name {
@@ -147,5 +199,43 @@ pub proof fn season_adds_up(opening: Book, mornings: [Morning]) {
     earlier = mornings[..mornings.size - 1]
     season_adds_up(opening, earlier)
     morning_adds_up(book_after(opening, earlier), last)
+  }
+}
+
+// Over any run of mornings and corrections, the last book alone accounts for the year.
+pub proof fn record_adds_up(opening: Book, mornings: [Morning]) {
+  require every at in 0..mornings.size { mornings[at].follows(book_after(opening, mornings[..at])) }
+
+  spec closing = book_after(opening, mornings)
+
+  // Every gram that still counts as landed is recorded once or uncovered.
+  claim every haul: Haul {
+    grams_recorded(opening.record, haul)
+        + grams_in(opening.uncovered, haul)
+        + mornings.sum(each => each.book.grams_landed(haul) - each.book.grams_corrected(haul))
+      == grams_recorded(closing.record, haul) + grams_in(closing.uncovered, haul)
+  }
+
+  // The quota that a boat has used, lent and has left adds up to what it held.
+  claim every account: Account {
+    quota_recorded(opening.record, account)
+        + quota_in(opening.holdings, account)
+        + mornings.sum(each => quota_in(each.new_holdings, account))
+      == quota_recorded(closing.record, account) + quota_in(closing.holdings, account)
+  }
+
+  // What was paid is either refunded or still recorded, so refunds never exceed it.
+  claim every terms: Terms {
+    cents_under(opening.record, terms)
+        + mornings.sum(each => cents_under(new_rows(each.settled), terms))
+      == mornings.sum(each => cents_under(each.settled.undone, terms))
+        + cents_under(closing.record, terms)
+  }
+
+  if mornings.last() is some(last) {
+    earlier = mornings[..mornings.size - 1]
+    record_adds_up(opening, earlier)
+    morning_adds_up(book_after(opening, earlier), last)
+    morning_is_recorded(book_after(opening, earlier), last)
   }
 }

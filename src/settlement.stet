@@ -1,17 +1,19 @@
 // The library's entry point: `settle` turns a book into a settlement. It does no input or output.
 import json { Json }
-import ./book { Book, Catch, Conversion, Holding, Offer, Problem, borrowings, grams_in }
-import ./corrections
+import ./book {
+  Book, Catch, Conversion, Holding, Offer, Problem, borrowings, grams_in, has_single_rates,
+}
+import ./corrections { is_fair_refund, offered_again }
 import ./ledger {
   Cover, Ledger, Loan, allows, grams_borrowed, grams_covered, is_lawful, lent_from, offer_in,
   quota_in, quota_lent, quota_used,
 }
 import ./payments { Payment, cents_in }
 import ./pool
-import ./record { Entry }
+import ./record { Entry, grams_recorded, is_part_of, quota_recorded }
 import ./rounds { Round, is_better_offer, is_favored, is_sliver }
 import ./shares { is_fair }
-import ./stocks { Account, Haul, Lot, Stock }
+import ./stocks { Account, Haul, Lot, Name, Stock }
 import ./own_catch
 import ./totals
 import ./units { Kg, Quota, Rate, is_fee_for }
@@ -42,17 +44,30 @@ pub fn settle(book: Book) -> Settlement {
   // Every gram is either covered once or reported as uncovered.
   claim if succeeds {
     every haul: Haul {
-      grams_in(book.catches(), haul)
+      book.net_grams(haul) + grams_recorded(result.undone, haul)
         == grams_covered(result.own, haul)
           + grams_borrowed(result.loans, haul)
           + grams_in(result.uncovered, haul)
     }
   }
 
+  // A correction only undoes covers of its own catch, and only once none of that is uncovered.
+  claim if succeeds {
+    every haul: Haul {
+      grams_recorded(result.undone, haul) == max(-book.net_grams(haul), 0)
+    }
+  }
+
+  // Nothing is undone or refunded beyond what was recorded, and each refund is in proportion.
+  claim if succeeds { is_part_of(result.undone, book.record) }
+  claim if succeeds {
+    every row in result.undone { row.kg > 0 and is_fair_refund(row, book.record) }
+  }
+
   // No quota is spent twice, or lost.
   claim if succeeds {
     every account: Account {
-      quota_in(book.holdings, account)
+      quota_in(book.holdings, account) + quota_recorded(result.undone, account)
         == quota_used(result.own, account)
           + quota_lent(result.loans, account)
           + quota_in(result.remaining, account)
@@ -71,7 +86,8 @@ pub fn settle(book: Book) -> Settlement {
   // Nobody lends more than they offered, or at another price.
   claim if succeeds {
     every lot: Lot {
-      offer_in(book.offers, lot) == lent_from(result.loans, lot) + offer_in(result.open_offers, lot)
+      offer_in(book.offers, lot) + offered_again(book, result.undone, lot)
+        == lent_from(result.loans, lot) + offer_in(result.open_offers, lot)
     }
   }
 
@@ -91,7 +107,7 @@ pub fn settle(book: Book) -> Settlement {
     every route: Conversion {
       every haul: Haul {
         if allows(book.conversions, route) and haul.stock == route.to {
-          grams_covered(result.own, haul) == grams_in(book.catches(), haul)
+          grams_covered(result.own, haul) == max(book.net_grams(haul), 0)
             or unused(book, result, Account { boat: haul.boat, stock: route.from })
               < route.rate.units
         }
@@ -197,6 +213,11 @@ pub fn settle(book: Book) -> Settlement {
     }
   }
 
+  // These let `next_book` record the morning.
+  claim if succeeds {
+    has_single_rates(book.conversions) and has_small_totals(result)
+  }
+
   Balanced { books, undone, .. } = balance(book)
   prove if books.has_safe_amounts() {
     books.loans.sum(loan => loan.fee.units) <= Int.max_value()
@@ -248,6 +269,8 @@ pub proof fn settles_listed_names(book: Book, settled: Settlement, haul: Haul, a
       and quota_lent(settled.loans, account) == 0
       and quota_in(settled.remaining, account) == 0
   }
+
+  record.part_is_within(settled.undone, book.record)
 }
 
 // Nobody is charged more for a kilogram than its stock's highest price.
@@ -255,6 +278,22 @@ pub proof fn charges_allowed_prices(book: Book, settled: Settlement) {
   require settle(book) returns answer and identical(answer, settled)
 
   claim every loan in settled.loans { book.allows_price(loan.cover.from, loan.price) }
+
+  prove every loan in settled.loans { lent_from(settled.loans, loan.lot()) > 0 }
+  prove every loan in settled.loans {
+    offer_in(book.offers, loan.lot()) + offered_again(book, settled.undone, loan.lot()) > 0
+  }
+}
+
+// What the morning covered of each catch, and charged each boat, fits in 64 bits.
+pub spec fn has_small_totals(settled: Settlement) -> Bool {
+  (every haul: Haul {
+    grams_covered(settled.own, haul) + grams_borrowed(settled.loans, haul) <= Int.max_value()
+  })
+    and every boat: Name {
+      settled.loans.sum(loan => if loan.cover.boat == boat { loan.fee.units } else { 0 })
+        <= Int.max_value()
+    }
 }
 
 // Whether this much of the stock `from` is enough for a gram of the haul, by the book's rules.
@@ -271,7 +310,9 @@ spec fn on_offer(settlement: Settlement, lot: Lot) -> Int {
 
 // What a boat didn't spend on its own catch.
 spec fn unused(book: Book, settlement: Settlement, account: Account) -> Int {
-  quota_in(book.holdings, account) - quota_used(settlement.own, account)
+  quota_in(book.holdings, account)
+    + quota_recorded(settlement.undone, account)
+    - quota_used(settlement.own, account)
 }
 
 fn list_covers(books: Ledger) -> List<Cover> {

@@ -3,12 +3,23 @@ part of record
 
 pub proof fn totals_follow_terms(rows: [Entry], others: [Entry]) {
   require every terms: Terms { grams_under(rows, terms) == grams_under(others, terms) }
-  claim every haul: Haul { grams_recorded(rows, haul) == grams_recorded(others, haul) } by {
+  claim every haul: Haul { grams_recorded(rows, haul) == grams_recorded(others, haul) }
+  claim every account: Account {
+    quota_recorded(rows, account) == quota_recorded(others, account)
+  }
+
+  part_is_within(rows, others)
+  part_is_within(others, rows)
+}
+
+pub proof fn part_is_within(rows: [Entry], others: [Entry]) {
+  require every terms: Terms { grams_under(rows, terms) <= grams_under(others, terms) }
+  claim every haul: Haul { grams_recorded(rows, haul) <= grams_recorded(others, haul) } by {
     weighted_totals(rows, others, terms => if terms.haul == haul { 1 } else { 0 })
   }
 
   claim every account: Account {
-    quota_recorded(rows, account) == quota_recorded(others, account)
+    quota_recorded(rows, account) <= quota_recorded(others, account)
   } by {
     weighted_totals(rows, others, terms => {
       if terms.holder == account.boat and terms.from == account.stock {
@@ -18,12 +29,23 @@ pub proof fn totals_follow_terms(rows: [Entry], others: [Entry]) {
       }
     })
   }
+
+  claim total_quota(rows) <= total_quota(others) by {
+    weighted_totals(rows, others, terms => terms.rate.units)
+  }
+
+  claim every row in rows {
+    if row.kg > 0 {
+      any other in others { other.terms() == row.terms() }
+    }
+  }
 }
 
 proof fn weighted_totals(rows: [Entry], others: [Entry], weight: fn(Terms) -> Int) {
-  require every terms: Terms { grams_under(rows, terms) == grams_under(others, terms) }
+  require every terms: Terms { grams_under(rows, terms) <= grams_under(others, terms) }
+  require every terms: Terms { weight(terms) >= 0 }
   claim rows.sum(row => row.kg.units * weight(row.terms()))
-    == others.sum(row => row.kg.units * weight(row.terms()))
+    <= others.sum(row => row.kg.units * weight(row.terms()))
   decreases rows.size + others.size
 
   if (rows + others).first() is some(first) {
