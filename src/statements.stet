@@ -1,6 +1,9 @@
 // Totals each member's year so far.
-import ./book { Book }
-import ./record { Entry }
+part proofs/statements
+
+import ./book { Book, Catch, Holding }
+import ./ledger { quota_in }
+import ./record { Entry, cents_charged, cents_earned }
 import ./season { record_after }
 import ./settlement { Settlement }
 import ./stocks { Account, Name, Stock }
@@ -28,14 +31,30 @@ pub data Balance { boat: Name, earnings: Money = 0, charges: Money = 0, balance:
 
 // `settled` is the settlement of `book`, and is included.
 pub fn statement(book: Book, settled: Settlement) -> Statement {
+  claim never panics
+  claim terminates
+  claim if succeeds { result.balances.sum(each => each.balance.units) == 0 }
+  claim if succeeds {
+    if record_after(book, settled) returns rows {
+      has_right_lines(result.lines, rows, settled) and has_right_balances(result.balances, rows)
+    }
+  }
+
   rows = record_after(book, settled)
   lines = list_lines(rows, settled)
   Statement { lines, balances: list_balances(rows, lines) }
 }
 
 fn list_lines(rows: [Entry], settled: Settlement) -> List<StockLine> {
+  claim if succeeds { has_right_lines(result, rows, settled) }
+
   var lines = Map<Account, StockLine>()
-  for row in rows {
+  for at, row in rows {
+    invariant every account, line in lines { line.account() == account }
+    invariant every account: Account {
+      amounts_at(lines, account) == amounts_in(rows[..at], [], [], account)
+    }
+
     caught = StockLine { boat: row.boat, stock: row.stock, caught: row.kg }
     if row.lender is some(lender) {
       add_line(edit lines, StockLine { ..caught, borrowed: row.kg })
@@ -45,7 +64,12 @@ fn list_lines(rows: [Entry], settled: Settlement) -> List<StockLine> {
     }
   }
 
-  for row in settled.uncovered {
+  for at, row in settled.uncovered {
+    invariant every account, line in lines { line.account() == account }
+    invariant every account: Account {
+      amounts_at(lines, account) == amounts_in(rows, settled.uncovered[..at], [], account)
+    }
+
     add_line(edit lines, StockLine {
       boat: row.boat,
       stock: row.stock,
@@ -54,7 +78,13 @@ fn list_lines(rows: [Entry], settled: Settlement) -> List<StockLine> {
     })
   }
 
-  for row in settled.remaining {
+  for at, row in settled.remaining {
+    invariant every account, line in lines { line.account() == account }
+    invariant every account: Account {
+      amounts_at(lines, account)
+        == amounts_in(rows, settled.uncovered, settled.remaining[..at], account)
+    }
+
     add_line(edit lines, StockLine { boat: row.boat, stock: row.stock, left: row.kg })
   }
 
@@ -73,9 +103,20 @@ fn add_line(edit lines: Map<Account, StockLine>, more: StockLine) {
 
 // Each boat that has a line has a balance, even of 0.
 fn list_balances(rows: [Entry], lines: [StockLine]) -> List<Balance> {
+  claim if succeeds {
+    has_right_balances(result, rows) and result.sum(each => each.balance.units) == 0
+  }
+
   var balances = Map<Name, Balance>()
-  for line in lines { add_money(edit balances, line.boat, earned: 0, charged: 0) }
-  for row in rows {
+  for line in lines {
+    invariant are_balances_for(balances, [])
+
+    add_money(edit balances, line.boat, earned: 0, charged: 0)
+  }
+
+  for at, row in rows {
+    invariant are_balances_for(balances, rows[..at])
+
     if row.lender is some(lender) {
       add_money(edit balances, lender, earned: row.paid(), charged: 0)
       add_money(edit balances, row.boat, earned: 0, charged: row.paid())
