@@ -41,7 +41,7 @@ The owner has settled the first five.
 - What's left of an offer stays open in the next book.
 - The next book's record has the year's own covers and loans, in order of boat and catch. Rows that differ only in `kg` and `fee` are added together, also before a correction undoes any.
 - A recorded row is refused if it has no weight, only some of `lender`, `price` and `fee`, or a stock that covers itself at a rate other than 1. Its rate and price stand, whatever today's conversions and highest prices are.
-- Each correction is weighed by itself, by today's factor, and those for one boat, stock and kind are then added up. If they exceed that catch, the book is refused.
+- Each correction is weighed by itself, like a landing and by today's factor, and those for one boat, stock and kind are then added up. If they exceed that catch, the book is refused.
 - A correction comes off uncovered catch, including this morning's landings, then loans, dearest first by price times rate, then converted own covers, highest rate first, and the stock's own quota last. Ties go by the quota's stock, then the lender's name, then the lower rate.
 - Undone quota returns to its holder at the recorded rate, before the morning is settled. A lender's goes back on offer at the recorded price, unless that's now above the stock's highest price.
 - A refund is the row's fee in proportion to the weight undone, and half a cent goes to the even cent. `earnings` and `charges` leave refunds out, and the statement is net of them.

@@ -1,6 +1,6 @@
 # Harbor catch quota pool
 
-A library, with a small command, that settles a harbor's landings against its boats' quota. Each boat's own quota covers its catch first, and is rearranged if its spare quota can then cover more. What members offer to lend is then shared among the boats that are over their limit, favoring accidental catch and infrequent borrowers. The result lists the loans, what lenders earn, and the weight that's still uncovered.
+A library, with a small command, that settles a harbor's landings against its boats' quota. Each boat's own quota covers its catch first, and is rearranged if its spare quota can then cover more. What members offer to lend is then shared among the boats that are over their limit, favoring accidental catch and infrequent borrowers. The result lists the loans, what lenders earn, and the weight that's still uncovered. The book keeps a record of the year, from which landings can be corrected and each member's statement totaled.
 
 ## The command
 
@@ -8,8 +8,9 @@ A library, with a small command, that settles a harbor's landings against its bo
     tmp/main example/monday.json                  # prints example/monday.txt
     tmp/main example/monday.json --output json    # the same settlement, for programs
     tmp/main example/monday.json --output next > tmp/tuesday.json
+    tmp/main example/monday.json --output statement    # each member's year so far
 
-`next` is the next morning's book, to which you add the landings. With no file, the command reads standard input. It exits with 1 if it refuses the book, 2 for a wrong option or a file that it can't read, and 3 if output was lost.
+`next` is the next morning's book, to which you add the landings and any corrections. With no file, the command reads standard input. It exits with 1 if it refuses the book, 2 for a wrong option or a file that it can't read, and 3 if output was lost.
 
 A book is a JSON object, as in [example/monday.json](example/monday.json). Any of its parts may be left out. A stock is a species and an area, such as `"cod/4a"`. Landings are weighed to the gram, and quota is in live weight.
 
@@ -24,20 +25,38 @@ A book is a JSON object, as in [example/monday.json](example/monday.json). Any o
 | `times_borrowed` | For each boat, the number of earlier settlements in which it borrowed |
 | `boats`, `stocks` | The names that the book may use. If a list isn't empty, a book that names any other boat, or stock, in any part is refused. The species in `factors` aren't checked |
 | `max_prices` | For each stock, the highest `price` that an offer may ask. A book with a dearer offer is refused. A stock that's left out has no ceiling |
+| `record` | The year's own covers and loans, to which each next book adds. Rows of `boat`, `stock`, `accidental`, live `kg`, the stock that the quota was `from`, and its `rate`. A loan also has `lender`, `price` and `fee` |
+| `corrections` | Rows like those of `landings`, with the weight to take off that boat's catch of that stock and kind |
 
 ## The library
 
 Add it to your project with `stet add DIR harbor/quota_pool`, where DIR is this folder, and write `import harbor/quota_pool`. [quota_pool.stet](quota_pool.stet) lists all that it offers.
 
-`settle(book)` returns a `Settlement`, and `next_book(book, settled)` carries it forward. Neither does any input or output. [example/demo.stet](example/demo.stet) is a whole program to start from.
+`settle(book)` returns a `Settlement`, and `next_book(book, settled)` carries it forward. `statement(book, settled)` totals the year so far. None of them does any input or output. [example/demo.stet](example/demo.stet) is a whole program to start from.
 
 ## How the pool is shared
 
 1. Accidental catch is served first, and then targeted catch.
 2. For each of those, every stock's quota goes to its own stock, and then the conversions are tried in their listed order.
-3. If that would leave some of it uncovered, spare pooled quota takes over other catch of the same kind, to free quota for the shortage. These swaps go by the shortest chain, take shortages in order of stock, and move no more than is needed.
+3. If that would leave some of it uncovered, spare pooled quota takes over other catch of the same kind, to free quota for the shortage. These swaps go by the shortest chain, take shortages in order of stock, and move no more than is needed. If they pass over more than a sliver of an earlier stock, loans are moved back to it.
 4. The cheapest offers go first, and each price is shared out by itself.
 5. Borrowers get equal shares, up to what they need, but a boat that has borrowed n times gets 1/(n + 1) of a share. Lenders at the same price lend equal amounts, up to what they can spare.
+
+## Corrections and statements
+
+If a landing of 200 kg was typed as 2,000, add a correction of 1,800 to the next book. Before anything is covered, the weight comes off:
+
+1. Catch that isn't yet covered, including this morning's landings.
+2. Its recorded loans, dearest first by price times rate.
+3. Its recorded own covers: converted ones first, highest rate first, and the stock's own quota last.
+
+Undone quota returns to its holder at the recorded rate. A lender refunds that share of the fee, and its quota goes back on offer at the recorded price, unless that's now above the stock's highest price. The morning is then settled as usual, so returned quota covers its holder's catch before it's lent again. A book that corrects more than was caught is refused. Catch that was covered before the book had a record can't be corrected.
+
+**Nothing else in the record moves, and `times_borrowed` doesn't fall.** A boat's loan for another catch stands, even if it now has the quota to cover that catch itself.
+
+The settlement lists what was `undone`, with each refund as its `fee`. Its `earnings` and `charges` are for this morning's loans alone.
+
+The statement includes this morning. For each stock that a boat has caught, lent or still holds, it gives the live catch, how much of that is on the boat's own quota, borrowed and uncovered, and the quota lent and left. It then gives each boat's earnings and charges, net of refunds, and its balance, which is negative if the boat owes.
 
 NOTES.md has the smaller rules, and an open question.
 
@@ -46,32 +65,34 @@ NOTES.md has the smaller rules, and an open question.
 These hold for every book that `settle` accepts. "Could cover" means directly or by one conversion. That the pool finds the swaps which cover more is only tested.
 
 - No catch or quota is settled under a name that the book's lists rule out, and no loan is above its stock's highest price.
-- Every gram of live weight is either covered once or reported as uncovered, for each boat and stock. Gutted weight is converted by its species' factor.
-- The quota that a boat used, lent and has left adds up to what it held, and none of those is negative.
+- Every gram of live weight that isn't corrected is either covered once or reported as uncovered, for each boat and stock. Gutted weight is converted by its species' factor.
+- The quota that a boat used, lent and has left adds up to what it held and what corrections returned, and none of those is negative.
 - No boat lends quota that could itself have covered a gram that the boat had to borrow or leave uncovered. **The proof stops there.** That a short boat also rearranges its quota before it lends is only tested.
 - Quota covers another species or area only by a supplied rule, and at exactly its rate.
-- Nobody lends more than they offered, or at another price. Each fee is the quota times its price, to the nearest cent, and both earnings and charges are the sums of those fees.
+- Nobody lends more than they offered or a correction put back on offer, or at another price. Each fee is the quota times its price, to the nearest cent, and both earnings and charges are the sums of those fees.
 - No loan for targeted catch could have covered a gram of the accidental catch that's left uncovered.
 - No catch is left uncovered while quota that could cover it is still held and on offer.
-- Nobody borrows while a better offer could still cover a gram of their catch. A better offer is the same stock for less, or a stock that step 2 tries first. Nor does a better offer go to targeted catch while accidental catch takes the worse one. **Once the pool has made a swap, the proof is only about the same stock for less,** since a swap can leave a sliver of an earlier stock on offer.
+- Nobody borrows while a better offer could still cover a gram of their catch. A better offer is the same stock for less, or a stock that step 2 tries first. Nor does a better offer go to targeted catch while accidental catch takes the worse one. **Once the pool has made a swap, slivers of an earlier stock are let off,** and that rests on a check at run time. A sliver is less, in one offer or one loan for targeted catch, than would cover 100 g at its stock's steepest rate.
 - Infrequent borrowers get the larger shares. A round is the lending of one stock's quota, at one price, for one stock's accidental or targeted catch. A boat that still needs quota after a round got its share of that round by step 5, to within a gram. And over all rounds, a boat that's left with uncovered catch borrowed at least as much for it as any more frequent borrower did for the same stock and kind of catch. **The proof stops there.** History isn't compared between stocks that compete for the same quota by a conversion, and the odd grams of many rounds can add up.
+- A correction undoes covers of its own catch alone, and exactly the weight that its uncovered catch can't take. No row has more undone or refunded than was recorded, and each refund is the row's share of its fee, to the nearest cent. Which rows go first is only tested.
 
 For every book:
 
-- It's refused if it names a boat or a stock that its lists rule out, an offer is above its stock's highest price, a gutted landing has no factor, a pair of stocks has two conversions, or a stock converts to itself.
-- Otherwise it's accepted, provided that its live catch, its holdings and its offers each total at most ten million tonnes, and no price is above 1,000,000 a kg. A larger book may be accepted too, or refused as too large.
-- `settle` and `next_book` always finish and never panic, unless memory runs out.
+- It's refused if it names a boat or a stock that its lists rule out, an offer is above its stock's highest price, a gutted landing or correction has no factor, a pair of stocks has two conversions, a stock converts to itself, or corrections exceed a catch. So is one with a recorded row that has no weight, only some of a loan's fields, or a stock covering itself at a rate other than 1.
+- Otherwise it's accepted, provided that its live catch, its corrections, its holdings and its offers each total at most ten million tonnes, counting recorded quota as both held and offered, no price is above 1,000,000 a kg, and its recorded fees add up within 64 bits. A larger book may be accepted too, or refused as too large.
+- `settle`, `next_book` and `statement` always finish and never panic, unless memory runs out.
 
 From one morning to the next:
 
-- The next book has the uncovered catch, the quota and the offers that were left, the same factors, conversions, lists of names and highest prices, and no landings. Each boat that borrowed has one more borrowing, and no other history changes. `next_book` accepts a book with its own settlement, unless a count is already the largest that 64 bits hold.
-- Over any run of mornings, every gram landed is covered once or is still uncovered in the last book. All quota is used, lent or still held, all offers are lent or still open, and each boat's history has grown by the mornings on which it borrowed. Landings, holdings and offers may be added each morning, and factors and conversions changed. **The proof stops** at any other edit to a book, and at its trip through JSON. That own catch comes first, and who gets what share, are proved for each morning by itself, so quota that a boat lent on Monday isn't there for its own catch on Tuesday.
+- The next book has the uncovered catch, the quota and the offers that were left, the same factors, conversions, lists of names and highest prices, and no landings or corrections. Its record is the old one, less what was undone and with the morning's covers and loans added, and has no row that would be refused for its weight, fields or rate. Each boat that borrowed has one more borrowing, and no other history changes. `next_book` accepts a book with its own settlement, unless a count is already the largest that 64 bits hold, or a recorded row would outgrow them.
+- Over any run of mornings, every gram that was landed and not corrected is in the last book's record once, or is still uncovered. All quota is recorded as used or lent, or is still held. Every fee is either refunded or still in the record, so refunds never exceed what was paid. All offers, including those put back, are lent or still open, and each boat's history has grown by the mornings on which it borrowed. Landings, corrections, holdings and offers may be added each morning, and factors, conversions and highest prices changed. **The proof stops** at any other edit to a book, and at its trip through JSON. That own catch comes first, and who gets what share, are proved for each morning by itself, so quota that a boat lent on Monday isn't there for its own catch on Tuesday.
+- A statement's amounts are the totals of that record, and of the catch and quota that are left. It leaves out no boat or stock that has any, and its balances add up to zero.
 
 ## What's checked at run time
 
 Each name, amount, factor and rate is checked as it's read, by the rules in NOTES.md. A total or a fee that doesn't fit in 64 bits makes the book too large.
 
-The pool's swaps are checked on every call that has any: no catch may be left uncovered while an offer could still cover a gram of it, or borrow while the same stock is on offer for less. Swaps that failed would be dropped, and the listed order used, which is why those two rules hold for every book. That they pass is only tested.
+The pool's swaps are checked on every call that has any: no catch may be left uncovered while an offer could still cover a gram of it, or borrow while the same stock is on offer for less, or borrow by a later conversion while more than a sliver of an earlier stock is on offer. Swaps that failed would be dropped, and the listed order used, which is why those three rules hold for every book. That they pass is only tested.
 
 ## What's only tested
 
@@ -81,7 +102,8 @@ The pool's swaps are checked on every call that has any: no catch may be left un
 - Which swaps a boat and the pool make: the order of shortages, the shortest chain first, no more than is needed, and the prices paid. Generated books are compared with a model that finds its own swaps, at rates that leave nothing to round.
 - The order in which a boat spends its own quota, which of two stocks gets pooled quota that could cover either, that lenders at one price lend equal amounts, and who gets an odd gram among equals. Also that the pool's swaps leave no stock with less covered, and are only made to cover more. Generated harbors are compared with a second model, which has odd rates and moves one gram at a time, for one morning and for a run of four. It takes the swaps from `settle`, with each lender's part in the pool's, and only if they cover more.
 - That the order of holdings, landings and offers doesn't matter, and that a morning with nothing new changes nothing.
-- That half a cent goes to the even cent.
+- The order in which a correction undoes rows, that rows are merged and sorted, and that a statement is in order, has no empty or repeated lines and isn't refused. Runs of four mornings are compared with a model that undoes one gram at a time.
+- That half a cent goes to the even cent, in a fee or a refund.
 - That names which differ only by invisible characters, special spaces or how an accent was typed can't both be accepted.
-- The command: reading, printing, messages and exit codes, and that a book reads back unchanged from its JSON. A script audits its output for 200 boats and 200,000 landings, and another the pool's swaps among 400 boats and 100 conversions.
+- The command: reading, printing, messages and exit codes, and that a book reads back unchanged from its JSON. A script audits its output for 200 boats and 200,000 landings, another the pool's swaps among 400 boats and 100 conversions, and a third 50,000 corrections to a record of 200,000 rows.
 - That another project can add the library and call it.

@@ -11,3 +11,4 @@ sed 's|^import quota_pool|import harbor/quota_pool|' "$project/example/demo.stet
 stet run src/main.stet > printed.txt
 grep -q '^Pia earns 120.00$' printed.txt
 grep -q '^Ada has 20.000 kg uncovered$' printed.txt
+grep -q "^Ada's balance is -105.00$" printed.txt
