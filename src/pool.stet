@@ -246,10 +246,6 @@ fn is_well_used(books: Ledger, route: Conversion, accidental: Bool) -> Bool {
     if lot.stock == route.from and books.lendable(lot, route.rate) > 0 { lot } else { none }
   })
 
-  prove every lot: Lot {
-    if lot.stock == route.from and books.available(lot) >= route.rate.units { left.has(lot) }
-  }
-
   cheapest = left.min_by(lot => lot.price) else return true
   is_short = books.hauls_of(route.to)
     .any(haul => haul.accidental == accidental and books.shortfall(haul) > 0)

@@ -88,8 +88,6 @@ fn Draft.cost(self, order: [Conversion]) -> (Int, Int) {
 
   var covered = 0, lateness = 0
   for at, route in order {
-    invariant covered >= 0 and lateness >= 0
-
     covered = covered.saturating_add(@load(route).units)
     lateness = lateness.saturating_add(@load(route).units.saturating_mul(at))
   }

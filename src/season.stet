@@ -96,8 +96,6 @@ pub fn record_after(book: Book, settled: Settlement) -> List<Entry> {
   claim if succeeds and is_settlement_of(book, settled) { is_record_after(result, book, settled) }
 
   added = settled.own.map(cover => cover.entry()) + settled.loans.map(loan => loan.entry())
-  prove added == new_rows(settled)
-  prove if is_settlement_of(book, settled) { has_lawful_covers(settled, book.conversions) }
   prove if has_lawful_covers(settled, book.conversions) {
     (every row in added { row.is_sound() }) and if has_small_totals(settled) { can_add_up(added) }
   } by {

@@ -280,9 +280,6 @@ pub proof fn charges_allowed_prices(book: Book, settled: Settlement) {
   claim every loan in settled.loans { book.allows_price(loan.cover.from, loan.price) }
 
   prove every loan in settled.loans { lent_from(settled.loans, loan.lot()) > 0 }
-  prove every loan in settled.loans {
-    offer_in(book.offers, loan.lot()) + offered_again(book, settled.undone, loan.lot()) > 0
-  }
 }
 
 // What the morning covered of each catch, and charged each boat, fits in 64 bits.

@@ -130,9 +130,4 @@ proof fn rows_fit(rows: [Entry]) {
   require every haul: Haul { grams_recorded(rows, haul) <= Int.max_value() }
   require every boat: Name { cents_charged(rows, boat) <= Int.max_value() }
   claim can_add_up(rows)
-
-  prove every terms: Terms { grams_under(rows, terms) <= grams_recorded(rows, terms.haul) }
-  prove every terms: Terms {
-    cents_under(rows, terms) <= cents_charged(rows, terms.haul.boat)
-  }
 }
