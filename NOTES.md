@@ -1,23 +1,25 @@
 # Notes
 
 ## Open questions
-- **How much is a sliver?** The ticket lets slivers stay on offer, but gives no size. I took it to be less, in one offer, than would cover 100 g at the steepest rate of that stock's quota. Only a steep chain of swaps leaves more, and the pool then moves loans back, so such a book settles a little differently than it did.
+- **How much can a lender give in a handover?** The ticket doesn't say, and in none of its cases does a lender have catch to cover. A handover is lending, so by rule 3 I took it to be what the lender's own catch leaves, as for an offer. If Pia holds 100 cod and lands 70, she can give 30. That's so even if her haddock could have covered the cod by a conversion.
 
 ## Rules that must always hold
 1. Every kilogram landed is either covered once or reported as uncovered.
-2. No quota is spent twice: what a boat used, lent and has left adds up to what it held.
-3. A boat's own catch is covered before any quota that could cover it, or free its other quota for it, is lent.
+2. No quota is spent twice: what a boat used, lent and has left adds up to what it held, counting what handovers brought and took.
+3. A boat's own catch is covered before any quota that could cover it, or free its other quota for it, is lent, through the pool or by a handover.
 4. Quota never covers another species or area unless a supplied rule allows it, and then only at that rule's rate.
-5. Nobody lends more than they offered, and lenders earn what borrowers are charged, at the price offered.
+5. Nobody lends the pool more than they offered, and lenders earn what borrowers are charged, at the price offered.
 6. When quota is scarce, accidental catch comes first, and infrequent borrowers get the larger shares. Between stocks that compete for one quota, the listed order decides, and not history.
 7. Weight, quota and offers still add up over a run of mornings, and each borrowing is counted once.
 8. A book isn't refused unless it has one of the faults listed below.
 9. Nothing is settled under a name that the cooperative's lists rule out, or above its highest price.
 10. Apart from grams too few to move, no accidental catch is left uncovered while quota that could cover it, or free pooled quota for it, goes to targeted catch or stays on offer.
 11. Apart from slivers that the pool's swaps leave, no catch borrows by a later conversion while an earlier stock stays on offer, nor accidental catch while that stock covers targeted catch.
-12. Over any run of mornings and corrections, every kilogram that still counts as landed is recorded once or uncovered, and each boat's quota used, lent and left adds up to what it held.
+12. Over any run of mornings and corrections, every kilogram that still counts as landed is recorded once or uncovered, and each boat's quota used, lent and left adds up to what it held, counting what handovers brought and took.
 13. Refunds never exceed what was paid, and members' balances add up to zero.
 14. A correction undoes no cover of any other catch.
+15. A handover never makes or loses quota: the boat gets just what the lender gives up, and never more than `kg`.
+16. A book with no handovers settles as it did before there were any.
 
 ## Other rules
 The owner has settled the first five.
@@ -45,7 +47,11 @@ The owner has settled the first five.
 - A correction comes off uncovered catch, including this morning's landings, then loans, dearest first by price times rate, then converted own covers, highest rate first, and the stock's own quota last. Ties go by the quota's stock, then the lender's name, then the lower rate.
 - Undone quota returns to its holder at the recorded rate, before the morning is settled. A lender's goes back on offer at the recorded price, unless that's now above the stock's highest price.
 - A refund is the row's fee in proportion to the weight undone, and half a cent goes to the even cent. `earnings` and `charges` leave refunds out, and the statement is net of them.
-- The statement adds a stock's accidental and targeted catch together. It leaves out a boat that has caught, lent and holds nothing, and knows nothing of mornings from before the book had a record.
+- Handovers are made after corrections, in their listed order. Each moves what its lender's own catch leaves, up to `kg`, and the rest lapses, even if a later handover brings the lender more. A lender's offers hold nothing back.
+- A boat that's handed quota spends it in the usual order, as if it had held it all morning, and on its own catch before it hands any on. If it has already been a lender that morning, the new quota takes over from its later conversions, and none of its covered catch becomes uncovered.
+- Handed quota is the boat's own, so it may meet that boat's offers, and isn't kept for another boat's accidental catch. A correction returns it to that boat, and not to the lender.
+- A handover from a boat to itself is refused, even of 0 kg.
+- The statement adds a stock's accidental and targeted catch together. It leaves out a boat that has caught, lent to the pool and holds nothing, even if it handed quota over, and knows nothing of mornings from before the book had a record.
 - If `boats` or `stocks` isn't empty, a book that names any other is refused, with the first such name and its part. A name may be listed twice, or never used. With no list, a misspelt name is a new boat or stock.
 - A book with an offer above its stock's price in `max_prices` is refused, even if nobody would borrow it. Up to that price, a boat that's over its limit borrows without being asked.
 - Names are compared exactly, so capitals count. A name is refused if it's blank, begins or ends with a space, or has an invisible character (a joiner too), a special space such as a no-break one, or an accent that's typed apart from its letter (it must be in Unicode's NFC form).
