@@ -20,6 +20,7 @@ pub type Landing = books.Landing
 pub type Form = books.Form
 pub type Catch = books.Catch
 pub type Offer = books.Offer
+pub type Handover = books.Handover
 pub type Conversion = books.Conversion
 pub type Handicap = shares.Handicap
 pub type Entry = record.Entry

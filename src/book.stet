@@ -18,6 +18,7 @@ pub data Book {
   max_prices: Map<Stock, Price> = Map(),  // the most that an offer of each stock may ask
   record: List<Entry> = [],  // what was covered on earlier mornings
   corrections: List<Landing> = [],  // weight to take off the catch
+  handovers: List<Handover> = [],  // in the order to make them
 }
 
 pub Book is Json
@@ -31,6 +32,9 @@ pub fn Holding.account(self) -> Account { Account { boat: @boat, stock: @stock }
 pub data Offer { boat: Name, stock: Stock, kg: Quota, price: Price }
 
 pub fn Offer.lot(self) -> Lot { Lot { stock: @stock, price: @price, boat: @boat } }
+
+// Quota that `lender` lends straight to `boat` for the rest of the year, outside the pool.
+pub data Handover { lender: Name, boat: Name, stock: Stock, kg: Quota }
 
 // A rule that lets quota for one stock cover catch of another.
 pub data Conversion { from: Stock, to: Stock, rate: Rate }
@@ -60,6 +64,7 @@ pub type Part =
   | max_prices
   | record
   | corrections
+  | handovers
 
 pub type Problem =
   | unlisted_boat(Name, Part)
@@ -70,6 +75,7 @@ pub type Problem =
   | two_rules(from: Stock, to: Stock)
   | bad_entry(at: Int, Fault)
   | more_than_caught(Haul, corrected: Kg, caught: Kg)
+  | hands_to_itself(Name)
 
 Problem is Shown {
   fn text(self) -> Text {
@@ -87,6 +93,7 @@ Problem is Shown {
         kind = if haul.accidental { "accidental" } else { "targeted" }
         "corrections take {corrected} kg off {haul.boat}'s {kind} catch of {haul.stock}, which is only {caught} kg"
       }
+      :hands_to_itself(boat) => "a handover goes from {boat} to itself"
     }
   }
 }
@@ -116,6 +123,9 @@ pub spec fn Book.keeps_to_lists(self) -> Bool {
     and (every row in @corrections { @lists(row.boat, row.stock) })
     and (every row in @uncovered { @lists(row.boat, row.stock) })
     and (every row in @offers { @lists(row.boat, row.stock) })
+    and (every row in @handovers {
+      @lists(row.lender, row.stock) and @lists(row.boat, row.stock)
+    })
     and (every rule in @conversions {
       is_listed(@stocks, rule.from) and is_listed(@stocks, rule.to)
     })
@@ -141,6 +151,7 @@ pub spec fn Book.is_clear(self) -> Bool {
     and @keeps_to_prices()
     and has_single_rates(@conversions)
     and (every row in @record { row.is_sound() })
+    and (every row in @handovers { row.lender != row.boat })
     and @has_clear_weights()
 }
 
@@ -243,6 +254,14 @@ internal fn Book.check_names(self) {
 
   for row in @corrections { lists.check_row(row.boat, row.stock, :corrections) }
   prove every row in @corrections { @lists(row.boat, row.stock) }
+  for row in @handovers {
+    lists.check_boat(row.lender, :handovers)
+    lists.check_row(row.boat, row.stock, :handovers)
+  }
+
+  prove every row in @handovers {
+    @lists(row.lender, row.stock) and @lists(row.boat, row.stock)
+  }
 }
 
 data Lists { boats: Set<Name>, stocks: Set<Stock> }
@@ -291,6 +310,14 @@ internal fn Book.check_record(self) {
 
   for at, row in @record {
     if row.fault() is some(fault) { fail Problem.bad_entry(at, fault) }
+  }
+}
+
+internal fn Book.check_handovers(self) {
+  claim succeeds == every row in @handovers { row.lender != row.boat }
+
+  for row in @handovers {
+    if row.lender == row.boat { fail Problem.hands_to_itself(row.boat) }
   }
 }
 

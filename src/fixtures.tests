@@ -1,5 +1,5 @@
 // Short ways to write a book and to read a settlement.
-import ./book { Conversion, Holding, Landing, Offer }
+import ./book { Conversion, Handover, Holding, Landing, Offer }
 import ./record { Entry }
 import ./settlement { Settlement }
 import ./stocks { Name, Stock }
@@ -23,6 +23,10 @@ pub fn lands_by_accident(boat: Name, stock: Stock, kg: Kg) -> Landing {
 
 pub fn offers(boat: Name, stock: Stock, kg: Quota, price: Price) -> Offer {
   Offer { boat, stock, kg, price }
+}
+
+pub fn hands(lender: Name, boat: Name, stock: Stock, kg: Quota) -> Handover {
+  Handover { lender, boat, stock, kg }
 }
 
 pub fn converts(from: Stock, to: Stock, rate: Rate) -> Conversion { Conversion { from, to, rate } }

@@ -300,3 +300,23 @@ test "the statement totals the year, after this morning's correction" with scena
     )
   })
 }
+
+const pias_handover = `{"lender": "Pia", "boat": "Ada", "stock": "cod/4a", "kg": 200}`
+
+fn handover_book(row: Str) -> Text { `{"boats": ["Ada", "Pia"], "handovers": [` + row + "]}" }
+
+test "a handover to the same boat, with an unlisted name or of less than nothing is refused"
+    with scenarios {
+  with_tool(() => {
+    good = handover_book(pias_handover)
+    expect run_command("", input: good).exit_code == 0
+    expect refusal(
+      handover_book(pias_handover.replace("Pia", "Ada").replace("200", each("200", "0")))
+    ) == "a handover goes from Ada to itself"
+    expect refusal(handover_book(pias_handover.replace("Pia", "pia")))
+      == `the boat "pia" in handovers isn't listed in boats`
+    expect refusal(handover_book(pias_handover.replace("Ada", "Una")))
+      == `the boat "Una" in handovers isn't listed in boats`
+    expect refusal(good.replace("200", "-200")) == `"handovers[0].kg": can't be negative`
+  })
+}

@@ -247,6 +247,7 @@ fn balance(book: Book) -> Balanced {
   book.check_prices()
   book.check_conversions()
   book.check_record()
+  book.check_handovers()
   opening = corrections.apply(book)
   var books = Ledger.new(opening.catches, opening.holdings, opening.offers, book.conversions)
   own_catch.cover(edit books)

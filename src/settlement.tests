@@ -1,7 +1,7 @@
 import ./book { Landing, Part, Problem }
 import ./fixtures {
-  cod, converted, converts, holds, lands, lands_by_accident, lent, ling, offers, southern_cod,
-  uncovered,
+  cod, converted, converts, hands, holds, lands, lands_by_accident, lent, ling, offers,
+  southern_cod, uncovered,
 }
 import ./stocks { Name }
 import ./units { TooLarge }
@@ -109,6 +109,8 @@ fn naming(boat: Name, stock: Stock, place: Part) -> Book {
     :times_borrowed => book.times_borrowed[boat] = 0
     :max_prices => book.max_prices[stock] = 1
     :corrections => book.corrections.push(lands(boat, stock, 0))
+    :handovers =>
+      book.handovers.push(each(hands(boat, "Bea", stock, 0), hands("Bea", boat, stock, 0)))
     :record => book.record.push(
       each(
         lent(converted(boat, stock, 1, ling, 2), "Bea", 1, 2),
@@ -125,14 +127,17 @@ test "a name may be listed twice, or never used" {
 }
 
 test "a refusal gives the unlisted boat and its part" {
-  place =
-    each(Part.holdings, :landings, :uncovered, :offers, :times_borrowed, :record, :corrections)
+  place = each(
+    Part.holdings, :landings, :uncovered, :offers, :times_borrowed, :record, :corrections,
+    :handovers,
+  )
   expect settle(naming("ada", cod, place)) fails Problem.unlisted_boat("ada", place)
 }
 
 test "a refusal gives the unlisted stock and its part" {
   place = each(
     Part.holdings, :landings, :uncovered, :offers, :conversions, :max_prices, :record, :corrections,
+    :handovers,
   )
   expect settle(naming("Ada", southern_cod, place)) fails Problem.unlisted_stock(
     southern_cod, place,
