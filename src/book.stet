@@ -36,6 +36,16 @@ pub fn Offer.lot(self) -> Lot { Lot { stock: @stock, price: @price, boat: @boat 
 // Quota that `lender` lends straight to `boat` for the rest of the year, outside the pool.
 pub data Handover { lender: Name, boat: Name, stock: Stock, kg: Quota }
 
+pub fn Handover.source(self) -> Account { Account { boat: @lender, stock: @stock } }
+
+pub fn Handover.target(self) -> Account { Account { boat: @boat, stock: @stock } }
+
+// What these handovers bring an account, less what they take from it.
+pub spec fn net_handed(rows: [Handover], account: Account) -> Int {
+  rows.sum(row => if row.target() == account { row.kg.units } else { 0 })
+    - rows.sum(row => if row.source() == account { row.kg.units } else { 0 })
+}
+
 // A rule that lets quota for one stock cover catch of another.
 pub data Conversion { from: Stock, to: Stock, rate: Rate }
 

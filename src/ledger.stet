@@ -1,7 +1,8 @@
 // The balances of one settlement. Only this module can move weight or quota, and its claims say
 // that neither is lost or made, whatever the rest of the program asks for.
 import ./book {
-  Catch, Conversion, Holding, Offer, are_safe_holdings, are_safe_offers, grams_in, has_single_rates,
+  Catch, Conversion, Handover, Holding, Offer, are_safe_holdings, are_safe_offers, grams_in,
+  has_single_rates,
 }
 import ./record { Entry }
 import ./stocks { Account, Haul, Lot, Name, Stock }
@@ -395,6 +396,21 @@ fn set_draw(edit draws: Map<Draw, Kg>, draw: Draw, kg: Kg) {
   }
 
   draws[draw] = kg
+}
+
+// Moves as much of a handover as its lender has to spare, and returns how much that was.
+pub fn Ledger.hand_over(edit self, row: Handover) -> Quota {
+  proved require row.lender != row.boat
+
+  (source, target) = (row.source(), row.target())
+  kg: Quota = min(row.kg, @spare_in(source))
+  if kg == 0 { return 0 }
+
+  @held[target] = (@held.get(target) else 0).checked_add(kg) else fail TooLarge {}
+  @spare.get_or_insert(target, 0) += kg
+  @held[source] -= kg
+  @spare[source] -= kg
+  kg
 }
 
 // An offer doesn't promise that the quota is there.

@@ -6,7 +6,7 @@
 import ./book { Conversion }
 import ./ledger { Draw, Ledger, allows }
 import ./routes { Routes, Tried }
-import ./stocks { Haul, Stock }
+import ./stocks { Haul, Name, Stock }
 import ./units { Kg }
 
 // Moves a draw's catch to another route, which frees the draw's quota.
@@ -41,20 +41,46 @@ pub fn cover(edit books: Ledger) {
   books.spend_spare_quota()
 
   routes = Routes.new(books)
-  for haul in books.caught.keys() {
-    while books.shortfall(haul) > 0 and find_chain(books, routes, haul) is some(chain) {
-      decreases books.shortfall(haul).units
-
-      before = books.shortfall(haul)
-      follow(edit books, haul, chain)
-
-      // A chain always covers a gram. That's only tested, so the proof that this ends rests here.
-      if books.shortfall(haul) >= before { break }
-    }
-  }
+  for haul in books.caught.keys() { swap_for(edit books, routes, haul) }
 
   // Swaps are in whole grams, so one can free a little more quota than its chain uses.
   books.spend_spare_quota()
+}
+
+// The same for one boat, without going through the others' catch.
+pub fn cover_boat(edit books: Ledger, routes: Routes, boat: Name) {
+  spend(edit books, routes, boat)
+  for route in routes.all {
+    if route.from != route.to { continue }
+
+    for accidental in [false, true] {
+      swap_for(edit books, routes, Haul { boat, stock: route.to, accidental })
+    }
+  }
+
+  spend(edit books, routes, boat)
+}
+
+fn spend(edit books: Ledger, routes: Routes, boat: Name) {
+  for route in routes.all {
+    books.cover_own(Haul { boat, stock: route.to, accidental: false }, route)
+    books.cover_own(Haul { boat, stock: route.to, accidental: true }, route)
+  }
+}
+
+// Covers what it can of the haul's shortfall by chains of swaps.
+fn swap_for(edit books: Ledger, routes: Routes, haul: Haul) {
+  proved require routes.are_lawful(books.conversions)
+
+  while books.shortfall(haul) > 0 and find_chain(books, routes, haul) is some(chain) {
+    decreases books.shortfall(haul).units
+
+    before = books.shortfall(haul)
+    follow(edit books, haul, chain)
+
+    // A chain always covers a gram. That's only tested, so the proof that this ends rests here.
+    if books.shortfall(haul) >= before { break }
+  }
 }
 
 // A chain that covers another gram, trying the nearest quota first. A boat's covers aren't

@@ -4,14 +4,18 @@ import ./ledger { Ledger, allows }
 import ./stocks { Stock }
 import ./units { Kg }
 
-// The ledger's routes, in their order, by the stock at each end.
-pub data Routes { from: Map<Stock, List<Conversion>>, to: Map<Stock, List<Conversion>> }
+// The ledger's routes, in their order, and by the stock at each end.
+pub data Routes {
+  all: List<Conversion>,
+  from: Map<Stock, List<Conversion>>,
+  to: Map<Stock, List<Conversion>>,
+}
 
 pub fn Routes.new(books: Ledger) -> Routes {
   claim result.are_lawful(books.conversions)
 
   all = books.routes()
-  Routes { from: all.group_by(route => route.from), to: all.group_by(route => route.to) }
+  Routes { from: all.group_by(route => route.from), to: all.group_by(route => route.to), all }
 }
 
 pub spec fn Routes.are_lawful(self, conversions: [Conversion]) -> Bool {

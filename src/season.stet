@@ -1,7 +1,9 @@
 // Quota is yearly and auctions are daily, so each settlement opens the next morning's book.
 part proofs/season
 
-import ./book { Book, Conversion, Holding, Offer, borrowings, grams_in, has_single_rates }
+import ./book {
+  Book, Conversion, Holding, Offer, borrowings, grams_in, has_single_rates, net_handed,
+}
 import ./corrections { offered_again }
 import ./ledger {
   grams_borrowed, grams_covered, is_lawful, lent_from, offer_in, quota_in, quota_lent, quota_used,
@@ -29,6 +31,7 @@ pub fn next_book(book: Book, settled: Settlement) -> Book {
     result.uncovered == settled.uncovered
       and result.landings.is_empty()
       and result.corrections.is_empty()
+      and result.handovers.is_empty()
   }
 
   claim if succeeds {
@@ -87,6 +90,7 @@ pub fn next_book(book: Book, settled: Settlement) -> Book {
     times_borrowed,
     record: record_after(book, settled),
     corrections: [],
+    handovers: [],
   }
 }
 
@@ -136,8 +140,8 @@ pub spec data Morning {
 }
 
 // The morning's book is `last` with its new rows added anywhere. Its landings, corrections,
-// factors, conversions and highest prices may be anything. `returns _` rules out a call that ran
-// out of memory.
+// handovers, factors, conversions and highest prices may be anything. `returns _` rules out a call
+// that ran out of memory.
 pub spec fn Morning.follows(self, last: Book) -> Bool {
   is_permutation(@book.holdings, last.holdings + @new_holdings)
     and is_permutation(@book.offers, last.offers + @new_offers)
@@ -174,7 +178,9 @@ pub proof fn season_adds_up(opening: Book, mornings: [Morning]) {
 
   claim every account: Account {
     quota_in(opening.holdings, account) + mornings.sum(
-      each => quota_in(each.new_holdings, account) + quota_recorded(each.settled.undone, account)
+      each => quota_in(each.new_holdings, account)
+        + quota_recorded(each.settled.undone, account)
+        + net_handed(each.settled.handed_over, account)
     )
       == mornings.sum(
         each => quota_used(each.settled.own, account) + quota_lent(each.settled.loans, account)
@@ -214,11 +220,14 @@ pub proof fn record_adds_up(opening: Book, mornings: [Morning]) {
       == grams_recorded(closing.record, haul) + grams_in(closing.uncovered, haul)
   }
 
-  // The quota that a boat has used, lent and has left adds up to what it held.
+  // The quota that a boat has used, lent and has left adds up to what it held, after handovers.
   claim every account: Account {
     quota_recorded(opening.record, account)
         + quota_in(opening.holdings, account)
-        + mornings.sum(each => quota_in(each.new_holdings, account))
+        + mornings.sum(
+          each => quota_in(each.new_holdings, account)
+            + net_handed(each.settled.handed_over, account)
+        )
       == quota_recorded(closing.record, account) + quota_in(closing.holdings, account)
   }
 

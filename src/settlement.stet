@@ -1,9 +1,11 @@
 // The library's entry point: `settle` turns a book into a settlement. It does no input or output.
 import json { Json }
 import ./book {
-  Book, Catch, Conversion, Holding, Offer, Problem, borrowings, grams_in, has_single_rates,
+  Book, Catch, Conversion, Handover, Holding, Offer, Problem, borrowings, grams_in,
+  has_single_rates, net_handed,
 }
 import ./corrections { is_fair_refund, offered_again }
+import ./handovers
 import ./ledger {
   Cover, Ledger, Loan, allows, grams_borrowed, grams_covered, is_lawful, lent_from, offer_in,
   quota_in, quota_lent, quota_used,
@@ -19,14 +21,15 @@ import ./totals
 import ./units { Kg, Quota, Rate, is_fee_for }
 
 pub data Settlement {
-  own: List<Cover>,          // catch that a boat's own quota covered
-  loans: List<Loan>,         // catch that the pool covered
-  uncovered: List<Catch>,    // catch that nothing covered
+  own: List<Cover>,  // catch that a boat's own quota covered
+  loans: List<Loan>,  // catch that the pool covered
+  uncovered: List<Catch>,  // catch that nothing covered
   remaining: List<Holding>,  // quota that's left
   open_offers: List<Offer>,  // what's left of the offers
-  earnings: List<Payment>,   // for each lender
-  charges: List<Payment>,    // for each borrower
+  earnings: List<Payment>,  // for each lender
+  charges: List<Payment>,  // for each borrower
   undone: List<Entry> = [],  // what corrections took off the record, with each refund as its fee
+  handed_over: List<Handover> = [],  // each of the book's handovers, with what it moved
 }
 
 pub Settlement is Json
@@ -67,7 +70,9 @@ pub fn settle(book: Book) -> Settlement {
   // No quota is spent twice, or lost.
   claim if succeeds {
     every account: Account {
-      quota_in(book.holdings, account) + quota_recorded(result.undone, account)
+      quota_in(book.holdings, account)
+          + quota_recorded(result.undone, account)
+          + net_handed(result.handed_over, account)
         == quota_used(result.own, account)
           + quota_lent(result.loans, account)
           + quota_in(result.remaining, account)
@@ -218,7 +223,7 @@ pub fn settle(book: Book) -> Settlement {
     has_single_rates(book.conversions) and has_small_totals(result)
   }
 
-  Balanced { books, undone, .. } = balance(book)
+  Balanced { books, undone, handed_over, .. } = balance(book)
   prove if books.has_safe_amounts() {
     books.loans.sum(loan => loan.fee.units) <= Int.max_value()
   } by {
@@ -234,10 +239,16 @@ pub fn settle(book: Book) -> Settlement {
     earnings: payments.earnings(books.loans),
     charges: payments.charges(books.loans),
     undone,
+    handed_over,
   }
 }
 
-data Balanced { books: Ledger, undone: List<Entry>, has_pool_swaps: Bool }
+data Balanced {
+  books: Ledger,
+  undone: List<Entry>,
+  handed_over: List<Handover>,
+  has_pool_swaps: Bool,
+}
 
 fn balance(book: Book) -> Balanced {
   claim never panics
@@ -250,9 +261,10 @@ fn balance(book: Book) -> Balanced {
   book.check_handovers()
   opening = corrections.apply(book)
   var books = Ledger.new(opening.catches, opening.holdings, opening.offers, book.conversions)
+  handed_over = handovers.make(edit books, book.handovers)
   own_catch.cover(edit books)
   has_pool_swaps = pool.lend_out(edit books, book.times_borrowed)
-  Balanced { books, undone: opening.undone, has_pool_swaps }
+  Balanced { books, undone: opening.undone, handed_over, has_pool_swaps }
 }
 
 // Nothing is settled under a name that the book's lists rule out.
@@ -310,6 +322,7 @@ spec fn on_offer(settlement: Settlement, lot: Lot) -> Int {
 spec fn unused(book: Book, settlement: Settlement, account: Account) -> Int {
   quota_in(book.holdings, account)
     + quota_recorded(settlement.undone, account)
+    + net_handed(settlement.handed_over, account)
     - quota_used(settlement.own, account)
 }
 
@@ -357,6 +370,8 @@ fn list_holdings(balances: Map<Account, Quota>) -> List<Holding> {
     }
   }
 
+  // An account that a handover opened is last in the map.
+  rows.sort_by(row => row.account())
   rows
 }
 

@@ -20,6 +20,7 @@ proof fn morning_adds_up(last: Book, morning: Morning) {
     quota_in(last.holdings, account)
         + quota_in(morning.new_holdings, account)
         + quota_recorded(settled.undone, account)
+        + net_handed(settled.handed_over, account)
       == quota_used(settled.own, account)
         + quota_lent(settled.loans, account)
         + quota_in(morning.next.holdings, account)

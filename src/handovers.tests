@@ -1,0 +1,182 @@
+// The first six tests are the ticket's cases.
+import ./book { Book }
+import ./fixtures {
+  cod, converted, converts, covered, hake, hands, holds, lands, lands_by_accident, ling, loans,
+  offers, saithe, uncovered,
+}
+import ./season { next_book }
+import ./settlement { Settlement, settle }
+import ./statements { Balance, StockLine, statement }
+import ./stocks { Stock }
+import ./units { Quota, TooLarge }
+
+const haddock = Stock { species: "haddock", area: "4a" }
+
+fn after(book: Book) -> Book { next_book(book, settle(book)) }
+
+fn moved(settled: Settlement) -> List<Quota> { settled.handed_over.map(row => row.kg) }
+
+test "handed quota is the boat's own, and is no loan in the record, the history or the statement" {
+  book = Book {
+    holdings: [holds("Pia", cod, 500)],
+    handovers: [hands("Pia", "Ada", cod, 200)],
+    landings: [lands("Ada", cod, 150)],
+  }
+
+  settled = settle(book)
+  expect settled.handed_over == book.handovers and settled.uncovered.is_empty()
+  expect after(book) == Book {
+    holdings: [holds("Ada", cod, 50), holds("Pia", cod, 300)],
+    record: [covered("Ada", cod, 150)],
+  }
+
+  year = statement(book, settled)
+  expect year.lines == [
+    StockLine { boat: "Ada", stock: cod, caught: 150, own: 150, left: 50 },
+    StockLine { boat: "Pia", stock: cod, lent: 0, left: 300 },
+  ]
+
+  expect year.balances == [Balance { boat: "Ada" }, Balance { boat: "Pia" }]
+}
+
+test "each handover moves what the earlier ones left, and has a row even if that's nothing" {
+  settled = settle(Book {
+    holdings: [holds("Pia", cod, 100)],
+    handovers: [
+      hands("Pia", "Ada", cod, 70),
+      hands("Pia", "Bea", cod, 70),
+      hands("Pia", "Cleo", cod, 10),
+    ],
+    landings: [lands("Bea", cod, 50)],
+  })
+
+  expect settled.handed_over
+    == [hands("Pia", "Ada", cod, 70), hands("Pia", "Bea", cod, 30), hands("Pia", "Cleo", cod, 0)]
+  expect settled.own.map(cover => cover.entry()) == [covered("Bea", cod, 30)]
+  expect uncovered(settled) == ["Bea 20 cod/4a"] and settled.remaining == [holds("Ada", cod, 70)]
+}
+
+test "quota can be handed on, but not before it has come" {
+  book = Book {
+    holdings: [holds("Pia", cod, 100)],
+    handovers: [hands("Pia", "Ada", cod, 100), hands("Ada", "Bea", cod, 60)],
+  }
+
+  expect settle(book).remaining == [holds("Ada", cod, 40), holds("Bea", cod, 60)]
+
+  backward = settle(Book { ..book, handovers: book.handovers.reversed() })
+  expect moved(backward) == [0, 100] and backward.remaining == [holds("Ada", cod, 100)]
+}
+
+test "a lender's offer stays open, with less to meet it" {
+  settled = settle(Book {
+    holdings: [holds("Pia", cod, 100)],
+    offers: [offers("Pia", cod, 100, 2)],
+    handovers: [hands("Pia", "Ada", cod, 80)],
+    landings: [lands("Ada", cod, 90), lands("Bea", cod, 30)],
+  })
+
+  expect settled.own.map(cover => cover.entry()) == [covered("Ada", cod, 80)]
+  expect loans(settled) == ["Pia lends Ada 10 cod/4a at 2", "Pia lends Bea 10 cod/4a at 2"]
+  expect settled.loans.all(loan => loan.fee == 20) and uncovered(settled) == ["Bea 20 cod/4a"]
+  expect settled.remaining.is_empty() and settled.open_offers == [offers("Pia", cod, 80, 2)]
+}
+
+test "handed quota converts, and a correction returns it to the boat that was handed it" {
+  tuesday = after(Book {
+    holdings: [holds("Pia", haddock, 100)],
+    handovers: [hands("Pia", "Ada", haddock, 100)],
+    landings: [lands("Ada", cod, 30)],
+    conversions: [converts(haddock, cod, 2)],
+  })
+
+  expect tuesday.record == [converted("Ada", cod, 30, haddock, 2)]
+  expect tuesday.holdings == [holds("Ada", haddock, 40)]
+  expect settle(Book { ..tuesday, corrections: [lands("Ada", cod, 30)] }).remaining
+    == [holds("Ada", haddock, 100)]
+}
+
+test "quota that a correction returns can be handed over that morning" {
+  tuesday = after(Book { holdings: [holds("Pia", cod, 100)], landings: [lands("Pia", cod, 100)] })
+  settled = settle(Book {
+    ..tuesday,
+    corrections: [lands("Pia", cod, 40)],
+    handovers: [hands("Pia", "Ada", cod, 50)],
+  })
+
+  expect moved(settled) == [40] and settled.remaining == [holds("Ada", cod, 40)]
+}
+
+test "a lender gives only what its own catch leaves, of either kind and from any morning" {
+  catch_of_70 = each(
+    Book { landings: [lands("Pia", cod, 70)] },
+    Book { landings: [lands_by_accident("Pia", cod, 70)] },
+    after(Book { landings: [lands("Pia", cod, 70)] }),
+    Book { landings: [lands("Pia", hake, 35)], conversions: [converts(cod, hake, 2)] },
+  )
+
+  settled = settle(Book {
+    ..catch_of_70,
+    holdings: [holds("Pia", cod, 100)],
+    handovers: [hands("Pia", "Ada", cod, 100)],
+  })
+
+  expect moved(settled) == [30] and settled.uncovered.is_empty()
+}
+
+test "a lender keeps quota that frees its other quota for a shortage" {
+  settled = settle(Book {
+    holdings: [holds("Pia", cod, 100), holds("Pia", saithe, 100)],
+    handovers: [hands("Pia", "Ada", saithe, 100)],
+    landings: [lands("Pia", cod, 100), lands("Pia", hake, 40)],
+    conversions: [converts(cod, hake, 1), converts(saithe, cod, 1)],
+  })
+
+  expect moved(settled) == [60] and settled.uncovered.is_empty()
+}
+
+test "a short lender gives quota that's no use for its shortage, and doesn't convert to give more" {
+  settled = settle(Book {
+    holdings: [holds("Pia", cod, 100), holds("Pia", haddock, 500)],
+    handovers: [hands("Pia", "Ada", cod, 100)],
+    landings: [lands("Pia", cod, 70), lands("Pia", ling, 5)],
+    conversions: [converts(haddock, cod, 2)],
+  })
+
+  expect moved(settled) == [30] and uncovered(settled) == ["Pia 5 ling/4a"]
+}
+
+test "a boat covers its own catch before it hands quota on, or lends it to the pool" {
+  book = Book {
+    holdings: [holds("Pia", cod, 100)],
+    handovers: [hands("Pia", "Ada", cod, 100)],
+    landings: [lands("Ada", cod, 70), lands("Bea", cod, 60)],
+  }
+
+  expect moved(settle(Book { ..book, handovers: book.handovers + [hands("Ada", "Bea", cod, 60)] }))
+    == [100, 30]
+  expect loans(settle(Book { ..book, offers: [offers("Ada", cod, 60, 1)] }))
+    == ["Ada lends Bea 30 cod/4a at 1"]
+}
+
+test "handed quota covers its own stock before the boat converts any other" {
+  settled = settle(Book {
+    holdings: [holds("Ada", haddock, 100), holds("Pia", cod, 100)],
+    handovers: [hands("Pia", "Ada", cod, 100)],
+    landings: [lands("Ada", cod, 30)],
+    conversions: [converts(haddock, cod, 2)],
+  })
+
+  expect settled.remaining == [holds("Ada", cod, 70), holds("Ada", haddock, 100)]
+}
+
+test "the smallest and largest amounts move exactly, and a holding that can't fit is refused" {
+  most = Quota.units(Int.max_value())
+  kg = each(Quota.units(1), most)
+  book = Book { holdings: [holds("Pia", cod, kg)], handovers: [hands("Pia", "Ada", cod, most)] }
+  expect settle(book).remaining == [holds("Ada", cod, kg)]
+  expect settle(Book {
+    ..book,
+    holdings: book.holdings + [holds("Ada", cod, most)],
+  }) fails TooLarge {}
+}
