@@ -6,16 +6,20 @@ import ./book { Handover }
 import ./ledger { Ledger }
 import ./own_catch
 import ./routes { Routes }
+import ./stocks { Name }
 
 // Returns the same rows, each with the quota that it moved.
 pub fn make(edit books: Ledger, rows: [Handover]) -> List<Handover> {
   proved require every row in rows { row.lender != row.boat }
 
   routes = Routes.new(books)
-  var made = List<Handover>()
+  var made = List<Handover>(), lenders = Set<Name>()
   for row in rows {
     own_catch.cover_boat(edit books, routes, row.lender)
-    made.push(Handover { ..row, kg: books.hand_over(row) })
+    lenders.add(row.lender)
+    kg = books.hand_over(row)
+    if kg > 0 and lenders.has(row.boat) { own_catch.cover_again(edit books, routes, row.boat) }
+    made.push(Handover { ..row, kg })
   }
 
   made

@@ -170,6 +170,34 @@ test "handed quota covers its own stock before the boat converts any other" {
   expect settled.remaining == [holds("Ada", cod, 70), holds("Ada", haddock, 100)]
 }
 
+test "a lender that's then handed quota stops converting, and can give what that frees" {
+  settled = settle(Book {
+    holdings: [holds("Ada", haddock, 100), holds("Pia", cod, 100)],
+    handovers: [
+      hands("Ada", "Pia", haddock, 20),
+      hands("Pia", "Ada", cod, 100),
+      hands("Ada", "Bea", haddock, 100),
+    ],
+    landings: [lands("Ada", cod, 30)],
+    conversions: [converts(haddock, cod, 2)],
+  })
+
+  expect moved(settled) == [20, 100, 80]
+  expect settled.own.map(cover => cover.entry()) == [covered("Ada", cod, 30)]
+}
+
+// Covered afresh, all of Ada's ling would go to a gram of hake, with no saithe left for her cod.
+test "quota that comes after a boat has lent doesn't uncover any of its catch" {
+  settled = settle(Book {
+    holdings: [holds("Ada", ling, 90), holds("Ada", saithe, 50), holds("Pia", ling, 10)],
+    handovers: [hands("Ada", "Bea", saithe, 50), hands("Pia", "Ada", ling, 10)],
+    landings: [lands("Ada", cod, 90), lands("Ada", hake, 1)],
+    conversions: [converts(ling, hake, 100_000), converts(ling, cod, 1), converts(saithe, cod, 1)],
+  })
+
+  expect moved(settled) == [50, 10] and uncovered(settled) == ["Ada 1 hake/4a"]
+}
+
 test "the smallest and largest amounts move exactly, and a holding that can't fit is refused" {
   most = Quota.units(Int.max_value())
   kg = each(Quota.units(1), most)

@@ -68,6 +68,24 @@ fn spend(edit books: Ledger, routes: Routes, boat: Name) {
   }
 }
 
+// For a boat that has got more quota since its catch was covered. Each route in turn covers what it
+// can, and then takes over from the later ones, last first. Starting afresh could uncover catch
+// that the boat no longer has the quota for.
+pub fn cover_again(edit books: Ledger, routes: Routes, boat: Name) {
+  for route in routes.all {
+    for accidental in [false, true] {
+      haul = Haul { boat, stock: route.to, accidental }
+      books.cover_own(haul, route)
+      for later in reverse (routes.to.get(route.to) else []) {
+        if later == route { break }
+
+        draw = Draw.new(haul, later)
+        books.swap(draw, route, books.covered_by(draw))
+      }
+    }
+  }
+}
+
 // Covers what it can of the haul's shortfall by chains of swaps.
 fn swap_for(edit books: Ledger, routes: Routes, haul: Haul) {
   proved require routes.are_lawful(books.conversions)
