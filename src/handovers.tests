@@ -135,6 +135,21 @@ test "a lender keeps quota that frees its other quota for a shortage" {
   expect moved(settled) == [60] and settled.uncovered.is_empty()
 }
 
+test "giving away the sliver that a swap freed doesn't move the lender's covers" {
+  book = Book {
+    holdings: [holds("Pia", ling, 8000), holds("Pia", saithe, 1000)],
+    landings: [
+      lands("Pia", ling, 7000),
+      lands_by_accident("Pia", ling, 1000),
+      lands("Pia", cod, 2000),
+    ],
+    conversions: [converts(saithe, ling, 0.855), converts(ling, cod, 0.585)],
+  }
+
+  settled = settle(Book { ..book, handovers: [hands("Pia", "Una", ling, 1000)] })
+  expect moved(settled) == [0.000085] and settled.own == settle(book).own
+}
+
 test "a short lender gives quota that's no use for its shortage, and doesn't convert to give more" {
   settled = settle(Book {
     holdings: [holds("Pia", cod, 100), holds("Pia", haddock, 500)],

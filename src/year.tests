@@ -1,10 +1,10 @@
 // Compares runs of mornings and corrections with a model that undoes one gram at a time.
 //
 // The model makes its own corrections, and gives `settle` a book with no record and no corrections.
-// model.tests checks how such a book is settled.
+// model.tests and hand_edits.tests check how such a book is settled.
 import json
 import ./book { Book, Catch, Landing, Problem }
-import ./fixtures { cod, converts, holds, lands, ling, offers, saithe }
+import ./fixtures { cod, converts, hands, holds, lands, ling, offers, saithe }
 import ./record { Entry }
 import ./season { next_book }
 import ./settlement { Settlement, settle }
@@ -63,6 +63,7 @@ data Morning {
   corrections: [Weighing; 5],
   rules: [(Fish, Fish, Ratio); 4],
   ceiling: (Fish, Cost),
+  handovers: [(Boat, Boat, Fish, Grams); 3],
 }
 
 // Adds all but the landings and corrections. Offers above the new ceiling are withdrawn.
@@ -70,6 +71,12 @@ fn Morning.prepare(self, edit book: Book) {
   for (boat, fish, grams, cost) in @quota {
     book.holdings.push(holds(boat.label, fish.stock, Quota.units(1000 * grams)))
     book.offers.push(offers(boat.label, fish.stock, Quota.units(1000 * grams), cost.price))
+  }
+
+  for (lender, boat, fish, grams) in @handovers {
+    if lender != boat {
+      book.handovers.push(hands(lender.label, boat.label, fish.stock, Quota.units(1000 * grams)))
+    }
   }
 
   (capped, highest) = (@ceiling.0.stock, @ceiling.1.price)

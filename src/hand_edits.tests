@@ -1,0 +1,143 @@
+// Compares handovers with what the cooperative did before: editing two holdings by hand.
+//
+// The model only gives `settle` books with no handovers. model.tests checks how those are settled.
+import ./book { Book, Handover, Landing }
+import ./fixtures { cod, converts, hake, hands, holds, lands, ling, offers, saithe }
+import ./ledger { Cover }
+import ./settlement { Settlement, settle }
+import ./stocks { Name, Stock }
+import ./units { Kg, Quota, Rate }
+
+table Boat | label: Name {
+  ada      | "Ada"
+  pia      | "Pia"
+  una      | "Una"
+}
+
+table Fish | stock: Stock {
+  first    | cod
+  second   | hake
+  third    | ling
+  fourth   | saithe
+}
+
+type Tonnes = Int where 0 <= it <= 9
+type Thousandths = Int where 500 <= it <= 3000
+
+data Harbor {
+  held: [(Boat, Fish, Tonnes, Bool); 12],
+  landed: [(Boat, Fish, Tonnes, Bool); 9],
+  rules: [(Fish, Fish, Thousandths); 6],
+  handed: [(Boat, Boat, Fish, Tonnes); 9],
+}
+
+fn Harbor.book(self) -> Book {
+  var book = Book {}
+  for (boat, fish, tonnes, is_offered) in @held {
+    book.holdings.push(holds(boat.label, fish.stock, Quota(1000 * tonnes)))
+    if is_offered {
+      book.offers.push(offers(boat.label, fish.stock, Quota(1000 * tonnes), 1))
+    }
+  }
+
+  for (boat, fish, tonnes, accidental) in @landed {
+    book.landings.push(Landing { ..lands(boat.label, fish.stock, Kg(1000 * tonnes)), accidental })
+  }
+
+  for (from, to), rate in Map.of(@rules, ((from, to, rate)) => ((from, to), rate)) {
+    if from != to {
+      book.conversions.push(converts(from.stock, to.stock, Rate.units(rate)))
+    }
+  }
+
+  for (lender, boat, fish, tonnes) in @handed {
+    if lender != boat {
+      book.handovers.push(hands(lender.label, boat.label, fish.stock, Quota(1000 * tonnes)))
+    }
+  }
+
+  book
+}
+
+// What the lender would have left if the pool lent nothing is what it can give. Its covers then
+// stand, or else are made afresh after each edit.
+fn settle_by_hand(book: Book, covers_stand: Bool) -> Settlement {
+  var edited = Book { ..book, handovers: [] }, handed_over = List<Handover>(), own = List<Cover>()
+  for row in book.handovers {
+    alone = settle(Book { ..edited, offers: [] })
+    left = alone.remaining.filter(each => each.boat == row.lender)
+    if covers_stand {
+      own += alone.own.filter(each => each.boat == row.lender)
+      edited.holdings = edited.holdings.filter(each => each.boat != row.lender) + left
+      edited.landings.retain(each => each.boat != row.lender)
+      edited.uncovered.retain(each => each.boat != row.lender)
+      edited.uncovered += alone.uncovered.filter(each => each.boat == row.lender)
+    }
+
+    kg: Quota = min(row.kg, left.first_where(each => each.stock == row.stock)?.kg else 0)
+    var owed = kg
+    for edit each in edited.holdings {
+      if each.boat == row.lender and each.stock == row.stock {
+        taken: Quota = min(owed, each.kg)
+        each.kg -= taken
+        owed -= taken
+      }
+    }
+
+    edited.holdings.push(holds(row.boat, row.stock, kg))
+    handed_over.push(Handover { ..row, kg })
+  }
+
+  rest = settle(edited)
+  Settlement { ..rest, own: own + rest.own, handed_over }
+}
+
+// Own covers are listed as they're made, which is the lenders' first.
+fn sorted(settled: Settlement) -> Settlement {
+  Settlement { ..settled, own: settled.own.sorted_by(cover => (cover.haul(), cover.from)) }
+}
+
+test "handovers match the edits, if no boat is handed quota after it has lent" (harbor: Harbor) {
+  var book = harbor.book()
+  book.handovers.retain(row => row.lender < row.boat)
+  book.handovers.sort_by(row => row.lender[..])
+  expect sorted(settle(book)) == sorted(settle_by_hand(book, covers_stand: true))
+}
+
+// Every rule covers cod, so nothing needs a swap, and these rates leave nothing to round.
+test "handovers in any order match the edits, if they take no swaps or rounding" (harbor: Harbor) {
+  book = Book {
+    ..harbor.book(),
+    conversions: [converts(ling, cod, 2), converts(saithe, cod, 0.5), converts(hake, cod, 1)],
+  }
+
+  expect sorted(settle(book)) == sorted(settle_by_hand(book, covers_stand: false))
+}
+
+// The stocks of quota that could cover one of the boat's shortages, or take over a catch from quota
+// that could. A few grams of catch may be too little to take over.
+fn useful_quota(book: Book, settled: Settlement, boat: Name) -> Set<Stock> {
+  var catches = Set.of(settled.uncovered.filter(each => each.boat == boat).map(each => each.stock))
+  var useful = Set<Stock>()
+  for _ in Fish.all {
+    useful.add_all(catches)
+    useful.extend(book.conversions.filter(rule => catches.has(rule.to)).map(rule => rule.from))
+    for cover in settled.own {
+      if cover.boat == boat and useful.has(cover.from) and cover.kg >= 10 {
+        catches.add(cover.stock)
+      }
+    }
+  }
+
+  useful
+}
+
+test "a short boat hands over only quota that no arrangement could use for its shortage" (
+  harbor: Harbor,
+) {
+  book = Book { ..harbor.book(), offers: [] }
+  settled = settle(book)
+  for row in settled.handed_over {
+    expect row.kg < 10 or not useful_quota(book, settled, row.lender).has(row.stock)
+  }
+}
