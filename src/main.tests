@@ -320,3 +320,16 @@ test "a handover to the same boat, with an unlisted name or of less than nothing
     expect refusal(good.replace("200", "-200")) == `"handovers[0].kg": can't be negative`
   })
 }
+
+test "a handover is printed with its own fields, and isn't in the next book" with scenarios {
+  with_tool(() => {
+    book = `{"holdings": [{"boat": "Pia", "stock": "cod/4a", "kg": 150.000001}], "handovers": [ROW]}`.replace(
+      "ROW",
+      pias_handover,
+    )
+    expect json.parse(run_command("--output json", input: book).stdout).at("handed_over").json()
+      == `[{"lender":"Pia","boat":"Ada","stock":"cod/4a","kg":150.000001}]`
+    expect run_command("", input: book).stdout.starts_with("Handed over\n")
+    expect carried_forward(book).at("handovers").json() == "[]"
+  })
+}

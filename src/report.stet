@@ -1,6 +1,6 @@
 // A settlement or a statement as tables, for people to read.
 import unicode { Align }
-import ./book { Catch, Conversion, Holding }
+import ./book { Catch, Conversion, Handover, Holding }
 import ./ledger { Cover, Loan }
 import ./payments { Payment }
 import ./record { Entry }
@@ -27,14 +27,24 @@ pub fn render(settled: Settlement) -> Text {
     section("Quota left", [:boat, :from, :quota], settled.remaining.map(holding_row)),
   ]
 
-  if settled.undone.is_empty() { return sections.join("\n") }
+  var opening = List<Text>()
+  if not settled.undone.is_empty() {
+    opening.push(
+      section(
+        "Undone by corrections",
+        [:boat, :stock, :live, :from, :quota, :lender, :price, :refund],
+        settled.undone.map(undone_row),
+      )
+    )
+  }
 
-  undone = section(
-    "Undone by corrections",
-    [:boat, :stock, :live, :from, :quota, :lender, :price, :refund],
-    settled.undone.map(undone_row),
-  )
-  ([undone] + sections).join("\n")
+  if not settled.handed_over.is_empty() {
+    opening.push(
+      section("Handed over", [:lender, :boat, :from, :quota], settled.handed_over.map(handover_row))
+    )
+  }
+
+  (opening + sections).join("\n")
 }
 
 pub fn render_statement(year: Statement) -> Text {
@@ -101,6 +111,10 @@ fn undone_row(row: Entry) -> List<Text> {
 
 fn loan_cells(lender: Str, price: Price, fee: Money) -> List<Text> {
   [Text(lender), "{price}".trim_suffix("00"), "{fee}"]
+}
+
+fn handover_row(row: Handover) -> List<Text> {
+  [row.lender, row.boat, "{row.stock}", quota_text(row.kg)]
 }
 
 fn catch_row(each: Catch) -> List<Text> {

@@ -1,6 +1,6 @@
 import ./book { Book }
 import ./fixtures {
-  cod, converted, converts, covered, holds, lands, lands_by_accident, lent, ling, offers,
+  cod, converted, converts, covered, hands, holds, lands, lands_by_accident, lent, ling, offers,
 }
 import ./settlement { settle }
 
@@ -61,6 +61,24 @@ test "what corrections undid comes first, with each refund" {
     "Ada   cod/4a (accidental)    3.000  ling/4a     4.500  Pia      2.50   11.25",
     "Bea   cod/4a                 7.000  cod/4a      7.000",
     "",
+  ]
+}
+
+test "handovers come after corrections, with what each one moved" {
+  settled = settle(Book {
+    holdings: [holds("Pia", cod, 0.0005)],
+    record: [covered("Pia", cod, 9)],
+    corrections: [lands("Pia", cod, 7)],
+    handovers: [hands("Pia", "Ada", cod, 8), hands("Pia", "Bea", ling, 1)],
+  })
+
+  expect render(settled).lines()[4..10] == [
+    "Handed over",
+    "Lender  Boat  Quota    Quota kg",
+    "Pia     Ada   cod/4a   7.000500",
+    "Pia     Bea   ling/4a     0.000",
+    "",
+    "Covered by own quota: none",
   ]
 }
 
