@@ -1,0 +1,56 @@
+#!/usr/bin/env python3
+"""Makes 10,000 handovers in a large harbor whose conversions are linked, and audits them."""
+import json
+import os
+import random
+import subprocess
+from collections import Counter
+from decimal import Decimal
+
+rng = random.Random(4)
+boats = [f"Boat {n}" for n in range(200)]
+stocks = [f"fish{n // 4}/area{n % 4}" for n in range(40)]
+accounts = [{"boat": boat, "stock": stock} for boat in boats for stock in stocks]
+pairs = rng.sample([(a, b) for a in stocks for b in stocks if a != b], 100)
+rates = {pair: rng.choice([0.9, 1, 1.333]) for pair in pairs}
+book = {
+    "boats": boats,
+    "stocks": stocks,
+    "holdings": [{**account, "kg": rng.randrange(2200)} for account in accounts],
+    "landings": [
+        {**account, "kg": rng.randrange(1000), "form": "whole", "accidental": kind}
+        for account in accounts for kind in (True, False)
+    ],
+    "conversions": [{"from": a, "to": b, "rate": rate} for (a, b), rate in rates.items()],
+    "handovers": [
+        {"lender": lender, "boat": boat, "stock": rng.choice(stocks), "kg": rng.randint(1, 500)}
+        for lender, boat in (rng.sample(boats, 2) for _ in range(10_000))
+    ],
+}
+
+printed = subprocess.run(
+    [os.environ["PROGRAM"], "--output", "json"],
+    input=json.dumps(book), stdout=subprocess.PIPE, text=True, check=True,
+).stdout
+settled = json.loads(printed, parse_float=Decimal)
+short = {(row["boat"], row["stock"]) for row in settled["uncovered"]}
+assert short and len(settled["handed_over"]) == len(book["handovers"])
+
+quota, outcomes = Counter(), set()
+for asked, row in zip(book["handovers"], settled["handed_over"]):
+    assert row == {**asked, "kg": row["kg"]} and 0 <= row["kg"] <= asked["kg"]
+    outcomes.add((row["kg"] > 0, row["kg"] == asked["kg"]))
+    quota[row["lender"], row["stock"]] -= row["kg"]
+    quota[row["boat"], row["stock"]] += row["kg"]
+    if row["kg"] >= Decimal("0.002"):
+        for stock in [row["stock"]] + [b for a, b in pairs if a == row["stock"]]:
+            assert (row["lender"], stock) not in short, "a lender gave quota that its catch needed"
+assert len(outcomes) == 3, "some should move nothing, some part and some all"
+
+for row in book["holdings"]:
+    quota[row["boat"], row["stock"]] += row["kg"]
+for row in settled["own"]:
+    quota[row["boat"], row["from"]] -= row["quota"]
+for row in settled["remaining"]:
+    quota[row["boat"], row["stock"]] -= row["kg"]
+assert not any(quota.values()), "some quota was made or lost"
