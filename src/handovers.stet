@@ -2,19 +2,64 @@
 //
 // A handover is lending, so the lender's own catch is covered first. The other boats' catch waits
 // until the handovers are done, so that they spend what they get in the usual order.
-import ./book { Handover }
-import ./ledger { Ledger }
+import ./book { Conversion, Handover, net_handed }
+import ./ledger { Ledger, allows, grams_at, quota_at, total_held }
 import ./own_catch
 import ./routes { Routes }
-import ./stocks { Name }
+import ./stocks { Account, Haul, Name }
+import ./units { safe_quota }
+
+// There's one row for each that was asked for, in order, and none moved more than that.
+pub spec fn are_within(made: [Handover], asked: [Handover]) -> Bool {
+  made.size == asked.size and every at in 0..made.size {
+    made[at].lender == asked[at].lender
+      and made[at].boat == asked[at].boat
+      and made[at].stock == asked[at].stock
+      and made[at].kg <= asked[at].kg
+  }
+}
+
+// What the row moved couldn't cover a gram of the catch that its lender has uncovered.
+pub spec fn was_spare(row: Handover, books: Ledger) -> Bool {
+  every route: Conversion {
+    every haul: Haul {
+      if allows(books.conversions, route)
+          and route.from == row.stock
+          and route.to == haul.stock
+          and haul.boat == row.lender {
+        grams_at(books.uncovered, haul) == 0 or row.kg.units < route.rate.units
+      }
+    }
+  }
+}
 
 // Returns the same rows, each with the quota that it moved.
 pub fn make(edit books: Ledger, rows: [Handover]) -> List<Handover> {
   proved require every row in rows { row.lender != row.boat }
+  claim if total_held(old books.held) <= safe_quota.units { succeeds }
+  claim if rows.is_empty() { succeeds and identical(books, old books) }
+  claim if succeeds { are_within(result, rows) }
+  claim if succeeds {
+    every row in result { was_spare(row, books) }
+  }
+
+  claim if succeeds {
+    every account: Account {
+      quota_at(books.held, account)
+        == quota_at(old books.held, account) + net_handed(result, account)
+    }
+  }
 
   routes = Routes.new(books)
   var made = List<Handover>(), lenders = Set<Name>()
-  for row in rows {
+  for at, row in rows {
+    invariant total_held(books.held) == total_held(old books.held)
+    invariant are_within(made, rows[..at])
+    invariant every each in made { was_spare(each, books) }
+    invariant every account: Account {
+      quota_at(books.held, account) == quota_at(old books.held, account) + net_handed(made, account)
+    }
+
     own_catch.cover_boat(edit books, routes, row.lender)
     lenders.add(row.lender)
     kg = books.hand_over(row)

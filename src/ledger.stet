@@ -168,6 +168,10 @@ pub spec fn total_caught(weights: Map<Haul, Kg>) -> Int {
   weights.entry_list().sum(entry => entry.value.units)
 }
 
+pub spec fn total_held(balances: Map<Account, Quota>) -> Int {
+  balances.entry_list().sum(entry => entry.value.units)
+}
+
 pub spec fn total_offered(balances: Map<Lot, Quota>) -> Int {
   balances.entry_list().sum(entry => entry.value.units)
 }
@@ -191,7 +195,7 @@ pub fn Ledger.new(
   claim if catches.sum(each => each.kg.units) <= safe_catch.units
       and are_safe_holdings(holdings)
       and are_safe_offers(offers) {
-    succeeds and result.has_safe_amounts()
+    succeeds and result.has_safe_amounts() and total_held(result.held) <= safe_quota.units
   }
 
   claim if succeeds {
@@ -236,6 +240,7 @@ pub fn total_catches(catches: [Catch]) -> Map<Haul, Kg> {
 
 fn total_holdings(holdings: [Holding]) -> Map<Account, Quota> {
   claim if are_safe_holdings(holdings) { succeeds }
+  claim if succeeds { total_held(result) == holdings.sum(each => each.kg.units) }
   claim if succeeds {
     every account: Account { quota_at(result, account) == quota_in(holdings, account) }
   }
@@ -312,9 +317,27 @@ pub spec fn Ledger.is_exhausted(self, haul: Haul, route: Conversion) -> Bool {
     or quota_at(@spare, Account { boat: haul.boat, stock: route.from }) < route.rate.units
 }
 
+// None of the boat's spare quota could cover another gram of its catch.
+pub spec fn Ledger.has_spent(self, boat: Name) -> Bool {
+  every route: Conversion {
+    every haul: Haul {
+      if allows(@conversions, route) and haul.stock == route.to and haul.boat == boat {
+        @is_exhausted(haul, route)
+      }
+    }
+  }
+}
+
+pub spec fn Ledger.uncovers_nothing_since(self, before: Ledger) -> Bool {
+  every haul: Haul {
+    grams_at(@uncovered, haul) <= grams_at(before.uncovered, haul)
+  }
+}
+
 // Spends each boat's spare quota on its own catch. Targeted catch goes first, so that it's the
 // accident that puts a boat over its limit.
 pub fn Ledger.spend_spare_quota(edit self) {
+  claim @uncovers_nothing_since(old self)
   claim every route: Conversion {
     every haul: Haul {
       if allows(@conversions, route) and haul.stock == route.to { @is_exhausted(haul, route) }
@@ -401,10 +424,28 @@ fn set_draw(edit draws: Map<Draw, Kg>, draw: Draw, kg: Kg) {
 // Moves as much of a handover as its lender has to spare, and returns how much that was.
 pub fn Ledger.hand_over(edit self, row: Handover) -> Quota {
   proved require row.lender != row.boat
+  claim if total_held(old @held) <= safe_quota.units { succeeds }
+  claim total_held(@held) == total_held(old @held)
+  claim if succeeds {
+    result.units == min(row.kg.units, quota_at(old @spare, row.source()))
+  }
+
+  claim if succeeds {
+    every account: Account {
+      quota_at(@held, account)
+        == quota_at(old @held, account)
+          + (if account == row.target() { result.units } else { 0 })
+          - (if account == row.source() { result.units } else { 0 })
+    }
+  }
 
   (source, target) = (row.source(), row.target())
   kg: Quota = min(row.kg, @spare_in(source))
   if kg == 0 { return 0 }
+
+  prove every draw, grams in @own {
+    grams.units * draw.route.rate.units <= quota_drawn(@own, draw.account())
+  }
 
   @held[target] = (@held.get(target) else 0).checked_add(kg) else fail TooLarge {}
   @spare.get_or_insert(target, 0) += kg

@@ -30,6 +30,7 @@ fn Chain.draws_on(self, stock: Stock) -> Bool {
 data Lead { chain: Chain, last: Draw, kg: Kg }
 
 pub fn cover(edit books: Ledger) {
+  claim books.uncovers_nothing_since(old books)
   claim every route: Conversion {
     every haul: Haul {
       if allows(books.conversions, route) and haul.stock == route.to {
@@ -49,6 +50,10 @@ pub fn cover(edit books: Ledger) {
 
 // The same for one boat, without going through the others' catch.
 pub fn cover_boat(edit books: Ledger, routes: Routes, boat: Name) {
+  proved require routes.are_lawful(books.conversions), routes.are_all_for(books)
+  claim books.uncovers_nothing_since(old books)
+  claim books.has_spent(boat)
+
   spend(edit books, routes, boat)
   for route in routes.all {
     if route.from != route.to { continue }
@@ -62,7 +67,17 @@ pub fn cover_boat(edit books: Ledger, routes: Routes, boat: Name) {
 }
 
 fn spend(edit books: Ledger, routes: Routes, boat: Name) {
-  for route in routes.all {
+  proved require routes.are_lawful(books.conversions), routes.are_all_for(books)
+  claim books.uncovers_nothing_since(old books)
+  claim books.has_spent(boat)
+
+  for done, route in routes.all {
+    invariant every earlier in routes.all[..done] {
+      every haul: Haul {
+        if haul.boat == boat and haul.stock == earlier.to { books.is_exhausted(haul, earlier) }
+      }
+    }
+
     books.cover_own(Haul { boat, stock: route.to, accidental: false }, route)
     books.cover_own(Haul { boat, stock: route.to, accidental: true }, route)
   }
@@ -72,6 +87,9 @@ fn spend(edit books: Ledger, routes: Routes, boat: Name) {
 // can, and then takes over from the later ones, last first. Starting afresh could uncover catch
 // that the boat no longer has the quota for.
 pub fn cover_again(edit books: Ledger, routes: Routes, boat: Name) {
+  proved require routes.are_lawful(books.conversions)
+  claim books.uncovers_nothing_since(old books)
+
   for route in routes.all {
     for accidental in [false, true] {
       haul = Haul { boat, stock: route.to, accidental }
@@ -89,6 +107,7 @@ pub fn cover_again(edit books: Ledger, routes: Routes, boat: Name) {
 // Covers what it can of the haul's shortfall by chains of swaps.
 fn swap_for(edit books: Ledger, routes: Routes, haul: Haul) {
   proved require routes.are_lawful(books.conversions)
+  claim books.uncovers_nothing_since(old books)
 
   while books.shortfall(haul) > 0 and find_chain(books, routes, haul) is some(chain) {
     decreases books.shortfall(haul).units
@@ -158,6 +177,7 @@ fn grams_to_move(books: Ledger, draw: Draw, route: Conversion, kg: Kg) -> i128 {
 // Covers as much as the chain can, and swaps no more than that takes.
 fn follow(edit books: Ledger, haul: Haul, chain: Chain) {
   proved require chain.is_lawful(haul, books.conversions)
+  claim books.uncovers_nothing_since(old books)
 
   var wanted = List<Kg>(), route = chain.route, kg = books.shortfall(haul)
   for swap in chain.swaps {

@@ -12,17 +12,24 @@ pub data Routes {
 }
 
 pub fn Routes.new(books: Ledger) -> Routes {
-  claim result.are_lawful(books.conversions)
+  claim result.are_lawful(books.conversions) and result.are_all_for(books)
 
   all = books.routes()
   Routes { from: all.group_by(route => route.from), to: all.group_by(route => route.to), all }
 }
 
 pub spec fn Routes.are_lawful(self, conversions: [Conversion]) -> Bool {
-  every stock: Stock {
+  (every route in @all { allows(conversions, route) }) and every stock: Stock {
     if @to.get(stock) is some(routes) {
       every route in routes { allows(conversions, route) and route.to == stock }
     }
+  }
+}
+
+// No way to cover any of the ledger's catch is missing.
+pub spec fn Routes.are_all_for(self, books: Ledger) -> Bool {
+  (every route in books.conversions { @all.has(route) }) and every haul, _ in books.caught {
+    @all.has(Conversion { from: haul.stock, to: haul.stock, rate: 1 })
   }
 }
 

@@ -5,7 +5,7 @@ import ./book {
   has_single_rates, net_handed,
 }
 import ./corrections { is_fair_refund, offered_again }
-import ./handovers
+import ./handovers { are_within }
 import ./ledger {
   Cover, Ledger, Loan, allows, grams_borrowed, grams_covered, is_lawful, lent_from, offer_in,
   quota_in, quota_lent, quota_used,
@@ -79,6 +79,9 @@ pub fn settle(book: Book) -> Settlement {
     }
   }
 
+  // Each handover has its row, and moves no more than its `kg`.
+  claim if succeeds { are_within(result.handed_over, book.handovers) }
+
   // Quota covers another species or area only by a supplied rule, and at its rate.
   claim if succeeds {
     every cover in result.own { is_lawful(cover, book.conversions) }
@@ -127,6 +130,18 @@ pub fn settle(book: Book) -> Settlement {
         if haul.boat == loan.lender
             and grams_borrowed(result.loans, haul) + grams_in(result.uncovered, haul) > 0 {
           not could_cover(book, loan.cover.from, loan.cover.quota.units, haul)
+        }
+      }
+    }
+  }
+
+  // Nor does it hand such quota over.
+  claim if succeeds {
+    every row in result.handed_over {
+      every haul: Haul {
+        if haul.boat == row.lender
+            and grams_borrowed(result.loans, haul) + grams_in(result.uncovered, haul) > 0 {
+          not could_cover(book, row.stock, row.kg.units, haul)
         }
       }
     }
@@ -284,6 +299,9 @@ pub proof fn settles_listed_names(book: Book, settled: Settlement, haul: Haul, a
   }
 
   record.part_is_within(settled.undone, book.record)
+  prove every row in settled.handed_over {
+    book.lists(row.lender, row.stock) and book.lists(row.boat, row.stock)
+  }
 }
 
 // Nobody is charged more for a kilogram than its stock's highest price.
