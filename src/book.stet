@@ -42,8 +42,9 @@ pub fn Handover.target(self) -> Account { Account { boat: @boat, stock: @stock }
 
 // What these handovers bring an account, less what they take from it.
 pub spec fn net_handed(rows: [Handover], account: Account) -> Int {
-  rows.sum(row => if row.target() == account { row.kg.units } else { 0 })
-    - rows.sum(row => if row.source() == account { row.kg.units } else { 0 })
+  Account { boat, stock } = account
+  rows.sum(row => if row.boat == boat and row.stock == stock { row.kg.units } else { 0 })
+    - rows.sum(row => if row.lender == boat and row.stock == stock { row.kg.units } else { 0 })
 }
 
 // A rule that lets quota for one stock cover catch of another.

@@ -3,7 +3,7 @@
 // A handover is lending, so the lender's own catch is covered first. The other boats' catch waits
 // until the handovers are done, so that they spend what they get in the usual order.
 import ./book { Conversion, Handover, net_handed }
-import ./ledger { Ledger, allows, grams_at, quota_at, total_held }
+import ./ledger { Ledger, allows, grams_at, grams_drawn, quota_at, total_held }
 import ./own_catch
 import ./routes { Routes }
 import ./stocks { Account, Haul, Name }
@@ -33,9 +33,25 @@ pub spec fn was_spare(row: Handover, books: Ledger) -> Bool {
   }
 }
 
+spec fn has_no_catch(books: Ledger, boat: Name) -> Bool {
+  every haul: Haul {
+    if haul.boat == boat { grams_at(books.caught, haul) == 0 }
+  }
+}
+
+proof fn is_all_spare(books: Ledger, account: Account) {
+  require books.loans.is_empty()
+  claim if has_no_catch(books, account.boat) {
+    quota_at(books.spare, account) == quota_at(books.held, account)
+  }
+
+  prove every draw, kg in books.own { kg.units <= grams_drawn(books.own, draw.haul()) }
+}
+
 // Returns the same rows, each with the quota that it moved.
 pub fn make(edit books: Ledger, rows: [Handover]) -> List<Handover> {
   proved require every row in rows { row.lender != row.boat }
+  proved require books.loans.is_empty()
   claim if total_held(old books.held) <= safe_quota.units { succeeds }
   claim if rows.is_empty() { succeeds and identical(books, old books) }
   claim if succeeds { are_within(result, rows) }
@@ -50,6 +66,17 @@ pub fn make(edit books: Ledger, rows: [Handover]) -> List<Handover> {
     }
   }
 
+  claim if succeeds {
+    every at in 0..rows.size {
+      if has_no_catch(books, rows[at].lender) {
+        result[at].kg.units == min(
+          rows[at].kg.units,
+          quota_at(old books.held, rows[at].source()) + net_handed(result[..at], rows[at].source()),
+        )
+      }
+    }
+  }
+
   routes = Routes.new(books)
   var made = List<Handover>(), lenders = Set<Name>()
   for at, row in rows {
@@ -60,7 +87,18 @@ pub fn make(edit books: Ledger, rows: [Handover]) -> List<Handover> {
       quota_at(books.held, account) == quota_at(old books.held, account) + net_handed(made, account)
     }
 
+    invariant every done in 0..at {
+      if has_no_catch(books, rows[done].lender) {
+        made[done].kg.units == min(
+          rows[done].kg.units,
+          quota_at(old books.held, rows[done].source())
+            + net_handed(made[..done], rows[done].source()),
+        )
+      }
+    }
+
     own_catch.cover_boat(edit books, routes, row.lender)
+    proof is_all_spare(books, row.source())
     lenders.add(row.lender)
     kg = books.hand_over(row)
     if kg > 0 and lenders.has(row.boat) { own_catch.cover_again(edit books, routes, row.boat) }

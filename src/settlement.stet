@@ -82,6 +82,22 @@ pub fn settle(book: Book) -> Settlement {
   // Each handover has its row, and moves no more than its `kg`.
   claim if succeeds { are_within(result.handed_over, book.handovers) }
 
+  // A lender with no catch to cover gives all that's asked, or all that it holds by then.
+  claim if succeeds {
+    every at, row in result.handed_over {
+      if every haul: Haul {
+        if haul.boat == row.lender { book.net_grams(haul) <= 0 }
+      } {
+        row.kg.units == min(
+          book.handovers[at].kg.units,
+          quota_in(book.holdings, row.source())
+            + quota_recorded(result.undone, row.source())
+            + net_handed(result.handed_over[..at], row.source()),
+        )
+      }
+    }
+  }
+
   // Quota covers another species or area only by a supplied rule, and at its rate.
   claim if succeeds {
     every cover in result.own { is_lawful(cover, book.conversions) }
