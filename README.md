@@ -1,6 +1,6 @@
 # Harbor catch quota pool
 
-A library, with a small command, that settles a harbor's landings against its boats' quota. Each boat's own quota covers its catch first, and is rearranged if its spare quota can then cover more. What members offer to lend is then shared among the boats that are over their limit, favoring accidental catch and infrequent borrowers. The result lists the loans, what lenders earn, and the weight that's still uncovered. The book keeps a record of the year, from which landings can be corrected and each member's statement totaled.
+A library, with a small command, that settles a harbor's landings against its boats' quota. Each boat's own quota covers its catch first, and is rearranged if its spare quota can then cover more. Members may hand what's left straight to another boat. What they offer to lend is then shared among the boats that are over their limit, favoring accidental catch and infrequent borrowers. The result lists the loans, what lenders earn, and the weight that's still uncovered. The book keeps a record of the year, from which landings can be corrected and each member's statement totaled.
 
 ## The command
 
@@ -10,7 +10,7 @@ A library, with a small command, that settles a harbor's landings against its bo
     tmp/main example/monday.json --output next > tmp/tuesday.json
     tmp/main example/monday.json --output statement    # each member's year so far
 
-`next` is the next morning's book, to which you add the landings and any corrections. With no file, the command reads standard input. It exits with 1 if it refuses the book, 2 for a wrong option or a file that it can't read, and 3 if output was lost.
+`next` is the next morning's book, to which you add the landings and any corrections or handovers. With no file, the command reads standard input. It exits with 1 if it refuses the book, 2 for a wrong option or a file that it can't read, and 3 if output was lost.
 
 A book is a JSON object, as in [example/monday.json](example/monday.json). Any of its parts may be left out. A stock is a species and an area, such as `"cod/4a"`. Landings are weighed to the gram, and quota is in live weight.
 
@@ -27,6 +27,7 @@ A book is a JSON object, as in [example/monday.json](example/monday.json). Any o
 | `max_prices` | For each stock, the highest `price` that an offer may ask. A book with a dearer offer is refused. A stock that's left out has no ceiling |
 | `record` | The year's own covers and loans, to which each next book adds. Rows of `boat`, `stock`, `accidental`, live `kg`, the stock that the quota was `from`, and its `rate`. A loan also has `lender`, `price` and `fee` |
 | `corrections` | Rows like those of `landings`, with the weight to take off that boat's catch of that stock and kind |
+| `handovers` | Rows of `lender`, `boat`, `stock` and the `kg` of quota to lend straight to that boat, written as in a holding |
 
 ## The library
 
@@ -42,6 +43,14 @@ Add it to your project with `stet add DIR harbor/quota_pool`, where DIR is this 
 4. The cheapest offers go first, and each price is shared out by itself.
 5. Borrowers get equal shares, up to what they need, but a boat that has borrowed n times gets 1/(n + 1) of a share. Lenders at the same price lend equal amounts, up to what they can spare.
 
+## Handovers
+
+A handover lends quota straight to another boat for the rest of the year, outside the pool. Handovers are made after corrections, one at a time, in their listed order. Each moves its `kg`, or as much as the lender can give, and the rest lapses. **A lender's own catch comes first:** if Pia holds 100 cod and lands 70, she can give 30. Her offers hold nothing back, and stay open as they were.
+
+The boat then holds that quota as its own. It covers the boat's catch that morning, before the boat borrows or hands any on, and what's left stays in its holdings. A handover has no fee, isn't in the record or the statement's quota lent, and doesn't count in `times_borrowed`. One from a boat to itself is refused.
+
+The settlement's `handed_over` has a row for each handover, whose `kg` is what moved, even if that's 0. The report shows them if there are any. The next book has no handovers.
+
 ## Corrections and statements
 
 If a landing of 200 kg was typed as 2,000, add a correction of 1,800 to the next book. Before anything is covered, the weight comes off:
@@ -56,7 +65,7 @@ Undone quota returns to its holder at the recorded rate. A lender refunds that s
 
 The settlement lists what was `undone`, with each refund as its `fee`. Its `earnings` and `charges` are for this morning's loans alone.
 
-The statement includes this morning. For each stock that a boat has caught, lent or still holds, it gives the live catch, how much of that is on the boat's own quota, borrowed and uncovered, and the quota lent and left. It then gives each boat's earnings and charges, net of refunds, and its balance, which is negative if the boat owes.
+The statement includes this morning. For each stock that a boat has caught, lent or still holds, it gives the live catch, how much of that is on the boat's own quota, borrowed and uncovered, and the quota lent to the pool and left. It then gives each boat's earnings and charges, net of refunds, and its balance, which is negative if the boat owes.
 
 NOTES.md has the smaller rules, and an open question.
 
@@ -66,10 +75,11 @@ These hold for every book that `settle` accepts. "Could cover" means directly or
 
 - No catch or quota is settled under a name that the book's lists rule out, and no loan is above its stock's highest price.
 - Every gram of live weight that isn't corrected is either covered once or reported as uncovered, for each boat and stock. Gutted weight is converted by its species' factor.
-- The quota that a boat used, lent and has left adds up to what it held and what corrections returned, and none of those is negative.
-- No boat lends quota that could itself have covered a gram that the boat had to borrow or leave uncovered. **The proof stops there.** That a short boat also rearranges its quota before it lends is only tested.
+- The quota that a boat used, lent and has left adds up to what it held and what corrections returned, plus what it was handed and less what it handed over. None of those is negative.
+- Each handover has its row, in order. The boat gets just what the lender gives up, and never more than `kg`. A lender with no catch to cover gives all of `kg`, or all that it holds by then. That any other lender gives all that its catch leaves is only tested.
+- No boat lends or hands over quota that could itself have covered a gram that the boat had to borrow or leave uncovered. **The proof stops there.** That a short boat also rearranges its quota before it lends is only tested.
 - Quota covers another species or area only by a supplied rule, and at exactly its rate.
-- Nobody lends more than they offered or a correction put back on offer, or at another price. Each fee is the quota times its price, to the nearest cent, and both earnings and charges are the sums of those fees.
+- Nobody lends the pool more than they offered or a correction put back on offer, or at another price. Each fee is the quota times its price, to the nearest cent, and both earnings and charges are the sums of those fees.
 - No loan for targeted catch could have covered a gram of the accidental catch that's left uncovered.
 - No catch is left uncovered while quota that could cover it is still held and on offer.
 - Nobody borrows while a better offer could still cover a gram of their catch. A better offer is the same stock for less, or a stock that step 2 tries first. Nor does a better offer go to targeted catch while accidental catch takes the worse one. **Once the pool has made a swap, slivers of an earlier stock are let off,** and that rests on a check at run time. A sliver is less, in one offer or one loan for targeted catch, than would cover 100 g at its stock's steepest rate.
@@ -78,14 +88,14 @@ These hold for every book that `settle` accepts. "Could cover" means directly or
 
 For every book:
 
-- It's refused if it names a boat or a stock that its lists rule out, an offer is above its stock's highest price, a gutted landing or correction has no factor, a pair of stocks has two conversions, a stock converts to itself, or corrections exceed a catch. So is one with a recorded row that has no weight, only some of a loan's fields, or a stock covering itself at a rate other than 1.
+- It's refused if it names a boat or a stock that its lists rule out, an offer is above its stock's highest price, a gutted landing or correction has no factor, a pair of stocks has two conversions, a stock converts to itself, a boat hands quota to itself, or corrections exceed a catch. So is one with a recorded row that has no weight, only some of a loan's fields, or a stock covering itself at a rate other than 1.
 - Otherwise it's accepted, provided that its live catch, its corrections, its holdings and its offers each total at most ten million tonnes, counting recorded quota as both held and offered, no price is above 1,000,000 a kg, and its recorded fees add up within 64 bits. A larger book may be accepted too, or refused as too large.
 - `settle`, `next_book` and `statement` always finish and never panic, unless memory runs out.
 
 From one morning to the next:
 
-- The next book has the uncovered catch, the quota and the offers that were left, the same factors, conversions, lists of names and highest prices, and no landings or corrections. Its record is the old one, less what was undone and with the morning's covers and loans added, and has no row that would be refused for its weight, fields or rate. Each boat that borrowed has one more borrowing, and no other history changes. `next_book` accepts a book with its own settlement, unless a count is already the largest that 64 bits hold, or a recorded row would outgrow them.
-- Over any run of mornings, every gram that was landed and not corrected is in the last book's record once, or is still uncovered. All quota is recorded as used or lent, or is still held. Every fee is either refunded or still in the record, so refunds never exceed what was paid. All offers, including those put back, are lent or still open, and each boat's history has grown by the mornings on which it borrowed. Landings, corrections, holdings and offers may be added each morning, and factors, conversions and highest prices changed. **The proof stops** at any other edit to a book, and at its trip through JSON. That own catch comes first, and who gets what share, are proved for each morning by itself, so quota that a boat lent on Monday isn't there for its own catch on Tuesday.
+- The next book has the uncovered catch, the quota and the offers that were left, the same factors, conversions, lists of names and highest prices, and no landings, corrections or handovers. Its record is the old one, less what was undone and with the morning's covers and loans added, and has no row that would be refused for its weight, fields or rate. Each boat that borrowed has one more borrowing, and no other history changes. `next_book` accepts a book with its own settlement, unless a count is already the largest that 64 bits hold, or a recorded row would outgrow them.
+- Over any run of mornings, every gram that was landed and not corrected is in the last book's record once, or is still uncovered. Each boat's quota, counting what handovers brought and took, is recorded as used or lent, or is still held. Every fee is either refunded or still in the record, so refunds never exceed what was paid. All offers, including those put back, are lent or still open, and each boat's history has grown by the mornings on which it borrowed. Landings, corrections, handovers, holdings and offers may be added each morning, and factors, conversions and highest prices changed. **The proof stops** at any other edit to a book, and at its trip through JSON. That own catch comes first, and who gets what share, are proved for each morning by itself, so quota that a boat lent on Monday isn't there for its own catch on Tuesday.
 - A statement's amounts are the totals of that record, and of the catch and quota that are left. It leaves out no boat or stock that has any, and its balances add up to zero.
 
 ## What's checked at run time
@@ -96,14 +106,16 @@ The pool's swaps are checked on every call that has any: no catch may be left un
 
 ## What's only tested
 
-- That a short boat lends no quota that would free other quota for its shortage, apart from grams too few to swap. Books are generated from a known way to cover everything, and with rates from 0.5 to 3.
+- That a short boat lends or hands over no quota that would free other quota for its shortage, apart from grams too few to swap. Books are generated from a known way to cover everything, and with rates from 0.5 to 3.
 - That no catch is left uncovered while quota that could free pooled quota for it stays on offer, or goes to targeted catch if the shortage is accidental, apart from grams too few to move. Books are generated with rates from 0.5 to 3 and several lenders, and anything under 100 kg is let off.
 - That a rule too steep to use doesn't change the swaps.
 - Which swaps a boat and the pool make: the order of shortages, the shortest chain first, no more than is needed, and the prices paid. Generated books are compared with a model that finds its own swaps, at rates that leave nothing to round.
 - The order in which a boat spends its own quota, which of two stocks gets pooled quota that could cover either, that lenders at one price lend equal amounts, and who gets an odd gram among equals. Also that the pool's swaps leave no stock with less covered, and are only made to cover more. Generated harbors are compared with a second model, which has odd rates and moves one gram at a time, for one morning and for a run of four. It takes the swaps from `settle`, with each lender's part in the pool's, and only if they cover more.
+- How much a lender with catch gives, and the order in which a boat spends what it's handed. Generated harbors are compared with a model that edits two holdings by hand. For a boat that's handed quota after it has lent, that's only with rules that need no swaps or rounding.
+- That a book with no handovers settles as it did before. Only that the step which makes them then changes nothing is proved.
 - That the order of holdings, landings and offers doesn't matter, and that a morning with nothing new changes nothing.
 - The order in which a correction undoes rows, that rows are merged and sorted, and that a statement is in order, has no empty or repeated lines and isn't refused. Runs of four mornings are compared with a model that undoes one gram at a time.
 - That half a cent goes to the even cent, in a fee or a refund.
 - That names which differ only by invisible characters, special spaces or how an accent was typed can't both be accepted.
-- The command: reading, printing, messages and exit codes, and that a book reads back unchanged from its JSON. A script audits its output for 200 boats and 200,000 landings, another the pool's swaps among 400 boats and 100 conversions, and a third 50,000 corrections to a record of 200,000 rows.
+- The command: reading, printing, messages and exit codes, and that a book reads back unchanged from its JSON. A script audits its output for 200 boats and 200,000 landings, another the pool's swaps among 400 boats and 100 conversions, a third 50,000 corrections to a record of 200,000 rows, and a fourth 10,000 handovers.
 - That another project can add the library and call it.

@@ -1,6 +1,6 @@
 // Calls the library directly: Pia's spare cod covers most of Ada's catch, which is corrected the
-// next morning.
-import quota_pool { Book, Holding, Landing, Offer, Stock, next_book, settle, statement }
+// next morning. Pia then hands Bea what came back.
+import quota_pool { Book, Handover, Holding, Landing, Offer, Stock, next_book, settle, statement }
 
 fn main() {
   cod = Stock { species: "cod", area: "4a" }
@@ -17,9 +17,15 @@ fn main() {
   tuesday = Book {
     ..next_book(monday, settled),
     corrections: [Landing { boat: "Ada", stock: cod, kg: 30, form: :whole }],
+    handovers: [Handover { lender: "Pia", boat: "Bea", stock: cod, kg: 25 }],
   }
 
-  for each in statement(tuesday, settle(tuesday)).balances {
+  corrected = settle(tuesday)
+  for each in corrected.handed_over {
+    Console.print("{each.lender} hands {each.boat} {each.kg} kg")
+  }
+
+  for each in statement(tuesday, corrected).balances {
     Console.print("{each.boat}'s balance is {each.balance}")
   }
 }

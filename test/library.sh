@@ -12,3 +12,4 @@ stet run src/main.stet > printed.txt
 grep -q '^Pia earns 120.00$' printed.txt
 grep -q '^Ada has 20.000 kg uncovered$' printed.txt
 grep -q "^Ada's balance is -105.00$" printed.txt
+grep -q '^Pia hands Bea 10.000000 kg$' printed.txt
