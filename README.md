@@ -71,32 +71,70 @@ NOTES.md has the smaller rules, and an open question.
 
 ## What's proved
 
-These hold for every book that `settle` accepts. "Could cover" means directly or by one conversion. That the pool finds the swaps which cover more is only tested.
+### Each morning
 
-- No catch or quota is settled under a name that the book's lists rule out, and no loan is above its stock's highest price.
+These hold for every book that `settle` accepts. "Could cover" means directly or by one conversion. **Finding the swaps that cover more, a boat's or the pool's, is only tested.**
+
+Weight, quota and money:
+
 - Every gram of live weight that isn't corrected is either covered once or reported as uncovered, for each boat and stock. Gutted weight is converted by its species' factor.
-- The quota that a boat used, lent and has left adds up to what it held and what corrections returned, plus what it was handed and less what it handed over. None of those is negative.
-- Each handover has its row, in order. The boat gets just what the lender gives up, and never more than `kg`. A lender with no catch to cover gives all of `kg`, or all that it holds by then. That any other lender gives all that its catch leaves is only tested.
-- No boat lends or hands over quota that could itself have covered a gram that the boat had to borrow or leave uncovered. **The proof stops there.** That a short boat also rearranges its quota before it lends is only tested.
+- No quota is made or lost. What a boat used, lent and has left adds up to what it held, counting corrections and handovers. None of those three is negative.
 - Quota covers another species or area only by a supplied rule, and at exactly its rate.
-- Nobody lends the pool more than they offered or a correction put back on offer, or at another price. Each fee is the quota times its price, to the nearest cent, and both earnings and charges are the sums of those fees.
-- No loan for targeted catch could have covered a gram of the accidental catch that's left uncovered.
+- Nobody lends the pool more than they offered or a correction put back on offer, or at another price.
+- Each fee is the quota times its price, to the nearest cent. Earnings and charges are the sums of those fees.
+- No catch or quota is settled under a name that the book's lists rule out, and no loan is above its stock's highest price.
+
+A boat's own catch, handovers and corrections:
+
+- No boat lends or hands over quota that could cover a gram that it had to borrow or leave uncovered. **Which of its quota it spends isn't proved,** and [REVIEWS.md](REVIEWS.md) has a case where that's wrong, for a lender that's then handed quota.
+- Each handover has its row, in order. The boat gets just what the lender gives up, and never more than `kg`.
+- A lender with no catch to cover gives all of `kg`, or all that it holds by then. That a lender with catch gives all that it can spare is only tested.
+- A correction undoes covers of its own catch alone, and exactly the weight that can't come off uncovered catch. Which rows go first is only tested.
+- No row has more undone or refunded than was recorded. Each refund is in proportion to the weight undone, to the nearest cent.
+
+The pool:
+
+- No loan for targeted catch could cover a gram of the accidental catch that's left uncovered.
 - No catch is left uncovered while quota that could cover it is still held and on offer.
-- Nobody borrows while a better offer could still cover a gram of their catch. A better offer is the same stock for less, or a stock that step 2 tries first. Nor does a better offer go to targeted catch while accidental catch takes the worse one. **Once the pool has made a swap, slivers of an earlier stock are let off,** and that rests on a check at run time. A sliver is less, in one offer or one loan for targeted catch, than would cover 100 g at its stock's steepest rate.
-- Infrequent borrowers get the larger shares. A round is the lending of one stock's quota, at one price, for one stock's accidental or targeted catch. A boat that still needs quota after a round got its share of that round by step 5, to within a gram. And over all rounds, a boat that's left with uncovered catch borrowed at least as much for it as any more frequent borrower did for the same stock and kind of catch. **The proof stops there.** History isn't compared between stocks that compete for the same quota by a conversion, and the odd grams of many rounds can add up.
-- A correction undoes covers of its own catch alone, and exactly the weight that its uncovered catch can't take. No row has more undone or refunded than was recorded, and each refund is the row's share of its fee, to the nearest cent. Which rows go first is only tested.
+- Nobody borrows while a better offer could still cover a gram of their catch. A better offer is the same stock for less, or an earlier stock: one that comes first in [the pool's order](#how-the-pool-is-shared). Nor does a better offer go to targeted catch while accidental catch takes a worse one.
+- **Once the pool has made a swap, it may pass over a sliver of an earlier stock.** A sliver is an offer, or a loan for targeted catch, that's too small to cover 100 g at its stock's steepest rate. The pool's swaps are also [checked on every call](#whats-checked-at-run-time), and the two rules above rest on that check.
+- Infrequent borrowers get the larger shares. Each time one stock's quota is shared out at one price, a boat that's left short gets its due, to within a gram: 1/(n + 1) of a share, if it has borrowed n times. Those odd grams can add up over a morning.
+- A boat that's left with uncovered catch borrowed at least as much for it as any more frequent borrower did. **History is only compared within one stock and kind of catch,** and not between stocks that compete for the same quota.
 
-For every book:
+### Which books are accepted
 
-- It's refused if it names a boat or a stock that its lists rule out, an offer is above its stock's highest price, a gutted landing or correction has no factor, a pair of stocks has two conversions, a stock converts to itself, a boat hands quota to itself, or corrections exceed a catch. So is one with a recorded row that has no weight, only some of a loan's fields, or a stock covering itself at a rate other than 1.
-- Otherwise it's accepted, provided that its live catch, its corrections, its holdings and its offers each total at most ten million tonnes, counting recorded quota as both held and offered, no price is above 1,000,000 a kg, and its recorded fees add up within 64 bits. A larger book may be accepted too, or refused as too large.
+- A book is refused if:
+  - it names a boat or a stock that its lists rule out
+  - an offer is above its stock's highest price
+  - a gutted landing or correction has no factor
+  - a pair of stocks has two conversions, or a stock converts to itself
+  - a boat hands quota to itself
+  - corrections exceed a catch
+  - a recorded row has no weight, only some of a loan's fields, or a stock covering itself at a rate other than 1
+- Any other book is accepted, up to these limits. A larger one may be accepted too, or refused as too large.
+  - Its live catch, corrections, holdings and offers each total at most ten million tonnes. Recorded quota counts as both held and offered.
+  - No price is above 1,000,000 a kg, and its recorded fees add up within 64 bits.
 - `settle`, `next_book` and `statement` always finish and never panic, unless memory runs out.
 
-From one morning to the next:
+### From one morning to the next
 
-- The next book has the uncovered catch, the quota and the offers that were left, the same factors, conversions, lists of names and highest prices, and no landings, corrections or handovers. Its record is the old one, less what was undone and with the morning's covers and loans added, and has no row that would be refused for its weight, fields or rate. Each boat that borrowed has one more borrowing, and no other history changes. `next_book` accepts a book with its own settlement, unless a count is already the largest that 64 bits hold, or a recorded row would outgrow them.
-- Over any run of mornings, every gram that was landed and not corrected is in the last book's record once, or is still uncovered. Each boat's quota, counting what handovers brought and took, is recorded as used or lent, or is still held. Every fee is either refunded or still in the record, so refunds never exceed what was paid. All offers, including those put back, are lent or still open, and each boat's history has grown by the mornings on which it borrowed. Landings, corrections, handovers, holdings and offers may be added each morning, and factors, conversions and highest prices changed. **The proof stops** at any other edit to a book, and at its trip through JSON. That own catch comes first, and who gets what share, are proved for each morning by itself, so quota that a boat lent on Monday isn't there for its own catch on Tuesday.
+- The next book has the uncovered catch, the quota and the offers that were left. It has the same factors, conversions, lists of names and highest prices, and no landings, corrections or handovers.
+- Its record is the old one, less what was undone, plus the morning's covers and loans. No row of it would be refused for its weight, fields or rate. That a recorded loan keeps the `price` that it was made at is only tested.
+- Each boat that borrowed has one more borrowing, and no other history changes.
+- `next_book` accepts a book with its own settlement, unless a count or a recorded row would outgrow 64 bits.
 - A statement's amounts are the totals of that record, and of the catch and quota that are left. It leaves out no boat or stock that has any, and its balances add up to zero.
+
+### Over any run of mornings
+
+Each morning may add landings, corrections, handovers, holdings and offers, and change factors, conversions and highest prices. **The proof doesn't cover any other edit to a book, or saving and reading it as JSON.**
+
+- Every gram that was landed and not corrected is in the last book's record once, or is still uncovered.
+- Each boat's quota, counting handovers, is recorded as used or lent, or is still held.
+- Every fee is either refunded or still in the record, so refunds never exceed what was paid.
+- All offers, including those put back, are lent or still open.
+- Each boat's history has grown by the mornings on which it borrowed.
+
+That a boat's own catch comes first, and who gets what share, are proved for each morning by itself. Quota that a boat lent on Monday isn't there for its own catch on Tuesday.
 
 ## What's checked at run time
 
@@ -107,7 +145,7 @@ The pool's swaps are checked on every call that has any: no catch may be left un
 ## What's only tested
 
 - That a short boat lends or hands over no quota that would free other quota for its shortage, apart from grams too few to swap. Books are generated from a known way to cover everything, and with rates from 0.5 to 3.
-- That no catch is left uncovered while quota that could free pooled quota for it stays on offer, or goes to targeted catch if the shortage is accidental, apart from grams too few to move. Books are generated with rates from 0.5 to 3 and several lenders, and anything under 100 kg is let off.
+- That no catch is left uncovered while quota that could free pooled quota for it stays on offer, or goes to targeted catch if the shortage is accidental, apart from grams too few to move. Targeted catch does stay uncovered if freeing quota for it would move a loan for accidental catch. Books are generated with rates from 0.5 to 3 and several lenders, and anything under 100 kg is let off.
 - That a rule too steep to use doesn't change the swaps.
 - Which swaps a boat and the pool make: the order of shortages, the shortest chain first, no more than is needed, and the prices paid. Generated books are compared with a model that finds its own swaps, at rates that leave nothing to round.
 - The order in which a boat spends its own quota, which of two stocks gets pooled quota that could cover either, that lenders at one price lend equal amounts, and who gets an odd gram among equals. Also that the pool's swaps leave no stock with less covered, and are only made to cover more. Generated harbors are compared with a second model, which has odd rates and moves one gram at a time, for one morning and for a run of four. It takes the swaps from `settle`, with each lender's part in the pool's, and only if they cover more.
@@ -116,6 +154,6 @@ The pool's swaps are checked on every call that has any: no catch may be left un
 - That the order of holdings, landings and offers doesn't matter, and that a morning with nothing new changes nothing.
 - The order in which a correction undoes rows, that rows are merged and sorted, and that a statement is in order, has no empty or repeated lines and isn't refused. Runs of four mornings are compared with a model that undoes one gram at a time.
 - That half a cent goes to the even cent, in a fee or a refund.
-- That names which differ only by invisible characters, special spaces or how an accent was typed can't both be accepted.
+- That names which differ only by invisible characters, special spaces or how an accent was typed can't both be accepted. The test leaves out control characters, which are accepted: see REVIEWS.md.
 - The command: reading, printing, messages and exit codes, and that a book reads back unchanged from its JSON. A script audits its output for 200 boats and 200,000 landings, another the pool's swaps among 400 boats and 100 conversions, a third 50,000 corrections to a record of 200,000 rows, and a fourth 10,000 handovers.
 - That another project can add the library and call it.
