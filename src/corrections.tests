@@ -6,6 +6,7 @@ import ./fixtures {
 }
 import ./season { next_book }
 import ./settlement { settle }
+import ./statements { Balance, statement }
 import ./stocks { Stock }
 import ./units { Factor, Price, TooLarge }
 
@@ -41,14 +42,78 @@ test "a correction clears uncovered catch, then a loan, then own cover, and the 
   }
 }
 
-test "corrections are added together, and come off this morning's landings too" {
+test "corrections are added together" {
   tuesday = after_a_typo()
-  expect settle(
-    each(
-      Book { ..correcting(tuesday, 2000), landings: [lands("Ada", cod, 200)] },
-      Book { ..tuesday, corrections: [lands("Ada", cod, 900), lands("Ada", cod, 900)] },
-    )
-  ) == settle(correcting(tuesday, 1800))
+  expect settle(Book { ..tuesday, corrections: [lands("Ada", cod, 900), lands("Ada", cod, 900)] })
+    == settle(correcting(tuesday, 1800))
+}
+
+test "a landing that's all corrected and entered again is undone, and covered that morning" {
+  tuesday = Book { ..correcting(after_a_typo(), 2000), landings: [lands("Ada", cod, 200)] }
+  settled = settle(tuesday)
+  expect settled.undone
+    == [lent(covered("Ada", cod, 500), "Pia", 2, 1000), covered("Ada", cod, 300)]
+  expect settled.own.map(cover => cover.entry()) == [covered("Ada", cod, 200)]
+  expect after(tuesday) == after(correcting(after_a_typo(), 1800))
+}
+
+test "a correction undoes the loan that the mistake caused, and leaves this morning's landing" {
+  next = after(Book {
+    holdings: [holds("Ada", cod, 200), holds("Pia", cod, 1800)],
+    offers: [offers("Pia", cod, 1800, 5)],
+    landings: [lands("Ada", cod, 2000)],
+  })
+
+  tuesday = Book {
+    ..correcting(next, 1800),
+    holdings: next.holdings + [holds("Ada", cod, 1800)],
+    landings: [lands("Ada", cod, 1800)],
+  }
+
+  settled = settle(tuesday)
+  expect settled.undone == [lent(covered("Ada", cod, 1800), "Pia", 5, 9000)]
+  expect settled.own.map(cover => cover.entry()) == [covered("Ada", cod, 1800)]
+  expect settled.remaining == [holds("Pia", cod, 1800)]
+  expect settled.open_offers == [offers("Pia", cod, 1800, 5)]
+  expect statement(tuesday, settled).balances == [Balance { boat: "Ada" }, Balance { boat: "Pia" }]
+}
+
+// Monday left Ada with 100 kg on her own quota, 50 borrowed and 30 uncovered. She lands 60 more.
+fn landing_again() -> Book {
+  next = after(Book {
+    holdings: [holds("Ada", cod, 100), holds("Pia", cod, 50)],
+    offers: [offers("Pia", cod, 50, 2)],
+    landings: [lands("Ada", cod, 180)],
+  })
+
+  Book { ..next, landings: [lands("Ada", cod, 60)] }
+}
+
+test "a correction clears earlier uncovered catch and then a loan, which another boat may get" {
+  var tuesday = correcting(landing_again(), 70)
+  tuesday.landings.push(lands_by_accident("Bea", cod, 40))
+  settled = settle(tuesday)
+  expect settled.undone == [lent(covered("Ada", cod, 40), "Pia", 2, 80)]
+  expect loans(settled) == ["Pia lends Bea 40 cod/4a at 2"] and settled.loans[0].fee == 80
+  expect uncovered(settled) == ["Ada 60 cod/4a"]
+}
+
+test "a correction comes off this morning's landings last" {
+  undone = [lent(covered("Ada", cod, 50), "Pia", 2, 100), covered("Ada", cod, 100)]
+  some_left = settle(correcting(landing_again(), 200))
+  expect some_left.undone == undone and some_left.uncovered.is_empty()
+  expect some_left.own.map(cover => cover.entry()) == [covered("Ada", cod, 40)]
+  expect some_left.remaining == [holds("Ada", cod, 60), holds("Pia", cod, 50)]
+
+  none_left = settle(correcting(landing_again(), 240))
+  expect none_left.undone == undone and none_left.own.is_empty() and none_left.uncovered.is_empty()
+  expect none_left.remaining == [holds("Ada", cod, 100), holds("Pia", cod, 50)]
+
+  expect settle(correcting(landing_again(), 240.001)) fails Problem.more_than_caught(
+    Haul { boat: "Ada", stock: cod, accidental: false },
+    240.001,
+    240,
+  )
 }
 
 test "corrections may take off all of a catch, but not a gram more" {
