@@ -61,6 +61,19 @@ pub fn settle(book: Book) -> Settlement {
     }
   }
 
+  // This morning's landings all count, unless nothing is left of that catch from earlier mornings.
+  claim if succeeds {
+    every haul: Haul {
+      if grams_covered(result.own, haul)
+          + grams_borrowed(result.loans, haul)
+          + grams_in(result.uncovered, haul) < book.grams_landed(haul) {
+        grams_recorded(result.undone, haul) == grams_recorded(book.record, haul)
+          and book.grams_corrected(haul)
+            > grams_in(book.uncovered, haul) + grams_recorded(book.record, haul)
+      }
+    }
+  }
+
   // Nothing is undone or refunded beyond what was recorded, and each refund is in proportion.
   claim if succeeds { is_part_of(result.undone, book.record) }
   claim if succeeds {

@@ -92,10 +92,17 @@ fn Morning.prepare(self, edit book: Book) {
     })
 }
 
-data Model { book: Book = Book {}, short: Map<Haul, Int> = Map(), rows: List<Entry> = [] }
+data Model {
+  book: Book = Book {},
+  short: Map<Haul, Int> = Map(),   // from earlier mornings
+  landed: Map<Haul, Int> = Map(),  // this morning
+  rows: List<Entry> = [],
+}
 
 fn Model.grams_caught(self, haul: Haul) -> Int {
-  (@short.get(haul) else 0) + @rows.filter(row => row.haul() == haul).sum(row => row.kg.units)
+  (@short.get(haul) else 0)
+    + (@landed.get(haul) else 0)
+    + @rows.filter(row => row.haul() == haul).sum(row => row.kg.units)
 }
 
 fn undoing_order(row: Entry) -> (Bool, Int, Stock, Text, Rate) {
@@ -115,8 +122,11 @@ fn Model.correct(edit self, grams: [Haul]) -> List<Entry> {
       continue
     }
 
-    first = @rows.filter(row => row.haul() == haul and row.kg > 0).min_by(undoing_order)
-      else panic("the catch is recorded")
+    first = @rows.filter(row => row.haul() == haul and row.kg > 0).min_by(undoing_order) else {
+      @landed[haul] -= 1
+      continue
+    }
+
     for edit row in @rows {
       if row == first { row.kg -= 0.001 }
     }
@@ -160,6 +170,7 @@ fn Model.note(edit self, new: Entry) {
 }
 
 fn Model.settle_rest(edit self) -> Settlement {
+  for haul, grams in replace(edit @landed, Map()) { @short.get_or_insert(haul, 0) += grams }
   @book.uncovered = @short.map((haul, grams) => {
     Catch { boat: haul.boat, stock: haul.stock, kg: Kg.units(grams), accidental: haul.accidental }
   })
@@ -212,7 +223,7 @@ test "a year of corrections matches the model" (mornings: [Morning; 4]) {
     morning.prepare(edit model.book)
     real.landings = morning.landings.map(each => each.landing())
     for each in morning.landings {
-      model.short.get_or_insert(each.haul(), 0) += each.live_grams()
+      model.landed.get_or_insert(each.haul(), 0) += each.live_grams()
     }
 
     var grams = List<Haul>()
