@@ -17,7 +17,7 @@
 11. Apart from slivers that the pool's swaps leave, no catch borrows by a later conversion while an earlier stock stays on offer, nor accidental catch while that stock covers targeted catch.
 12. Over any run of mornings and corrections, every kilogram that still counts as landed is recorded once or uncovered, and each boat's quota used, lent and left adds up to what it held, counting what handovers brought and took.
 13. Refunds never exceed what was paid, and members' balances add up to zero.
-14. A correction undoes no cover of any other catch.
+14. A correction undoes no cover of any other catch, and comes off this morning's landings only when nothing is left of that catch from earlier mornings.
 15. A handover never makes or loses quota: the boat gets just what the lender gives up, and never more than `kg`.
 16. A book with no handovers settles as it did before there were any.
 
@@ -44,7 +44,7 @@ The owner has settled the first five.
 - The next book's record has the year's own covers and loans, in order of boat and catch. Rows that differ only in `kg` and `fee` are added together, also before a correction undoes any.
 - A recorded row is refused if it has no weight, only some of `lender`, `price` and `fee`, or a stock that covers itself at a rate other than 1. Its rate and price stand, whatever today's conversions and highest prices are.
 - Each correction is weighed by itself, like a landing and by today's factor, and those for one boat, stock and kind are then added up. If they exceed that catch, the book is refused.
-- A correction comes off uncovered catch, including this morning's landings, then loans, dearest first by price times rate, then converted own covers, highest rate first, and the stock's own quota last. Ties go by the quota's stock, then the lender's name, then the lower rate.
+- A correction comes off catch left uncovered from earlier mornings, then loans, dearest first by price times rate, then converted own covers, highest rate first, then the stock's own quota, and this morning's landings last. Ties go by the quota's stock, then the lender's name, then the lower rate.
 - Undone quota returns to its holder at the recorded rate, before the morning is settled. A lender's goes back on offer at the recorded price, unless that's now above the stock's highest price.
 - A refund is the row's fee in proportion to the weight undone, and half a cent goes to the even cent. `earnings` and `charges` leave refunds out, and the statement is net of them.
 - What a handover can't move lapses, even if a later one brings its lender more. Handovers' lenders come first among the settlement's own covers.

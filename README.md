@@ -55,9 +55,12 @@ The settlement's `handed_over` has a row for each handover, whose `kg` is what m
 
 If a landing of 200 kg was typed as 2,000, add a correction of 1,800 to the next book. Before anything is covered, the weight comes off:
 
-1. Catch that isn't yet covered, including this morning's landings.
+1. Catch left uncovered from earlier mornings.
 2. Its recorded loans, dearest first by price times rate.
 3. Its recorded own covers: converted ones first, highest rate first, and the stock's own quota last.
+4. This morning's landings.
+
+A correction doesn't say which landing it means, so **it's taken to mean earlier mornings.** A landing in this morning's book is best mended by editing its row.
 
 Undone quota returns to its holder at the recorded rate. A lender refunds that share of the fee, and its quota goes back on offer at the recorded price, unless that's now above the stock's highest price. The morning is then settled as usual, so returned quota covers its holder's catch before it's lent again. A book that corrects more than was caught is refused. Catch that was covered before the book had a record can't be corrected.
 
@@ -89,7 +92,8 @@ A boat's own catch, handovers and corrections:
 - No boat lends or hands over quota that could cover a gram that it had to borrow or leave uncovered. **Which of its quota it spends isn't proved,** and [REVIEWS.md](REVIEWS.md) has a case where that's wrong, for a lender that's then handed quota.
 - Each handover has its row, in order. The boat gets just what the lender gives up, and never more than `kg`.
 - A lender with no catch to cover gives all of `kg`, or all that it holds by then. That a lender with catch gives all that it can spare is only tested.
-- A correction undoes covers of its own catch alone, and exactly the weight that can't come off uncovered catch. Which rows go first is only tested.
+- A correction undoes covers of its own catch alone, and exactly the weight that can't come off earlier mornings' uncovered catch, up to all that's recorded. Which rows go first is only tested.
+- A correction comes off this morning's landings only when nothing is left of that catch from earlier mornings.
 - No row has more undone or refunded than was recorded. Each refund is in proportion to the weight undone, to the nearest cent.
 
 The pool:

@@ -192,11 +192,18 @@ pub spec fn Book.grams_landed(self, haul: Haul) -> Int { @grams_weighed(@landing
 
 pub spec fn Book.grams_corrected(self, haul: Haul) -> Int { @grams_weighed(@corrections, haul) }
 
-// The catch that isn't yet covered, less its corrections. If that's negative, they reach the
-// record.
+// The catch that isn't yet covered, less all of its corrections, even those that reach the record.
 pub spec fn Book.net_grams(self, haul: Haul) -> Int {
   @grams_landed(haul) + grams_in(@uncovered, haul) - @grams_corrected(haul)
 }
+
+// Corrections come off the record once they've cleared what earlier mornings left uncovered.
+pub spec fn Book.grams_undone(self, haul: Haul) -> Int {
+  min(max(@grams_corrected(haul) - grams_in(@uncovered, haul), 0), grams_recorded(@record, haul))
+}
+
+// What the morning has to cover, once its corrections are made.
+pub spec fn Book.grams_to_cover(self, haul: Haul) -> Int { @net_grams(haul) + @grams_undone(haul) }
 
 // Every row can be weighed, and no correction is of more than was caught.
 pub spec fn Book.has_clear_weights(self) -> Bool {
@@ -362,44 +369,21 @@ internal fn Book.weigh(self, landing: Landing) -> Catch {
   Catch { boat: landing.boat, stock: landing.stock, kg, accidental: landing.accidental }
 }
 
-// All that has to be covered, in live weight.
-internal fn Book.catches(self) -> List<Catch> {
-  claim if every landing in @landings { @can_weigh(landing) } { never fails Problem } else { fails }
-  claim if (every landing in @landings { @can_weigh(landing) })
-      and @total_grams() <= safe_catch.units {
-    succeeds
-  }
+// Landings or corrections, in live weight.
+internal fn Book.weigh_all(self, rows: [Landing]) -> List<Catch> {
+  spec total = rows.sum(row => @live_grams(row))
 
-  claim if succeeds { result.sum(each => each.kg.units) == @total_grams() }
-  claim if succeeds {
-    every haul: Haul {
-      grams_in(result, haul) == @grams_landed(haul) + grams_in(@uncovered, haul)
-    }
-  }
-
-  claim if succeeds { result.size == @landings.size + @uncovered.size }
-  claim if succeeds {
-    every i in 0..@landings.size { result[i] == @weigh(@landings[i]) }
-  }
-
-  claim if succeeds { result[@landings.size..] == @uncovered }
-
-  @landings.map(landing => @weigh(landing)) + @uncovered
-}
-
-// The corrections, in live weight.
-internal fn Book.corrected_catches(self) -> List<Catch> {
-  spec total = @corrections.sum(row => @live_grams(row))
-
-  claim if every row in @corrections { @can_weigh(row) } { never fails Problem } else { fails }
-  claim if (every row in @corrections { @can_weigh(row) }) and total <= safe_catch.units {
-    succeeds
-  }
-
+  claim if every row in rows { @can_weigh(row) } { never fails Problem } else { fails }
+  claim if (every row in rows { @can_weigh(row) }) and total <= safe_catch.units { succeeds }
   claim if succeeds { result.sum(each => each.kg.units) == total }
   claim if succeeds {
-    every haul: Haul { grams_in(result, haul) == @grams_corrected(haul) }
+    every haul: Haul { grams_in(result, haul) == @grams_weighed(rows, haul) }
   }
 
-  @corrections.map(row => @weigh(row))
+  claim if succeeds { result.size == rows.size }
+  claim if succeeds {
+    every i in 0..rows.size { result[i] == @weigh(rows[i]) }
+  }
+
+  rows.map(row => @weigh(row))
 }

@@ -5,6 +5,8 @@ fn landed(form: Form) -> Book {
   Book { landings: [Landing { boat: "Ada", stock: cod, kg: 200, form, accidental: true }] }
 }
 
+fn Book.catches(self) -> List<Catch> { @weigh_all(@landings) }
+
 test "gutted weight is converted by its species' factor, and whole weight isn't" {
   factors: Map<Name, Factor> = Map.of_pairs([("ling", Factor(1.14)), ("cod", Factor(1.17))])
   expect Book { ..landed(:gutted), factors }.catches()

@@ -47,8 +47,8 @@ pub fn apply(book: Book) -> Corrected {
 
   claim if succeeds {
     every haul: Haul {
-      grams_in(result.catches, haul) == max(book.net_grams(haul), 0)
-        and grams_recorded(result.undone, haul) == max(-book.net_grams(haul), 0)
+      grams_in(result.catches, haul) == book.grams_to_cover(haul)
+        and grams_recorded(result.undone, haul) == book.grams_undone(haul)
     }
   }
 
@@ -71,11 +71,12 @@ pub fn apply(book: Book) -> Corrected {
     every row in result.undone { row.kg > 0 and is_fair_refund(row, book.record) }
   }
 
-  var catches = book.catches()
-  corrected = total_catches(book.corrected_catches())
+  var landed = book.weigh_all(book.landings), uncovered = copy book.uncovered
+  corrected = total_catches(book.weigh_all(book.corrections))
   var excess = copy corrected
-  take_off(edit catches, edit excess)
+  take_off(edit uncovered, edit excess)
   undone = undo(book.record, edit excess)
+  take_off(edit landed, edit excess)
   for haul, kg in corrected {
     left = excess.get(haul) else 0
     if left > 0 { fail Problem.more_than_caught(haul, kg, kg - left) }
@@ -83,7 +84,7 @@ pub fn apply(book: Book) -> Corrected {
 
   proof record.part_is_within(undone, book.record)
   Corrected {
-    catches,
+    catches: landed + uncovered,
     holdings: book.holdings + returned_quota(undone),
     offers: book.offers + renewed_offers(book, undone),
     undone,

@@ -54,10 +54,11 @@ pub fn settle(book: Book) -> Settlement {
     }
   }
 
-  // A correction only undoes covers of its own catch, and only once none of that is uncovered.
+  // A correction only undoes covers of its own catch, and only once what earlier mornings left
+  // uncovered is cleared.
   claim if succeeds {
     every haul: Haul {
-      grams_recorded(result.undone, haul) == max(-book.net_grams(haul), 0)
+      grams_recorded(result.undone, haul) == book.grams_undone(haul)
     }
   }
 
@@ -65,8 +66,9 @@ pub fn settle(book: Book) -> Settlement {
   claim if succeeds {
     every haul: Haul {
       if grams_covered(result.own, haul)
-          + grams_borrowed(result.loans, haul)
-          + grams_in(result.uncovered, haul) < book.grams_landed(haul) {
+            + grams_borrowed(result.loans, haul)
+            + grams_in(result.uncovered, haul)
+          < book.grams_landed(haul) {
         grams_recorded(result.undone, haul) == grams_recorded(book.record, haul)
           and book.grams_corrected(haul)
             > grams_in(book.uncovered, haul) + grams_recorded(book.record, haul)
@@ -99,7 +101,7 @@ pub fn settle(book: Book) -> Settlement {
   claim if succeeds {
     every at, row in result.handed_over {
       if every haul: Haul {
-        if haul.boat == row.lender { book.net_grams(haul) <= 0 }
+        if haul.boat == row.lender { book.grams_to_cover(haul) == 0 }
       } {
         row.kg.units == min(
           book.handovers[at].kg.units,
@@ -144,7 +146,7 @@ pub fn settle(book: Book) -> Settlement {
     every route: Conversion {
       every haul: Haul {
         if allows(book.conversions, route) and haul.stock == route.to {
-          grams_covered(result.own, haul) == max(book.net_grams(haul), 0)
+          grams_covered(result.own, haul) == book.grams_to_cover(haul)
             or unused(book, result, Account { boat: haul.boat, stock: route.from })
               < route.rate.units
         }
