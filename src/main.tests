@@ -38,6 +38,27 @@ test "a factor or a rate that makes fish vanish is refused" with scenarios {
   })
 }
 
+const gutted_cod = `
+  "holdings": [{"boat": "Ada", "stock": "cod/4b", "kg": 500}],
+  "landings": [{"boat": "Ada", "stock": "cod/4b", "kg": 100, "form": "gutted"}],
+  `
+
+test "a factor for one area is refused, even if nothing is landed gutted" with scenarios {
+  with_tool(() => {
+    factors = each(`"factors": {"cod": 1.17, "cod/4b": 1.5}}`, `"factors": {"cod/4b": 1.5}}`)
+    expect refusal("\{" + each(gutted_cod, "") + factors)
+      == `the name "cod/4b" in factors has a slash, but a factor is for a species`
+  })
+}
+
+test "a factor for a species that isn't landed is accepted" with scenarios {
+  with_tool(() => {
+    book = "\{" + gutted_cod + `"factors": {"cod": 1.17, "ling": 1.5}}`
+    expect carried_forward(book).at("holdings").json()
+      == `[{"boat":"Ada","stock":"cod/4b","kg":383.000000}]`
+  })
+}
+
 test "unclear rules and oversized totals are refused in plain words" with scenarios {
   with_tool(() => {
     rule = `{"from": "a/1", "to": "b/1", "rate": 2}`
