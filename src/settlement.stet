@@ -44,6 +44,13 @@ pub fn settle(book: Book) -> Settlement {
   // A clear book is accepted, unless its amounts are far beyond any harbor's.
   claim if book.is_clear() and book.has_safe_amounts() { succeeds }
 
+  // No factor is accepted that could never be used.
+  claim if succeeds {
+    every name, _ in book.factors {
+      any stock: Stock { stock.species == name }
+    }
+  }
+
   // Every gram is either covered once or reported as uncovered.
   claim if succeeds {
     every haul: Haul {
