@@ -29,6 +29,7 @@ The owner has settled the first five.
 - The listed order, not history, decides between stocks that compete for one quota. What swaps then free goes to the shortages in order of stock.
 - History counts the mornings with any loans, whatever weight was borrowed, and doesn't fade. Quota that's lent today is gone tomorrow, unless a correction returns it, so a member keeps a reserve by offering less.
 - Each gutted landing's live weight is rounded up to the gram. If its species has no factor, the whole book is refused.
+- A book is refused if a name in `factors` has a slash anywhere, even if nothing is landed gutted. The message gives the first such name.
 - A boat's quota covers its own stock before it's converted, and a stock's targeted catch before its accidental catch.
 - A boat that's still short then swaps: spare quota takes over some of that morning's covered catch, to free quota that can cover the shortage. It swaps no more than it needs, by the shortest chain first, and takes its shortages in order of stock, with a stock's targeted catch first. No covered catch becomes uncovered.
 - The pool swaps in the same way, first for accidental catch, and then for targeted catch from what's left. No stock ends with less of that kind of catch covered than the listed order gave it. A swap never moves a boat's own cover, and one for targeted catch never moves a loan for accidental catch. If no swap covers more, the listed order stands.

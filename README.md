@@ -19,11 +19,11 @@ A book is a JSON object, as in [example/monday.json](example/monday.json). Any o
 | `holdings` | Rows of `boat`, `stock` and the `kg` of quota that it has left |
 | `landings` | Rows of `boat`, `stock`, `kg`, `form` (`"whole"` or `"gutted"`), and optionally `"accidental": true` |
 | `uncovered` | Rows of `boat`, `stock`, live `kg` and `accidental`, left from earlier mornings |
-| `factors` | For each species, its live kg for each gutted kg, to 4 places |
+| `factors` | For each species, its live kg for each gutted kg, to 4 places. A factor can't be for one area, so a name with a slash is refused |
 | `offers` | Rows of `boat`, `stock`, the most `kg` to lend, and a `price` for each kg of quota, to 4 places |
 | `conversions` | Rows of `from`, `to` and `rate`: `rate` kg of `from` quota covers 1 kg of `to` catch, to 3 places |
 | `times_borrowed` | For each boat, the number of earlier settlements in which it borrowed |
-| `boats`, `stocks` | The names that the book may use. If a list isn't empty, a book that names any other boat, or stock, in any part is refused. The species in `factors` aren't checked |
+| `boats`, `stocks` | The names that the book may use. If a list isn't empty, a book that names any other boat, or stock, in any part is refused. The species in `factors` needn't be listed |
 | `max_prices` | For each stock, the highest `price` that an offer may ask. A book with a dearer offer is refused. A stock that's left out has no ceiling |
 | `record` | The year's own covers and loans, to which each next book adds. Rows of `boat`, `stock`, `accidental`, live `kg`, the stock that the quota was `from`, and its `rate`. A loan also has `lender`, `price` and `fee` |
 | `corrections` | Rows like those of `landings`, with the weight to take off that boat's catch of that stock and kind |
@@ -110,7 +110,7 @@ The pool:
 - A book is refused if:
   - it names a boat or a stock that its lists rule out
   - an offer is above its stock's highest price
-  - a gutted landing or correction has no factor
+  - a gutted landing or correction has no factor, or a factor's name has a slash
   - a pair of stocks has two conversions, or a stock converts to itself
   - a boat hands quota to itself
   - corrections exceed a catch

@@ -82,6 +82,7 @@ pub type Problem =
   | unlisted_stock(Stock, Part)
   | too_dear(Offer, highest: Price)
   | no_factor(species: Text)
+  | not_a_species(Name)
   | converts_to_itself(Stock)
   | two_rules(from: Stock, to: Stock)
   | bad_entry(at: Int, Fault)
@@ -97,6 +98,8 @@ Problem is Shown {
       :too_dear(offer, highest) =>
         "{offer.boat} offers {offer.stock} at {offer.price}, above its highest price of {highest}"
       :no_factor(species) => "{species} was landed gutted, but has no factor"
+      :not_a_species(name) =>
+        "the name \"{name}\" in factors has a slash, but a factor is for a species"
       :converts_to_itself(stock) => "a conversion turns {stock} into itself"
       :two_rules(from, to) => "there are two conversions from {from} to {to}"
       :bad_entry(at, fault) => "record[{at}] {fault.message}"
@@ -160,6 +163,7 @@ pub spec fn Book.keeps_to_prices(self) -> Bool {
 pub spec fn Book.is_clear(self) -> Bool {
   @keeps_to_lists()
     and @keeps_to_prices()
+    and (every name, _ in @factors { not name.has('/') })
     and has_single_rates(@conversions)
     and (every row in @record { row.is_sound() })
     and (every row in @handovers { row.lender != row.boat })
@@ -304,6 +308,14 @@ internal fn Book.check_prices(self) {
     if @max_prices.get(offer.stock) is some(highest) and offer.price > highest {
       fail Problem.too_dear(offer, highest)
     }
+  }
+}
+
+internal fn Book.check_factors(self) {
+  claim succeeds == every name, _ in @factors { not name.has('/') }
+
+  for name, _ in @factors {
+    if name.has('/') { fail Problem.not_a_species(name) }
   }
 }
 

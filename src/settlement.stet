@@ -44,13 +44,6 @@ pub fn settle(book: Book) -> Settlement {
   // A clear book is accepted, unless its amounts are far beyond any harbor's.
   claim if book.is_clear() and book.has_safe_amounts() { succeeds }
 
-  // No factor is accepted that could never be used.
-  claim if succeeds {
-    every name, _ in book.factors {
-      any stock: Stock { stock.species == name }
-    }
-  }
-
   // Every gram is either covered once or reported as uncovered.
   claim if succeeds {
     every haul: Haul {
@@ -309,6 +302,7 @@ fn balance(book: Book) -> Balanced {
 
   book.check_names()
   book.check_prices()
+  book.check_factors()
   book.check_conversions()
   book.check_record()
   book.check_handovers()
@@ -340,6 +334,16 @@ pub proof fn settles_listed_names(book: Book, settled: Settlement, haul: Haul, a
   prove every row in settled.handed_over {
     book.lists(row.lender, row.stock) and book.lists(row.boat, row.stock)
   }
+}
+
+// No factor is accepted that could never be used.
+pub proof fn accepts_usable_factors(book: Book, name: Name) {
+  require settle(book) returns _, book.factors.has(name)
+
+  claim any stock: Stock { stock.species == name }
+
+  spec example = Stock { species: name, area: name }
+  prove example.species == name
 }
 
 // Nobody is charged more for a kilogram than its stock's highest price.

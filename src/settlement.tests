@@ -144,7 +144,7 @@ test "a refusal gives the unlisted stock and its part" {
   )
 }
 
-test "a misspelt stock is refused as that, and a factor's species isn't checked" {
+test "a misspelt stock is refused as that, and a factor's species needn't be listed" {
   misspelt = Stock { ..cod, species: "Cod" }
   book = Book { stocks: [cod], factors: Map.of_pairs([("eel", units.Factor(1.1))]) }
   expect settle(book) succeeds
@@ -152,6 +152,12 @@ test "a misspelt stock is refused as that, and a factor's species isn't checked"
     ..book,
     landings: [Landing { ..lands("Ada", misspelt, 5), form: :gutted }],
   }) fails Problem.unlisted_stock(misspelt, :landings)
+}
+
+test "a factor's name can't have a slash anywhere" {
+  name: Name = each("cod/4b", "cod/", "/")
+  factors = Map.of_pairs([(name, units.Factor(1.5))])
+  expect settle(Book { factors }) fails Problem.not_a_species(name)
 }
 
 test "an offer above the highest price is refused, even with no quota behind it" {
