@@ -134,6 +134,58 @@ test "a name that only looks like a boat's own isn't settled as a second boat" w
   })
 }
 
+test "a stray control character doesn't make a second boat, to borrow from the first"
+    with scenarios {
+  with_tool(() => {
+    book = `
+      {
+        "holdings": [{"boat": "Ada", "stock": "cod/4a", "kg": 100}],
+        "offers": [{"boat": "Ada", "stock": "cod/4a", "kg": 100, "price": 2.00}],
+        "landings": [
+          {"boat": "Ada\u007f", "stock": "cod/4a", "kg": 100, "form": "whole"},
+          {"boat": "Bea", "stock": "cod/4a", "kg": 100, "form": "whole"}
+        ]
+      }
+      `
+    expect refusal(book)
+      == `"landings[0].boat": can't have an invisible character, a special space or a separate accent`
+  })
+}
+
+// Each part of a book, with a ? inside each of its names.
+const parts_with_names: List<(Text, Text)> = [
+  ("holdings", `[{"boat": "Sea? Star", "stock": "blå? lange/4?a", "kg": 1}]`),
+  ("landings", `[{"boat": "Å?se", "stock": "co?d/4?a", "kg": 1, "form": "whole"}]`),
+  ("uncovered", `[{"boat": "A?da", "stock": "co?d/4?a", "kg": 1}]`),
+  ("factors", `{"co?d": 1}`),
+  ("offers", `[{"boat": "A?da", "stock": "co?d/4?a", "kg": 1, "price": 1}]`),
+  ("conversions", `[{"from": "lin?g/4?a", "to": "co?d/4?a", "rate": 1}]`),
+  ("times_borrowed", `{"A?da": 1}`),
+  ("boats", `["A?da"]`),
+  ("stocks", `["co?d/4?a"]`),
+  ("max_prices", `{"co?d/4?a": 1}`),
+  (
+    "record",
+    `[{"boat": "A?da", "stock": "co?d/4?a", "kg": 1, "from": "lin?g/4?a", "rate": 1, "lender": "P?ia", "price": 1, "fee": 1}]`,
+  ),
+  ("corrections", `[{"boat": "A?da", "stock": "co?d/4?a", "kg": 0, "form": "whole"}]`),
+  ("handovers", `[{"lender": "P?ia", "boat": "A?da", "stock": "co?d/4?a", "kg": 1}]`),
+]
+
+test "a control character is refused inside any name, in every part" with scenarios {
+  with_tool(() => {
+    (place, rows) = each(parts_with_names)
+    pieces = "\{\"{place}\": {rows}}".split('?').list()
+    expect run_command("", input: pieces.join("")).exit_code == 0
+    for at in 1..pieces.size {
+      for hidden in [`\t`, `\n`, `\u0001`, `\u0090`, `\u2028`] {
+        message = refusal(pieces[..at].join("") + hidden + pieces[at..].join(""))
+        expect message.starts_with("\"{place}") and message.contains("invisible character")
+      }
+    }
+  })
+}
+
 // Returns the next morning's book.
 fn carried_forward(input: Str) -> json.Doc {
   outcome = run_command("--output next", input: input)
