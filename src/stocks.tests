@@ -7,6 +7,8 @@ table Glyph | plain: Str | second: Str        | third: Str {
   space     | " "        | "\u{a0}"           | "\u{202f}"
   nothing   | ""         | "\u{200b}"         | "\u{feff}"
   unbroken  | ""         | "\u{ad}"           | "\u{200e}"
+  control   | ""         | "\u{7f}"           | "\u{90}"
+  gap       | " "        | "\t"               | "\u{2028}"
 }
 
 type Way = Int where 0 <= it <= 2
@@ -21,4 +23,15 @@ test "of the ways to type a name, only the plain one is accepted" (glyphs: List<
   is_tidy = not plain.is_empty() and plain.trim() == plain
   expect (Name.of(plain) is not none) == is_tidy
   expect (Name.of(typed) is not none) == (is_tidy and typed == plain)
+}
+
+// U+00A0 is a no-break space, and U+00AD a soft hyphen. An ASCII name takes a path of its own.
+test "up to U+00FF, a name may have just the characters that can be seen, and a plain space" {
+  start = each("A", "Å")
+  for code in List.filled_by(0x100, at => Int(at)) + [0x2028, 0x2029] {
+    c = Char.of(u32(code)) else never
+    is_visible = code is 0x20..=0x7e | 0xa1..=0xac | 0xae..=0xff
+    expect (Name.of("{start}{c}a") is not none) == is_visible
+    expect (Stock.read("{start}/4{c}a") is not none) == is_visible
+  }
 }
