@@ -55,5 +55,5 @@ The owner has settled the first five.
 - The statement adds a stock's accidental and targeted catch together. It leaves out a boat that has caught, lent to the pool and holds nothing, even if it handed quota over, and knows nothing of mornings from before the book had a record.
 - If `boats` or `stocks` isn't empty, a book that names any other is refused, with the first such name and its part. A name may be listed twice, or never used. With no list, a misspelt name is a new boat or stock.
 - A book with an offer above its stock's price in `max_prices` is refused, even if nobody would borrow it. Up to that price, a boat that's over its limit borrows without being asked.
-- Names are compared exactly, so capitals count. A name is refused if it's blank, begins or ends with a space, or has an invisible character (a joiner too), a special space such as a no-break one, or an accent that's typed apart from its letter (it must be in Unicode's NFC form).
+- Names are compared exactly, so capitals count. A name is refused if it's blank, begins or ends with a space, or has an invisible character (a joiner too), a control character such as a tab or a line break, U+2028 or U+2029, a special space such as a no-break one, or an accent that's typed apart from its letter (it must be in Unicode's NFC form).
 - An unknown field, a factor below 1, a rate of 0, a negative amount and a total too large for 64 bits are refused.

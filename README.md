@@ -158,6 +158,6 @@ The pool's swaps are checked on every call that has any: no catch may be left un
 - That the order of holdings, landings and offers doesn't matter, and that a morning with nothing new changes nothing.
 - The order in which a correction undoes rows, that rows are merged and sorted, and that a statement is in order, has no empty or repeated lines and isn't refused. Runs of four mornings are compared with a model that undoes one gram at a time.
 - That half a cent goes to the even cent, in a fee or a refund.
-- That names which differ only by invisible characters, special spaces or how an accent was typed can't both be accepted. The test leaves out control characters, which are accepted: see REVIEWS.md.
+- That names which differ only by invisible or control characters, special spaces or how an accent was typed can't both be accepted.
 - The command: reading, printing, messages and exit codes, and that a book reads back unchanged from its JSON. A script audits its output for 200 boats and 200,000 landings, another the pool's swaps among 400 boats and 100 conversions, a third 50,000 corrections to a record of 200,000 rows, and a fourth 10,000 handovers.
 - That another project can add the library and call it.

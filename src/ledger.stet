@@ -447,6 +447,7 @@ pub fn Ledger.hand_over(edit self, row: Handover) -> Quota {
     grams.units * draw.route.rate.units <= quota_drawn(@own, draw.account())
   }
 
+  prove quota_at(@held, source) + quota_at(@held, target) <= total_held(@held)
   @held[target] = (@held.get(target) else 0).checked_add(kg) else fail TooLarge {}
   @spare.get_or_insert(target, 0) += kg
   @held[source] -= kg

@@ -44,8 +44,8 @@ test "every table shows the right amounts, down to parts of a gram" {
 }
 
 test "a name can't forge a line of the report" {
-  report = render(settle(Book { landings: [lands("Ada\nLoans", cod, 1)] }))
-  expect report.lines().count(line => line.starts_with("Loans")) == 1
+  expect stocks.Name.of(each("Ada\nLoans", "Ada\rLoans", "Ada\u{85}Loans", "Ada\u{2028}Loans"))
+    is none
 }
 
 test "what corrections undid comes first, with each refund" {

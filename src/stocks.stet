@@ -10,12 +10,17 @@ pub type Name = Text
     is_plainly_typed(it), "can't have an invisible character, a special space or a separate accent"
 
 fn is_plainly_typed(name: Str) -> Bool {
-  name.is_ascii() or (unicode.nfc(name) == name and not name.chars.any(is_hidden))
+  name.bytes.all(byte => byte is ' '..='~')
+    or (unicode.nfc(name) == name and not name.chars.any(is_hidden))
 }
 
-// The character looks like nothing, or like an ordinary space.
+// The character looks like nothing, or like an ordinary space or a line break.
 fn is_hidden(c: Char) -> Bool {
-  unicode.is_default_ignorable(c) or (c != ' ' and unicode.category(c) == :space_separator)
+  match unicode.category(c) {
+    :control | :line_separator | :paragraph_separator => true
+    :space_separator => c != ' '
+    else => unicode.is_default_ignorable(c)
+  }
 }
 
 // A species in an area. It's written as in "cod/4a".
