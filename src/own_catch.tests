@@ -205,3 +205,22 @@ test "a boat with nothing to spare doesn't swap just for better rates" {
   expect covers(settle(book)) == ["10 cod by ling", "10 hake by saithe"]
   expect shortages(settle(Book { ..book, conversions: book.conversions.reversed() })) == []
 }
+
+// A milligram of cod frees 2 g of hake, and a gram of saithe leaves a milligram of that, and so on.
+test "slivers don't lead a boat to swap for better rates, a gram at a time" {
+  [cod, hake, ling, pollack, saithe] = Fish.all.map(fish => fish.stock()) else never
+  settled = settle(Book {
+    holdings: [holds("Pia", cod, 2_000_000.000001), holds("Pia", hake, 2_000_000)],
+    landings: [ling, pollack, saithe].map(stock => lands("Pia", stock, 1_000_000)),
+    conversions: [
+      converts(cod, ling, 2),
+      converts(hake, pollack, 2),
+      converts(hake, ling, 0.001),
+      converts(cod, pollack, 0.001),
+      converts(cod, saithe, 1.999),
+      converts(hake, saithe, 1.999),
+    ],
+  })
+
+  expect shortages(settled) == [saithe] and settled.uncovered[0].kg >= 999_999.9
+}

@@ -110,6 +110,60 @@ test "the pool doesn't swap just for better rates" {
   expect uncovered(settled) == ["Ada 20 cod/4a", "Ada 20 hake/4a"]
 }
 
+// Cod and saithe cover each other at generous rates. The listed order leaves a gram of ling.
+fn generous_both_ways(scale: Int) -> Book {
+  held = [(ling, 1000), (cod, 8000), (saithe, 200)]
+  caught = [(cod, 8300), (hake, 5000), (saithe, 5000)]
+  Book {
+    ..pool_of(held.map(((stock, kg)) => (holds("Pia", stock, Quota(scale * kg)), Price(1)))),
+    landings: caught.map(((stock, kg)) => lands("Ada", stock, Kg(scale * kg))),
+    conversions: [
+      converts(ling, cod, 1),
+      converts(ling, hake, 3),
+      converts(cod, saithe, 0.2),
+      converts(saithe, cod, 0.25),
+      converts(cod, hake, 0.8),
+    ],
+  }
+}
+
+fn is_within_100_g(kg: Kg, grams: Int) -> Bool { (kg.units - grams).abs() <= 100 }
+
+test "slivers don't lead the pool to swap for better rates, a few grams at a time" {
+  scale = each(1, 1000)
+  settled = settle(generous_both_ways(scale))
+  tonne = scale * 1_000_000
+  listed = Map.of_pairs([
+    ((cod, cod), 8 * tonne),
+    ((saithe, saithe), tonne / 5),
+    ((ling, cod), 3 * tonne / 10),
+    ((ling, hake), 7 * tonne / 30),
+  ])
+
+  lent = Map.of(settled.loans, loan => ((loan.cover.from, loan.cover.stock), loan.cover.kg))
+  expect listed.all((route, _) => lent.has(route))
+  expect lent.all((route, kg) => is_within_100_g(kg, listed.get(route) else 0))
+  expect settled.uncovered.map(each => each.stock) == [hake, saithe]
+  expect is_within_100_g(settled.uncovered[0].kg, 143 * tonne / 30)
+  expect is_within_100_g(settled.uncovered[1].kg, 24 * tonne / 5)
+}
+
+// The slivers are nearer to the hake than the spare quota is.
+test "slivers don't hide a longer chain to spare quota" {
+  stocks = List.filled_by(6, at => Stock { species: "fish {at}", area: "4a" })
+  spare = each(Kg(0.05), 700)
+  var book = generous_both_ways(1)
+  for at, stock in stocks {
+    quota = if at == 0 { spare.costs(1) } else { 1000 }
+    book.holdings.push(holds("Una", stock, quota))
+    book.offers.push(offers("Una", stock, quota, 1))
+    book.conversions.push(converts(stock, stocks.get(at + 1) else hake, 1))
+    if at > 0 { book.landings.push(lands("Bea", stock, 1000)) }
+  }
+
+  expect settle(book).loans.first_where(loan => loan.cover.from == stocks[0])?.cover.kg == spare
+}
+
 test "a swap copes with the largest amounts" {
   (quota, most) = (Quota.units(Int.max_value()), Kg.units(Int.max_value()))
   book = Book {
@@ -170,8 +224,7 @@ test "quota that's freed by moving a loan back is swapped for what's still short
   expect uncovered(settled) == [] and settled.remaining == []
 }
 
-// The swaps for g and h leave a and b covering each other's catch. The one for i passes over 1 kg
-// of d. Using that frees 1 kg of a, which frees 1 kg of b, which frees a again, 300 times.
+// The swap for i passes over 1 kg of d. Using that frees 1 kg of a, which frees 1 kg of c.
 test "loans are moved back for as long as that frees an earlier stock" {
   [a, b, c, d, e, f, g, h, i] =
     "abcdefghi".char_list().map(letter => Stock { species: "{letter}", area: "4a" }) else never
@@ -182,6 +235,27 @@ test "loans are moved back for as long as that frees an earlier stock" {
     ..pool_of(held.map(((stock, kg)) => (holds("Pia", stock, Quota(kg)), Price(1)))),
     landings: caught.map(((stock, kg)) => lands("Ada", stock, Kg(kg))) + [lands("Ada", i, 0.001)],
     conversions: rules.map(((from, to)) => converts(from, to, 1)) + [converts(e, i, 100_000)],
+  })
+
+  expect uncovered(settled) == [] and settled.remaining == [holds("Pia", c, 1)]
+  expect settled.loans.all(loan => loan.cover.from == loan.cover.stock or loan.cover.stock > b)
+}
+
+// The swaps for g and h leave a and b covering each other's catch. The one for i passes over 1 kg
+// of d. Using that frees 1 kg of a, which frees 1 kg of b, which frees a again, millions of times.
+test "loans that would go back a kilogram at a time go back at once" {
+  [a, b, c, d, e, f, g, h, i, x] =
+    "abcdefghix".char_list().map(letter => Stock { species: "{letter}", area: "4a" }) else never
+  lot = 10_000_000
+  held = [(a, 7 * lot), (b, 6 * lot), (c, 3 * lot + 100), (d, 1), (e, 100), (x, 3 * lot)]
+  caught = [a, b, g, h, x].map(stock => (stock, 3 * lot)) + [(e, 100), (f, 4 * lot)]
+  rules = [(a, f), (c, f), (a, g), (x, h), (b, x), (d, e), (a, e)]
+  settled = settle(Book {
+    ..pool_of(held.map(((stock, kg)) => (holds("Pia", stock, Quota(kg)), Price(1)))),
+    landings: caught.map(((stock, kg)) => lands("Ada", stock, Kg(kg))) + [lands("Ada", i, 0.001)],
+    conversions: [converts(b, a, 1), converts(a, b, 1)]
+      + rules.map(((from, to)) => converts(from, to, 1))
+      + [converts(e, i, 100_000)],
   })
 
   expect uncovered(settled) == [] and settled.remaining == [holds("Pia", c, 1)]
