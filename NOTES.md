@@ -34,7 +34,8 @@ The owner has settled the first five.
 - A boat that's still short then swaps: spare quota takes over some of that morning's covered catch, to free quota that can cover the shortage. It swaps no more than it needs, by the shortest chain first, and takes its shortages in order of stock, with a stock's targeted catch first. No covered catch becomes uncovered.
 - The pool swaps in the same way, first for accidental catch, and then for targeted catch from what's left. No stock ends with less of that kind of catch covered than the listed order gave it. A swap never moves a boat's own cover, and one for targeted catch never moves a loan for accidental catch. If no swap covers more, the listed order stands.
 - The pool's swaps only decide how much each conversion covers. The loans are then made in the usual order, so an earlier conversion gets a stock's cheaper offers, and a borrower pays the price of the quota that it ends up with.
-- If a chain is too steep to move a gram, another to the same quota is only tried if it needs at most half as much, or for a boat's own quota, a thousandth.
+- If a chain is too steep to move a gram, another to the same quota is only tried if it needs at most half as much, or for a boat's own quota, a thousandth. Once a boat's chains must cover more than a gram, it's half for those too.
+- Each time that one chain is needed again for a shortage, that shortage's later chains must cover twice as much, starting from a gram, or else all that's left of it. So slivers aren't used over and over to swap for better rates.
 - A conversion works one way, and each cover uses just one. Two rules for one pair of stocks, or a rule from a stock to itself, are refused.
 - Catch is covered in whole grams, so a conversion can leave a sliver of quota that's too small to use. A swap can free a few grams more than it needs, and those cover uncovered catch if they can.
 - Rows for the same boat and stock are added up. A boat may make offers at several prices.

@@ -5,7 +5,7 @@
 // boat looks for a chain of swaps that ends at quota it can spare.
 import ./book { Conversion }
 import ./ledger { Draw, Ledger, allows }
-import ./routes { Routes, Tried }
+import ./routes { Routes, Stride, Tried, gram }
 import ./stocks { Haul, Name, Stock }
 import ./units { Kg }
 
@@ -26,7 +26,7 @@ fn Chain.draws_on(self, stock: Stock) -> Bool {
   @route.from == stock or @swaps.any(swap => swap.route.from == stock)
 }
 
-// A chain that would cover a gram, if its `last` draw had the quota for `kg` more catch.
+// A chain that would cover enough, if its `last` draw had the quota for `kg` more catch.
 data Lead { chain: Chain, last: Draw, kg: Kg }
 
 pub fn cover(edit books: Ledger) {
@@ -109,10 +109,13 @@ fn swap_for(edit books: Ledger, routes: Routes, haul: Haul) {
   proved require routes.are_lawful(books.conversions)
   claim books.uncovers_nothing_since(old books)
 
-  while books.shortfall(haul) > 0 and find_chain(books, routes, haul) is some(chain) {
+  var stride = Stride<Chain>(gram)
+  while books.shortfall(haul) > 0 {
     decreases books.shortfall(haul).units
 
     before = books.shortfall(haul)
+    chain = find_chain(books, routes, haul, stride.least_of(before)) else return
+    stride.note(chain)
     follow(edit books, haul, chain)
 
     // A chain always covers a gram. That's only tested, so the proof that this ends rests here.
@@ -120,18 +123,19 @@ fn swap_for(edit books: Ledger, routes: Routes, haul: Haul) {
   }
 }
 
-// A chain that covers another gram, trying the nearest quota first. A boat's covers aren't
-// rearranged for the few grams that a smaller saving could find.
-fn find_chain(books: Ledger, routes: Routes, haul: Haul) -> Chain? {
+// A chain that covers `least` more, trying the nearest quota first.
+fn find_chain(books: Ledger, routes: Routes, haul: Haul, least: Kg) -> Chain? {
   proved require routes.are_lawful(books.conversions)
   claim if result is some(chain) { chain.is_lawful(haul, books.conversions) }
 
-  var leads = List<Lead>(), tried = Tried { saving: 1000 }
+  // A boat's covers aren't rearranged for the few grams that a smaller saving could find. When a
+  // chain has to cover more than a gram, those could be kilograms.
+  var leads = List<Lead>(), tried = Tried { saving: if least == gram { 1000 } else { 2 } }
   for route in routes.to.get(haul.stock) else [] {
     invariant every each in leads { each.chain.is_lawful(haul, books.conversions) }
 
-    if tried.add(route, 0.001) {
-      leads.push(Lead { chain: Chain { route }, last: Draw.new(haul, route), kg: 0.001 })
+    if tried.add(route, least) {
+      leads.push(Lead { chain: Chain { route }, last: Draw.new(haul, route), kg: least })
     }
   }
 

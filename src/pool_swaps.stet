@@ -9,7 +9,7 @@ import ./book { Conversion }
 import ./ledger { Ledger }
 import ./market { Market, Plan, any_weight }
 import ./rounds { exceeds_sliver }
-import ./routes { Routes, Tried }
+import ./routes { Routes, Stride, Tried, gram }
 import ./stocks { Stock }
 import ./units { Kg }
 
@@ -41,7 +41,12 @@ pub fn plan(books: Ledger, accidental: Bool) -> Plan? {
 }
 
 // The catch that each route is to cover. The opening offers are always enough for these loads.
-data Draft { routes: Routes, opening: Market, loads: Map<Conversion, Kg> = Map() }
+data Draft {
+  routes: Routes,
+  opening: Market,
+  loads: Map<Conversion, Kg> = Map(),
+  strides: Map<Stock, Stride<Chain>> = Map(),  // by shortage
+}
 
 data Load { route: Conversion, kg: Kg }
 
@@ -56,10 +61,8 @@ fn Chain.draws_on(self, stock: Stock) -> Bool {
   @route.from == stock or @swaps.any(swap => swap.onto.from == stock)
 }
 
-// A chain that would cover a gram, if there were quota for its `last` load.
+// A chain that would cover enough, if there were quota for its `last` load.
 data Lead { chain: Chain, last: Load }
-
-const gram: Kg = 0.001
 
 fn Draft.load(self, route: Conversion) -> Kg { @loads.get(route) else 0 }
 
@@ -128,24 +131,30 @@ fn Draft.swap_for_all(edit self, needs: Map<Stock, Kg>) {
 // Covers as much of a stock's shortage as swaps can.
 fn Draft.swap_for(edit self, stock: Stock, shortage: Kg) {
   var short = shortage
-  while short > 0 and @find_chain(stock) is some(chain) {
+  while short > 0 {
     decreases short.units
 
-    // The chain covers one gram. This finds how many more, up to the shortage.
-    extra =
-      (short.units - 1).partition_point(grams => @follow(chain, Kg.units(grams + 2)) is not none)
-    kg = Kg.units(extra + 1)
+    least = @strides.get_or_insert(stock, Stride.new(gram)).least_of(short)
+    chain = @find_chain(stock, least) else return
+    @strides[stock].note(chain)
+
+    // The chain covers the least. This finds how much more, up to the shortage.
+    extra = (short - least).units.partition_point(grams => {
+      @follow(chain, least + Kg.units(grams + 1)) is not none
+    })
+
+    kg = least + Kg.units(extra)
     for load in @follow(chain, kg) else return { @loads[load.route] = load.kg }
     short -= kg
   }
 }
 
-// A chain that covers another gram, trying the nearest quota first.
-fn Draft.find_chain(self, stock: Stock) -> Chain? {
+// A chain that covers `least` more, trying the nearest quota first.
+fn Draft.find_chain(self, stock: Stock, least: Kg) -> Chain? {
   var leads = List<Lead>(), tried = Tried { saving: 2 }
   for route in @routes.to.get(stock) else [] {
-    if tried.add(route, gram) {
-      leads.push(Lead { chain: Chain { route }, last: try @raised(route, gram) })
+    if tried.add(route, least) {
+      leads.push(Lead { chain: Chain { route }, last: try @raised(route, least) })
     }
   }
 

@@ -33,9 +33,9 @@ pub spec fn Routes.are_all_for(self, books: Ledger) -> Bool {
   }
 }
 
-// The least quota of each stock that a search's leads have needed to cover a gram. A stock is only
-// tried again by a lead that needs `saving` times less. If it never were, a chain that's too steep
-// to move a gram would hide one that can move tonnes.
+// The least quota of each stock that a search's leads have needed. A stock is only tried again by a
+// lead that needs `saving` times less. If it never were, a chain that's too steep to move a gram
+// would hide one that can move tonnes.
 pub data Tried { saving: Saving, least: Map<Stock, i128> = Map() }
 
 pub type Saving = Int where it >= 2
@@ -59,3 +59,23 @@ fn quota_for(route: Conversion, kg: Kg) -> i128 { i128(kg.units) * i128(route.ra
 // Each of a stock's leads needs at most half as much as the last, which an i128 only allows so
 // often.
 pub fn Routes.most_leads(self) -> Int { 128 * @from.size }
+
+pub const gram: Kg = 0.001
+
+// How much the next chain for one shortage has to cover. Swaps are in whole grams, so they leave
+// slivers of quota. At generous rates, a chain that uses one sliver leaves the next, and would go
+// on a few grams at a time. So each time that a chain is followed again, later ones have to cover
+// twice as much. Slivers soon can't, and spare quota still can.
+pub type Stride<C: Key + Copy> { least: SomeKg, followed: Set<C> }
+
+pub type SomeKg = Kg where it > 0
+
+pub fn Stride.new(least: SomeKg) -> Stride<C> { Stride { least, followed: Set() } }
+
+pub fn Stride.least_of(self, shortage: Kg) -> Kg { min(@least, shortage) }
+
+pub fn Stride.note(edit self, chain: C) {
+  from chain
+
+  if not @followed.add(chain) { @least = Kg.units(@least.units.saturating_mul(2)) }
+}
