@@ -150,7 +150,8 @@ The pool's swaps are checked on every call that has any: no catch may be left un
 
 - That a short boat lends or hands over no quota that would free other quota for its shortage, apart from grams too few to swap. Books are generated from a known way to cover everything, and with rates from 0.5 to 3.
 - That no catch is left uncovered while quota that could free pooled quota for it stays on offer, or goes to targeted catch if the shortage is accidental, apart from grams too few to move. Targeted catch does stay uncovered if freeing quota for it would move a loan for accidental catch. Books are generated with rates from 0.5 to 3 and several lenders, and anything under 100 kg is let off.
-- That a rule too steep to use doesn't change the swaps.
+- That a rule too steep to use doesn't change the swaps, and that slivers don't lead to swaps for better rates.
+- That a book of two boats and four stocks settles within a second, whatever its weights and rates. A script tries 2,000 of them.
 - Which swaps a boat and the pool make: the order of shortages, the shortest chain first, no more than is needed, and the prices paid. Generated books are compared with a model that finds its own swaps, at rates that leave nothing to round.
 - The order in which a boat spends its own quota, which of two stocks gets pooled quota that could cover either, that lenders at one price lend equal amounts, and who gets an odd gram among equals. Also that the pool's swaps leave no stock with less covered, and are only made to cover more. Generated harbors are compared with a second model, which has odd rates and moves one gram at a time, for one morning and for a run of four. It takes the swaps from `settle`, with each lender's part in the pool's, and only if they cover more.
 - How much a lender with catch gives, and the order in which a boat spends what it's handed. Generated harbors are compared with a model that edits two holdings by hand. For a boat that's handed quota after it has lent, that's only with rules that need no swaps or rounding.

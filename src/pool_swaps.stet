@@ -8,6 +8,7 @@
 import ./book { Conversion }
 import ./ledger { Ledger }
 import ./market { Market, Plan, any_weight }
+import ./rings { Swap, last_ring }
 import ./rounds { exceeds_sliver }
 import ./routes { Routes, Stride, Tried, gram }
 import ./stocks { Stock }
@@ -46,12 +47,10 @@ data Draft {
   opening: Market,
   loads: Map<Conversion, Kg> = Map(),
   strides: Map<Stock, Stride<Chain>> = Map(),  // by shortage
+  moved_back: List<Swap> = [],
 }
 
 data Load { route: Conversion, kg: Kg }
-
-// Moves catch off one route and onto another, which frees the first one's quota.
-data Swap { off: Conversion, onto: Conversion }
 
 // A way to cover more catch by `route`. The first swap frees quota for that, and each later one
 // frees quota for the swap before it.
@@ -108,13 +107,9 @@ fn Draft.move_back(edit self, outcome: Market, conversions: [Conversion]) -> Boo
       if not exceeds_sliver(onto.from, shelf.largest_offer(), conversions) { continue }
 
       for off in reverse routes[at + 1..] {
-        kg = Kg.units(@load(off).units.partition_point(grams => {
-          @raised(onto, Kg.units(grams + 1)) is some(load) and @fits(load, none)
-        }))
-
-        if kg > 0 and @raised(onto, kg) is some(load) {
-          @loads[onto] = load.kg
-          @loads[off] = @load(off) - kg
+        if @take_over(Swap { off, onto }) {
+          @moved_back.push(Swap { off, onto })
+          @turn(last_ring(@moved_back))
           has_moved = true
         }
       }
@@ -122,6 +117,44 @@ fn Draft.move_back(edit self, outcome: Market, conversions: [Conversion]) -> Boo
   }
 
   has_moved
+}
+
+// Moves as much catch as there's quota for, and returns whether that was any.
+fn Draft.take_over(edit self, swap: Swap) -> Bool {
+  kg = Kg.units(@load(swap.off).units.partition_point(grams => {
+    @raised(swap.onto, Kg.units(grams + 1)) is some(load) and @fits(load, none)
+  }))
+
+  kg > 0 and @shift(swap, kg)
+}
+
+// Moves catch whether or not there's quota for it. Returns false if the amounts rule that out.
+fn Draft.shift(edit self, swap: Swap, kg: Kg) -> Bool {
+  if kg > @load(swap.off) { return false }
+  load = @raised(swap.onto, kg) else return false
+  @loads[swap.off] = @load(swap.off) - kg
+  @loads[swap.onto] = load.kg
+  true
+}
+
+// Makes the ring's first swap for as much catch as the others then free the quota for.
+fn Draft.turn(edit self, ring: [Swap]) {
+  [first, ..] = ring else return
+  before = copy @loads
+  most = @load(first.off).units.partition_point(grams => {
+    is_freed = @go_round(first, Kg.units(grams + 1), ring[1..])
+    @loads = before
+    is_freed
+  })
+
+  if most > 0 { _ = @go_round(first, Kg.units(most), ring[1..]) }
+}
+
+// Returns whether the others freed enough quota for the first swap.
+fn Draft.go_round(edit self, first: Swap, kg: Kg, others: [Swap]) -> Bool {
+  if not @shift(first, kg) { return false }
+  for swap in others { _ = @take_over(swap) }
+  @fits(Load { route: first.onto, kg: @load(first.onto) }, none)
 }
 
 fn Draft.swap_for_all(edit self, needs: Map<Stock, Kg>) {
