@@ -1,5 +1,5 @@
 // The first six tests are the ticket's cases.
-import ./book { Book }
+import ./book { Book, Handover, Landing }
 import ./fixtures {
   cod, converted, converts, covered, hake, hands, holds, lands, lands_by_accident, ling, loans,
   offers, saithe, uncovered,
@@ -8,9 +8,11 @@ import ./season { next_book }
 import ./settlement { Settlement, settle }
 import ./statements { Balance, StockLine, statement }
 import ./stocks { Stock }
-import ./units { Quota, TooLarge }
+import ./units { Kg, Quota, TooLarge }
 
 const haddock = Stock { species: "haddock", area: "4a" }
+const sole = Stock { species: "sole", area: "4a" }
+const tusk = Stock { species: "tusk", area: "4a" }
 
 fn after(book: Book) -> Book { next_book(book, settle(book)) }
 
@@ -199,6 +201,110 @@ test "a lender that's then handed quota stops converting, and can give what that
 
   expect moved(settled) == [20, 100, 80]
   expect settled.own.map(cover => cover.entry()) == [covered("Ada", cod, 30)]
+}
+
+// When Ada first lends, her cod quota goes to her hake, and her saithe to her cod.
+fn freed_twice() -> Book {
+  Book {
+    holdings: [
+      holds("Ada", cod, 100),
+      holds("Ada", saithe, 200),
+      holds("Ada", tusk, 10),
+      holds("Pia", hake, 100),
+    ],
+    handovers: [
+      hands("Ada", "Bea", tusk, 10),
+      hands("Pia", "Ada", hake, 100),
+      hands("Ada", "Bea", saithe, 200),
+    ],
+    landings: [lands("Ada", cod, 100), lands("Ada", hake, 100), lands("Bea", saithe, 200)],
+    conversions: [converts(cod, hake, 1), converts(saithe, cod, 2)],
+  }
+}
+
+test "quota that a handover frees goes back to its own stock, and what that frees can be given" {
+  settled = settle(freed_twice())
+  expect moved(settled) == [10, 100, 200] and settled.uncovered.is_empty()
+  expect settled.own.map(cover => cover.entry())
+    == [covered("Ada", cod, 100), covered("Ada", hake, 100), covered("Bea", saithe, 200)]
+  expect settled.remaining == [holds("Bea", tusk, 10)]
+}
+
+test "quota that a handover frees isn't lent to the pool while its own stock is converted" {
+  var book = freed_twice()
+  book.offers.push(offers("Ada", cod, 100, 1))
+  book.landings.push(lands("Cleo", cod, 100))
+  settled = settle(book)
+  expect settled.loans.is_empty() and uncovered(settled) == ["Cleo 100 cod/4a"]
+}
+
+// When Ada first lends, her ling goes to her hake, and her saithe to her cod.
+test "quota that a handover frees also goes back to an earlier conversion" {
+  settled = settle(Book {
+    ..freed_twice(),
+    holdings: [
+      holds("Ada", ling, 100),
+      holds("Ada", saithe, 200),
+      holds("Ada", tusk, 10),
+      holds("Pia", sole, 100),
+    ],
+    handovers: [
+      hands("Ada", "Bea", tusk, 10),
+      hands("Pia", "Ada", sole, 100),
+      hands("Ada", "Bea", saithe, 200),
+    ],
+    conversions: [
+      converts(ling, cod, 1),
+      converts(saithe, cod, 2),
+      converts(sole, hake, 1),
+      converts(ling, hake, 1),
+    ],
+  })
+
+  expect moved(settled) == [10, 100, 200] and settled.uncovered.is_empty()
+}
+
+// The swaps for g and h leave a and b covering each other's catch. A gram of a then frees a gram of
+// b, which frees a again, billions of times.
+test "two stocks that cover each other both go back to their own, however little is handed" {
+  [a, b, c, f, g, h, x] =
+    "abcfghx".char_list().map(letter => Stock { species: "{letter}", area: "4a" }) else never
+  lot = 10_000_000
+  held = [(a, 7 * lot), (b, 6 * lot), (c, 3 * lot), (x, 3 * lot), (tusk, 10)]
+  accidental = each(false, true)
+  caught = [a, b, g, h, x].map(stock => (stock, 3 * lot)) + [(f, 4 * lot)]
+  rules = [(b, a), (a, b), (a, f), (c, f), (a, g), (x, h), (b, x)]
+  settled = settle(Book {
+    holdings: held[..].map(((stock, kg)) => holds("Ada", stock, Quota(kg))) + [holds("Pia", a, 1)],
+    handovers: [hands("Ada", "Bea", tusk, 10), hands("Pia", "Ada", a, 0.001)],
+    landings: caught.map(((stock, kg)) => Landing { ..lands("Ada", stock, Kg(kg)), accidental }),
+    conversions: rules[..].map(((from, to)) => converts(from, to, 1)),
+  })
+
+  expect settled.uncovered.is_empty()
+  expect settled.own.all(cover => cover.from == cover.stock or cover.stock > b)
+}
+
+test "a handover that moves nothing doesn't change how its lender's catch is covered" {
+  book = Book {
+    holdings: [holds("Ada", ling, 200), holds("Ada", saithe, 100), holds("Pia", hake, 100)],
+    handovers: [hands("Pia", "Ada", hake, 100)],
+    landings: [lands("Ada", cod, 100), lands("Ada", hake, 200), lands("Ada", sole, 200)],
+    conversions: [
+      converts(saithe, sole, 1),
+      converts(saithe, hake, 1),
+      converts(ling, sole, 0.5),
+      converts(hake, cod, 0.5),
+    ],
+  }
+
+  without = settle(book)
+  expect uncovered(without) == ["Ada 50 hake/4a"] and without.remaining == [holds("Ada", ling, 100)]
+
+  // She holds no tusk, and her catch takes all of her saithe.
+  row = each(hands("Ada", "Bea", ling, 0), hands("Ada", "Bea", each(tusk, saithe), 10))
+  expect settle(Book { ..book, handovers: [row] + book.handovers })
+    == Settlement { ..without, handed_over: [Handover { ..row, kg: 0 }] + without.handed_over }
 }
 
 // Covered afresh, all of Ada's ling would go to a gram of hake, with no saithe left for her cod.

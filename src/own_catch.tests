@@ -163,6 +163,19 @@ test "a chain that's too steep to move a gram doesn't hide another to the boat's
   expect shortages(settled) == [] and uncovered(settled) == ["Ada 50 saithe/4a"]
 }
 
+// All of her saithe would free 150 kg of cod, and a gram of hake takes 100.
+test "quota that a steep chain frees but can't use goes back to its own stock" {
+  (cod, hake, saithe) = (Fish.cod.stock(), Fish.hake.stock(), Fish.saithe.stock())
+  settled = settle(Book {
+    holdings: [holds("Pia", cod, 200), holds("Pia", saithe, 150)],
+    landings: [lands("Pia", cod, 200), lands("Pia", hake, 1)],
+    conversions: [converts(cod, hake, 100_000), converts(saithe, cod, 1)],
+  })
+
+  expect covers(settled) == ["100 cod by cod", "100 cod by saithe", "0.001 hake by cod"]
+  expect settled.remaining == [holds("Pia", saithe, 50)]
+}
+
 test "a chain copes with the largest amounts" {
   most = Kg.units(Int.max_value())
   settled = settle(chain_of(saithe: Quota.units(Int.max_value()), hake: most))
