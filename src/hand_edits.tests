@@ -59,14 +59,15 @@ fn Harbor.book(self) -> Book {
   book
 }
 
-// What the lender would have left if the pool lent nothing is what it can give. Its covers then
-// stand, or else are made afresh after each edit.
+// What the lender would have left if the pool lent nothing is what it can give. If it gives any,
+// its covers then stand, or else are made afresh after each edit.
 fn settle_by_hand(book: Book, covers_stand: Bool) -> Settlement {
   var edited = Book { ..book, handovers: [] }, handed_over = List<Handover>(), own = List<Cover>()
   for row in book.handovers {
     alone = settle(Book { ..edited, offers: [] })
     left = alone.remaining.filter(each => each.boat == row.lender)
-    if covers_stand {
+    kg: Quota = min(row.kg, left.first_where(each => each.stock == row.stock)?.kg else 0)
+    if covers_stand and kg > 0 {
       own += alone.own.filter(each => each.boat == row.lender)
       edited.holdings = edited.holdings.filter(each => each.boat != row.lender) + left
       edited.landings.retain(each => each.boat != row.lender)
@@ -74,7 +75,6 @@ fn settle_by_hand(book: Book, covers_stand: Bool) -> Settlement {
       edited.uncovered += alone.uncovered.filter(each => each.boat == row.lender)
     }
 
-    kg: Quota = min(row.kg, left.first_where(each => each.stock == row.stock)?.kg else 0)
     var owed = kg
     for edit each in edited.holdings {
       if each.boat == row.lender and each.stock == row.stock {
@@ -140,4 +140,41 @@ test "a short boat hands over only quota that no arrangement could use for its s
   for row in settled.handed_over {
     expect row.kg < 10 or not useful_quota(book, settled, row.lender).has(row.stock)
   }
+}
+
+// At these rates, too little for a gram of catch can be kilograms of quota.
+fn steepened(take book: Book, steep: [Bool]) -> Book {
+  for at, edit rule in book.conversions {
+    if steep[at] { rule.rate = Rate.units(10_001 * rule.rate.units) }
+  }
+
+  book
+}
+
+test "no catch is on converted quota while its boat has that stock left, or lends it to the pool" (
+  harbor: Harbor,
+  steep: [Bool; 6],
+) {
+  var book = each(harbor.book(), steepened(harbor.book(), steep))
+  book.handovers.truncate(each(0, 9))
+  settled = settle(book)
+  for cover in settled.own.filter(each => each.from != each.stock) {
+    left = settled.remaining.filter(row => row.boat == cover.boat and row.stock == cover.stock)
+    lent =
+      settled.loans.filter(loan => loan.lender == cover.boat and loan.cover.from == cover.stock)
+    unused = Quota.units(left.sum(row => row.kg.units) + lent.sum(loan => loan.cover.quota.units))
+    expect unused < 0.01
+  }
+}
+
+test "leaving out the handovers that move nothing changes only their rows" (harbor: Harbor) {
+  book = harbor.book()
+  settled = settle(book)
+  var moving = List<Handover>()
+  for at, row in settled.handed_over {
+    if row.kg > 0 { moving.push(book.handovers[at]) }
+  }
+
+  expect settle(Book { ..book, handovers: moving })
+    == Settlement { ..settled, handed_over: settled.handed_over.filter(row => row.kg > 0) }
 }

@@ -47,6 +47,11 @@ for asked, row in zip(book["handovers"], settled["handed_over"]):
             assert (row["lender"], stock) not in short, "a lender gave quota that its catch needed"
 assert len(outcomes) == 3, "some should move nothing, some part and some all"
 
+left = {(row["boat"], row["stock"]): row["kg"] for row in settled["remaining"]}
+for row in settled["own"]:
+    if row["from"] != row["stock"]:
+        assert left.get((row["boat"], row["stock"]), 0) < Decimal("0.01"), "a conversion wasn't needed"
+
 for row in book["holdings"]:
     quota[row["boat"], row["stock"]] += row["kg"]
 for row in settled["own"]:
