@@ -1,7 +1,7 @@
 # Notes
 
 ## Open questions
-- **How much can a lender give in a handover?** The ticket doesn't say, and in none of its cases does a lender have catch to cover. A handover is lending, so by rule 3 I took it to be what the lender's own catch leaves, as for an offer. If Pia holds 100 cod and lands 70, she can give 30. That's so even if her haddock could have covered the cod by a conversion.
+None.
 
 ## Rules that must always hold
 1. Every kilogram landed is either covered once or reported as uncovered.
@@ -19,10 +19,11 @@
 13. Refunds never exceed what was paid, and members' balances add up to zero.
 14. A correction undoes no cover of any other catch, and comes off this morning's landings only when nothing is left of that catch from earlier mornings.
 15. A handover never makes or loses quota: the boat gets just what the lender gives up, and never more than `kg`.
-16. A book with no handovers settles as it did before there were any.
+16. A handover that moves nothing changes nothing but its own row, and a book with no handovers settles as if there were no such thing.
 
 ## Other rules
-The owner has settled the first five.
+The owner has settled the first six.
+- A lender can give what its own catch leaves, and makes no conversion just to give more.
 - A short boat may lend quota that's no use for its shortage.
 - Accidental catch is served in full before any targeted catch, and a boat that has borrowed n times gets 1/(n + 1) of a newcomer's share. The cooperative says on each landing whether it's accidental.
 - Swaps may link conversions: if cod may cover hake, and saithe cod, then saithe can in effect pay for hake. Neither a boat nor the pool swaps just for better rates, so list the better rates first.
@@ -49,8 +50,8 @@ The owner has settled the first five.
 - A correction comes off catch left uncovered from earlier mornings, then loans, dearest first by price times rate, then converted own covers, highest rate first, then the stock's own quota, and this morning's landings last. Ties go by the quota's stock, then the lender's name, then the lower rate.
 - Undone quota returns to its holder at the recorded rate, before the morning is settled. A lender's goes back on offer at the recorded price, unless that's now above the stock's highest price.
 - A refund is the row's fee in proportion to the weight undone, and half a cent goes to the even cent. `earnings` and `charges` leave refunds out, and the statement is net of them.
-- What a handover can't move lapses, even if a later one brings its lender more. Handovers' lenders come first among the settlement's own covers.
-- A boat that's handed quota spends it in the usual order, as if it had held it all morning. If it has already been a lender that morning, the new quota takes over from its later conversions, and none of its covered catch becomes uncovered.
+- What a handover can't move lapses, even if a later one brings its lender more. Lenders whose handovers move any quota come first among the settlement's own covers.
+- A boat that's handed quota spends it in the usual order, as if it had held it all morning. If it has already handed some over that morning, the new quota takes over from its later conversions, and none of its covered catch becomes uncovered.
 - Handed quota is the boat's own, so it may meet that boat's offers, and isn't kept for another boat's accidental catch. A correction returns it to that boat, and not to the lender.
 - A handover from a boat to itself is refused, even of 0 kg.
 - The statement adds a stock's accidental and targeted catch together. It leaves out a boat that has caught, lent to the pool and holds nothing, even if it handed quota over, and knows nothing of mornings from before the book had a record.

@@ -45,11 +45,11 @@ Add it to your project with `stet add DIR harbor/quota_pool`, where DIR is this 
 
 ## Handovers
 
-A handover lends quota straight to another boat for the rest of the year, outside the pool. Handovers are made after corrections, one at a time, in their listed order. Each moves its `kg`, or as much as the lender can give, and the rest lapses. **A lender's own catch comes first:** if Pia holds 100 cod and lands 70, she can give 30. Her offers hold nothing back, and stay open as they were.
+A handover lends quota straight to another boat for the rest of the year, outside the pool. Handovers are made after corrections, one at a time, in their listed order. Each moves its `kg`, or as much as the lender can give, and the rest lapses. **A lender's own catch comes first:** if Pia holds 100 cod and lands 70, she can give 30. She makes no conversion just to give more. Her offers hold nothing back, and stay open as they were.
 
 The boat then holds that quota as its own. It covers the boat's catch that morning, before the boat borrows or hands any on, and what's left stays in its holdings. A handover has no fee, isn't in the record or the statement's quota lent, and doesn't count in `times_borrowed`. One from a boat to itself is refused.
 
-The settlement's `handed_over` has a row for each handover, whose `kg` is what moved, even if that's 0. The report shows them if there are any. The next book has no handovers.
+The settlement's `handed_over` has a row for each handover, whose `kg` is what moved, even if that's 0. One that moves nothing changes nothing else. The report shows them if there are any. The next book has no handovers.
 
 ## Corrections and statements
 
@@ -70,7 +70,7 @@ The settlement lists what was `undone`, with each refund as its `fee`. Its `earn
 
 The statement includes this morning. For each stock that a boat has caught, lent or still holds, it gives the live catch, how much of that is on the boat's own quota, borrowed and uncovered, and the quota lent to the pool and left. It then gives each boat's earnings and charges, net of refunds, and its balance, which is negative if the boat owes.
 
-NOTES.md has the smaller rules, and an open question.
+NOTES.md has the smaller rules.
 
 ## What's proved
 
@@ -155,7 +155,7 @@ The pool's swaps are checked on every call that has any: no catch may be left un
 - Which swaps a boat and the pool make: the order of shortages, the shortest chain first, no more than is needed, and the prices paid. Generated books are compared with a model that finds its own swaps, at rates that leave nothing to round.
 - The order in which a boat spends its own quota, which of two stocks gets pooled quota that could cover either, that lenders at one price lend equal amounts, and who gets an odd gram among equals. Also that the pool's swaps leave no stock with less covered, and are only made to cover more. Generated harbors are compared with a second model, which has odd rates and moves one gram at a time, for one morning and for a run of four. It takes the swaps from `settle`, with each lender's part in the pool's, and only if they cover more.
 - How much a lender with catch gives, and the order in which a boat spends what it's handed. Generated harbors are compared with a model that edits two holdings by hand. For a boat that's handed quota after it has lent, that's only with rules that need no swaps or rounding.
-- That a book with no handovers settles as it did before. Only that the step which makes them then changes nothing is proved.
+- That a handover which moves nothing changes only its own row. That the step which makes handovers changes nothing in a book with none is proved.
 - That the order of holdings, landings and offers doesn't matter, and that a morning with nothing new changes nothing.
 - The order in which a correction undoes rows, that rows are merged and sorted, and that a statement is in order, has no empty or repeated lines and isn't refused. Runs of four mornings are compared with a model that undoes one gram at a time.
 - That half a cent goes to the even cent, in a fee or a refund.

@@ -97,11 +97,18 @@ pub fn make(edit books: Ledger, rows: [Handover]) -> List<Handover> {
       }
     }
 
+    // Covering a lender early can change how it ends up covered, so that's only done if it lends.
+    proof is_all_spare(books, row.source())
+    if row.kg == 0 or own_catch.would_leave_none(books, routes, row.source()) {
+      made.push(Handover { ..row, kg: 0 })
+      continue
+    }
+
     own_catch.cover_boat(edit books, routes, row.lender)
     proof is_all_spare(books, row.source())
     lenders.add(row.lender)
     kg = books.hand_over(row)
-    if kg > 0 and lenders.has(row.boat) { own_catch.cover_again(edit books, routes, row.boat) }
+    if lenders.has(row.boat) { own_catch.cover_again(edit books, routes, row.boat) }
     made.push(Handover { ..row, kg })
   }
 

@@ -361,10 +361,10 @@ pub fn Ledger.spend_spare_quota(edit self) {
   }
 }
 
-// Covers as much of the haul as its boat's spare quota can by this route.
-pub fn Ledger.cover_own(edit self, haul: Haul, route: Conversion) {
+// Covers as much of the haul as its boat's spare quota can by this route, up to any `most`.
+pub fn Ledger.cover_own(edit self, haul: Haul, route: Conversion, most: Kg? = none) {
   proved require allows(@conversions, route), haul.stock == route.to
-  claim @is_exhausted(haul, route)
+  claim if most is none { @is_exhausted(haul, route) }
   claim every other: Haul {
     grams_at(@uncovered, other) <= grams_at(old @uncovered, other)
   }
@@ -372,7 +372,8 @@ pub fn Ledger.cover_own(edit self, haul: Haul, route: Conversion) {
   claim every other: Account { quota_at(@spare, other) <= quota_at(old @spare, other) }
 
   account = Account { boat: haul.boat, stock: route.from }
-  kg: Kg = min(@shortfall(haul), @spare_in(account).covers(route.rate))
+  var kg: Kg = min(@shortfall(haul), @spare_in(account).covers(route.rate))
+  if most is some(limit) { kg = min(kg, limit) }
   if kg == 0 { return }
 
   draw = Draw.new(haul, route)
@@ -419,6 +420,44 @@ fn set_draw(edit draws: Map<Draw, Kg>, draw: Draw, kg: Kg) {
   }
 
   draws[draw] = kg
+}
+
+// One boat's catch, quota and own covers by these routes, for trying things out on.
+pub fn Ledger.excerpt(self, boat: Name, routes: [Conversion]) -> Ledger {
+  proved require every route in routes { allows(@conversions, route) }
+  claim result.conversions == @conversions
+  claim every haul, _ in result.caught { @caught.has(haul) }
+
+  var caught = Map<Haul, Kg>(), held = Map<Account, Quota>()
+  for route in routes {
+    account = Account { boat, stock: route.from }
+    if @held.get(account) is some(quota) { held[account] = quota }
+    if route.from != route.to { continue }
+
+    for accidental in [false, true] {
+      haul = Haul { boat, stock: route.to, accidental }
+      if @caught.get(haul) is some(kg) { caught[haul] = kg }
+    }
+  }
+
+  var alone = Ledger {
+    conversions: @conversions,
+    caught,
+    held,
+    offered: Map(),
+    uncovered: caught,
+    spare: held,
+    unlent: Map(),
+  }
+
+  for route in routes {
+    for accidental in [false, true] {
+      draw = Draw { boat, route, accidental }
+      if @own.get(draw) is some(kg) { alone.cover_own(draw.haul(), route, most: kg) }
+    }
+  }
+
+  alone
 }
 
 // Moves as much of a handover as its lender has to spare, and returns how much that was.

@@ -6,7 +6,7 @@
 import ./book { Conversion }
 import ./ledger { Draw, Ledger, allows }
 import ./routes { Routes, Stride, Tried, gram }
-import ./stocks { Haul, Name, Stock }
+import ./stocks { Account, Haul, Name, Stock }
 import ./units { Kg }
 
 // Moves a draw's catch to another route, which frees the draw's quota.
@@ -64,6 +64,27 @@ pub fn cover_boat(edit books: Ledger, routes: Routes, boat: Name) {
   }
 
   spend(edit books, routes, boat)
+}
+
+// Whether the boat's catch, once it's covered, would leave none of this quota. That's tried on a
+// copy.
+pub fn would_leave_none(books: Ledger, routes: Routes, account: Account) -> Bool {
+  proved require routes.are_lawful(books.conversions), routes.are_all_for(books)
+
+  if books.spare_in(account) == 0 { return true }
+  if not routes.from.has(account.stock) or not is_short(books, routes, account.boat) {
+    return false
+  }
+
+  var trial = books.excerpt(account.boat, routes.all)
+  cover_boat(edit trial, routes, account.boat)
+  trial.spare_in(account) == 0
+}
+
+fn is_short(books: Ledger, routes: Routes, boat: Name) -> Bool {
+  routes.to.any((stock, _) => {
+    [false, true].any(accidental => books.shortfall(Haul { boat, stock, accidental }) > 0)
+  })
 }
 
 fn spend(edit books: Ledger, routes: Routes, boat: Name) {
