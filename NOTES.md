@@ -51,7 +51,7 @@ The owner has settled the first six.
 - Undone quota returns to its holder at the recorded rate, before the morning is settled. A lender's goes back on offer at the recorded price, unless that's now above the stock's highest price.
 - A refund is the row's fee in proportion to the weight undone, and half a cent goes to the even cent. `earnings` and `charges` leave refunds out, and the statement is net of them.
 - What a handover can't move lapses, even if a later one brings its lender more. Lenders whose handovers move any quota come first among the settlement's own covers.
-- A boat that's handed quota spends it in the usual order, as if it had held it all morning. If it has already handed some over that morning, the new quota takes over from its later conversions, and none of its covered catch becomes uncovered.
+- A boat that's handed quota spends it in the usual order, as if it had held it all morning. If it has already handed some over that morning, the new quota takes over from its later conversions, and so does the quota that this frees, to the gram. None of its covered catch becomes uncovered.
 - Handed quota is the boat's own, so it may meet that boat's offers, and isn't kept for another boat's accidental catch. A correction returns it to that boat, and not to the lender.
 - A handover from a boat to itself is refused, even of 0 kg.
 - The statement adds a stock's accidental and targeted catch together. It leaves out a boat that has caught, lent to the pool and holds nothing, even if it handed quota over, and knows nothing of mornings from before the book had a record.

@@ -5,6 +5,7 @@
 import ./book { Conversion, Handover, net_handed }
 import ./ledger { Ledger, allows, grams_at, grams_drawn, quota_at, total_held }
 import ./own_catch
+import ./own_order
 import ./routes { Routes }
 import ./stocks { Account, Haul, Name }
 import ./units { safe_quota }
@@ -108,7 +109,7 @@ pub fn make(edit books: Ledger, rows: [Handover]) -> List<Handover> {
     proof is_all_spare(books, row.source())
     lenders.add(row.lender)
     kg = books.hand_over(row)
-    if lenders.has(row.boat) { own_catch.cover_again(edit books, routes, row.boat) }
+    if lenders.has(row.boat) { own_order.restore(edit books, routes, row.boat) }
     made.push(Handover { ..row, kg })
   }
 

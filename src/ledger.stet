@@ -404,6 +404,20 @@ pub fn Ledger.swap(edit self, draw: Draw, route: Conversion, most: Kg) {
   set_draw(edit @own, other, (@own.get(other) else 0) + kg)
 }
 
+// Uncovers up to `most` of a draw's catch, and gives back the quota that it took.
+pub fn Ledger.release(edit self, draw: Draw, most: Kg) {
+  claim every haul: Haul {
+    if haul != draw.haul() { grams_at(@uncovered, haul) == grams_at(old @uncovered, haul) }
+  }
+
+  kg: Kg = min(most, @covered_by(draw))
+  if kg == 0 { return }
+
+  set_draw(edit @own, draw, @covered_by(draw) - kg)
+  @spare.get_or_insert(draw.account(), 0) += kg.costs(draw.route.rate)
+  @uncovered.get_or_insert(draw.haul(), 0) += kg
+}
+
 // The claims say how the ledger's sums change, which the prover can't work out for a product.
 fn set_draw(edit draws: Map<Draw, Kg>, draw: Draw, kg: Kg) {
   spec added = kg.units - ((old draws).get(draw) else 0).units
@@ -458,6 +472,25 @@ pub fn Ledger.excerpt(self, boat: Name, routes: [Conversion]) -> Ledger {
   }
 
   alone
+}
+
+// Both started from the same book, and have the same handovers and loans.
+pub spec fn Ledger.differs_only_in_own_covers(self, other: Ledger) -> Bool {
+  @conversions == other.conversions
+    and identical(@caught, other.caught)
+    and identical(@held, other.held)
+    and identical(@offered, other.offered)
+    and identical(@unlent, other.unlent)
+    and identical(@loans, other.loans)
+}
+
+// Keeps the own covers that were tried out on a copy.
+pub fn Ledger.adopt_own_covers(edit self, take other: Ledger) {
+  proved require other.differs_only_in_own_covers(self)
+
+  @uncovered = take other.uncovered
+  @spare = take other.spare
+  @own = take other.own
 }
 
 // Moves as much of a handover as its lender has to spare, and returns how much that was.

@@ -5,6 +5,7 @@
 // boat looks for a chain of swaps that ends at quota it can spare.
 import ./book { Conversion }
 import ./ledger { Draw, Ledger, allows }
+import ./own_order
 import ./routes { Routes, Stride, Tried, gram }
 import ./stocks { Account, Haul, Name, Stock }
 import ./units { Kg }
@@ -101,27 +102,6 @@ fn spend(edit books: Ledger, routes: Routes, boat: Name) {
 
     books.cover_own(Haul { boat, stock: route.to, accidental: false }, route)
     books.cover_own(Haul { boat, stock: route.to, accidental: true }, route)
-  }
-}
-
-// For a boat that has got more quota since its catch was covered. Each route in turn covers what it
-// can, and then takes over from the later ones, last first. Starting afresh could uncover catch
-// that the boat no longer has the quota for.
-pub fn cover_again(edit books: Ledger, routes: Routes, boat: Name) {
-  proved require routes.are_lawful(books.conversions)
-  claim books.uncovers_nothing_since(old books)
-
-  for route in routes.all {
-    for accidental in [false, true] {
-      haul = Haul { boat, stock: route.to, accidental }
-      books.cover_own(haul, route)
-      for later in reverse (routes.to.get(route.to) else []) {
-        if later == route { break }
-
-        draw = Draw.new(haul, later)
-        books.swap(draw, route, books.covered_by(draw))
-      }
-    }
   }
 }
 
