@@ -20,6 +20,7 @@ None.
 14. A correction undoes no cover of any other catch, and comes off this morning's landings only when nothing is left of that catch from earlier mornings.
 15. A handover never makes or loses quota: the boat gets just what the lender gives up, and never more than `kg`.
 16. A handover that moves nothing changes nothing but its own row, and a book with no handovers settles as if there were no such thing.
+17. Apart from grams too few to move, no boat has this morning's catch on its own converted quota while that stock's own quota is left over or lent to the pool.
 
 ## Other rules
 The owner has settled the first six.
@@ -33,6 +34,7 @@ The owner has settled the first six.
 - A book is refused if a name in `factors` has a slash anywhere, even if nothing is landed gutted. The message gives the first such name.
 - A boat's quota covers its own stock before it's converted, and a stock's targeted catch before its accidental catch.
 - A boat that's still short then swaps: spare quota takes over some of that morning's covered catch, to free quota that can cover the shortage. It swaps no more than it needs, by the shortest chain first, and takes its shortages in order of stock, with a stock's targeted catch first. No covered catch becomes uncovered.
+- If a boat's swaps leave 10 g or more of a stock spare while that stock's catch is on converted quota, its covers go back to the usual order as far as they can, and it swaps again. The chains of each such round must cover twice as much as the last round's. Less than 10 g stays spare.
 - The pool swaps in the same way, first for accidental catch, and then for targeted catch from what's left. No stock ends with less of that kind of catch covered than the listed order gave it. A swap never moves a boat's own cover, and one for targeted catch never moves a loan for accidental catch. If no swap covers more, the listed order stands.
 - The pool's swaps only decide how much each conversion covers. The loans are then made in the usual order, so an earlier conversion gets a stock's cheaper offers, and a borrower pays the price of the quota that it ends up with.
 - If a chain is too steep to move a gram, another to the same quota is only tried if it needs at most half as much, or for a boat's own quota, a thousandth. Once a boat's chains must cover more than a gram, it's half for those too.

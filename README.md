@@ -47,7 +47,7 @@ Add it to your project with `stet add DIR harbor/quota_pool`, where DIR is this 
 
 A handover lends quota straight to another boat for the rest of the year, outside the pool. Handovers are made after corrections, one at a time, in their listed order. Each moves its `kg`, or as much as the lender can give, and the rest lapses. **A lender's own catch comes first:** if Pia holds 100 cod and lands 70, she can give 30. She makes no conversion just to give more. Her offers hold nothing back, and stay open as they were.
 
-The boat then holds that quota as its own. It covers the boat's catch that morning, before the boat borrows or hands any on, and what's left stays in its holdings. A handover has no fee, isn't in the record or the statement's quota lent, and doesn't count in `times_borrowed`. One from a boat to itself is refused.
+The boat then holds that quota as its own. It covers the boat's catch that morning, before the boat borrows or hands any on, and what's left stays in its holdings. If that ends a conversion, the quota it frees is there for the boat's later handovers. A handover has no fee, isn't in the record or the statement's quota lent, and doesn't count in `times_borrowed`. One from a boat to itself is refused.
 
 The settlement's `handed_over` has a row for each handover, whose `kg` is what moved, even if that's 0. One that moves nothing changes nothing else. The report shows them if there are any. The next book has no handovers.
 
@@ -89,7 +89,7 @@ Weight, quota and money:
 
 A boat's own catch, handovers and corrections:
 
-- No boat lends or hands over quota that could cover a gram that it had to borrow or leave uncovered. **Which of its quota it spends isn't proved,** and [REVIEWS.md](REVIEWS.md) has a case where that's wrong, for a lender that's then handed quota.
+- No boat lends or hands over quota that could cover a gram that it had to borrow or leave uncovered. **Which of its quota it spends is only tested.**
 - Each handover has its row, in order. The boat gets just what the lender gives up, and never more than `kg`.
 - A lender with no catch to cover gives all of `kg`, or all that it holds by then. That a lender with catch gives all that it can spare is only tested.
 - A correction undoes covers of its own catch alone, and exactly the weight that can't come off earlier mornings' uncovered catch, up to all that's recorded. Which rows go first is only tested.
@@ -149,6 +149,7 @@ The pool's swaps are checked on every call that has any: no catch may be left un
 ## What's only tested
 
 - That a short boat lends or hands over no quota that would free other quota for its shortage, apart from grams too few to swap. Books are generated from a known way to cover everything, and with rates from 0.5 to 3.
+- That no boat has this morning's catch on its own converted quota while 10 g or more of that stock's own quota is left over or lent to the pool. Books are generated with and without handovers, at ordinary and very steep rates.
 - That no catch is left uncovered while quota that could free pooled quota for it stays on offer, or goes to targeted catch if the shortage is accidental, apart from grams too few to move. Targeted catch does stay uncovered if freeing quota for it would move a loan for accidental catch. Books are generated with rates from 0.5 to 3 and several lenders, and anything under 100 kg is let off.
 - That a rule too steep to use doesn't change the swaps, and that slivers don't lead to swaps for better rates.
 - That a book of two boats and four stocks settles within a second, whatever its weights and rates. A script tries 2,000 of them.

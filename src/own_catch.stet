@@ -6,9 +6,9 @@
 import ./book { Conversion }
 import ./ledger { Draw, Ledger, allows }
 import ./own_order
-import ./routes { Routes, Stride, Tried, gram }
+import ./routes { Routes, SomeKg, Stride, Tried, gram }
 import ./stocks { Account, Haul, Name, Stock }
-import ./units { Kg }
+import ./units { Kg, Quota }
 
 // Moves a draw's catch to another route, which frees the draw's quota.
 data Swap { draw: Draw, route: Conversion }
@@ -43,7 +43,10 @@ pub fn cover(edit books: Ledger) {
   books.spend_spare_quota()
 
   routes = Routes.new(books)
-  for haul in books.caught.keys() { swap_for(edit books, routes, haul) }
+  for haul in books.caught.keys() { swap_for(edit books, routes, haul, gram) }
+  for boat in Set.of(books.caught.keys().map(haul => haul.boat)) {
+    drop_needless_conversions(edit books, routes, boat)
+  }
 
   // Swaps are in whole grams, so one can free a little more quota than its chain uses.
   books.spend_spare_quota()
@@ -56,15 +59,49 @@ pub fn cover_boat(edit books: Ledger, routes: Routes, boat: Name) {
   claim books.has_spent(boat)
 
   spend(edit books, routes, boat)
+  swap_for_boat(edit books, routes, boat, gram)
+  drop_needless_conversions(edit books, routes, boat)
+  spend(edit books, routes, boat)
+}
+
+// A steep chain can free kilograms that are too few for another gram of the shortage. If that
+// stock's catch is on converted quota, it's moved back, and what that frees is swapped for in turn.
+// As with a Stride, those chains have to cover twice as much each time.
+fn drop_needless_conversions(edit books: Ledger, routes: Routes, boat: Name) {
+  proved require routes.are_lawful(books.conversions)
+  claim books.uncovers_nothing_since(old books)
+
+  for doublings in 0..63 {
+    if not converts_needlessly(books, boat) { return }
+
+    own_order.restore(edit books, routes, boat)
+    swap_for_boat(edit books, routes, boat, Kg.units(1 << doublings))
+  }
+}
+
+// A boat's covers aren't rearranged for less than this, which swaps at ordinary rates often leave.
+const few_grams: Quota = 0.01
+
+// Some of the boat's catch is on converted quota, while that stock's own quota is spare.
+fn converts_needlessly(books: Ledger, boat: Name) -> Bool {
+  books.conversions.any(route => {
+    books.spare_in(Account { boat, stock: route.to }) >= few_grams
+      and [false, true].any(accidental => books.covered_by(Draw { boat, route, accidental }) > 0)
+  })
+}
+
+// Swaps for each of the boat's shortages, by chains that cover at least `least` or all of it.
+fn swap_for_boat(edit books: Ledger, routes: Routes, boat: Name, least: SomeKg) {
+  proved require routes.are_lawful(books.conversions)
+  claim books.uncovers_nothing_since(old books)
+
   for route in routes.all {
     if route.from != route.to { continue }
 
     for accidental in [false, true] {
-      swap_for(edit books, routes, Haul { boat, stock: route.to, accidental })
+      swap_for(edit books, routes, Haul { boat, stock: route.to, accidental }, least)
     }
   }
-
-  spend(edit books, routes, boat)
 }
 
 // Whether the boat's catch, once it's covered, would leave none of this quota. That's tried on a
@@ -106,11 +143,11 @@ fn spend(edit books: Ledger, routes: Routes, boat: Name) {
 }
 
 // Covers what it can of the haul's shortfall by chains of swaps.
-fn swap_for(edit books: Ledger, routes: Routes, haul: Haul) {
+fn swap_for(edit books: Ledger, routes: Routes, haul: Haul, least: SomeKg) {
   proved require routes.are_lawful(books.conversions)
   claim books.uncovers_nothing_since(old books)
 
-  var stride = Stride<Chain>(gram)
+  var stride = Stride<Chain>(least)
   while books.shortfall(haul) > 0 {
     decreases books.shortfall(haul).units
 
