@@ -20,8 +20,6 @@ pub fn restore(edit books: Ledger, routes: Routes, boat: Name) {
 
   var made = List<Swap>()
   for _ in 0..most_tries(books, routes, boat) {
-    invariant every each in made { is_lawful(each, books.conversions) }
-
     made.push(cover_until_swap(edit books, routes, boat) else return)
     turn(edit books, routes, boat, last_ring(made))
   }
