@@ -1,18 +1,12 @@
 // All but the tests of order and of size are the ticket's cases.
 import ./book { Landing }
 import ./fixtures {
-  cod, converted, converts, covered, hake, holds, lands, lands_by_accident, lent, ling, loans,
-  offers, saithe, uncovered,
+  after, cod, converted, converts, covered, haddock, hake, holds, lands, lands_by_accident, lent,
+  ling, loans, offers, saithe, uncovered,
 }
-import ./season { next_book }
 import ./settlement { settle }
 import ./statements { Balance, statement }
-import ./stocks { Stock }
 import ./units { Factor, Price, TooLarge }
-
-const haddock = Stock { species: "haddock", area: "4a" }
-
-fn after(book: Book) -> Book { next_book(book, settle(book)) }
 
 fn correcting(book: Book, kg: Kg) -> Book { Book { ..book, corrections: [lands("Ada", cod, kg)] } }
 

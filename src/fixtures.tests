@@ -1,13 +1,15 @@
 // Short ways to write a book and to read a settlement.
-import ./book { Conversion, Handover, Holding, Landing, Offer }
+import ./book { Book, Conversion, Handover, Holding, Landing, Offer }
 import ./record { Entry }
-import ./settlement { Settlement }
+import ./season { next_book }
+import ./settlement { Settlement, settle }
 import ./stocks { Name, Stock }
 import ./units { Kg, Money, Price, Quota, Rate }
 
 pub const cod = Stock { species: "cod", area: "4a" }
 pub const southern_cod = Stock { species: "cod", area: "7d" }
 pub const ling = Stock { species: "ling", area: "4a" }
+pub const haddock = Stock { species: "haddock", area: "4a" }
 pub const hake = Stock { species: "hake", area: "4a" }
 pub const saithe = Stock { species: "saithe", area: "4a" }
 
@@ -43,6 +45,9 @@ pub fn converted(boat: Name, stock: Stock, kg: Kg, from: Stock, rate: Rate) -> E
 pub fn lent(cover: Entry, lender: Name, price: Price, fee: Money) -> Entry {
   Entry { ..cover, lender, price, fee }
 }
+
+// The next morning's book.
+pub fn after(book: Book) -> Book { next_book(book, settle(book)) }
 
 pub fn uncovered(settlement: Settlement) -> List<Text> {
   settlement.uncovered.map(each => {

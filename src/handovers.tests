@@ -1,20 +1,16 @@
 // The first six tests are the ticket's cases.
 import ./book { Book, Handover, Landing }
 import ./fixtures {
-  cod, converted, converts, covered, hake, hands, holds, lands, lands_by_accident, ling, loans,
-  offers, saithe, uncovered,
+  after, cod, converted, converts, covered, haddock, hake, hands, holds, lands, lands_by_accident,
+  ling, loans, offers, saithe, uncovered,
 }
-import ./season { next_book }
 import ./settlement { Settlement, settle }
 import ./statements { Balance, StockLine, statement }
 import ./stocks { Stock }
 import ./units { Kg, Quota, TooLarge }
 
-const haddock = Stock { species: "haddock", area: "4a" }
 const sole = Stock { species: "sole", area: "4a" }
 const tusk = Stock { species: "tusk", area: "4a" }
-
-fn after(book: Book) -> Book { next_book(book, settle(book)) }
 
 fn moved(settled: Settlement) -> List<Quota> { settled.handed_over.map(row => row.kg) }
 

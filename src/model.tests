@@ -1,9 +1,8 @@
 // Compares `settle` with a model that moves one gram at a time, on small generated harbors.
 import json
 import ./book { Book, Conversion, Holding, Landing, Offer }
-import ./fixtures { cod, ling, southern_cod }
+import ./fixtures { after, cod, ling, southern_cod }
 import ./ledger { Cover, Loan }
-import ./season { next_book }
 import ./settlement { Settlement, settle }
 import ./stocks { Name, Stock }
 import ./units { Kg, Price, Quota, Rate }
@@ -264,15 +263,15 @@ test "a run of mornings matches the model" (mornings: [[Row; 15]; 4]) {
   for rows in mornings {
     add_rows(edit book, edit model, rows)
     expect real_outcome(book) == model.outcome(settle(book))
-    book = json.decode_strict<Book>(json.pretty(json.encode(next_book(book, settle(book)))))
+    book = json.decode_strict<Book>(json.pretty(json.encode(after(book))))
     expect Boat.all.all(boat => book.times_borrowed.get(boat.label) == model.times.get(boat))
   }
 }
 
 test "a morning with nothing new changes nothing" (rows: [Row; 30]) {
   (book, _) = harbor(rows)
-  next = next_book(book, settle(book))
-  expect next_book(next, settle(next)) == next
+  next = after(book)
+  expect after(next) == next
 }
 
 test "the order of holdings, landings and offers changes nothing" (rows: [Row; 30]) {

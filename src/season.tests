@@ -1,10 +1,8 @@
 import ./fixtures {
-  cod, converted, converts, covered, holds, lands, lands_by_accident, lent, ling, loans, offers,
-  uncovered,
+  after, cod, converted, converts, covered, holds, lands, lands_by_accident, lent, ling, loans,
+  offers, uncovered,
 }
 import ./settlement { settle }
-
-fn after(book: Book) -> Book { next_book(book, settle(book)) }
 
 test "holdings and offers run down, and a morning of free loans counts once" {
   tuesday = after(Book {
