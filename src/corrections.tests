@@ -1,8 +1,8 @@
 // All but the tests of order and of size are the ticket's cases.
 import ./book { Landing }
 import ./fixtures {
-  after, cod, converted, converts, covered, haddock, hake, holds, lands, lands_by_accident, lent,
-  ling, loans, offers, saithe, uncovered,
+  after, charges, cod, converted, converts, covered, haddock, hake, holds, lands, lands_by_accident,
+  lent, ling, loans, offers, saithe, uncovered,
 }
 import ./settlement { settle }
 import ./statements { Balance, statement }
@@ -26,7 +26,7 @@ test "a correction clears uncovered catch, then a loan, then own cover, and the 
     == [lent(covered("Ada", cod, 500), "Pia", 2, 1000), covered("Ada", cod, 100)]
   expect loans(settled) == ["Pia lends Bea 200 cod/4a at 2"] and settled.uncovered.is_empty()
   expect settled.earnings.map(each => "{each.boat} {each.amount}") == ["Pia 400.00"]
-  expect settled.charges.map(each => "{each.boat} {each.amount}") == ["Bea 400.00"]
+  expect charges(settled) == ["Bea 400.00"]
 
   expect after(tuesday) == Book {
     holdings: [holds("Ada", cod, 100), holds("Pia", cod, 300)],
@@ -168,6 +168,24 @@ test "returned quota covers its holder's catch first, and isn't offered above th
   expect thursday.offers.is_empty() and uncovered(settle(thursday)) == ["Bea 70 cod/4a by accident"]
 }
 
+test "returned quota goes back on offer at its old price, though its lender now asks more" {
+  next = after(Book {
+    holdings: [holds("Pia", cod, 150)],
+    offers: [offers("Pia", cod, 100, 1)],
+    landings: [lands("Ada", cod, 100)],
+  })
+
+  settled = settle(Book {
+    ..correcting(next, 100),
+    offers: next.offers + [offers("Pia", cod, 50, 4)],
+    landings: [lands("Bea", cod, 120)],
+  })
+
+  expect settled.undone == [lent(covered("Ada", cod, 100), "Pia", 1, 100)]
+  expect loans(settled) == ["Pia lends Bea 100 cod/4a at 1", "Pia lends Bea 20 cod/4a at 4"]
+  expect charges(settled) == ["Bea 180.00"] and settled.remaining == [holds("Pia", cod, 30)]
+}
+
 test "a refund is a share of the fees that were charged, and half a cent goes to the even cent" {
   row = lent(covered("Ada", cod, 1), "Pia", 0.015, 0.02)
   book = Book { record: each([Entry { ..row, kg: 3, fee: 0.06 }], [row, row, row]) }
@@ -195,6 +213,30 @@ test "a landing that went to the wrong boat is weighed the same when it's taken 
   expect settle(Book { ..next, corrections: [landing], factors: Map() }) fails Problem.no_factor(
     "cod"
   )
+}
+
+fn with_cod_factor(book: Book, factor: Factor) -> Book {
+  Book { ..book, factors: Map.of_pairs([("cod", factor)]) }
+}
+
+test "a gutted correction is weighed by today's factor, and a whole one is live weight" {
+  landing = Landing { ..lands("Ada", cod, 100), form: :gutted }
+  monday = Book { holdings: [holds("Ada", cod, 200)], landings: [landing] }
+  tuesday = Book { ..after(with_cod_factor(monday, 1.17)), corrections: [landing] }
+
+  lighter = after(with_cod_factor(tuesday, 1.15))
+  expect lighter.record == [covered("Ada", cod, 2)] and lighter.holdings == [holds("Ada", cod, 198)]
+
+  heavier = with_cod_factor(tuesday, 1.2)
+  expect settle(heavier) fails Problem.more_than_caught(
+    Haul { boat: "Ada", stock: cod, accidental: false },
+    120,
+    117,
+  )
+
+  whole = after(correcting(heavier, 117))
+  expect whole.record.is_empty() and whole.uncovered.is_empty()
+  expect whole.holdings == [holds("Ada", cod, 200)]
 }
 
 test "a loan for another catch stands, though the boat now has quota for it" {

@@ -63,3 +63,7 @@ pub fn loans(settlement: Settlement) -> List<Text> {
     "{loan.lender} lends {loan.cover.boat} {quota} {loan.cover.from} at {price}"
   })
 }
+
+pub fn charges(settled: Settlement) -> List<Text> {
+  settled.charges.map(each => "{each.boat} {each.amount}")
+}

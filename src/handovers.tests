@@ -1,5 +1,5 @@
 // The first six tests are the ticket's cases.
-import ./book { Book, Handover, Landing }
+import ./book { Book, Handover, Landing, Problem }
 import ./fixtures {
   after, cod, converted, converts, covered, haddock, hake, hands, holds, lands, lands_by_accident,
   ling, loans, offers, saithe, uncovered,
@@ -64,6 +64,38 @@ test "quota can be handed on, but not before it has come" {
 
   backward = settle(Book { ..book, handovers: book.handovers.reversed() })
   expect moved(backward) == [0, 100] and backward.remaining == [holds("Ada", cod, 100)]
+}
+
+test "a trade can go through on one side only, unless what the short boat is to get comes first" {
+  book = Book {
+    holdings: [holds("Ada", haddock, 100), holds("Pia", cod, 50)],
+    handovers: [hands("Ada", "Pia", haddock, 100), hands("Pia", "Ada", cod, 50)],
+    landings: [lands("Ada", cod, 50)],
+    conversions: [converts(haddock, cod, 2)],
+  }
+
+  one_side = settle(book)
+  expect moved(one_side) == [0, 50] and one_side.uncovered.is_empty()
+  expect one_side.remaining == [holds("Ada", haddock, 100)]
+
+  both_sides = settle(Book { ..book, handovers: book.handovers.reversed() })
+  expect moved(both_sides) == [50, 100] and both_sides.uncovered.is_empty()
+  expect both_sides.remaining == [holds("Pia", haddock, 100)]
+}
+
+test "a misspelt handover gives quota to a new boat, unless the book lists its boats" {
+  book = Book {
+    holdings: [holds("Pia", cod, 100)],
+    handovers: [hands("Pia", "ada", cod, 100)],
+    landings: [lands("Ada", cod, 100)],
+  }
+
+  settled = settle(book)
+  expect settled.remaining == [holds("ada", cod, 100)] and uncovered(settled) == ["Ada 100 cod/4a"]
+  expect settle(Book { ..book, boats: ["Ada", "Pia"] }) fails Problem.unlisted_boat(
+    "ada",
+    :handovers,
+  )
 }
 
 test "a lender's offer stays open, with less to meet it" {

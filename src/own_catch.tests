@@ -1,6 +1,9 @@
 // A boat's own catch comes before its lending, however its quota has to be arranged.
 import ./book { Book, Landing }
-import ./fixtures { converts, holds, lands, lands_by_accident, offers, uncovered }
+import ./fixtures {
+  after, charges, cod, converts, hake, holds, lands, lands_by_accident, ling, loans, offers, saithe,
+  uncovered,
+}
 import ./settlement { Settlement, settle }
 import ./stocks { Stock }
 import ./units { Kg, Quota, Rate }
@@ -102,47 +105,34 @@ fn covers(settled: Settlement) -> List<Text> {
 }
 
 // Saithe can cover cod, cod ling, and ling hake. Pia has used all of her cod and her ling.
-fn chain_of(saithe: Quota, hake: Kg) -> Book {
+fn chain_of(saithe_kg: Quota, hake_kg: Kg) -> Book {
   Book {
-    holdings: [
-      holds("Pia", Fish.saithe.stock(), saithe),
-      holds("Pia", Fish.cod.stock(), 100),
-      holds("Pia", Fish.ling.stock(), 100),
-    ],
-    landings: [
-      lands("Pia", Fish.cod.stock(), 100),
-      lands("Pia", Fish.ling.stock(), 100),
-      lands("Pia", Fish.hake.stock(), hake),
-    ],
-    conversions: [
-      converts(Fish.saithe.stock(), Fish.cod.stock(), 0.5),
-      converts(Fish.cod.stock(), Fish.ling.stock(), 3),
-      converts(Fish.ling.stock(), Fish.hake.stock(), 2),
-    ],
+    holdings: [holds("Pia", saithe, saithe_kg), holds("Pia", cod, 100), holds("Pia", ling, 100)],
+    landings: [lands("Pia", cod, 100), lands("Pia", ling, 100), lands("Pia", hake, hake_kg)],
+    conversions: [converts(saithe, cod, 0.5), converts(cod, ling, 3), converts(ling, hake, 2)],
   }
 }
 
 test "a chain swaps no more than the shortage takes" {
-  settled = settle(chain_of(saithe: 500, hake: 5))
+  settled = settle(chain_of(saithe_kg: 500, hake_kg: 5))
   expect covers(settled)
     == ["70 cod by cod", "90 ling by ling", "30 cod by saithe", "10 ling by cod", "5 hake by ling"]
-  expect settled.remaining == [holds("Pia", Fish.saithe.stock(), 485)]
+  expect settled.remaining == [holds("Pia", saithe, 485)]
 }
 
 test "a chain covers what its spare quota allows" {
-  expect settle(chain_of(saithe: 15, hake: 80)).own == settle(chain_of(saithe: 500, hake: 5)).own
+  expect settle(chain_of(saithe_kg: 15, hake_kg: 80)).own
+    == settle(chain_of(saithe_kg: 500, hake_kg: 5)).own
 }
 
 test "nothing is swapped unless that covers another gram" {
-  expect covers(settle(chain_of(saithe: 0.002999, hake: 5)))
+  expect covers(settle(chain_of(saithe_kg: 0.002999, hake_kg: 5)))
     == ["100 cod by cod", "100 ling by ling"]
-  expect covers(settle(chain_of(saithe: 0.003, hake: 5))).has("0.001 hake by ling")
+  expect covers(settle(chain_of(saithe_kg: 0.003, hake_kg: 5))).has("0.001 hake by ling")
 }
 
 // By way of her cod catch, a gram of hake would take 100 kg of saithe, which is more than she has.
 test "a chain that's too steep to move a gram doesn't hide another to the boat's spare quota" {
-  (cod, hake) = (Fish.cod.stock(), Fish.hake.stock())
-  (ling, saithe) = (Fish.ling.stock(), Fish.saithe.stock())
   settled = settle(Book {
     holdings: [holds("Pia", cod, 200), holds("Pia", saithe, 90)],
     offers: [offers("Pia", saithe, 90, 1)],
@@ -165,7 +155,6 @@ test "a chain that's too steep to move a gram doesn't hide another to the boat's
 
 // All of her saithe would free 150 kg of cod, and a gram of hake takes 100.
 test "quota that a steep chain frees but can't use goes back to its own stock" {
-  (cod, hake, saithe) = (Fish.cod.stock(), Fish.hake.stock(), Fish.saithe.stock())
   settled = settle(Book {
     holdings: [holds("Pia", cod, 200), holds("Pia", saithe, 150)],
     landings: [lands("Pia", cod, 200), lands("Pia", hake, 1)],
@@ -176,15 +165,46 @@ test "quota that a steep chain frees but can't use goes back to its own stock" {
   expect settled.remaining == [holds("Pia", saithe, 50)]
 }
 
+test "less than 10 g that a steep chain frees stays spare, and 10 g goes back to its own stock" {
+  book = Book {
+    landings: [lands("Pia", cod, 200), lands("Pia", hake, 1)],
+    conversions: [converts(cod, hake, 100_000), converts(saithe, cod, 1)],
+  }
+
+  nine = settle(Book { ..book, holdings: [holds("Pia", cod, 200), holds("Pia", saithe, 100.009)] })
+  expect covers(nine) == ["99.991 cod by cod", "100.009 cod by saithe", "0.001 hake by cod"]
+  expect nine.remaining == [holds("Pia", cod, 0.009)] and uncovered(nine) == ["Pia 0.999 hake/4a"]
+
+  ten = settle(Book { ..book, holdings: [holds("Pia", cod, 200), holds("Pia", saithe, 100.01)] })
+  expect covers(ten) == ["100 cod by cod", "100 cod by saithe", "0.001 hake by cod"]
+  expect ten.remaining == [holds("Pia", saithe, 0.01)] and uncovered(ten) == ["Pia 0.999 hake/4a"]
+}
+
+test "a swap never moves an earlier morning's covers" {
+  monday = Book {
+    holdings: [holds("Ada", ling, 100), holds("Ada", saithe, 100)],
+    offers: [offers("Ada", saithe, 100, 1)],
+    landings: [lands("Ada", cod, 100)],
+    conversions: [converts(ling, cod, 1), converts(saithe, cod, 1), converts(ling, hake, 1)],
+  }
+
+  later: List<Landing> = [lands("Ada", hake, 100), lands("Bea", saithe, 100)]
+  apart = settle(Book { ..after(monday), landings: later })
+  expect loans(apart) == ["Ada lends Bea 100 saithe/4a at 1"] and charges(apart) == ["Bea 100.00"]
+  expect uncovered(apart) == ["Ada 100 hake/4a"]
+
+  together = settle(Book { ..monday, landings: monday.landings + later })
+  expect covers(together) == ["100 cod by saithe", "100 hake by ling"]
+  expect together.loans.is_empty() and uncovered(together) == ["Bea 100 saithe/4a"]
+}
+
 test "a chain copes with the largest amounts" {
   most = Kg.units(Int.max_value())
-  settled = settle(chain_of(saithe: Quota.units(Int.max_value()), hake: most))
+  settled = settle(chain_of(saithe_kg: Quota.units(Int.max_value()), hake_kg: most))
   expect covers(settled).has("16.666 hake by ling")
 }
 
 test "shortages are taken in order of stock, and targeted catch first, whatever the rules' order" {
-  (cod, hake) = (Fish.cod.stock(), Fish.hake.stock())
-  (ling, saithe) = (Fish.ling.stock(), Fish.saithe.stock())
   settled = settle(Book {
     holdings: [holds("Pia", cod, 100), holds("Pia", saithe, 40)],
     landings: [
@@ -202,8 +222,6 @@ test "shortages are taken in order of stock, and targeted catch first, whatever 
 }
 
 test "a boat with nothing to spare doesn't swap just for better rates" {
-  (cod, hake) = (Fish.cod.stock(), Fish.hake.stock())
-  (ling, saithe) = (Fish.ling.stock(), Fish.saithe.stock())
   book = Book {
     holdings: [holds("Pia", ling, 30), holds("Pia", saithe, 30)],
     landings: [lands("Pia", cod, 30), lands("Pia", hake, 30)],
@@ -221,7 +239,7 @@ test "a boat with nothing to spare doesn't swap just for better rates" {
 
 // A milligram of cod frees 2 g of hake, and a gram of saithe leaves a milligram of that, and so on.
 test "slivers don't lead a boat to swap for better rates, a gram at a time" {
-  [cod, hake, ling, pollack, saithe] = Fish.all.map(fish => fish.stock()) else never
+  pollack = Stock { species: "pollack", area: "4a" }
   settled = settle(Book {
     holdings: [holds("Pia", cod, 2_000_000.000001), holds("Pia", hake, 2_000_000)],
     landings: [ling, pollack, saithe].map(stock => lands("Pia", stock, 1_000_000)),

@@ -1,7 +1,7 @@
 import ./book { Book, Landing }
 import ./fixtures {
-  cod, converts, hake, saithe, holds, lands, lands_by_accident, ling, loans, offers, southern_cod,
-  uncovered,
+  charges, cod, converts, hake, holds, lands, lands_by_accident, ling, loans, offers, saithe,
+  southern_cod, uncovered,
 }
 import ./settlement { Settlement, settle }
 import ./stocks { Stock }
@@ -125,6 +125,19 @@ test "a stock's own quota is borrowed before a conversion, even a cheaper one" {
   expect loans(settled) == ["Pia lends Ada 10 cod/4a at 5", "Una lends Ada 2 ling/4a at 1"]
 }
 
+test "a highest price limits a kg of that stock's quota, and not what a kg of its catch costs" {
+  settled = settle(Book {
+    holdings: [holds("Pia", ling, 400)],
+    offers: [offers("Pia", ling, 400, 5)],
+    landings: [lands("Ada", cod, 100)],
+    conversions: [converts(ling, cod, 4)],
+    max_prices: Map.of_pairs([(cod, Price(2))]),
+  })
+
+  expect loans(settled) == ["Pia lends Ada 400 ling/4a at 5"]
+    and charges(settled) == ["Ada 2000.00"]
+}
+
 test "history divides the cheap quota, even when there's enough for everyone" {
   settled = settle(Book {
     holdings: [holds("Pia", cod, 90)],
@@ -189,10 +202,6 @@ fn cod_and_saithe(saithe_price: Price = 1, saithe_rate: Rate = 1) -> Book {
     offers: [offers("Pia", cod, 100, 1), offers("Pia", saithe, 100, saithe_price)],
     conversions: each(rules, rules.reversed()),
   }
-}
-
-fn charges(settled: Settlement) -> List<Text> {
-  settled.charges.map(each => "{each.boat} {each.amount}")
 }
 
 test "quota that would go to targeted catch frees quota for accidental catch" {

@@ -1,6 +1,7 @@
 import ./book { Book }
 import ./fixtures {
-  cod, converted, converts, covered, hands, holds, lands, lands_by_accident, lent, ling, offers,
+  after, cod, converted, converts, covered, hands, holds, lands, lands_by_accident, lent, ling,
+  offers,
 }
 import ./settlement { settle }
 
@@ -62,6 +63,29 @@ test "what corrections undid comes first, with each refund" {
     "Bea   cod/4a                 7.000  cod/4a      7.000",
     "",
   ]
+}
+
+test "a correction that only clears uncovered catch isn't listed" {
+  tuesday = after(Book { landings: [lands("Ada", cod, 2000)] })
+  settled =
+    settle(Book { ..tuesday, corrections: [lands("Ada", cod, 900), lands("Ada", cod, 900)] })
+  expect settled.undone.is_empty()
+  expect render(settled) == """
+    Covered by own quota: none
+
+    Loans: none
+
+    Uncovered
+    Boat  Catch   Live kg
+    Ada   cod/4a  200.000
+
+    Lenders earn: none
+
+    Borrowers owe: none
+
+    Quota left: none
+
+    """
 }
 
 test "handovers come after corrections, with what each one moved" {

@@ -168,6 +168,37 @@ test "an offer above the highest price is refused, even with no quota behind it"
   }) fails Problem.too_dear(dear, 0)
 }
 
+test "of several faults, the message gives the first in a fixed order" {
+  dear = offers("Pia", cod, 1, 2)
+  var book = Book {
+    boats: ["Ada"],
+    offers: [dear],
+    max_prices: Map.of_pairs([(cod, units.Price(1))]),
+    factors: Map.of_pairs([("cod/4a", units.Factor(1))]),
+    conversions: [converts(cod, cod, 1)],
+    record: [converted("Ada", cod, 0, ling, 1)],
+    handovers: [hands("Ada", "Ada", cod, 1)],
+    landings: [Landing { ..lands("Ada", cod, 1), form: :gutted }],
+    corrections: [lands("Ada", cod, 1)],
+  }
+
+  expect settle(book) fails Problem.unlisted_boat("Pia", :offers)
+  book.boats.clear()
+  expect settle(book) fails Problem.too_dear(dear, 1)
+  book.offers.clear()
+  expect settle(book) fails Problem.not_a_species("cod/4a")
+  book.factors.clear()
+  expect settle(book) fails Problem.converts_to_itself(cod)
+  book.conversions.clear()
+  expect settle(book) fails Problem.bad_entry(0, :no_weight)
+  book.record.clear()
+  expect settle(book) fails Problem.hands_to_itself("Ada")
+  book.handovers.clear()
+  expect settle(book) fails Problem.no_factor("cod")
+  book.landings.clear()
+  expect settle(book) fails Problem.more_than_caught(_, 1, 0)
+}
+
 test "a book at every safe limit is accepted" {
   half = Kg.units(units.safe_catch.units / 2)
   settled = settle(Book {
