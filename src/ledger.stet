@@ -5,7 +5,7 @@ import ./book {
   has_single_rates,
 }
 import ./record { Entry }
-import ./stocks { Account, Haul, Lot, Name, Stock }
+import ./stocks { Account, Haul, Lot, Name, Stock, targeted_first }
 import ./units {
   Kg, Money, Price, Quota, Rate, TooLarge, is_fee_for, safe_catch, safe_price, safe_quota,
 }
@@ -100,7 +100,7 @@ pub spec fn allows(conversions: [Conversion], route: Conversion) -> Bool {
 }
 
 // A stock's own quota is tried first, and then the rules in their listed order.
-pub spec fn turn(conversions: [Conversion], route: Conversion) -> Int {
+pub spec fn rank(conversions: [Conversion], route: Conversion) -> Int {
   if conversions.find(route) is some(at) { at + 1 } else { 0 }
 }
 
@@ -291,7 +291,7 @@ pub fn Ledger.routes(self) -> List<Conversion> {
   claim every j in 0..result.size {
     every i in 0..j {
       if result[i].to == result[j].to {
-        turn(@conversions, result[i]) < turn(@conversions, result[j])
+        rank(@conversions, result[i]) < rank(@conversions, result[j])
       }
     }
   }
@@ -334,8 +334,7 @@ pub spec fn Ledger.uncovers_nothing_since(self, before: Ledger) -> Bool {
   }
 }
 
-// Spends each boat's spare quota on its own catch. Targeted catch goes first, so that it's the
-// accident that puts a boat over its limit.
+// Spends each boat's spare quota on its own catch.
 pub fn Ledger.spend_spare_quota(edit self) {
   claim @uncovers_nothing_since(old self)
   claim every route: Conversion {
@@ -448,7 +447,7 @@ pub fn Ledger.excerpt(self, boat: Name, routes: [Conversion]) -> Ledger {
     if @held.get(account) is some(quota) { held[account] = quota }
     if route.from != route.to { continue }
 
-    for accidental in [false, true] {
+    for accidental in targeted_first {
       haul = Haul { boat, stock: route.to, accidental }
       if @caught.get(haul) is some(kg) { caught[haul] = kg }
     }
@@ -465,7 +464,7 @@ pub fn Ledger.excerpt(self, boat: Name, routes: [Conversion]) -> Ledger {
   }
 
   for route in routes {
-    for accidental in [false, true] {
+    for accidental in targeted_first {
       draw = Draw { boat, route, accidental }
       if @own.get(draw) is some(kg) { alone.cover_own(draw.haul(), route, most: kg) }
     }

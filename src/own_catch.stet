@@ -7,7 +7,7 @@ import ./book { Conversion }
 import ./ledger { Draw, Ledger, allows }
 import ./own_order
 import ./routes { Routes, SomeKg, Stride, Tried, gram }
-import ./stocks { Account, Haul, Name, Stock }
+import ./stocks { Account, Haul, Name, Stock, targeted_first }
 import ./units { Kg, Quota }
 
 // Moves a draw's catch to another route, which frees the draw's quota.
@@ -86,7 +86,7 @@ const few_grams: Quota = 0.01
 fn converts_needlessly(books: Ledger, boat: Name) -> Bool {
   books.conversions.any(route => {
     books.spare_in(Account { boat, stock: route.to }) >= few_grams
-      and [false, true].any(accidental => books.covered_by(Draw { boat, route, accidental }) > 0)
+      and targeted_first.any(accidental => books.covered_by(Draw { boat, route, accidental }) > 0)
   })
 }
 
@@ -98,7 +98,7 @@ fn swap_for_boat(edit books: Ledger, routes: Routes, boat: Name, least: SomeKg) 
   for route in routes.all {
     if route.from != route.to { continue }
 
-    for accidental in [false, true] {
+    for accidental in targeted_first {
       swap_for(edit books, routes, Haul { boat, stock: route.to, accidental }, least)
     }
   }
@@ -121,7 +121,7 @@ pub fn would_leave_none(books: Ledger, routes: Routes, account: Account) -> Bool
 
 fn is_short(books: Ledger, routes: Routes, boat: Name) -> Bool {
   routes.to.any((stock, _) => {
-    [false, true].any(accidental => books.shortfall(Haul { boat, stock, accidental }) > 0)
+    targeted_first.any(accidental => books.shortfall(Haul { boat, stock, accidental }) > 0)
   })
 }
 
@@ -185,7 +185,7 @@ fn find_chain(books: Ledger, routes: Routes, haul: Haul, least: Kg) -> Chain? {
     if books.spare_in(last.account()).covers(last.route.rate) >= kg { return chain }
 
     for spent in routes.from.get(last.route.from) else [] {
-      for accidental in [false, true] {
+      for accidental in targeted_first {
         draw = Draw { boat: haul.boat, route: spent, accidental }
         grams = grams_to_move(books, draw, last.route, kg)
         if grams > books.covered_by(draw).units { continue }

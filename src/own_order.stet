@@ -6,7 +6,7 @@ import ./book { Conversion }
 import ./ledger { Draw, Ledger, allows }
 import ./rings { Swap, last_ring }
 import ./routes { Routes }
-import ./stocks { Account, Haul, Name }
+import ./stocks { Account, Haul, Name, targeted_first }
 import ./units { Kg }
 
 spec fn is_lawful(swap: Swap, conversions: [Conversion]) -> Bool {
@@ -29,7 +29,7 @@ pub fn restore(edit books: Ledger, routes: Routes, boat: Name) {
 fn most_tries(books: Ledger, routes: Routes, boat: Name) -> Int {
   var grams = 0
   for stock, _ in routes.to {
-    for accidental in [false, true] {
+    for accidental in targeted_first {
       grams =
         grams.saturating_add((books.caught.get(Haul { boat, stock, accidental }) else 0).units)
     }
@@ -47,7 +47,7 @@ fn cover_until_swap(edit books: Ledger, routes: Routes, boat: Name) -> Swap? {
   for onto in routes.all {
     if books.spare_in(Account { boat, stock: onto.from }).covers(onto.rate) == 0 { continue }
 
-    for accidental in [false, true] {
+    for accidental in targeted_first {
       haul = Haul { boat, stock: onto.to, accidental }
       books.cover_own(haul, onto)
       for off in reverse (routes.to.get(onto.to) else []) {
@@ -71,7 +71,7 @@ fn turn(edit books: Ledger, routes: Routes, boat: Name, ring: [Swap]) {
   claim books.uncovers_nothing_since(old books)
 
   [first, ..] = ring else return
-  for accidental in [false, true] {
+  for accidental in targeted_first {
     draw = Draw { boat, route: first.off, accidental }
     if books.covered_by(draw) == 0 { continue }
 
@@ -98,7 +98,7 @@ fn gone_round(take books: Ledger, draw: Draw, kg: Kg, ring: [Swap]) -> Ledger? {
   before = books.shortfall(draw.haul())
   books.release(draw, kg)
   for swap in ring[1..] {
-    for accidental in [false, true] {
+    for accidental in targeted_first {
       other = Draw { boat: draw.boat, route: swap.off, accidental }
       books.swap(other, swap.onto, books.covered_by(other))
     }

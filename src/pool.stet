@@ -2,7 +2,7 @@
 part proofs/pool
 
 import ./book { Conversion, borrowings }
-import ./ledger { Ledger, Loan, allows, grams_at, grams_borrowed, turn }
+import ./ledger { Ledger, Loan, allows, grams_at, grams_borrowed, rank }
 import ./market { Plan }
 import ./pool_swaps
 import ./rounds { Round, exceeds_sliver, is_better_offer, is_favored, is_sliver, round_of }
@@ -64,7 +64,7 @@ spec fn is_next_but_for_slivers(books: Ledger, round: Round) -> Bool {
     every lot: Lot {
       if allows(books.conversions, earlier)
           and earlier.to == round.route.to
-          and turn(books.conversions, earlier) < turn(books.conversions, round.route)
+          and rank(books.conversions, earlier) < rank(books.conversions, round.route)
           and lot.stock == earlier.from {
         is_sliver(lot.stock, books.available(lot), books.conversions)
       }
@@ -266,7 +266,7 @@ fn is_passed_over(books: Ledger, route: Conversion, accidental: Bool) -> Bool {
       every lot: Lot {
         if loan.cover.accidental == accidental
             and loan.cover.stock == route.to
-            and turn(books.conversions, route) < turn(books.conversions, round_of(loan).route)
+            and rank(books.conversions, route) < rank(books.conversions, round_of(loan).route)
             and lot.stock == route.from {
           is_sliver(lot.stock, books.available(lot), books.conversions)
         }
@@ -339,7 +339,7 @@ fn serve_by(
   proved require if plan is none { is_in_order(books, accidental) }
   proved require every loan in books.loans {
     if loan.cover.stock == route.to and loan.cover.accidental == accidental {
-      turn(books.conversions, round_of(loan).route) < turn(books.conversions, route)
+      rank(books.conversions, round_of(loan).route) < rank(books.conversions, route)
     }
   }
 
@@ -347,7 +347,7 @@ fn serve_by(
     if plan is none
         and allows(books.conversions, earlier)
         and earlier.to == route.to
-        and turn(books.conversions, earlier) < turn(books.conversions, route) {
+        and rank(books.conversions, earlier) < rank(books.conversions, route) {
       is_used_up(books, earlier, accidental)
     }
   }

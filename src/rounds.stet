@@ -1,6 +1,6 @@
 // The pool lends in rounds. This says what order they come in, and what each haul got in them.
 import ./book { Conversion, borrowings }
-import ./ledger { Loan, allows, turn }
+import ./ledger { Loan, allows, rank }
 import ./shares { Handicap }
 import ./stocks { Haul, Lot, Name, Stock }
 import ./units { Kg, Price, Quota }
@@ -29,7 +29,7 @@ pub spec fn Round.is_before(self, later: Round, conversions: [Conversion]) -> Bo
   allows(conversions, @route)
     and @route.to == later.route.to
     and @accidental == later.accidental
-    and (turn(conversions, @route) < turn(conversions, later.route)
+    and (rank(conversions, @route) < rank(conversions, later.route)
       or (@route == later.route and @price < later.price))
 }
 

@@ -44,6 +44,10 @@ pub data Haul { boat: Name, stock: Stock, accidental: Bool = false }
 
 pub Haul is Ordered
 
+// The values of `accidental`, in the order that a boat's own quota covers them. Targeted catch goes
+// first, so that it's the accident that puts a boat over its limit.
+pub const targeted_first = [false, true]
+
 // One boat's quota for one stock.
 pub data Account { boat: Name, stock: Stock }
 
