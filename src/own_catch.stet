@@ -1,34 +1,12 @@
 // Covers each boat's catch from its own quota, before the pool lends any of that.
-//
-// Spending quota in the listed order can leave a boat short when it holds enough. Its ling may have
-// gone to cod, which its saithe could have covered, when only ling can cover its hake. So a short
-// boat looks for a chain of swaps that ends at quota it can spare.
+// A short boat swaps, as swaps.stet describes.
 import ./book { Conversion }
 import ./ledger { Draw, Ledger, allows }
 import ./own_order
-import ./routes { Routes, SomeKg, Stride, Tried, gram }
+import ./routes { Routes }
 import ./stocks { Account, Haul, Name, Stock, targeted_first }
+import ./swaps { Chain, Saving, SomeKg, Stride, Swapper, find_chain, gram }
 import ./units { Kg, Quota }
-
-// Moves a draw's catch to another route, which frees the draw's quota.
-data Swap { draw: Draw, route: Conversion }
-
-// A way to cover more of a haul by `route`. The first swap frees quota for that, and each later one
-// frees quota for the swap before it.
-data Chain { route: Conversion, swaps: List<Swap> = [] }
-
-spec fn Chain.is_lawful(self, haul: Haul, conversions: [Conversion]) -> Bool {
-  allows(conversions, @route) and @route.to == haul.stock and every swap in @swaps {
-    allows(conversions, swap.route) and swap.route.to == swap.draw.route.to
-  }
-}
-
-fn Chain.draws_on(self, stock: Stock) -> Bool {
-  @route.from == stock or @swaps.any(swap => swap.route.from == stock)
-}
-
-// A chain that would cover enough, if its `last` draw had the quota for `kg` more catch.
-data Lead { chain: Chain, last: Draw, kg: Kg }
 
 pub fn cover(edit books: Ledger) {
   claim books.uncovers_nothing_since(old books)
@@ -43,7 +21,7 @@ pub fn cover(edit books: Ledger) {
   books.spend_spare_quota()
 
   routes = Routes.new(books)
-  for haul in books.caught.keys() { swap_for(edit books, routes, haul, gram) }
+  for haul in books.caught.keys() { swap_for_haul(edit books, routes, haul, gram) }
   for boat in Set.of(books.caught.keys().map(haul => haul.boat)) {
     drop_needless_conversions(edit books, routes, boat)
   }
@@ -99,7 +77,7 @@ fn swap_for_boat(edit books: Ledger, routes: Routes, boat: Name, least: SomeKg) 
     if route.from != route.to { continue }
 
     for accidental in targeted_first {
-      swap_for(edit books, routes, Haul { boat, stock: route.to, accidental }, least)
+      swap_for_haul(edit books, routes, Haul { boat, stock: route.to, accidental }, least)
     }
   }
 }
@@ -143,16 +121,17 @@ fn spend(edit books: Ledger, routes: Routes, boat: Name) {
 }
 
 // Covers what it can of the haul's shortfall by chains of swaps.
-fn swap_for(edit books: Ledger, routes: Routes, haul: Haul, least: SomeKg) {
+fn swap_for_haul(edit books: Ledger, routes: Routes, haul: Haul, least: SomeKg) {
   proved require routes.are_lawful(books.conversions)
   claim books.uncovers_nothing_since(old books)
 
-  var stride = Stride<Chain>(least)
+  var stride = Stride(least)
   while books.shortfall(haul) > 0 {
     decreases books.shortfall(haul).units
 
     before = books.shortfall(haul)
-    chain = find_chain(books, routes, haul, stride.least_of(before)) else return
+    boat = Boat { books, name: haul.boat }
+    chain = find_chain(boat, routes, haul.stock, stride.least_of(before)) else return
     stride.note(chain)
     follow(edit books, haul, chain)
 
@@ -161,52 +140,27 @@ fn swap_for(edit books: Ledger, routes: Routes, haul: Haul, least: SomeKg) {
   }
 }
 
-// A chain that covers `least` more, trying the nearest quota first.
-fn find_chain(books: Ledger, routes: Routes, haul: Haul, least: Kg) -> Chain? {
-  proved require routes.are_lawful(books.conversions)
-  claim if result is some(chain) { chain.is_lawful(haul, books.conversions) }
+// One boat's part of the ledger, as the search for swaps sees it.
+data Boat { books: read Ledger, name: read Name }
 
-  // A boat's covers aren't rearranged for the few grams that a smaller saving could find. When a
-  // chain has to cover more than a gram, those could be kilograms.
-  var leads = List<Lead>(), tried = Tried { saving: if least == gram { 1000 } else { 2 } }
-  for route in routes.to.get(haul.stock) else [] {
-    invariant every each in leads { each.chain.is_lawful(haul, books.conversions) }
-
-    if tried.add(route, least) {
-      leads.push(Lead { chain: Chain { route }, last: Draw.new(haul, route), kg: least })
-    }
+Boat is Swapper {
+  fn can_move(self, off: Conversion, accidental: Bool) -> Bool {
+    @books.covered_by(Draw { boat: @name, route: off, accidental }) > 0
   }
 
-  // The leads are a queue.
-  for at in 0..routes.most_leads() {
-    invariant every each in leads { each.chain.is_lawful(haul, books.conversions) }
-
-    Lead { chain, last, kg } = copy (try leads.get(at))
-    if books.spare_in(last.account()).covers(last.route.rate) >= kg { return chain }
-
-    for spent in routes.from.get(last.route.from) else [] {
-      for accidental in targeted_first {
-        draw = Draw { boat: haul.boat, route: spent, accidental }
-        grams = grams_to_move(books, draw, last.route, kg)
-        if grams > books.covered_by(draw).units { continue }
-
-        moved = Kg.units(Int(grams))
-        for route in routes.to.get(spent.to) else [] {
-          invariant every each in leads { each.chain.is_lawful(haul, books.conversions) }
-
-          if not chain.draws_on(route.from) and tried.add(route, moved) {
-            leads.push(Lead {
-              chain: Chain { ..chain, swaps: chain.swaps + [Swap { draw, route }] },
-              last: Draw { ..draw, route },
-              kg: moved,
-            })
-          }
-        }
-      }
-    }
+  fn has_room(self, route: Conversion, kg: Kg) -> Bool {
+    @books.spare_in(Account { boat: @name, stock: route.from }).covers(route.rate) >= kg
   }
 
-  none
+  fn kg_to_move(self, off: Conversion, accidental: Bool, route: Conversion, kg: Kg) -> Kg? {
+    draw = Draw { boat: @name, route: off, accidental }
+    grams = grams_to_move(@books, draw, route, kg)
+    if grams <= @books.covered_by(draw).units { Kg.units(Int(grams)) } else { none }
+  }
+
+  fn saving(self, least: Kg) -> Saving {
+    if least > gram { 2 } else { 1000 }
+  }
 }
 
 // How much catch has to leave a draw, for its quota to cover `kg` more by `route`.
@@ -218,17 +172,19 @@ fn grams_to_move(books: Ledger, draw: Draw, route: Conversion, kg: Kg) -> i128 {
 
 // Covers as much as the chain can, and swaps no more than that takes.
 fn follow(edit books: Ledger, haul: Haul, chain: Chain) {
-  proved require chain.is_lawful(haul, books.conversions)
+  proved require chain.is_lawful(haul.stock, books.conversions)
   claim books.uncovers_nothing_since(old books)
 
   var wanted = List<Kg>(), route = chain.route, kg = books.shortfall(haul)
   for swap in chain.swaps {
-    grams = grams_to_move(books, swap.draw, route, kg)
-    kg = Kg.units(Int(min(grams, i128(books.covered_by(swap.draw).units))))
-    route = swap.route
+    draw = swap.draw_of(haul.boat)
+    kg = Kg.units(
+      Int(min(grams_to_move(books, draw, route, kg), i128(books.covered_by(draw).units)))
+    )
+    route = swap.onto
     wanted.push(kg)
   }
 
-  for at, swap in reverse chain.swaps { books.swap(swap.draw, swap.route, wanted[at]) }
+  for at, swap in reverse chain.swaps { books.swap(swap.draw_of(haul.boat), swap.onto, wanted[at]) }
   books.cover_own(haul, chain.route)
 }

@@ -2,16 +2,12 @@
 //
 // Starting afresh could uncover catch that the boat no longer has the quota for, so the earlier
 // routes take catch over from the later ones.
-import ./book { Conversion }
-import ./ledger { Draw, Ledger, allows }
-import ./rings { Swap, last_ring }
+import ./ledger { Draw, Ledger }
+import ./rings { last_ring }
 import ./routes { Routes }
 import ./stocks { Account, Haul, Name, targeted_first }
+import ./swaps { Swap }
 import ./units { Kg }
-
-spec fn is_lawful(swap: Swap, conversions: [Conversion]) -> Bool {
-  allows(conversions, swap.onto) and swap.onto.to == swap.off.to
-}
 
 // Each swap frees quota that an earlier route may want, so the routes are then tried from the top.
 pub fn restore(edit books: Ledger, routes: Routes, boat: Name) {
@@ -42,7 +38,7 @@ fn most_tries(books: Ledger, routes: Routes, boat: Name) -> Int {
 fn cover_until_swap(edit books: Ledger, routes: Routes, boat: Name) -> Swap? {
   proved require routes.are_lawful(books.conversions)
   claim books.uncovers_nothing_since(old books)
-  claim if result is some(swap) { is_lawful(swap, books.conversions) }
+  claim if result is some(swap) { swap.is_lawful(books.conversions) }
 
   for onto in routes.all {
     if books.spare_in(Account { boat, stock: onto.from }).covers(onto.rate) == 0 { continue }
@@ -56,7 +52,7 @@ fn cover_until_swap(edit books: Ledger, routes: Routes, boat: Name) -> Swap? {
         draw = Draw.new(haul, off)
         before = books.covered_by(draw)
         books.swap(draw, onto, before)
-        if books.covered_by(draw) < before { return Swap { off, onto } }
+        if books.covered_by(draw) < before { return Swap { off, onto, accidental } }
       }
     }
   }
@@ -67,7 +63,7 @@ fn cover_until_swap(edit books: Ledger, routes: Routes, boat: Name) -> Swap? {
 // Makes the ring's first swap for as much catch as the others then free the quota for.
 fn turn(edit books: Ledger, routes: Routes, boat: Name, ring: [Swap]) {
   proved require routes.are_lawful(books.conversions)
-  proved require every swap in ring { is_lawful(swap, books.conversions) }
+  proved require every swap in ring { swap.is_lawful(books.conversions) }
   claim books.uncovers_nothing_since(old books)
 
   [first, ..] = ring else return
@@ -89,7 +85,7 @@ fn turn(edit books: Ledger, routes: Routes, boat: Name, ring: [Swap]) {
 // Takes `kg` off the draw of the ring's first swap, and covers it again once the others are made.
 // Returns none if they don't free enough quota for that.
 fn gone_round(take books: Ledger, draw: Draw, kg: Kg, ring: [Swap]) -> Ledger? {
-  proved require every swap in ring { is_lawful(swap, books.conversions) }
+  proved require every swap in ring { swap.is_lawful(books.conversions) }
   proved require ring.size > 0 and ring[0].off == draw.route
   claim if result is some(turned) {
     turned.uncovers_nothing_since(old books) and turned.differs_only_in_own_covers(old books)

@@ -1,23 +1,25 @@
 // Works out how much each lot should lend by each route, where the listed order leaves catch
 // uncovered that other loans would cover. It only proposes, and pool.stet makes the loans.
-//
-// The pool's cod may have gone to cod catch that its saithe could have covered, when only cod can
-// cover hake. So, like a short boat, the pool looks for a chain of swaps that ends at spare quota.
-// But each of its lots can be left with a sliver that's too small for a gram, so the amounts can't
-// be worked out from a stock's total. They're found by trying them on a Shelf.
+// swaps.stet describes the swaps, and how the pool's differ from a boat's.
 import ./book { Conversion }
 import ./ledger { Ledger }
 import ./market { Market, Plan, any_weight }
-import ./rings { Swap, last_ring }
+import ./rings { last_ring }
 import ./rounds { exceeds_sliver }
-import ./routes { Routes, Stride, Tried, gram }
+import ./routes { Routes }
 import ./stocks { Stock }
+import ./swaps { Chain, Saving, Stride, Swap, Swapper, find_chain, gram }
 import ./units { Kg }
 
 // Returns none if no swap covers more of this kind of catch than the listed order does.
 pub fn plan(books: Ledger, accidental: Bool) -> Plan? {
   order = books.routes()
-  var draft = Draft { routes: Routes.new(books), opening: Market.new(books, accidental) }
+  var draft = Draft {
+    routes: Routes.new(books),
+    accidental,
+    opening: Market.new(books, accidental),
+  }
+
   var listed = copy draft.opening
   for route in order { draft.loads[route] = listed.lend(route, any_weight) }
 
@@ -44,24 +46,14 @@ pub fn plan(books: Ledger, accidental: Bool) -> Plan? {
 // The catch that each route is to cover. The opening offers are always enough for these loads.
 data Draft {
   routes: Routes,
+  accidental: Bool,
   opening: Market,
   loads: Map<Conversion, Kg> = Map(),
-  strides: Map<Stock, Stride<Chain>> = Map(),  // by shortage
+  strides: Map<Stock, Stride> = Map(),  // by shortage
   moved_back: List<Swap> = [],
 }
 
 data Load { route: Conversion, kg: Kg }
-
-// A way to cover more catch by `route`. The first swap frees quota for that, and each later one
-// frees quota for the swap before it.
-data Chain { route: Conversion, swaps: List<Swap> = [] }
-
-fn Chain.draws_on(self, stock: Stock) -> Bool {
-  @route.from == stock or @swaps.any(swap => swap.onto.from == stock)
-}
-
-// A chain that would cover enough, if there were quota for its `last` load.
-data Lead { chain: Chain, last: Load }
 
 fn Draft.load(self, route: Conversion) -> Kg { @loads.get(route) else 0 }
 
@@ -107,8 +99,9 @@ fn Draft.move_back(edit self, outcome: Market, conversions: [Conversion]) -> Boo
       if not exceeds_sliver(onto.from, shelf.largest_offer(), conversions) { continue }
 
       for off in reverse routes[at + 1..] {
-        if @take_over(Swap { off, onto }) {
-          @moved_back.push(Swap { off, onto })
+        swap = Swap { off, onto, accidental: @accidental }
+        if @take_over(swap) {
+          @moved_back.push(swap)
           @turn(last_ring(@moved_back))
           has_moved = true
         }
@@ -121,9 +114,9 @@ fn Draft.move_back(edit self, outcome: Market, conversions: [Conversion]) -> Boo
 
 // Moves as much catch as there's quota for, and returns whether that was any.
 fn Draft.take_over(edit self, swap: Swap) -> Bool {
-  kg = Kg.units(@load(swap.off).units.partition_point(grams => {
-    @raised(swap.onto, Kg.units(grams + 1)) is some(load) and @fits(load, none)
-  }))
+  kg = Kg.units(
+    @load(swap.off).units.partition_point(grams => @has_room(swap.onto, Kg.units(grams + 1)))
+  )
 
   kg > 0 and @shift(swap, kg)
 }
@@ -158,17 +151,19 @@ fn Draft.go_round(edit self, first: Swap, kg: Kg, others: [Swap]) -> Bool {
 }
 
 fn Draft.swap_for_all(edit self, needs: Map<Stock, Kg>) {
-  for need in needs.entry_list().sorted_by(each => each.key) { @swap_for(need.key, need.value) }
+  for need in needs.entry_list().sorted_by(each => each.key) {
+    @swap_for_stock(need.key, need.value)
+  }
 }
 
 // Covers as much of a stock's shortage as swaps can.
-fn Draft.swap_for(edit self, stock: Stock, shortage: Kg) {
+fn Draft.swap_for_stock(edit self, stock: Stock, shortage: Kg) {
   var short = shortage
   while short > 0 {
     decreases short.units
 
     least = @strides.get_or_insert(stock, Stride.new(gram)).least_of(short)
-    chain = @find_chain(stock, least) else return
+    chain = find_chain(self, @routes, stock, least) else return
     @strides[stock].note(chain)
 
     // The chain covers the least. This finds how much more, up to the shortage.
@@ -182,41 +177,20 @@ fn Draft.swap_for(edit self, stock: Stock, shortage: Kg) {
   }
 }
 
-// A chain that covers `least` more, trying the nearest quota first.
-fn Draft.find_chain(self, stock: Stock, least: Kg) -> Chain? {
-  var leads = List<Lead>(), tried = Tried { saving: 2 }
-  for route in @routes.to.get(stock) else [] {
-    if tried.add(route, least) {
-      leads.push(Lead { chain: Chain { route }, last: try @raised(route, least) })
-    }
+Draft is Swapper {
+  fn can_move(self, off: Conversion, accidental: Bool) -> Bool {
+    accidental == @accidental and @load(off) > 0
   }
 
-  // The leads are a queue.
-  for at in 0..@routes.most_leads() {
-    Lead { chain, last } = copy (try leads.get(at))
-    if @fits(last, none) { return chain }
-
-    for off in @routes.from.get(last.route.from) else [] {
-      if off == last.route or @load(off) == 0 { continue }
-
-      others = (@routes.to.get(off.to) else []).filter(
-        onto => not chain.draws_on(onto.from) and tried.is_open(onto, gram)
-      )
-      if others.is_empty() { continue }
-
-      kg = @kg_to_move(off, last) else continue
-      for onto in others {
-        if tried.add(onto, kg) {
-          leads.push(Lead {
-            chain: Chain { ..chain, swaps: chain.swaps + [Swap { off, onto }] },
-            last: try @raised(onto, kg),
-          })
-        }
-      }
-    }
+  fn has_room(self, route: Conversion, kg: Kg) -> Bool {
+    @raised(route, kg) is some(load) and @fits(load, none)
   }
 
-  none
+  fn kg_to_move(self, off: Conversion, _accidental: Bool, route: Conversion, kg: Kg) -> Kg? {
+    @kg_in_the_way(off, try @raised(route, kg))
+  }
+
+  fn saving(self, _least: Kg) -> Saving { 2 }
 }
 
 // The loads that change if the chain covers `kg` more, and swaps no more than that takes. Returns
@@ -224,7 +198,7 @@ fn Draft.find_chain(self, stock: Stock, least: Kg) -> Chain? {
 fn Draft.follow(self, chain: Chain, kg: Kg) -> List<Load>? {
   var changed = List<Load>(), last = try @raised(chain.route, kg)
   for swap in chain.swaps {
-    moved = try @kg_to_move(swap.off, last)
+    moved = try @kg_in_the_way(swap.off, last)
     changed.push(last)
     changed.push(Load { route: swap.off, kg: @load(swap.off) - moved })
     last = try @raised(swap.onto, moved)
@@ -234,8 +208,8 @@ fn Draft.follow(self, chain: Chain, kg: Kg) -> List<Load>? {
 }
 
 // How much catch has to leave a route, to make room for another load on the same quota.
-fn Draft.kg_to_move(self, off: Conversion, load: Load) -> Kg? {
-  if not @fits(load, Load { route: off, kg: 0 }) { return none }
+fn Draft.kg_in_the_way(self, off: Conversion, load: Load) -> Kg? {
+  if off == load.route or not @fits(load, Load { route: off, kg: 0 }) { return none }
 
   all = @load(off).units
   Kg.units(all.partition_point(grams => not @fits(load, Load {

@@ -1,10 +1,7 @@
 // Moving catch back to an earlier route frees the later one's quota, which may take over other
 // catch in turn. If that comes round to the first stock, the same swaps can be made again, and a
 // little quota could take millions of turns to move it all. So such a ring is turned in one go.
-import ./book { Conversion }
-
-// Moves catch off one route and onto another, which frees the first one's quota.
-pub data Swap { off: Conversion, onto: Conversion }
+import ./swaps { Swap }
 
 // The ring that the last of these swaps has closed, or else nothing. Each swap in it frees quota
 // for the next, and the last for the first.
