@@ -6,7 +6,7 @@ import ./ledger { Draw, Ledger }
 import ./rings { last_ring }
 import ./routes { Routes }
 import ./stocks { Account, Haul, Name, targeted_first }
-import ./swaps { Swap }
+import ./swaps { Swap, most_possible }
 import ./units { Kg }
 
 // Each swap frees quota that an earlier route may want, so the routes are then tried from the top.
@@ -17,7 +17,7 @@ pub fn restore(edit books: Ledger, routes: Routes, boat: Name) {
   var made = List<Swap>()
   for _ in 0..most_tries(books, routes, boat) {
     made.push(cover_until_swap(edit books, routes, boat) else return)
-    turn(edit books, routes, boat, last_ring(made))
+    turn_ring(edit books, routes, boat, last_ring(made))
   }
 }
 
@@ -60,46 +60,49 @@ fn cover_until_swap(edit books: Ledger, routes: Routes, boat: Name) -> Swap? {
   none
 }
 
-// Makes the ring's first swap for as much catch as the others then free the quota for.
-fn turn(edit books: Ledger, routes: Routes, boat: Name, ring: [Swap]) {
+// A ring's swaps move both kinds of catch. Amounts are tried on copies, since a failure leaves
+// catch uncovered.
+fn turn_ring(edit books: Ledger, routes: Routes, boat: Name, ring: [Swap]) {
   proved require routes.are_lawful(books.conversions)
   proved require every swap in ring { swap.is_lawful(books.conversions) }
   claim books.uncovers_nothing_since(old books)
 
-  [first, ..] = ring else return
+  [opener, ..] = ring else return
   for accidental in targeted_first {
-    draw = Draw { boat, route: first.off, accidental }
-    if books.covered_by(draw) == 0 { continue }
+    first = Swap { ..opener, accidental }
+    covered = books.covered_by(first.draw_of(boat))
+    if covered == 0 { continue }
 
     alone = books.excerpt(boat, routes.all)
-    most = books.covered_by(draw).units.partition_point(grams => {
-      gone_round(copy alone, draw, Kg.units(grams + 1), ring) is not none
+    most = most_possible(covered, kg => {
+      var trial = copy alone
+      go_round(edit trial, boat, first, kg, ring[1..])
     })
 
-    if most > 0 and gone_round(copy books, draw, Kg.units(most), ring) is some(turned) {
-      books.adopt_own_covers(turned)
-    }
+    if most == 0 { continue }
+
+    var turned = copy books
+    if go_round(edit turned, boat, first, most, ring[1..]) { books.adopt_own_covers(turned) }
   }
 }
 
-// Takes `kg` off the draw of the ring's first swap, and covers it again once the others are made.
-// Returns none if they don't free enough quota for that.
-fn gone_round(take books: Ledger, draw: Draw, kg: Kg, ring: [Swap]) -> Ledger? {
-  proved require every swap in ring { swap.is_lawful(books.conversions) }
-  proved require ring.size > 0 and ring[0].off == draw.route
-  claim if result is some(turned) {
-    turned.uncovers_nothing_since(old books) and turned.differs_only_in_own_covers(old books)
-  }
+// Makes the first swap for `kg`, and returns whether the others freed enough quota for it.
+fn go_round(edit books: Ledger, boat: Name, first: Swap, kg: Kg, others: [Swap]) -> Bool {
+  proved require first.is_lawful(books.conversions)
+  proved require every swap in others { swap.is_lawful(books.conversions) }
+  claim books.differs_only_in_own_covers(old books)
+  claim if result { books.uncovers_nothing_since(old books) }
 
+  draw = first.draw_of(boat)
   before = books.shortfall(draw.haul())
   books.release(draw, kg)
-  for swap in ring[1..] {
+  for swap in others {
     for accidental in targeted_first {
-      other = Draw { boat: draw.boat, route: swap.off, accidental }
+      other = Draw { boat, route: swap.off, accidental }
       books.swap(other, swap.onto, books.covered_by(other))
     }
   }
 
-  books.cover_own(draw.haul(), ring[0].onto)
-  if books.shortfall(draw.haul()) <= before { books } else { none }
+  books.cover_own(draw.haul(), first.onto)
+  books.shortfall(draw.haul()) <= before
 }

@@ -8,7 +8,7 @@ import ./rings { last_ring }
 import ./rounds { exceeds_sliver }
 import ./routes { Routes }
 import ./stocks { Stock }
-import ./swaps { Chain, Saving, Stride, Swap, Swapper, find_chain, gram }
+import ./swaps { Chain, Saving, Stride, Swap, Swapper, find_chain, gram, most_possible }
 import ./units { Kg }
 
 // Returns none if no swap covers more of this kind of catch than the listed order does.
@@ -102,7 +102,7 @@ fn Draft.move_back(edit self, outcome: Market, conversions: [Conversion]) -> Boo
         swap = Swap { off, onto, accidental: @accidental }
         if @take_over(swap) {
           @moved_back.push(swap)
-          @turn(last_ring(@moved_back))
+          @turn_ring(last_ring(@moved_back))
           has_moved = true
         }
       }
@@ -114,10 +114,7 @@ fn Draft.move_back(edit self, outcome: Market, conversions: [Conversion]) -> Boo
 
 // Moves as much catch as there's quota for, and returns whether that was any.
 fn Draft.take_over(edit self, swap: Swap) -> Bool {
-  kg = Kg.units(
-    @load(swap.off).units.partition_point(grams => @has_room(swap.onto, Kg.units(grams + 1)))
-  )
-
+  kg = most_possible(@load(swap.off), more => @has_room(swap.onto, more))
   kg > 0 and @shift(swap, kg)
 }
 
@@ -130,20 +127,19 @@ fn Draft.shift(edit self, swap: Swap, kg: Kg) -> Bool {
   true
 }
 
-// Makes the ring's first swap for as much catch as the others then free the quota for.
-fn Draft.turn(edit self, ring: [Swap]) {
+fn Draft.turn_ring(edit self, ring: [Swap]) {
   [first, ..] = ring else return
   before = copy @loads
-  most = @load(first.off).units.partition_point(grams => {
-    is_freed = @go_round(first, Kg.units(grams + 1), ring[1..])
+  most = most_possible(@load(first.off), kg => {
+    is_freed = @go_round(first, kg, ring[1..])
     @loads = before
     is_freed
   })
 
-  if most > 0 { _ = @go_round(first, Kg.units(most), ring[1..]) }
+  if most > 0 { _ = @go_round(first, most, ring[1..]) }
 }
 
-// Returns whether the others freed enough quota for the first swap.
+// Makes the first swap for `kg`, and returns whether the others freed enough quota for it.
 fn Draft.go_round(edit self, first: Swap, kg: Kg, others: [Swap]) -> Bool {
   if not @shift(first, kg) { return false }
   for swap in others { _ = @take_over(swap) }
@@ -167,11 +163,7 @@ fn Draft.swap_for_stock(edit self, stock: Stock, shortage: Kg) {
     @strides[stock].note(chain)
 
     // The chain covers the least. This finds how much more, up to the shortage.
-    extra = (short - least).units.partition_point(grams => {
-      @follow(chain, least + Kg.units(grams + 1)) is not none
-    })
-
-    kg = least + Kg.units(extra)
+    kg = least + most_possible(short - least, extra => @follow(chain, least + extra) is not none)
     for load in @follow(chain, kg) else return { @loads[load.route] = load.kg }
     short -= kg
   }

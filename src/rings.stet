@@ -1,6 +1,10 @@
 // Moving catch back to an earlier route frees the later one's quota, which may take over other
 // catch in turn. If that comes round to the first stock, the same swaps can be made again, and a
 // little quota could take millions of turns to move it all. So such a ring is turned in one go.
+//
+// A boat and the pool each have a `turn_ring`, for the reason in swaps.stet. It makes the ring's
+// first swap for the most catch that can `go_round`: that is, for which the other swaps then free
+// enough quota.
 import ./swaps { Swap }
 
 // The ring that the last of these swaps has closed, or else nothing. Each swap in it frees quota

@@ -161,3 +161,11 @@ pub fn Stride.least_of(self, shortage: Kg) -> Kg { min(@least, shortage) }
 pub fn Stride.note(edit self, chain: Chain) {
   if not @followed.add(chain) { @least = Kg.units(@least.units.saturating_mul(2)) }
 }
+
+// The most whole grams, up to `limit`, that can be moved. Any less has to be possible too.
+pub fn most_possible(limit: Kg, is_possible: fn(Kg) -> Bool) -> Kg {
+  Kg.units(limit.units.partition_point(grams => is_possible(Kg.units(grams + 1))))
+}
+
+expect most_possible(5, kg => kg <= 1.234) == 1.234
+expect most_possible(5, _ => true) == 5 and most_possible(5, _ => false) == 0
