@@ -280,6 +280,11 @@ pub fn Ledger.spare_in(self, account: Account) -> Quota { @spare.get(account) el
 
 pub fn Ledger.covered_by(self, draw: Draw) -> Kg { @own.get(draw) else 0 }
 
+// The stocks that any boat has caught, in order.
+pub fn Ledger.stocks(self) -> List<Stock> {
+  Set.of(@caught.keys().map(haul => haul.stock)).keys().sorted()
+}
+
 // The ways to cover catch, in the order to try them: each stock by itself, and then the rules.
 pub fn Ledger.routes(self) -> List<Conversion> {
   claim every route in result { allows(@conversions, route) }
@@ -296,8 +301,7 @@ pub fn Ledger.routes(self) -> List<Conversion> {
     }
   }
 
-  stocks = Set.of(@caught.keys().map(haul => haul.stock)).keys().sorted()
-  stocks.map(stock => Conversion { from: stock, to: stock, rate: 1 }) + @conversions
+  @stocks().map(stock => Conversion { from: stock, to: stock, rate: 1 }) + @conversions
 }
 
 // In order of boat, with each boat's targeted catch before its accidental catch.
@@ -331,32 +335,6 @@ pub spec fn Ledger.has_spent(self, boat: Name) -> Bool {
 pub spec fn Ledger.uncovers_nothing_since(self, before: Ledger) -> Bool {
   every haul: Haul {
     grams_at(@uncovered, haul) <= grams_at(before.uncovered, haul)
-  }
-}
-
-// Spends each boat's spare quota on its own catch.
-pub fn Ledger.spend_spare_quota(edit self) {
-  claim @uncovers_nothing_since(old self)
-  claim every route: Conversion {
-    every haul: Haul {
-      if allows(@conversions, route) and haul.stock == route.to { @is_exhausted(haul, route) }
-    }
-  }
-
-  routes = @routes()
-  for done, route in routes {
-    hauls = @hauls_of(route.to)
-    for at, haul in hauls {
-      invariant every earlier in routes[..done] {
-        every other: Haul {
-          if other.stock == earlier.to { @is_exhausted(other, earlier) }
-        }
-      }
-
-      invariant every other in hauls[..at] { @is_exhausted(other, route) }
-
-      @cover_own(haul, route)
-    }
   }
 }
 
@@ -435,22 +413,21 @@ fn set_draw(edit draws: Map<Draw, Kg>, draw: Draw, kg: Kg) {
   draws[draw] = kg
 }
 
-// One boat's catch, quota and own covers by these routes, for trying things out on.
-pub fn Ledger.excerpt(self, boat: Name, routes: [Conversion]) -> Ledger {
+// A ledger of just one boat's hauls, with its quota and own covers by these routes, for trying
+// things out on.
+pub fn Ledger.excerpt(self, boat: Name, hauls: [Haul], routes: [Conversion]) -> Ledger {
   proved require every route in routes { allows(@conversions, route) }
   claim result.conversions == @conversions
   claim every haul, _ in result.caught { @caught.has(haul) }
 
   var caught = Map<Haul, Kg>(), held = Map<Account, Quota>()
+  for haul in hauls {
+    if @caught.get(haul) is some(kg) { caught[haul] = kg }
+  }
+
   for route in routes {
     account = Account { boat, stock: route.from }
     if @held.get(account) is some(quota) { held[account] = quota }
-    if route.from != route.to { continue }
-
-    for accidental in targeted_first {
-      haul = Haul { boat, stock: route.to, accidental }
-      if @caught.get(haul) is some(kg) { caught[haul] = kg }
-    }
   }
 
   var alone = Ledger {

@@ -5,7 +5,7 @@ import ./ledger { Draw, Ledger, allows }
 import ./own_order
 import ./routes { Routes }
 import ./stocks { Account, Haul, Name, Stock, targeted_first }
-import ./swaps { Chain, Saving, SomeKg, Stride, Swapper, find_chain, gram }
+import ./swaps { Chain, Saving, Stride, Swapper, find_chain, gram }
 import ./units { Kg, Quota }
 
 pub fn cover(edit books: Ledger) {
@@ -18,16 +18,7 @@ pub fn cover(edit books: Ledger) {
     }
   }
 
-  books.spend_spare_quota()
-
-  routes = Routes.new(books)
-  for haul in books.caught.keys() { swap_for_haul(edit books, routes, haul, gram) }
-  for boat in Set.of(books.caught.keys().map(haul => haul.boat)) {
-    drop_needless_conversions(edit books, routes, boat)
-  }
-
-  // Swaps are in whole grams, so one can free a little more quota than its chain uses.
-  books.spend_spare_quota()
+  cover_hauls(edit books, Routes.new(books), books.caught.keys())
 }
 
 // The same for one boat, without going through the others' catch.
@@ -36,24 +27,65 @@ pub fn cover_boat(edit books: Ledger, routes: Routes, boat: Name) {
   claim books.uncovers_nothing_since(old books)
   claim books.has_spent(boat)
 
-  spend(edit books, routes, boat)
-  swap_for_boat(edit books, routes, boat, gram)
-  drop_needless_conversions(edit books, routes, boat)
-  spend(edit books, routes, boat)
+  cover_hauls(edit books, routes, routes.hauls_of(boat))
+}
+
+// Each boat's hauls are all there, in order of stock and with targeted catch first.
+fn cover_hauls(edit books: Ledger, routes: Routes, hauls: [Haul]) {
+  proved require routes.are_lawful(books.conversions)
+  claim books.uncovers_nothing_since(old books)
+  claim are_exhausted(books, hauls, routes.all)
+
+  spend(edit books, routes, hauls)
+  for haul in hauls { swap_for_haul(edit books, routes, haul, Stride()) }
+  for boat in Set.of(hauls.map(haul => haul.boat)) {
+    drop_needless_conversions(edit books, routes, boat)
+  }
+
+  // Swaps are in whole grams, so one can free a little more quota than its chain uses.
+  spend(edit books, routes, hauls)
+}
+
+spec fn are_exhausted(books: Ledger, hauls: [Haul], routes: [Conversion]) -> Bool {
+  every route in routes {
+    every haul in hauls {
+      if haul.stock == route.to { books.is_exhausted(haul, route) }
+    }
+  }
+}
+
+// Each route in turn covers what it can of the hauls, from their boats' spare quota.
+fn spend(edit books: Ledger, routes: Routes, hauls: [Haul]) {
+  proved require routes.are_lawful(books.conversions)
+  claim books.uncovers_nothing_since(old books)
+  claim are_exhausted(books, hauls, routes.all)
+
+  by_stock = hauls.filter(haul => books.shortfall(haul) > 0).group_by(haul => haul.stock)
+  for done, route in routes.all {
+    invariant are_exhausted(books, hauls, routes.all[..done])
+
+    of_stock = by_stock.get(route.to) else []
+    for at, haul in of_stock {
+      invariant are_exhausted(books, hauls, routes.all[..done])
+      invariant every other in of_stock[..at] { books.is_exhausted(other, route) }
+
+      books.cover_own(haul, route)
+    }
+  }
 }
 
 // A steep chain can free kilograms that are too few for another gram of the shortage. If that
 // stock's catch is on converted quota, it's moved back, and what that frees is swapped for in turn.
-// As with a Stride, those chains have to cover twice as much each time.
+// That can leave the same again, so each round's chains have to cover twice as much.
 fn drop_needless_conversions(edit books: Ledger, routes: Routes, boat: Name) {
   proved require routes.are_lawful(books.conversions)
   claim books.uncovers_nothing_since(old books)
 
-  for doublings in 0..63 {
-    if not converts_needlessly(books, boat) { return }
-
+  var stride = Stride()
+  while stride.can_double() and converts_needlessly(books, boat) {
     own_order.restore(edit books, routes, boat)
-    swap_for_boat(edit books, routes, boat, Kg.units(1 << doublings))
+    for haul in routes.hauls_of(boat) { swap_for_haul(edit books, routes, haul, stride) }
+    stride.double()
   }
 }
 
@@ -68,64 +100,27 @@ fn converts_needlessly(books: Ledger, boat: Name) -> Bool {
   })
 }
 
-// Swaps for each of the boat's shortages, by chains that cover at least `least` or all of it.
-fn swap_for_boat(edit books: Ledger, routes: Routes, boat: Name, least: SomeKg) {
-  proved require routes.are_lawful(books.conversions)
-  claim books.uncovers_nothing_since(old books)
-
-  for route in routes.all {
-    if route.from != route.to { continue }
-
-    for accidental in targeted_first {
-      swap_for_haul(edit books, routes, Haul { boat, stock: route.to, accidental }, least)
-    }
-  }
-}
-
 // Whether the boat's catch, once it's covered, would leave none of this quota. That's tried on a
 // copy.
 pub fn would_leave_none(books: Ledger, routes: Routes, account: Account) -> Bool {
-  proved require routes.are_lawful(books.conversions), routes.are_all_for(books)
+  proved require routes.are_lawful(books.conversions)
 
   if books.spare_in(account) == 0 { return true }
-  if not routes.from.has(account.stock) or not is_short(books, routes, account.boat) {
-    return false
-  }
+  if not routes.from.has(account.stock) { return false }
 
-  var trial = books.excerpt(account.boat, routes.all)
-  cover_boat(edit trial, routes, account.boat)
+  hauls = routes.hauls_of(account.boat)
+  if hauls.all(haul => books.shortfall(haul) == 0) { return false }
+
+  var trial = books.excerpt(account.boat, hauls, routes.all)
+  cover_hauls(edit trial, routes, hauls)
   trial.spare_in(account) == 0
 }
 
-fn is_short(books: Ledger, routes: Routes, boat: Name) -> Bool {
-  routes.to.any((stock, _) => {
-    targeted_first.any(accidental => books.shortfall(Haul { boat, stock, accidental }) > 0)
-  })
-}
-
-fn spend(edit books: Ledger, routes: Routes, boat: Name) {
-  proved require routes.are_lawful(books.conversions), routes.are_all_for(books)
-  claim books.uncovers_nothing_since(old books)
-  claim books.has_spent(boat)
-
-  for done, route in routes.all {
-    invariant every earlier in routes.all[..done] {
-      every haul: Haul {
-        if haul.boat == boat and haul.stock == earlier.to { books.is_exhausted(haul, earlier) }
-      }
-    }
-
-    books.cover_own(Haul { boat, stock: route.to, accidental: false }, route)
-    books.cover_own(Haul { boat, stock: route.to, accidental: true }, route)
-  }
-}
-
 // Covers what it can of the haul's shortfall by chains of swaps.
-fn swap_for_haul(edit books: Ledger, routes: Routes, haul: Haul, least: SomeKg) {
+fn swap_for_haul(edit books: Ledger, routes: Routes, haul: Haul, take stride: Stride) {
   proved require routes.are_lawful(books.conversions)
   claim books.uncovers_nothing_since(old books)
 
-  var stride = Stride(least)
   while books.shortfall(haul) > 0 {
     decreases books.shortfall(haul).units
 

@@ -24,11 +24,8 @@ pub fn restore(edit books: Ledger, routes: Routes, boat: Name) {
 // Every try but the last moves a gram or more to an earlier route.
 fn most_tries(books: Ledger, routes: Routes, boat: Name) -> Int {
   var grams = 0
-  for stock, _ in routes.to {
-    for accidental in targeted_first {
-      grams =
-        grams.saturating_add((books.caught.get(Haul { boat, stock, accidental }) else 0).units)
-    }
+  for haul in routes.hauls_of(boat) {
+    grams = grams.saturating_add((books.caught.get(haul) else 0).units)
   }
 
   grams.saturating_mul(routes.all.size)
@@ -73,7 +70,7 @@ fn turn_ring(edit books: Ledger, routes: Routes, boat: Name, ring: [Swap]) {
     covered = books.covered_by(first.draw_of(boat))
     if covered == 0 { continue }
 
-    alone = books.excerpt(boat, routes.all)
+    alone = books.excerpt(boat, routes.hauls_of(boat), routes.all)
     most = most_possible(covered, kg => {
       var trial = copy alone
       go_round(edit trial, boat, first, kg, ring[1..])

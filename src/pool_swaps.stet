@@ -8,7 +8,7 @@ import ./rings { last_ring }
 import ./rounds { exceeds_sliver }
 import ./routes { Routes }
 import ./stocks { Stock }
-import ./swaps { Chain, Saving, Stride, Swap, Swapper, find_chain, gram, most_possible }
+import ./swaps { Chain, Saving, Stride, Swap, Swapper, find_chain, most_possible }
 import ./units { Kg }
 
 // Returns none if no swap covers more of this kind of catch than the listed order does.
@@ -158,7 +158,7 @@ fn Draft.swap_for_stock(edit self, stock: Stock, shortage: Kg) {
   while short > 0 {
     decreases short.units
 
-    least = @strides.get_or_insert(stock, Stride.new(gram)).least_of(short)
+    least = @strides.get_or_insert(stock, Stride()).least_of(short)
     chain = find_chain(self, @routes, stock, least) else return
     @strides[stock].note(chain)
 

@@ -1,20 +1,32 @@
 // The ways to cover catch, arranged for a search along chains of swaps.
 import ./book { Conversion }
 import ./ledger { Ledger, allows }
-import ./stocks { Stock }
+import ./stocks { Haul, Name, Stock, targeted_first }
 
 // The ledger's routes, in their order, and by the stock at each end.
 pub data Routes {
   all: List<Conversion>,
   from: Map<Stock, List<Conversion>>,
   to: Map<Stock, List<Conversion>>,
+  stocks: List<Stock>,  // those that any boat has caught, in order
 }
 
 pub fn Routes.new(books: Ledger) -> Routes {
   claim result.are_lawful(books.conversions) and result.are_all_for(books)
 
   all = books.routes()
-  Routes { from: all.group_by(route => route.from), to: all.group_by(route => route.to), all }
+  Routes {
+    from: all.group_by(route => route.from),
+    to: all.group_by(route => route.to),
+    all,
+    stocks: books.stocks(),
+  }
+}
+
+// Each haul that the boat could have, in the order to cover them. The ledger has all the boats'
+// catch, so looking these up is quicker than going through it.
+pub fn Routes.hauls_of(self, boat: Name) -> List<Haul> {
+  @stocks.flat_map(stock => targeted_first[..].map(accidental => Haul { boat, stock, accidental }))
 }
 
 pub spec fn Routes.are_lawful(self, conversions: [Conversion]) -> Bool {
@@ -32,6 +44,6 @@ pub spec fn Routes.lead_to(self, stock: Stock, route: Conversion) -> Bool {
 // No way to cover any of the ledger's catch is missing.
 pub spec fn Routes.are_all_for(self, books: Ledger) -> Bool {
   (every route in books.conversions { @all.has(route) }) and every haul, _ in books.caught {
-    @all.has(Conversion { from: haul.stock, to: haul.stock, rate: 1 })
+    @stocks.has(haul.stock) and @all.has(Conversion { from: haul.stock, to: haul.stock, rate: 1 })
   }
 }

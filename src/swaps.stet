@@ -150,17 +150,22 @@ pub const gram: Kg = 0.001
 // slivers of quota. At generous rates, a chain that uses one sliver leaves the next, and would go
 // on a few grams at a time. So each time that a chain is followed again, later ones have to cover
 // twice as much. Slivers soon can't, and spare quota still can.
-pub type Stride { least: SomeKg, followed: Set<Chain> }
+pub type Stride { pub readonly least: SomeKg = gram, followed: Set<Chain> = Set() }
 
 pub type SomeKg = Kg where it > 0
 
-pub fn Stride.new(least: SomeKg) -> Stride { Stride { least, followed: Set() } }
+pub fn Stride.new() -> Stride { Stride {} }
 
 pub fn Stride.least_of(self, shortage: Kg) -> Kg { min(@least, shortage) }
 
 pub fn Stride.note(edit self, chain: Chain) {
-  if not @followed.add(chain) { @least = Kg.units(@least.units.saturating_mul(2)) }
+  if not @followed.add(chain) { @double() }
 }
+
+// It stops at the largest weight, which asks for all of any shortage.
+pub fn Stride.double(edit self) { @least = Kg.units(@least.units.saturating_mul(2)) }
+
+pub fn Stride.can_double(self) -> Bool { @least.units < Int.max_value() }
 
 // The most whole grams, up to `limit`, that can be moved. Any less has to be possible too.
 pub fn most_possible(limit: Kg, is_possible: fn(Kg) -> Bool) -> Kg {
