@@ -30,20 +30,21 @@ pub fn cover_boat(edit books: Ledger, routes: Routes, boat: Name) {
   cover_hauls(edit books, routes, routes.hauls_of(boat))
 }
 
-// Each boat's hauls are all there, in order of stock and with targeted catch first.
+// The hauls are all of some boats' catch, in order of boat and stock, with targeted catch first.
 fn cover_hauls(edit books: Ledger, routes: Routes, hauls: [Haul]) {
   proved require routes.are_lawful(books.conversions)
   claim books.uncovers_nothing_since(old books)
   claim are_exhausted(books, hauls, routes.all)
 
-  spend(edit books, routes, hauls)
-  for haul in hauls { swap_for_haul(edit books, routes, haul, Stride()) }
-  for boat in Set.of(hauls.map(haul => haul.boat)) {
-    drop_needless_conversions(edit books, routes, boat)
+  short = hauls.filter(haul => books.shortfall(haul) > 0)
+  spend(edit books, routes, short)
+  for haul in short { swap_for_haul(edit books, routes, haul, Stride()) }
+  for of_boat in hauls.chunks_by(haul => haul.boat[..]) {
+    drop_needless_conversions(edit books, routes, of_boat[0].boat)
   }
 
   // Swaps are in whole grams, so one can free a little more quota than its chain uses.
-  spend(edit books, routes, hauls)
+  spend(edit books, routes, short)
 }
 
 spec fn are_exhausted(books: Ledger, hauls: [Haul], routes: [Conversion]) -> Bool {
@@ -60,7 +61,7 @@ fn spend(edit books: Ledger, routes: Routes, hauls: [Haul]) {
   claim books.uncovers_nothing_since(old books)
   claim are_exhausted(books, hauls, routes.all)
 
-  by_stock = hauls.filter(haul => books.shortfall(haul) > 0).group_by(haul => haul.stock)
+  by_stock = hauls.group_by(haul => haul.stock)
   for done, route in routes.all {
     invariant are_exhausted(books, hauls, routes.all[..done])
 

@@ -26,7 +26,12 @@ pub fn Routes.new(books: Ledger) -> Routes {
 // Each haul that the boat could have, in the order to cover them. The ledger has all the boats'
 // catch, so looking these up is quicker than going through it.
 pub fn Routes.hauls_of(self, boat: Name) -> List<Haul> {
-  @stocks.flat_map(stock => targeted_first[..].map(accidental => Haul { boat, stock, accidental }))
+  var hauls = List<Haul>()
+  for stock in @stocks {
+    for accidental in targeted_first { hauls.push(Haul { boat, stock, accidental }) }
+  }
+
+  hauls
 }
 
 pub spec fn Routes.are_lawful(self, conversions: [Conversion]) -> Bool {
