@@ -3,7 +3,7 @@
 pub module
 
 import ./src/book as books
-import ./src/ledger
+import ./src/covers
 import ./src/payments
 import ./src/record
 import ./src/season
@@ -27,8 +27,8 @@ pub type Entry = record.Entry
 
 // What it gets back.
 pub type Settlement = settlement.Settlement
-pub type Cover = ledger.Cover
-pub type Loan = ledger.Loan
+pub type Cover = covers.Cover
+pub type Loan = covers.Loan
 pub type Payment = payments.Payment
 pub type Statement = statements.Statement
 pub type StockLine = statements.StockLine

@@ -28,10 +28,18 @@ pub data Holding { boat: Name, stock: Stock, kg: Quota }
 
 pub fn Holding.account(self) -> Account { Account { boat: @boat, stock: @stock } }
 
+pub spec fn quota_in(holdings: [Holding], account: Account) -> Int {
+  holdings.sum(each => if each.account() == account { each.kg.units } else { 0 })
+}
+
 // A member's offer to lend up to `kg` of quota, if their own catch leaves that much.
 pub data Offer { boat: Name, stock: Stock, kg: Quota, price: Price }
 
 pub fn Offer.lot(self) -> Lot { Lot { stock: @stock, price: @price, boat: @boat } }
+
+pub spec fn offer_in(offers: [Offer], lot: Lot) -> Int {
+  offers.sum(each => if each.lot() == lot { each.kg.units } else { 0 })
+}
 
 // Quota that `lender` lends straight to `boat` for the rest of the year, outside the pool.
 pub data Handover { lender: Name, boat: Name, stock: Stock, kg: Quota }
@@ -47,8 +55,25 @@ pub spec fn net_handed(rows: [Handover], account: Account) -> Int {
     - rows.sum(row => if row.lender == boat and row.stock == stock { row.kg.units } else { 0 })
 }
 
-// A rule that lets quota for one stock cover catch of another.
+// A rule that lets quota for one stock cover catch of another. A route is either such a rule, or a
+// stock's cover of its own catch, which is written as a conversion to itself at a rate of 1.
 pub data Conversion { from: Stock, to: Stock, rate: Rate }
+
+// Each pair of stocks has at most one rate. A stock's rate for itself is always 1.
+pub spec fn has_single_rates(conversions: [Conversion]) -> Bool {
+  conversions.all(rule => rule.from != rule.to)
+    and conversions.all_distinct(rule => (rule.from, rule.to))
+}
+
+// A stock covers itself kilogram for kilogram. Anything else takes a rule.
+pub spec fn allows(conversions: [Conversion], route: Conversion) -> Bool {
+  (route.from == route.to and route.rate == 1) or conversions.has(route)
+}
+
+// A stock's own quota is tried first, and then the rules in their listed order.
+pub spec fn rank(conversions: [Conversion], route: Conversion) -> Int {
+  if conversions.find(route) is some(at) { at + 1 } else { 0 }
+}
 
 pub type Form = whole | gutted
 
@@ -110,12 +135,6 @@ Problem is Shown {
       :hands_to_itself(boat) => "a handover goes from {boat} to itself"
     }
   }
-}
-
-// Each pair of stocks has at most one rate. A stock's rate for itself is always 1.
-pub spec fn has_single_rates(conversions: [Conversion]) -> Bool {
-  conversions.all(rule => rule.from != rule.to)
-    and conversions.all_distinct(rule => (rule.from, rule.to))
 }
 
 pub spec fn Book.can_weigh(self, landing: Landing) -> Bool {

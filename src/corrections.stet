@@ -1,6 +1,9 @@
 // Takes corrected weight off the catch, before the morning is settled.
-import ./book { Book, Catch, Holding, Offer, Problem, are_safe_holdings, are_safe_offers, grams_in }
-import ./ledger { grams_at, offer_in, quota_in, total_catches }
+import ./book {
+  Book, Catch, Holding, Offer, Problem, are_safe_holdings, are_safe_offers, grams_in, offer_in,
+  quota_in,
+}
+import ./ledger { grams_at, total_catches }
 import ./record {
   Entry, Terms, can_add_up, cents_under, grams_recorded, grams_under, is_part_of, lent_in,
   quota_recorded, total_quota,

@@ -2,8 +2,8 @@
 //
 // The model only gives `settle` books with no handovers. model.tests checks how those are settled.
 import ./book { Book, Handover, Landing }
+import ./covers { Cover }
 import ./fixtures { cod, converts, hake, hands, holds, lands, ling, offers, saithe }
-import ./ledger { Cover }
 import ./settlement { Settlement, settle }
 import ./stocks { Name, Stock }
 import ./units { Kg, Quota, Rate }

@@ -2,8 +2,8 @@
 //
 // A handover is lending, so the lender's own catch is covered first. The other boats' catch waits
 // until the handovers are done, so that they spend what they get in the usual order.
-import ./book { Conversion, Handover, net_handed }
-import ./ledger { Ledger, allows, grams_at, grams_drawn, quota_at, total_held }
+import ./book { Conversion, Handover, allows, net_handed }
+import ./ledger { Ledger, grams_at, grams_drawn, quota_at, total_held }
 import ./own_catch
 import ./own_order
 import ./routes { Routes }

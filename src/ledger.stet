@@ -1,53 +1,12 @@
 // The balances of one settlement. Only this module can move weight or quota, and its claims say
 // that neither is lost or made, whatever the rest of the program asks for.
 import ./book {
-  Catch, Conversion, Handover, Holding, Offer, are_safe_holdings, are_safe_offers, grams_in,
-  has_single_rates,
+  Catch, Conversion, Handover, Holding, Offer, allows, are_safe_holdings, are_safe_offers, grams_in,
+  has_single_rates, offer_in, quota_in, rank,
 }
-import ./record { Entry }
+import ./covers { Cover, Loan, grams_borrowed, is_lawful, lent_from, quota_lent }
 import ./stocks { Account, Haul, Lot, Name, Stock, targeted_first }
-import ./units {
-  Kg, Money, Price, Quota, Rate, TooLarge, is_fee_for, safe_catch, safe_price, safe_quota,
-}
-
-// `kg` of a boat's catch of `stock`, covered by `quota` of the stock `from`.
-pub data Cover {
-  boat: Name,
-  stock: Stock,
-  accidental: Bool,
-  kg: Kg,
-  from: Stock,
-  rate: Rate,
-  quota: Quota,
-}
-
-pub fn Cover.new(haul: Haul, route: Conversion, kg: Kg) -> Cover {
-  Haul { boat, stock, accidental } = haul
-  Cover {
-    boat,
-    stock,
-    accidental,
-    kg,
-    from: route.from,
-    rate: route.rate,
-    quota: kg.costs(route.rate),
-  }
-}
-
-pub fn Cover.haul(self) -> Haul { Haul { boat: @boat, stock: @stock, accidental: @accidental } }
-
-internal fn Cover.entry(self) -> Entry {
-  Entry { boat: @boat, stock: @stock, accidental: @accidental, kg: @kg, from: @from, rate: @rate }
-}
-
-// A cover whose quota came from another boat.
-pub data Loan { lender: Name, price: Price, fee: Money, cover: Cover }
-
-pub fn Loan.lot(self) -> Lot { Lot { stock: @cover.from, price: @price, boat: @lender } }
-
-internal fn Loan.entry(self) -> Entry {
-  Entry { ..@cover.entry(), lender: @lender, price: @price, fee: @fee }
-}
+import ./units { Kg, Quota, Rate, TooLarge, is_fee_for, safe_catch, safe_price, safe_quota }
 
 // A boat's use of its own quota, by one route, for its accidental or its targeted catch.
 pub data Draw { boat: Name, route: Conversion, accidental: Bool }
@@ -94,22 +53,6 @@ pub type Ledger {
   claim every loan in @loans { is_lawful(loan.cover, @conversions) }
   claim every loan in @loans { is_fee_for(loan.fee, loan.cover.quota, loan.price) }
 
-// A stock covers itself kilogram for kilogram. Anything else takes a rule.
-pub spec fn allows(conversions: [Conversion], route: Conversion) -> Bool {
-  (route.from == route.to and route.rate == 1) or conversions.has(route)
-}
-
-// A stock's own quota is tried first, and then the rules in their listed order.
-pub spec fn rank(conversions: [Conversion], route: Conversion) -> Int {
-  if conversions.find(route) is some(at) { at + 1 } else { 0 }
-}
-
-pub spec fn is_lawful(cover: Cover, conversions: [Conversion]) -> Bool {
-  allows(conversions, Conversion { from: cover.from, to: cover.stock, rate: cover.rate })
-    and cover.quota.units == cover.kg.units * cover.rate.units
-    and cover.kg > 0
-}
-
 pub spec fn grams_at(weights: Map<Haul, Kg>, haul: Haul) -> Int {
   if weights.get(haul) is some(kg) { kg.units } else { 0 }
 }
@@ -122,24 +65,6 @@ pub spec fn offer_at(balances: Map<Lot, Quota>, lot: Lot) -> Int {
   if balances.get(lot) is some(quota) { quota.units } else { 0 }
 }
 
-pub spec fn quota_in(holdings: [Holding], account: Account) -> Int {
-  holdings.sum(each => if each.account() == account { each.kg.units } else { 0 })
-}
-
-pub spec fn offer_in(offers: [Offer], lot: Lot) -> Int {
-  offers.sum(each => if each.lot() == lot { each.kg.units } else { 0 })
-}
-
-pub spec fn grams_covered(covers: [Cover], haul: Haul) -> Int {
-  covers.sum(cover => if cover.haul() == haul { cover.kg.units } else { 0 })
-}
-
-pub spec fn quota_used(covers: [Cover], account: Account) -> Int {
-  covers.sum(cover => {
-    if cover.boat == account.boat and cover.from == account.stock { cover.quota.units } else { 0 }
-  })
-}
-
 pub spec fn grams_drawn(draws: Map<Draw, Kg>, haul: Haul) -> Int {
   draws.entry_list().sum(entry => if entry.key.haul() == haul { entry.value.units } else { 0 })
 }
@@ -150,18 +75,6 @@ pub spec fn quota_drawn(draws: Map<Draw, Kg>, account: Account) -> Int {
 
 spec fn quota_of(entry: MapEntry<Draw, Kg>, account: Account) -> Int {
   if entry.key.account() == account { entry.value.units * entry.key.route.rate.units } else { 0 }
-}
-
-pub spec fn grams_borrowed(loans: [Loan], haul: Haul) -> Int {
-  loans.sum(loan => if loan.cover.haul() == haul { loan.cover.kg.units } else { 0 })
-}
-
-pub spec fn quota_lent(loans: [Loan], account: Account) -> Int {
-  loans.sum(loan => if loan.lot().account() == account { loan.cover.quota.units } else { 0 })
-}
-
-pub spec fn lent_from(loans: [Loan], lot: Lot) -> Int {
-  loans.sum(loan => if loan.lot() == lot { loan.cover.quota.units } else { 0 })
 }
 
 pub spec fn total_caught(weights: Map<Haul, Kg>) -> Int {

@@ -1,8 +1,8 @@
 // Compares `settle` with a model that moves one gram at a time, on small generated harbors.
 import json
 import ./book { Book, Conversion, Holding, Landing, Offer }
+import ./covers { Cover, Loan }
 import ./fixtures { after, cod, ling, southern_cod }
-import ./ledger { Cover, Loan }
 import ./settlement { Settlement, settle }
 import ./stocks { Name, Stock }
 import ./units { Kg, Price, Quota, Rate }

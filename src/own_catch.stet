@@ -1,7 +1,7 @@
 // Covers each boat's catch from its own quota, before the pool lends any of that.
 // A short boat swaps, as swaps.stet describes.
-import ./book { Conversion }
-import ./ledger { Draw, Ledger, allows }
+import ./book { Conversion, allows }
+import ./ledger { Draw, Ledger }
 import ./own_order
 import ./routes { Routes }
 import ./stocks { Account, Haul, Name, Stock, targeted_first }

@@ -1,5 +1,5 @@
 // Adds up the fees of a settlement's loans.
-import ./ledger { Loan }
+import ./covers { Loan }
 import ./stocks { Name }
 import ./units { Money, TooLarge }
 

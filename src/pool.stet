@@ -1,8 +1,9 @@
 // Decides who lends to whom, once every boat's own quota has done what it can.
 part proofs/pool
 
-import ./book { Conversion, borrowings }
-import ./ledger { Ledger, Loan, allows, grams_at, grams_borrowed, rank }
+import ./book { Conversion, allows, borrowings, rank }
+import ./covers { Loan, grams_borrowed }
+import ./ledger { Ledger, grams_at }
 import ./market { Plan }
 import ./pool_swaps
 import ./rounds { Round, exceeds_sliver, is_better_offer, is_favored, is_sliver, round_of }

@@ -1,7 +1,7 @@
 // A settlement or a statement as tables, for people to read.
 import unicode { Align }
 import ./book { Catch, Conversion, Handover, Holding }
-import ./ledger { Cover, Loan }
+import ./covers { Cover, Loan }
 import ./payments { Payment }
 import ./record { Entry }
 import ./settlement { Settlement }

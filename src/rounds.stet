@@ -1,6 +1,6 @@
 // The pool lends in rounds. This says what order they come in, and what each haul got in them.
-import ./book { Conversion, borrowings }
-import ./ledger { Loan, allows, rank }
+import ./book { Conversion, allows, borrowings, rank }
+import ./covers { Loan }
 import ./shares { Handicap }
 import ./stocks { Haul, Lot, Name, Stock }
 import ./units { Kg, Price, Quota }

@@ -1,6 +1,6 @@
 // The ways to cover catch, arranged for a search along chains of swaps.
-import ./book { Conversion }
-import ./ledger { Ledger, allows }
+import ./book { Conversion, allows }
+import ./ledger { Ledger }
 import ./stocks { Haul, Name, Stock, targeted_first }
 
 // The ledger's routes, in their order, and by the stock at each end.

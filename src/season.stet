@@ -2,12 +2,11 @@
 part proofs/season
 
 import ./book {
-  Book, Conversion, Holding, Offer, borrowings, grams_in, has_single_rates, net_handed,
+  Book, Conversion, Holding, Offer, borrowings, grams_in, has_single_rates, net_handed, offer_in,
+  quota_in,
 }
 import ./corrections { offered_again }
-import ./ledger {
-  grams_borrowed, grams_covered, is_lawful, lent_from, offer_in, quota_in, quota_lent, quota_used,
-}
+import ./covers { grams_borrowed, grams_covered, is_lawful, lent_from, quota_lent, quota_used }
 import ./payments { rows_for, times_in }
 import ./record {
   Entry, Terms, can_add_up, cents_charged, cents_earned, cents_under, grams_recorded, grams_under,

@@ -1,15 +1,15 @@
 // The library's entry point: `settle` turns a book into a settlement. It does no input or output.
 import json { Json }
 import ./book {
-  Book, Catch, Conversion, Handover, Holding, Offer, Problem, borrowings, grams_in,
-  has_single_rates, net_handed,
+  Book, Catch, Conversion, Handover, Holding, Offer, Problem, allows, borrowings, grams_in,
+  has_single_rates, net_handed, offer_in, quota_in,
 }
 import ./corrections { is_fair_refund, offered_again }
-import ./handovers { are_within }
-import ./ledger {
-  Cover, Ledger, Loan, allows, grams_borrowed, grams_covered, is_lawful, lent_from, offer_in,
-  quota_in, quota_lent, quota_used,
+import ./covers {
+  Cover, Loan, grams_borrowed, grams_covered, is_lawful, lent_from, quota_lent, quota_used,
 }
+import ./handovers { are_within }
+import ./ledger { Ledger }
 import ./payments { Payment, cents_in }
 import ./pool
 import ./record { Entry, grams_recorded, is_part_of, quota_recorded }

@@ -1,8 +1,7 @@
 // Totals each member's year so far.
 part proofs/statements
 
-import ./book { Book, Catch, Holding }
-import ./ledger { quota_in }
+import ./book { Book, Catch, Holding, quota_in }
 import ./record { Entry, cents_charged, cents_earned }
 import ./season { record_after }
 import ./settlement { Settlement }

@@ -4,8 +4,8 @@
 // a point of any catch that it may, and the model can move one point at a time with nothing to
 // round.
 import ./book { Book, Landing }
+import ./covers { Cover }
 import ./fixtures { converts, holds, lands, offers }
-import ./ledger { Cover }
 import ./settlement { settle }
 import ./stocks { Name, Stock }
 import ./units { Kg, Price, Quota, Rate }

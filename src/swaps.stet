@@ -19,8 +19,8 @@
 // - Moving catch back to an earlier route. A boat does so if 10 g of a stock is spare while that
 //   stock's catch is converted, or if it's handed quota after it has lent. The pool does so for any
 //   earlier stock of which an offer has more than a sliver left.
-import ./book { Conversion }
-import ./ledger { Draw, allows }
+import ./book { Conversion, allows }
+import ./ledger { Draw }
 import ./routes { Routes }
 import ./stocks { Name, Stock, targeted_first }
 import ./units { Kg }
