@@ -2,6 +2,7 @@
 part proofs/pool
 
 import ./book { Conversion, allows, borrowings, rank }
+import ./bounds
 import ./covers { Loan, grams_borrowed }
 import ./ledger { Ledger, grams_at }
 import ./market { Plan }
@@ -9,7 +10,6 @@ import ./pool_swaps
 import ./rounds { Round, exceeds_sliver, is_better_offer, is_favored, is_sliver, round_of }
 import ./shares { Handicap, Want, is_fair, share_out }
 import ./stocks { Haul, Lot, Name }
-import ./totals
 import ./units { Kg, Rate }
 
 // The haul is covered, or the lot has too little left to cover another gram of it.
@@ -450,8 +450,8 @@ fn lend_round(
   prove supply.sum(want => want.kg.units)
     <= lots.sum(lot => books.available(lot) / round.route.rate.units)
   prove demand.sum(want => want.kg.units) == hauls.sum(haul => grams_at(books.uncovered, haul))
-  proof totals.supply_is_within_offers(books, lots, round.route.rate)
-  proof totals.demand_is_within_catch(books, hauls)
+  proof bounds.supply_is_within_offers(books, lots, round.route.rate)
+  proof bounds.demand_is_within_catch(books, hauls)
   total: Kg = min(shares.total_wanted(supply), shares.total_wanted(demand))
   pair_off(edit books, round, lots, share_out(total, supply), hauls, share_out(total, demand))
 }

@@ -4,20 +4,20 @@ import ./book {
   Book, Catch, Conversion, Handover, Holding, Offer, Problem, allows, borrowings, grams_in,
   has_single_rates, net_handed, offer_in, quota_in,
 }
+import ./bounds
 import ./corrections { is_fair_refund, offered_again }
 import ./covers {
   Cover, Loan, grams_borrowed, grams_covered, is_lawful, lent_from, quota_lent, quota_used,
 }
 import ./handovers { are_within }
 import ./ledger { Ledger }
+import ./own_catch
 import ./payments { Payment, cents_in }
 import ./pool
 import ./record { Entry, grams_recorded, is_part_of, quota_recorded }
 import ./rounds { Round, is_better_offer, is_favored, is_sliver }
 import ./shares { is_fair }
 import ./stocks { Account, Haul, Lot, Name, Stock }
-import ./own_catch
-import ./totals
 import ./units { Kg, Quota, Rate, is_fee_for }
 
 pub data Settlement {
@@ -273,7 +273,7 @@ pub fn settle(book: Book) -> Settlement {
   prove if books.has_safe_amounts() {
     books.loans.sum(loan => loan.fee.units) <= Int.max_value()
   } by {
-    totals.fees_fit(books)
+    bounds.fees_fit(books)
   }
 
   Settlement {
