@@ -1,6 +1,7 @@
 // Lemmas that bound what the pool adds up, to show that a book with safe amounts is never refused.
-import ./ledger { Ledger, grams_at, offer_at, total_caught, total_offered }
+import ./ledger { Ledger }
 import ./stocks { Haul, Lot }
+import ./totals { grams_at, offer_at, total_caught, total_offered }
 import ./units { Rate }
 
 pub proof fn supply_is_within_offers(books: Ledger, lots: [Lot], rate: Rate) {

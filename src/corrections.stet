@@ -3,12 +3,12 @@ import ./book {
   Book, Catch, Holding, Offer, Problem, are_safe_holdings, are_safe_offers, grams_in, offer_in,
   quota_in,
 }
-import ./ledger { grams_at, total_catches }
 import ./record {
   Entry, Terms, can_add_up, cents_under, grams_recorded, grams_under, is_part_of, lent_in,
   quota_recorded, total_quota,
 }
 import ./stocks { Account, Haul, Lot }
+import ./totals { grams_at, total_catches }
 import ./units { Kg, Money, safe_catch }
 
 // What the morning starts from, once its corrections are made.

@@ -3,11 +3,12 @@
 // A handover is lending, so the lender's own catch is covered first. The other boats' catch waits
 // until the handovers are done, so that they spend what they get in the usual order.
 import ./book { Conversion, Handover, allows, net_handed }
-import ./ledger { Ledger, grams_at, grams_drawn, quota_at, total_held }
+import ./ledger { Ledger, grams_drawn }
 import ./own_catch
 import ./own_order
 import ./routes { Routes }
 import ./stocks { Account, Haul, Name }
+import ./totals { grams_at, quota_at, total_held }
 import ./units { safe_quota }
 
 // There's one row for each that was asked for, in order, and none moved more than that.

@@ -6,6 +6,10 @@ import ./book {
 }
 import ./covers { Cover, Loan, grams_borrowed, is_lawful, lent_from, quota_lent }
 import ./stocks { Account, Haul, Lot, Name, Stock, targeted_first }
+import ./totals {
+  grams_at, offer_at, quota_at, total_catches, total_caught, total_held, total_holdings,
+  total_offered, total_offers,
+}
 import ./units { Kg, Quota, Rate, TooLarge, is_fee_for, safe_catch, safe_price, safe_quota }
 
 // A boat's use of its own quota, by one route, for its accidental or its targeted catch.
@@ -53,18 +57,6 @@ pub type Ledger {
   claim every loan in @loans { is_lawful(loan.cover, @conversions) }
   claim every loan in @loans { is_fee_for(loan.fee, loan.cover.quota, loan.price) }
 
-pub spec fn grams_at(weights: Map<Haul, Kg>, haul: Haul) -> Int {
-  if weights.get(haul) is some(kg) { kg.units } else { 0 }
-}
-
-pub spec fn quota_at(balances: Map<Account, Quota>, account: Account) -> Int {
-  if balances.get(account) is some(quota) { quota.units } else { 0 }
-}
-
-pub spec fn offer_at(balances: Map<Lot, Quota>, lot: Lot) -> Int {
-  if balances.get(lot) is some(quota) { quota.units } else { 0 }
-}
-
 pub spec fn grams_drawn(draws: Map<Draw, Kg>, haul: Haul) -> Int {
   draws.entry_list().sum(entry => if entry.key.haul() == haul { entry.value.units } else { 0 })
 }
@@ -75,18 +67,6 @@ pub spec fn quota_drawn(draws: Map<Draw, Kg>, account: Account) -> Int {
 
 spec fn quota_of(entry: MapEntry<Draw, Kg>, account: Account) -> Int {
   if entry.key.account() == account { entry.value.units * entry.key.route.rate.units } else { 0 }
-}
-
-pub spec fn total_caught(weights: Map<Haul, Kg>) -> Int {
-  weights.entry_list().sum(entry => entry.value.units)
-}
-
-pub spec fn total_held(balances: Map<Account, Quota>) -> Int {
-  balances.entry_list().sum(entry => entry.value.units)
-}
-
-pub spec fn total_offered(balances: Map<Lot, Quota>) -> Int {
-  balances.entry_list().sum(entry => entry.value.units)
 }
 
 // No sum of these weights, and no fee, is too large.
@@ -131,60 +111,6 @@ pub fn Ledger.new(
   held = total_holdings(holdings.sorted_by(each => each.account()))
   offered = total_offers(offers.sorted_by(each => each.lot()))
   Ledger { conversions, caught, held, offered, uncovered: caught, spare: held, unlent: offered }
-}
-
-pub fn total_catches(catches: [Catch]) -> Map<Haul, Kg> {
-  claim if catches.sum(each => each.kg.units) <= safe_catch.units { succeeds }
-  claim if succeeds { total_caught(result) == catches.sum(each => each.kg.units) }
-  claim if succeeds {
-    every haul: Haul { grams_at(result, haul) == grams_in(catches, haul) }
-  }
-
-  var totals = Map<Haul, Kg>()
-  for at, each in catches {
-    invariant every haul: Haul { grams_at(totals, haul) == grams_in(catches[..at], haul) }
-
-    edit total = totals.get_or_insert(each.haul(), 0)
-    total = total.checked_add(each.kg) else fail TooLarge {}
-  }
-
-  totals
-}
-
-fn total_holdings(holdings: [Holding]) -> Map<Account, Quota> {
-  claim if are_safe_holdings(holdings) { succeeds }
-  claim if succeeds { total_held(result) == holdings.sum(each => each.kg.units) }
-  claim if succeeds {
-    every account: Account { quota_at(result, account) == quota_in(holdings, account) }
-  }
-
-  var totals = Map<Account, Quota>()
-  for at, each in holdings {
-    invariant every account: Account {
-      quota_at(totals, account) == quota_in(holdings[..at], account)
-    }
-
-    edit total = totals.get_or_insert(each.account(), 0)
-    total = total.checked_add(each.kg) else fail TooLarge {}
-  }
-
-  totals
-}
-
-fn total_offers(offers: [Offer]) -> Map<Lot, Quota> {
-  claim if offers.sum(each => each.kg.units) <= safe_quota.units { succeeds }
-  claim if succeeds { total_offered(result) == offers.sum(each => each.kg.units) }
-  claim if succeeds {
-    every lot: Lot { offer_at(result, lot) == offer_in(offers, lot) }
-  }
-
-  var totals = Map<Lot, Quota>()
-  for each in offers {
-    edit total = totals.get_or_insert(each.lot(), 0)
-    total = total.checked_add(each.kg) else fail TooLarge {}
-  }
-
-  totals
 }
 
 pub fn Ledger.shortfall(self, haul: Haul) -> Kg { @uncovered.get(haul) else 0 }

@@ -4,12 +4,13 @@ part proofs/pool
 import ./book { Conversion, allows, borrowings, rank }
 import ./bounds
 import ./covers { Loan, grams_borrowed }
-import ./ledger { Ledger, grams_at }
+import ./ledger { Ledger }
 import ./market { Plan }
 import ./pool_swaps
 import ./rounds { Round, exceeds_sliver, is_better_offer, is_favored, is_sliver, round_of }
 import ./shares { Handicap, Want, is_fair, share_out }
 import ./stocks { Haul, Lot, Name }
+import ./totals { grams_at }
 import ./units { Kg, Rate }
 
 // The haul is covered, or the lot has too little left to cover another gram of it.

@@ -1,4 +1,5 @@
-// The library's entry point: `settle` turns a book into a settlement. It does no input or output.
+// Settles one morning: `settle` takes a book through each step, and its claims say what the result
+// keeps to.
 import json { Json }
 import ./book {
   Book, Catch, Conversion, Handover, Holding, Offer, Problem, allows, borrowings, grams_in,
@@ -10,7 +11,7 @@ import ./covers {
   Cover, Loan, grams_borrowed, grams_covered, is_lawful, lent_from, quota_lent, quota_used,
 }
 import ./handovers { are_within }
-import ./ledger { Ledger }
+import ./ledger { Ledger, grams_drawn, quota_drawn }
 import ./own_catch
 import ./payments { Payment, cents_in }
 import ./pool
@@ -18,6 +19,7 @@ import ./record { Entry, grams_recorded, is_part_of, quota_recorded }
 import ./rounds { Round, is_better_offer, is_favored, is_sliver }
 import ./shares { is_fair }
 import ./stocks { Account, Haul, Lot, Name, Stock }
+import ./totals { grams_at, offer_at, quota_at }
 import ./units { Kg, Quota, Rate, is_fee_for }
 
 pub data Settlement {
@@ -387,12 +389,10 @@ spec fn unused(book: Book, settlement: Settlement, account: Account) -> Int {
 }
 
 fn list_covers(books: Ledger) -> List<Cover> {
-  claim every haul: Haul {
-    grams_covered(result, haul) == ledger.grams_drawn(books.own, haul)
-  }
+  claim every haul: Haul { grams_covered(result, haul) == grams_drawn(books.own, haul) }
 
   claim every account: Account {
-    quota_used(result, account) == ledger.quota_drawn(books.own, account)
+    quota_used(result, account) == quota_drawn(books.own, account)
   }
 
   claim every cover in result { is_lawful(cover, books.conversions) }
@@ -406,7 +406,7 @@ fn list_covers(books: Ledger) -> List<Cover> {
 }
 
 fn list_catches(weights: Map<Haul, Kg>) -> List<Catch> {
-  claim every haul: Haul { grams_in(result, haul) == ledger.grams_at(weights, haul) }
+  claim every haul: Haul { grams_in(result, haul) == grams_at(weights, haul) }
 
   var rows = List<Catch>()
   for haul, kg in weights {
@@ -419,9 +419,7 @@ fn list_catches(weights: Map<Haul, Kg>) -> List<Catch> {
 }
 
 fn list_holdings(balances: Map<Account, Quota>) -> List<Holding> {
-  claim every account: Account {
-    quota_in(result, account) == ledger.quota_at(balances, account)
-  }
+  claim every account: Account { quota_in(result, account) == quota_at(balances, account) }
 
   var rows = List<Holding>()
   for account, kg in balances {
@@ -436,7 +434,7 @@ fn list_holdings(balances: Map<Account, Quota>) -> List<Holding> {
 }
 
 fn list_offers(balances: Map<Lot, Quota>) -> List<Offer> {
-  claim every lot: Lot { offer_in(result, lot) == ledger.offer_at(balances, lot) }
+  claim every lot: Lot { offer_in(result, lot) == offer_at(balances, lot) }
 
   var rows = List<Offer>()
   for lot, kg in balances {
