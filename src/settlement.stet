@@ -302,12 +302,7 @@ fn balance(book: Book) -> Balanced {
   claim never panics
   claim terminates
 
-  book.check_names()
-  book.check_prices()
-  book.check_factors()
-  book.check_conversions()
-  book.check_record()
-  book.check_handovers()
+  book.check()
   opening = corrections.apply(book)
   var books = Ledger.new(opening.catches, opening.holdings, opening.offers, book.conversions)
   handed_over = handovers.make(edit books, book.handovers)
