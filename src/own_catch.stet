@@ -105,6 +105,11 @@ fn converts_needlessly(books: Ledger, boat: Name) -> Bool {
 // copy.
 pub fn would_leave_none(books: Ledger, routes: Routes, account: Account) -> Bool {
   proved require routes.are_lawful(books.conversions)
+  claim if every haul: Haul {
+    if haul.boat == account.boat { books.shortfall(haul) == 0 }
+  } {
+    result == (books.spare_in(account) == 0)
+  }
 
   if books.spare_in(account) == 0 { return true }
   if not routes.from.has(account.stock) { return false }

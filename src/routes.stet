@@ -26,8 +26,16 @@ pub fn Routes.new(books: Ledger) -> Routes {
 // Each haul that the boat could have, in the order to cover them. The ledger has all the boats'
 // catch, so looking these up is quicker than going through it.
 pub fn Routes.hauls_of(self, boat: Name) -> List<Haul> {
+  claim every haul: Haul {
+    result.has(haul) == (haul.boat == boat and @stocks.has(haul.stock))
+  }
+
   var hauls = List<Haul>()
-  for stock in @stocks {
+  for done, stock in @stocks {
+    invariant every haul: Haul {
+      hauls.has(haul) == (haul.boat == boat and @stocks[..done].has(haul.stock))
+    }
+
     for accidental in targeted_first { hauls.push(Haul { boat, stock, accidental }) }
   }
 

@@ -86,11 +86,15 @@ pub fn find_chain(swapper: any Swapper, routes: Routes, stock: Stock, least: Kg)
 
   var leads = List<Lead>(), tried = Tried { saving: swapper.saving(least) }
   for route in routes.to.get(stock) else [] {
+    invariant every each in leads { each.chain.keeps_to(routes, stock) }
+
     if tried.add(route, least) { leads.push(Lead { chain: Chain { route }, kg: least }) }
   }
 
   // The leads are a queue.
   for at in 0..most_leads(routes) {
+    invariant every each in leads { each.chain.keeps_to(routes, stock) }
+
     Lead { chain, kg } = copy (try leads.get(at))
     last = chain.last_route()
     if swapper.has_room(last, kg) { return chain }
@@ -107,6 +111,8 @@ pub fn find_chain(swapper: any Swapper, routes: Routes, stock: Stock, least: Kg)
 
         moved = swapper.kg_to_move(off, accidental, last, kg) else continue
         for onto in others {
+          invariant every each in leads { each.chain.keeps_to(routes, stock) }
+
           if not chain.draws_on(onto.from) and tried.add(onto, moved) {
             swaps = chain.swaps + [Swap { off, onto, accidental }]
             leads.push(Lead { chain: Chain { route: chain.route, swaps }, kg: moved })
