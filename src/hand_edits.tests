@@ -3,36 +3,21 @@
 // The model only gives `settle` books with no handovers. model.tests checks how those are settled.
 import ./book { Book, Handover, Landing }
 import ./covers { Cover }
+import ./drawn { BoatOfThree, FishOfFour, Thousandths, Tonnes, usable, useful_quota }
 import ./fixtures { cod, converts, hake, hands, holds, lands, ling, offers, saithe }
 import ./settlement { Settlement, settle }
-import ./stocks { Name, Stock }
 import ./units { Kg, Quota, Rate }
 
-table Boat | label: Name {
-  ada      | "Ada"
-  pia      | "Pia"
-  una      | "Una"
-}
-
-table Fish | stock: Stock {
-  first    | cod
-  second   | hake
-  third    | ling
-  fourth   | saithe
-}
-
-type Tonnes = Int where 0 <= it <= 9
-type Thousandths = Int where 500 <= it <= 3000
-
 data Harbor {
-  held: [(Boat, Fish, Tonnes, Bool); 12],
-  landed: [(Boat, Fish, Tonnes, Bool); 9],
-  rules: [(Fish, Fish, Thousandths); 6],
-  handed: [(Boat, Boat, Fish, Tonnes); 9],
+  held: [(BoatOfThree, FishOfFour, Tonnes, Bool); 12],
+  landed: [(BoatOfThree, FishOfFour, Tonnes, Bool); 9],
+  rules: [(FishOfFour, FishOfFour, Thousandths); 6],
+  handed: [(BoatOfThree, BoatOfThree, FishOfFour, Tonnes); 9],
 }
 
 fn Harbor.book(self) -> Book {
-  var book = Book {}
+  rules = @rules.map(((from, to, rate)) => converts(from.stock, to.stock, Rate.units(rate)))
+  var book = Book { conversions: usable(rules) }
   for (boat, fish, tonnes, is_offered) in @held {
     book.holdings.push(holds(boat.label, fish.stock, Quota(1000 * tonnes)))
     if is_offered {
@@ -42,12 +27,6 @@ fn Harbor.book(self) -> Book {
 
   for (boat, fish, tonnes, accidental) in @landed {
     book.landings.push(Landing { ..lands(boat.label, fish.stock, Kg(1000 * tonnes)), accidental })
-  }
-
-  for (from, to), rate in Map.of(@rules, ((from, to, rate)) => ((from, to), rate)) {
-    if from != to {
-      book.conversions.push(converts(from.stock, to.stock, Rate.units(rate)))
-    }
   }
 
   for (lender, boat, fish, tonnes) in @handed {
@@ -114,31 +93,15 @@ test "handovers in any order match the edits, if they take no swaps or rounding"
   expect sorted(settle(book)) == sorted(settle_by_hand(book, covers_stand: false))
 }
 
-// The stocks of quota that could cover one of the boat's shortages, or take over a catch from quota
-// that could. A few grams of catch may be too little to take over.
-fn useful_quota(book: Book, settled: Settlement, boat: Name) -> Set<Stock> {
-  var catches = Set.of(settled.uncovered.filter(each => each.boat == boat).map(each => each.stock))
-  var useful = Set<Stock>()
-  for _ in Fish.all {
-    useful.add_all(catches)
-    useful.extend(book.conversions.filter(rule => catches.has(rule.to)).map(rule => rule.from))
-    for cover in settled.own {
-      if cover.boat == boat and useful.has(cover.from) and cover.kg >= 10 {
-        catches.add(cover.stock)
-      }
-    }
-  }
-
-  useful
-}
-
 test "a short boat hands over only quota that no arrangement could use for its shortage" (
   harbor: Harbor,
 ) {
   book = Book { ..harbor.book(), offers: [] }
   settled = settle(book)
   for row in settled.handed_over {
-    expect row.kg < 10 or not useful_quota(book, settled, row.lender).has(row.stock)
+    shortages = settled.uncovered.filter(each => each.boat == row.lender).map(each => each.stock)
+    covers = settled.own.filter(cover => cover.boat == row.lender)
+    expect row.kg < 10 or not useful_quota(book, shortages, covers, enough: 10).has(row.stock)
   }
 }
 

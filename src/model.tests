@@ -2,24 +2,10 @@
 import json
 import ./book { Book, Conversion, Holding, Landing, Offer }
 import ./covers { Cover, Loan }
+import ./drawn { Boat, Fish, FishOfThree, usable }
 import ./fixtures { after, cod, ling, southern_cod }
 import ./settlement { Settlement, settle }
-import ./stocks { Name, Stock }
 import ./units { Kg, Price, Quota, Rate }
-
-// There are few of each, so that boats compete for the same quota.
-table Boat | label: Name {
-  ada      | "Ada"
-  bea      | "Bea"
-  pia      | "Pia"
-  una      | "Una"
-}
-
-table Fish | stock: Stock {
-  north    | cod
-  south    | southern_cod
-  other    | ling
-}
 
 table Ratio | thousandths: Int {
   half      | 500
@@ -32,11 +18,11 @@ type Grams = Int where 0 <= it <= 40
 type Small = Int where 0 <= it <= 2
 
 type Row =
-  | holds(Boat, Fish, Grams)
-  | lands(Boat, Fish, Grams, accidental: Bool, gutted: Bool)
-  | offers(Boat, Fish, Grams, price: Small)
-  | holds_and_offers(Boat, Fish, Grams, price: Small)
-  | converts(from: Fish, to: Fish, Ratio)
+  | holds(Boat, FishOfThree, Grams)
+  | lands(Boat, FishOfThree, Grams, accidental: Bool, gutted: Bool)
+  | offers(Boat, FishOfThree, Grams, price: Small)
+  | holds_and_offers(Boat, FishOfThree, Grams, price: Small)
+  | converts(from: FishOfThree, to: FishOfThree, Ratio)
   | borrowed(Boat)
 
 data Rule { from: Fish, to: Fish, thousandths: Int }
@@ -91,16 +77,12 @@ fn add_rows(edit book: Book, edit model: Model, rows: [Row]) {
       model.short.get_or_insert((boat, fish, accidental), 0) += live
     }
 
-    if row is :converts(from, to, ratio)
-        and from != to
-        and not model.rules.any(rule => rule.from == from and rule.to == to) {
-      book.conversions.push(Conversion {
-        from: from.stock,
-        to: to.stock,
-        rate: Rate.units(ratio.thousandths),
-      })
-
-      model.rules.push(Rule { from, to, thousandths: ratio.thousandths })
+    if row is :converts(from, to, ratio) {
+      rule = Conversion { from: from.stock, to: to.stock, rate: Rate.units(ratio.thousandths) }
+      book.conversions = usable(book.conversions + [rule])
+      if book.conversions.size > model.rules.size {
+        model.rules.push(Rule { from, to, thousandths: ratio.thousandths })
+      }
     }
 
     if row is :borrowed(boat) {

@@ -1,4 +1,5 @@
 import ./book { Book, Landing }
+import ./drawn { Fish, Thousandths, Tonnes, ordinary_rules, useful_quota }
 import ./fixtures {
   charges, cod, converts, hake, holds, lands, lands_by_accident, ling, loans, offers, saithe,
   southern_cod, uncovered,
@@ -309,30 +310,13 @@ test "a swap leaves a sliver on offer, rather than move a loan that it needn't" 
   expect settled.open_offers == [offers("Pia", cod, 0.0025, 1), offers("Pia", saithe, 0.999, 1)]
 }
 
-type Fish = cod | hake | ling | pollack | saithe
-
-fn Fish.stock(self) -> Stock { Stock { species: @name, area: "4a" } }
-
-type Tonnes = Int where 0 <= it <= 9
-type Thousandths = Int where 500 <= it <= 3000
-
-// The stocks of quota that could cover a shortage of this kind of catch, or take over a loan from
-// quota that could. At these rates, 100 kg is plenty to move a gram along any chain.
-fn useful_quota(book: Book, settled: Settlement, accidental: Bool) -> Set<Stock> {
-  var catches =
-    Set.of(settled.uncovered.filter(each => each.accidental == accidental).map(each => each.stock))
-  var useful = Set<Stock>()
-  for _ in Fish.all {
-    useful.add_all(catches)
-    useful.extend(book.conversions.filter(rule => catches.has(rule.to)).map(rule => rule.from))
-    for cover in settled.loans.map(loan => loan.cover) {
-      if cover.accidental == accidental and useful.has(cover.from) and cover.kg >= 100 {
-        catches.add(cover.stock)
-      }
-    }
-  }
-
-  useful
+// A swap only moves loans for the same kind of catch. At these rates, 100 kg is plenty to move a
+// gram along any chain.
+fn useful_for_kind(book: Book, settled: Settlement, accidental: Bool) -> Set<Stock> {
+  shortages =
+    settled.uncovered.filter(each => each.accidental == accidental).map(each => each.stock)
+  covers = settled.loans.map(loan => loan.cover).filter(cover => cover.accidental == accidental)
+  useful_quota(book, shortages, covers, enough: 100)
 }
 
 // Odd rates and shared prices leave slivers in each offer. Lenders offer more than they hold, so
@@ -342,36 +326,26 @@ test "no catch is left uncovered while quota that any arrangement could use for 
   landed: [(Fish, Tonnes, Bool, Bool); 10],
   rules: [(Fish, Fish, Thousandths); 8],
 ) {
-  var book = Book {}
+  var book = Book { conversions: ordinary_rules(rules) }
   for at, (fish, tonnes, is_dear) in offered {
     lender = ["Pia", "Una", "Vera"][at % 3]
-    book.offers.push(
-      offers(lender, fish.stock(), Quota(1000 * tonnes), if is_dear { 2 } else { 1 })
-    )
-    book.holdings.push(holds(lender, fish.stock(), Quota(700 * tonnes)))
+    book.offers.push(offers(lender, fish.stock, Quota(1000 * tonnes), if is_dear { 2 } else { 1 }))
+    book.holdings.push(holds(lender, fish.stock, Quota(700 * tonnes)))
   }
 
   for (fish, tonnes, accidental, is_adas) in landed {
     boat = if is_adas { "Ada" } else { "Bea" }
-    book.landings.push(Landing { ..lands(boat, fish.stock(), Kg(1000 * tonnes)), accidental })
-  }
-
-  for (from, to, rate) in rules {
-    rule = converts(from.stock(), to.stock(), Rate.units(rate))
-    if from != to
-        and not book.conversions.any(other => other.from == rule.from and other.to == rule.to) {
-      book.conversions.push(rule)
-    }
+    book.landings.push(Landing { ..lands(boat, fish.stock, Kg(1000 * tonnes)), accidental })
   }
 
   settled = settle(book)
-  for_accidental = useful_quota(book, settled, accidental: true)
+  for_accidental = useful_for_kind(book, settled, accidental: true)
   expect settled.loans.filter(
     loan => not loan.cover.accidental
       and for_accidental.has(loan.cover.from)
       and loan.cover.quota >= 100
   ) == []
 
-  useful = for_accidental.union(useful_quota(book, settled, accidental: false))
+  useful = for_accidental.union(useful_for_kind(book, settled, accidental: false))
   expect settled.remaining.filter(left => useful.has(left.stock) and left.kg >= 100) == []
 }

@@ -1,5 +1,6 @@
 // The pool's swaps among several lenders, along long chains and at the largest amounts.
 import ./book { Book, Holding, Landing }
+import ./drawn { Fish, usable }
 import ./fixtures {
   cod, converts, hake, holds, lands, lands_by_accident, ling, loans, offers, saithe, southern_cod,
   uncovered,
@@ -262,14 +263,6 @@ test "loans that would go back a kilogram at a time go back at once" {
   expect settled.loans.all(loan => loan.cover.from == loan.cover.stock or loan.cover.stock > b)
 }
 
-table Species | stock: Stock {
-  first       | cod
-  second      | hake
-  third       | ling
-  fourth      | saithe
-  fifth       | southern_cod
-}
-
 table Ratio | rate: Rate {
   shallow   | 0.01
   half      | 0.5
@@ -282,11 +275,11 @@ type Kilos = Int where 0 <= it <= 40
 
 // Lenders offer all that they hold, so all that they have left is on offer.
 test "no catch borrows by a later rule while more than a sliver of an earlier stock goes elsewhere" (
-  offered: [(Species, Kilos, Bool); 7],
-  landed: [(Species, Kilos, Bool); 7],
-  rules: [(Species, Species, Ratio); 14],
+  offered: [(Fish, Kilos, Bool); 7],
+  landed: [(Fish, Kilos, Bool); 7],
+  rules: [(Fish, Fish, Ratio); 14],
 ) {
-  (plentiful, steep_from) = (each(Species.all).stock, each(Species.all).stock)
+  (plentiful, steep_from) = (each(Fish.all).stock, each(Fish.all).stock)
   lenders: List<Name> = ["Pia", "Una"]
   var book = Book {
     ..pool_of(offered[..].map(((fish, kg, is_dear)) => {
@@ -296,11 +289,9 @@ test "no catch borrows by a later rule while more than a sliver of an earlier st
       ..lands("Ada", fish.stock, Kg(kg)),
       accidental,
     }),
-    conversions: Map
-      .of(rules.filter(((from, to, _)) => from != to), ((from, to, ratio)) => {
-        ((from, to), converts(from.stock, to.stock, ratio.rate))
-      })
-      .values(),
+    conversions: usable(
+      rules.map(((from, to, ratio)) => converts(from.stock, to.stock, ratio.rate))
+    ),
   }
 
   // One stock is there to swap with, and a gram of eel takes 10 kg of another.

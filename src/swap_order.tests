@@ -3,22 +3,13 @@
 // Each stock has a worth, and each rate is the ratio of two worths. So a point of any quota covers
 // a point of any catch that it may, and the model can move one point at a time with nothing to
 // round.
-import ./book { Book, Landing }
+import ./book { Book, Conversion, Landing }
 import ./covers { Cover }
+import ./drawn { Fish, Worth, rule_by_worth, usable }
 import ./fixtures { converts, holds, lands, offers }
 import ./settlement { settle }
 import ./stocks { Name, Stock }
 import ./units { Kg, Price, Quota, Rate }
-
-type Fish = cod | hake | ling | pollack | saithe  // in order of stock
-
-fn Fish.stock(self) -> Stock { Stock { species: @name, area: "4a" } }
-
-table Worth | kg_per_point: Int {
-  low       | 4
-  middle    | 2
-  high      | 1
-}
 
 type Points = Int where 0 <= it <= 9
 
@@ -38,19 +29,18 @@ fn Harbor.caught(self, fish: Fish, accidental: Bool) -> Int {
   if accidental { @accidental[Int(fish)] } else { @targeted[Int(fish)] }
 }
 
-fn Harbor.conversions(self) -> List<Rule> {
-  Set.of(@rules.filter(rule => rule.from != rule.to)).keys()
+fn Harbor.conversions(self) -> List<Conversion> {
+  usable(@rules.map(rule => rule_by_worth(rule.from, rule.to, @worths)))
 }
+
+fn fish_of(stock: Stock) -> Fish { Fish.all.first_where(fish => fish.stock == stock) else never }
 
 // A book in which this boat lands all of the catch.
 fn Harbor.book(self, boat: Name) -> Book {
   Book {
-    conversions: @conversions().map(rule => {
-      rate = Rate.units(1000 * @kg(rule.from, 1) / @kg(rule.to, 1))
-      converts(rule.from.stock(), rule.to.stock(), rate)
-    }),
+    conversions: @conversions(),
     landings: [true, false].flat_map(accidental => Fish.all.map(fish => {
-      Landing { ..lands(boat, fish.stock(), Kg(@kg(fish, @caught(fish, accidental)))), accidental }
+      Landing { ..lands(boat, fish.stock, Kg(@kg(fish, @caught(fish, accidental)))), accidental }
     })),
   }
 }
@@ -66,7 +56,8 @@ data Model {
 // Covers these kinds of catch from the quota in the listed order, and then swaps for each shortage.
 fn Model.new(harbor: Harbor, spare: [Int], kinds: [Bool]) -> Model {
   var model = Model {
-    rules: Fish.all.map(fish => Rule { from: fish, to: fish }) + harbor.conversions(),
+    rules: Fish.all.map(fish => Rule { from: fish, to: fish })
+      + harbor.conversions().map(rule => Rule { from: fish_of(rule.from), to: fish_of(rule.to) }),
     spare,
   }
 
@@ -125,11 +116,11 @@ fn Model.free_point(edit self, quota: Fish, swaps: Int) -> Bool {
 }
 
 fn describe(cover: Cover) -> Text {
-  "{cover.kg} {cover.stock.species} {cover.accidental} by {cover.from.species}"
+  "{cover.kg} {cover.stock} {cover.accidental} by {cover.from}"
 }
 
 fn Harbor.describe(self, rule: Rule, accidental: Bool, points: Int) -> Text {
-  "{Kg(@kg(rule.to, points))} {rule.to.name} {accidental} by {rule.from.name}"
+  "{Kg(@kg(rule.to, points))} {rule.to.stock} {accidental} by {rule.from.stock}"
 }
 
 // Small holdings run out, and a large one is there to swap with.
@@ -142,8 +133,7 @@ test "a boat takes its shortages in order of stock, targeted first, by the short
   amounts: [Points; 5],
 ) {
   held = with_plenty(amounts, each(Fish.all))
-  holdings =
-    Fish.all.map(fish => holds("Pia", fish.stock(), Quota(harbor.kg(fish, held[Int(fish)]))))
+  holdings = Fish.all.map(fish => holds("Pia", fish.stock, Quota(harbor.kg(fish, held[Int(fish)]))))
   expected = Model.new(harbor, held, kinds: [false, true]).covered
     .filter_map(((rule, kind), points) => if points > 0 {
       harbor.describe(rule, kind, points)
@@ -171,8 +161,8 @@ test "the pool swaps as a boat does, for accidental catch and then for targeted"
   for lender in lenders {
     for fish in Fish.all {
       quota = Quota(harbor.kg(fish, lender.points[Int(fish)]))
-      book.holdings.push(holds(lender.boat, fish.stock(), quota))
-      book.offers.push(offers(lender.boat, fish.stock(), quota, lender.price))
+      book.holdings.push(holds(lender.boat, fish.stock, quota))
+      book.offers.push(offers(lender.boat, fish.stock, quota, lender.price))
     }
   }
 
@@ -209,12 +199,11 @@ test "rules that are too steep to use change nothing, for a boat or for the pool
   var book = harbor.book("Ada")
   for fish in Fish.all {
     quota = Quota(harbor.kg(fish, held[Int(fish)]))
-    book.holdings.push(holds(holder, fish.stock(), quota))
-    book.offers.push(offers(holder, fish.stock(), quota, 1))
+    book.holdings.push(holds(holder, fish.stock, quota))
+    book.offers.push(offers(holder, fish.stock, quota, 1))
   }
 
-  extra = Harbor { ..harbor, rules: steep }.conversions()
-    .filter(rule => not harbor.rules.has(rule))
-    .map(rule => converts(rule.from.stock(), rule.to.stock(), 1_000_000))
+  too_steep = steep[..].map(rule => converts(rule.from.stock, rule.to.stock, 1_000_000))
+  extra = usable(book.conversions + too_steep)[book.conversions.size..]
   expect settle(Book { ..book, conversions: extra + book.conversions }) == settle(book)
 }

@@ -4,6 +4,7 @@
 // model.tests and hand_edits.tests check how such a book is settled.
 import json
 import ./book { Book, Catch, Landing, Problem }
+import ./drawn { Boat, BoatOfThree, Fish, FishOfThree, usable }
 import ./fixtures { cod, converts, hands, holds, lands, ling, offers, saithe }
 import ./record { Entry }
 import ./season { next_book }
@@ -11,18 +12,6 @@ import ./settlement { Settlement, settle }
 import ./statements { Balance, StockLine, statement }
 import ./stocks { Haul, Name, Stock }
 import ./units { Factor, Kg, Money, Price, Quota, Rate, SignedMoney }
-
-table Boat | label: Name {
-  ada      | "Ada"
-  pia      | "Pia"
-  una      | "Una"
-}
-
-table Fish | stock: Stock {
-  first    | cod
-  second   | ling
-  third    | saithe
-}
 
 // A gram costs a cent or so, and different rates and prices can be equally dear.
 table Cost | price: Price {
@@ -41,7 +30,7 @@ table Ratio | rate: Rate {
 
 type Grams = Int where 0 <= it <= 30
 
-data Weighing { boat: Boat, fish: Fish, grams: Grams, accidental: Bool, gutted: Bool }
+data Weighing { boat: BoatOfThree, fish: FishOfThree, grams: Grams, accidental: Bool, gutted: Bool }
 
 fn Weighing.landing(self) -> Landing {
   form = if @gutted { book.Form.gutted } else { :whole }
@@ -58,12 +47,12 @@ fn Weighing.live_grams(self) -> Int {
 
 // The conversions and the highest price are new each morning.
 data Morning {
-  quota: [(Boat, Fish, Grams, Cost); 4],
+  quota: [(BoatOfThree, FishOfThree, Grams, Cost); 4],
   landings: [Weighing; 7],
   corrections: [Weighing; 5],
-  rules: [(Fish, Fish, Ratio); 4],
-  ceiling: (Fish, Cost),
-  handovers: [(Boat, Boat, Fish, Grams); 3],
+  rules: [(FishOfThree, FishOfThree, Ratio); 4],
+  ceiling: (FishOfThree, Cost),
+  handovers: [(BoatOfThree, BoatOfThree, FishOfThree, Grams); 3],
 }
 
 // Adds all but the landings and corrections. Offers above the new ceiling are withdrawn.
@@ -83,13 +72,8 @@ fn Morning.prepare(self, edit book: Book) {
   book.max_prices = Map.of_pairs([(capped, highest)])
   book.offers.retain(offer => offer.stock != capped or offer.price <= highest)
   book.factors = Map.of(Fish.all, fish => (fish.stock.species, Factor(1.25)))
-  book.conversions = Map
-    .of(@rules, ((from, to, ratio)) => ((from, to), ratio))
-    .filter_map(((from, to), ratio) => if from == to {
-      none
-    } else {
-      converts(from.stock, to.stock, ratio.rate)
-    })
+  book.conversions =
+    usable(@rules.map(((from, to, ratio)) => converts(from.stock, to.stock, ratio.rate)))
 }
 
 data Model {
