@@ -27,6 +27,14 @@ pub fn offers(boat: Name, stock: Stock, kg: Quota, price: Price) -> Offer {
   Offer { boat, stock, kg, price }
 }
 
+// Each holding is offered in full at its price.
+pub fn pool_of(rows: [(Holding, Price)]) -> Book {
+  Book {
+    holdings: rows.map(((held, _)) => held),
+    offers: rows.map(((held, price)) => offers(held.boat, held.stock, held.kg, price)),
+  }
+}
+
 pub fn hands(lender: Name, boat: Name, stock: Stock, kg: Quota) -> Handover {
   Handover { lender, boat, stock, kg }
 }

@@ -1,15 +1,55 @@
 // A boat's own catch comes before its lending, however its quota has to be arranged.
-import ./book { Book, Landing }
+import ./book { Book, Conversion, Landing }
 import ./drawn {
   Fish, Thousandths, Tonnes, Worth, ordinary_rules, rule_by_worth, usable, useful_quota,
 }
 import ./fixtures {
   after, charges, cod, converts, hake, holds, lands, lands_by_accident, ling, loans, offers, saithe,
-  uncovered,
+  southern_cod, uncovered,
 }
 import ./settlement { Settlement, settle }
 import ./stocks { Stock }
 import ./units { Kg, Quota }
+
+test "an earlier rule makes room for a later one, if that covers more" {
+  book = Book {
+    holdings: [holds("Ada", ling, 10), holds("Ada", southern_cod, 10)],
+    landings: [lands("Ada", cod, 10), lands("Ada", hake, 10)],
+    conversions: [converts(ling, cod, 1), converts(ling, hake, 1), converts(southern_cod, cod, 1)],
+  }
+
+  expect uncovered(settle(book)) == []
+  expect settle(Book { ..book, conversions: book.conversions.reversed() }).uncovered.is_empty()
+}
+
+test "a boat doesn't lend quota that its own catch needs, whatever the order of conversions" {
+  rules: List<Conversion> = [
+    converts(ling, cod, 1),
+    converts(ling, hake, 1),
+    converts(southern_cod, cod, 1),
+  ]
+  settled = settle(Book {
+    holdings: [holds("Pia", ling, 10), holds("Pia", southern_cod, 10), holds("Una", hake, 10)],
+    offers: [offers("Pia", southern_cod, 10, 1), offers("Una", hake, 10, 50)],
+    landings: [lands("Pia", cod, 10), lands("Pia", hake, 10), lands("Ada", southern_cod, 10)],
+    conversions: each(rules, rules.reversed()),
+  })
+
+  expect loans(settled) == [] and uncovered(settled) == ["Ada 10 cod/7d"]
+}
+
+// Pia's cod can cover her ling, if her southern cod covers her cod.
+test "a boat doesn't lend quota that would free its other quota for its own catch" {
+  rules: List<Conversion> = [converts(cod, ling, 1), converts(southern_cod, cod, 1)]
+  settled = settle(Book {
+    holdings: [holds("Pia", cod, 10), holds("Pia", southern_cod, 10)],
+    offers: [offers("Pia", southern_cod, 10, 1)],
+    landings: [lands("Pia", cod, 10), lands("Pia", ling, 10), lands("Ada", southern_cod, 10)],
+    conversions: each(rules, rules.reversed()),
+  })
+
+  expect loans(settled) == [] and uncovered(settled) == ["Ada 10 cod/7d"]
+}
 
 // Pia offers all that she holds, and Ada would borrow all of it.
 fn hungry_harbor() -> Book {

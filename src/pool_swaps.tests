@@ -1,20 +1,128 @@
-// The pool's swaps among several lenders, along long chains and at the largest amounts.
+// The pool's swaps: what they cover and cost, among several lenders, along long chains and at the
+// largest amounts.
 import ./book { Book, Holding, Landing }
-import ./drawn { Fish, usable }
+import ./drawn { Fish, Thousandths, Tonnes, ordinary_rules, usable, useful_quota }
 import ./fixtures {
-  cod, converts, hake, holds, lands, lands_by_accident, ling, loans, offers, saithe, southern_cod,
-  uncovered,
+  charges, cod, converts, hake, holds, lands, lands_by_accident, ling, loans, offers, pool_of,
+  saithe, southern_cod, uncovered,
 }
-import ./settlement { settle }
+import ./settlement { Settlement, settle }
 import ./stocks { Name }
 import ./units { Price, Quota, Rate, TooLarge }
 
-// Each holding is offered in full at its price.
-fn pool_of(rows: [(Holding, Price)]) -> Book {
+// Pia's cod can cover hake, and her saithe cod. The rules are listed in either order.
+fn cod_and_saithe(saithe_price: Price = 1, saithe_rate: Rate = 1) -> Book {
+  rules: List<Conversion> = [converts(cod, hake, 1), converts(saithe, cod, saithe_rate)]
   Book {
-    holdings: rows.map(((held, _)) => held),
-    offers: rows.map(((held, price)) => offers(held.boat, held.stock, held.kg, price)),
+    holdings: [holds("Pia", cod, 100), holds("Pia", saithe, 100)],
+    offers: [offers("Pia", cod, 100, 1), offers("Pia", saithe, 100, saithe_price)],
+    conversions: each(rules, rules.reversed()),
   }
+}
+
+test "quota that would go to targeted catch frees quota for accidental catch" {
+  settled = settle(Book {
+    ..cod_and_saithe(),
+    landings: [
+      lands_by_accident("Ada", cod, 100),
+      lands_by_accident("Bea", hake, 100),
+      lands("Cleo", saithe, 100),
+    ],
+  })
+
+  expect loans(settled).sorted()
+    == ["Pia lends Ada 100 saithe/4a at 1", "Pia lends Bea 100 cod/4a at 1"]
+  expect charges(settled) == ["Ada 100.00", "Bea 100.00"]
+  expect uncovered(settled) == ["Cleo 100 saithe/4a"]
+}
+
+test "the pool moves no more than is needed, and a borrower pays for the quota that it ends up with" {
+  settled = settle(Book {
+    ..cod_and_saithe(saithe_price: 3, saithe_rate: 2),
+    landings: [
+      lands_by_accident("Ada", cod, 100),
+      lands_by_accident("Bea", hake, 30),
+      lands("Cleo", saithe, 100),
+    ],
+  })
+
+  expect loans(settled).sorted() == [
+    "Pia lends Ada 60 saithe/4a at 3",
+    "Pia lends Ada 70 cod/4a at 1",
+    "Pia lends Bea 30 cod/4a at 1",
+    "Pia lends Cleo 40 saithe/4a at 3",
+  ]
+
+  expect charges(settled) == ["Ada 250.00", "Bea 30.00", "Cleo 120.00"]
+  expect settled.earnings.map(each => "{each.boat} {each.amount}") == ["Pia 400.00"]
+  expect uncovered(settled) == ["Cleo 60 saithe/4a"]
+}
+
+test "borrowers share each round by history after a swap too" {
+  settled = settle(Book {
+    ..cod_and_saithe(),
+    holdings: [holds("Pia", cod, 120), holds("Pia", saithe, 60)],
+    offers: [offers("Pia", cod, 120, 1), offers("Pia", saithe, 60, 2)],
+    landings: [
+      lands_by_accident("Ada", cod, 60),
+      lands_by_accident("Una", cod, 60),
+      lands_by_accident("Bea", hake, 80),
+    ],
+    times_borrowed: Map.of_pairs([("Ada", 2)]),
+  })
+
+  expect loans(settled).sorted() == [
+    "Pia lends Ada 15 cod/4a at 1",
+    "Pia lends Ada 45 saithe/4a at 2",
+    "Pia lends Bea 60 cod/4a at 1",
+    "Pia lends Una 15 saithe/4a at 2",
+    "Pia lends Una 45 cod/4a at 1",
+  ]
+
+  expect charges(settled) == ["Ada 105.00", "Bea 60.00", "Una 75.00"]
+  expect uncovered(settled) == ["Bea 20 hake/4a by accident"]
+}
+
+test "the pool swaps for targeted catch too" {
+  settled =
+    settle(Book { ..cod_and_saithe(), landings: [lands("Ada", cod, 100), lands("Bea", hake, 100)] })
+  expect loans(settled).sorted()
+    == ["Pia lends Ada 100 saithe/4a at 1", "Pia lends Bea 100 cod/4a at 1"]
+  expect uncovered(settled) == []
+}
+
+test "targeted catch never moves a loan for accidental catch" {
+  settled = settle(Book {
+    ..cod_and_saithe(),
+    landings: [lands_by_accident("Ada", cod, 100), lands("Bea", hake, 100)],
+  })
+
+  expect loans(settled) == ["Pia lends Ada 100 cod/4a at 1"]
+  expect uncovered(settled) == ["Bea 100 hake/4a"]
+}
+
+test "a swap leaves a sliver on offer, rather than move a loan that it needn't" {
+  settled = settle(Book {
+    holdings: [holds("Pia", cod, 3), holds("Pia", saithe, 2)],
+    offers: [offers("Pia", cod, 3, 1), offers("Pia", saithe, 2, 1)],
+    landings: [lands("Ada", hake, 1), lands("Bea", ling, 1), lands("Cleo", southern_cod, 0.001)],
+    conversions: [
+      converts(cod, hake, 3),
+      converts(cod, ling, 0.5),
+      converts(cod, southern_cod, 0.5),
+      converts(saithe, hake, 1),
+      converts(saithe, ling, 1),
+    ],
+  })
+
+  expect loans(settled) == [
+    "Pia lends Ada 2.997 cod/4a at 1",
+    "Pia lends Cleo 0.0005 cod/4a at 1",
+    "Pia lends Ada 0.001 saithe/4a at 1",
+    "Pia lends Bea 1 saithe/4a at 1",
+  ]
+
+  expect settled.open_offers == [offers("Pia", cod, 0.0025, 1), offers("Pia", saithe, 0.999, 1)]
 }
 
 test "after a swap, the cheapest offers go to the earlier rule, and lenders at one price lend equally" {
@@ -263,6 +371,46 @@ test "loans that would go back a kilogram at a time go back at once" {
   expect settled.loans.all(loan => loan.cover.from == loan.cover.stock or loan.cover.stock > b)
 }
 
+// A swap only moves loans for the same kind of catch. At these rates, 100 kg is plenty to move a
+// gram along any chain.
+fn useful_for_kind(book: Book, settled: Settlement, accidental: Bool) -> Set<Stock> {
+  shortages =
+    settled.uncovered.filter(each => each.accidental == accidental).map(each => each.stock)
+  covers = settled.loans.map(loan => loan.cover).filter(cover => cover.accidental == accidental)
+  useful_quota(book, shortages, covers, enough: 100)
+}
+
+// Odd rates and shared prices leave slivers in each offer. Lenders offer more than they hold, so
+// all that they have left is on offer.
+test "no catch is left uncovered while quota that any arrangement could use for it goes elsewhere" (
+  offered: [(Fish, Tonnes, Bool); 14],
+  landed: [(Fish, Tonnes, Bool, Bool); 10],
+  rules: [(Fish, Fish, Thousandths); 8],
+) {
+  var book = Book { conversions: ordinary_rules(rules) }
+  for at, (fish, tonnes, is_dear) in offered {
+    lender = ["Pia", "Una", "Vera"][at % 3]
+    book.offers.push(offers(lender, fish.stock, Quota(1000 * tonnes), if is_dear { 2 } else { 1 }))
+    book.holdings.push(holds(lender, fish.stock, Quota(700 * tonnes)))
+  }
+
+  for (fish, tonnes, accidental, is_adas) in landed {
+    boat = if is_adas { "Ada" } else { "Bea" }
+    book.landings.push(Landing { ..lands(boat, fish.stock, Kg(1000 * tonnes)), accidental })
+  }
+
+  settled = settle(book)
+  for_accidental = useful_for_kind(book, settled, accidental: true)
+  expect settled.loans.filter(
+    loan => not loan.cover.accidental
+      and for_accidental.has(loan.cover.from)
+      and loan.cover.quota >= 100
+  ) == []
+
+  useful = for_accidental.union(useful_for_kind(book, settled, accidental: false))
+  expect settled.remaining.filter(left => useful.has(left.stock) and left.kg >= 100) == []
+}
+
 table Ratio | rate: Rate {
   shallow   | 0.01
   half      | 0.5
@@ -318,37 +466,4 @@ test "no catch borrows by a later rule while more than a sliver of an earlier st
       }
     }
   }
-}
-
-table Bargain | rate: Rate {
-  fifth       | 0.2
-  quarter     | 0.25
-  most        | 0.8
-}
-
-type Tenths = Int where 0 <= it <= 9
-
-// Each stock's quota just covers its own catch, with some tenths of a gram over. Nobody holds eel.
-test "with only slivers to spare, tonnes of catch stay on their own stocks' quota" (
-  over: [Tenths; 3],
-  rates: [[Bargain; 4]; 3],
-) {
-  holder = each("Ada", "Pia")
-  stocks = [cod, ling, saithe, Stock { species: "eel", area: "4a" }]
-  var book = pool_of(List.filled_by(3, at => {
-    (holds(holder, stocks[at], Quota.units(1_000_000_000_000 + 100 * over[at])), Price(1))
-  }))
-
-  book.landings = stocks[..].map(stock => lands("Ada", stock, 1_000_000))
-  for from, row in rates {
-    for to, bargain in row {
-      if from != to {
-        book.conversions.push(converts(stocks[from], stocks[to], bargain.rate))
-      }
-    }
-  }
-
-  settled = settle(book)
-  covers = settled.own + settled.loans.map(loan => loan.cover)
-  expect covers.filter(cover => cover.from != cover.stock and cover.kg >= 1) == []
 }

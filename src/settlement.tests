@@ -78,18 +78,6 @@ test "rules are tried in the order that they're listed" {
   expect settled.remaining == [holds("Ada", southern_cod, 25)]
 }
 
-test "an earlier rule makes room for a later one, if that covers more" {
-  hake = Stock { species: "hake", area: "4a" }
-  book = Book {
-    holdings: [holds("Ada", ling, 10), holds("Ada", southern_cod, 10)],
-    landings: [lands("Ada", cod, 10), lands("Ada", hake, 10)],
-    conversions: [converts(ling, cod, 1), converts(ling, hake, 1), converts(southern_cod, cod, 1)],
-  }
-
-  expect uncovered(settle(book)) == []
-  expect settle(Book { ..book, conversions: book.conversions.reversed() }).uncovered.is_empty()
-}
-
 test "a pair of stocks can't have two rates" {
   expect settle(Book { conversions: [converts(cod, cod, 2)] }) fails Problem.converts_to_itself(cod)
   expect settle(Book {
