@@ -1,22 +1,21 @@
 import json
 import ./fixtures { cod }
 
-fn landed(form: Form) -> Book {
-  Book { landings: [Landing { boat: "Ada", stock: cod, kg: 200, form, accidental: true }] }
+fn landed(form: Form) -> List<Landing> {
+  [Landing { boat: "Ada", stock: cod, kg: 200, form, accidental: true }]
 }
 
-fn Book.catches(self) -> List<Catch> { @weigh_all(@landings) }
-
 test "gutted weight is converted by its species' factor, and whole weight isn't" {
-  factors: Map<Name, Factor> = Map.of_pairs([("ling", Factor(1.14)), ("cod", Factor(1.17))])
-  expect Book { ..landed(:gutted), factors }.catches()
+  book = Book { factors: Map.of_pairs([("ling", Factor(1.14)), ("cod", Factor(1.17))]) }
+  expect book.weigh_all(landed(:gutted))
     == [Catch { boat: "Ada", stock: cod, kg: 234, accidental: true }]
-  expect Book { ..landed(:whole), factors }.catches()[0].kg == 200
+  expect book.weigh_all(landed(:whole))[0].kg == 200
 }
 
 test "only a gutted landing needs a factor" {
-  expect landed(:whole).catches().size == 1
-  expect landed(:gutted).catches() fails Problem.no_factor("cod")
+  book = Book {}
+  expect book.weigh_all(landed(:whole)).size == 1
+  expect book.weigh_all(landed(:gutted)) fails Problem.no_factor("cod")
 }
 
 test "any book reads back from its JSON" (book: Book) {

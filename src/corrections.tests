@@ -1,4 +1,4 @@
-// All but the tests of order and of size are the ticket's cases.
+// What a correction undoes and refunds. corrections_model.tests has a model of that.
 import ./book { Landing }
 import ./fixtures {
   after, charges, cod, converted, converts, covered, haddock, hake, holds, lands, lands_by_accident,

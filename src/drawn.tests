@@ -1,9 +1,9 @@
 // What the tests draw their books from. There are few of each thing, so that rows often compete.
-import ./book { Book, Conversion }
+import ./book { Book, Conversion, Landing }
 import ./covers { Cover }
-import ./fixtures { cod, converts, hake, ling, saithe, southern_cod }
+import ./fixtures { cod, converts, hake, hands, holds, lands, ling, offers, saithe, southern_cod }
 import ./stocks { Name, Stock }
-import ./units { Kg, Rate }
+import ./units { Kg, Quota, Rate }
 
 // In order of name.
 pub table Boat | label: Name {
@@ -58,6 +58,37 @@ pub fn usable(rules: [Conversion]) -> List<Conversion> {
 
 pub fn ordinary_rules(rules: [(Fish, Fish, Thousandths)]) -> List<Conversion> {
   usable(rules.map(((from, to, rate)) => converts(from.stock, to.stock, Rate.units(rate))))
+}
+
+// Three boats that hand each other quota.
+pub data Traders {
+  held: [(BoatOfThree, FishOfFour, Tonnes, Bool); 12],
+  landed: [(BoatOfThree, FishOfFour, Tonnes, Bool); 9],
+  rules: [(FishOfFour, FishOfFour, Thousandths); 6],
+  handed: [(BoatOfThree, BoatOfThree, FishOfFour, Tonnes); 9],
+}
+
+pub fn Traders.book(self) -> Book {
+  rules = @rules.map(((from, to, rate)) => converts(from.stock, to.stock, Rate.units(rate)))
+  var book = Book { conversions: usable(rules) }
+  for (boat, fish, tonnes, is_offered) in @held {
+    book.holdings.push(holds(boat.label, fish.stock, Quota(1000 * tonnes)))
+    if is_offered {
+      book.offers.push(offers(boat.label, fish.stock, Quota(1000 * tonnes), 1))
+    }
+  }
+
+  for (boat, fish, tonnes, accidental) in @landed {
+    book.landings.push(Landing { ..lands(boat.label, fish.stock, Kg(1000 * tonnes)), accidental })
+  }
+
+  for (lender, boat, fish, tonnes) in @handed {
+    if lender != boat {
+      book.handovers.push(hands(lender.label, boat.label, fish.stock, Quota(1000 * tonnes)))
+    }
+  }
+
+  book
 }
 
 // The stocks of quota that could cover one of the shortages, or take over one of the covers from

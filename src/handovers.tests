@@ -1,5 +1,6 @@
-// The first six tests are the ticket's cases.
+// What a handover moves, and how its boat then spends it. hand_edits.tests has a model of that.
 import ./book { Book, Handover, Landing, Problem }
+import ./drawn { Traders, useful_quota }
 import ./fixtures {
   after, cod, converted, converts, covered, haddock, hake, hands, holds, lands, lands_by_accident,
   ling, loans, offers, saithe, uncovered,
@@ -356,4 +357,28 @@ test "the smallest and largest amounts move exactly, and a holding that can't fi
     ..book,
     holdings: book.holdings + [holds("Ada", cod, most)],
   }) fails TooLarge {}
+}
+
+test "a short boat hands over only quota that no arrangement could use for its shortage" (
+  harbor: Traders,
+) {
+  book = Book { ..harbor.book(), offers: [] }
+  settled = settle(book)
+  for row in settled.handed_over {
+    shortages = settled.uncovered.filter(each => each.boat == row.lender).map(each => each.stock)
+    covers = settled.own.filter(cover => cover.boat == row.lender)
+    expect row.kg < 10 or not useful_quota(book, shortages, covers, enough: 10).has(row.stock)
+  }
+}
+
+test "leaving out the handovers that move nothing changes only their rows" (harbor: Traders) {
+  book = harbor.book()
+  settled = settle(book)
+  var moving = List<Handover>()
+  for at, row in settled.handed_over {
+    if row.kg > 0 { moving.push(book.handovers[at]) }
+  }
+
+  expect settle(Book { ..book, handovers: moving })
+    == Settlement { ..settled, handed_over: settled.handed_over.filter(row => row.kg > 0) }
 }

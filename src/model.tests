@@ -161,7 +161,7 @@ fn Model.cover_own(edit self, boat: Boat, rules: [Rule], own: [Cover]) {
 }
 
 // The pool lends in the listed order, unless each lender's part in `loans` leaves less of some
-// stock short and no more of any. swap_order.tests and pool.tests check the swaps themselves.
+// stock short and no more of any. swap_order.tests and pool_swaps.tests check the swaps themselves.
 fn Model.lend_out(edit self, rules: [Rule], accidental: Bool, loans: [Loan]) {
   var swapped = copy self
   for rule in rules {

@@ -1,7 +1,7 @@
 // A boat's own catch comes before its lending, however its quota has to be arranged.
 import ./book { Book, Conversion, Landing }
 import ./drawn {
-  Fish, Thousandths, Tonnes, Worth, ordinary_rules, rule_by_worth, usable, useful_quota,
+  Fish, Thousandths, Tonnes, Traders, Worth, ordinary_rules, rule_by_worth, usable, useful_quota,
 }
 import ./fixtures {
   after, charges, cod, converts, hake, holds, lands, lands_by_accident, ling, loans, offers, saithe,
@@ -9,7 +9,7 @@ import ./fixtures {
 }
 import ./settlement { Settlement, settle }
 import ./stocks { Stock }
-import ./units { Kg, Quota }
+import ./units { Kg, Quota, Rate }
 
 test "an earlier rule makes room for a later one, if that covers more" {
   book = Book {
@@ -258,4 +258,29 @@ test "slivers don't lead a boat to swap for better rates, a gram at a time" {
   })
 
   expect shortages(settled) == [saithe] and settled.uncovered[0].kg >= 999_999.9
+}
+
+// At these rates, too little for a gram of catch can be kilograms of quota.
+fn steepened(take book: Book, steep: [Bool]) -> Book {
+  for at, edit rule in book.conversions {
+    if steep[at] { rule.rate = Rate.units(10_001 * rule.rate.units) }
+  }
+
+  book
+}
+
+test "no catch is on converted quota while its boat has that stock left, or lends it to the pool" (
+  harbor: Traders,
+  steep: [Bool; 6],
+) {
+  var book = each(harbor.book(), steepened(harbor.book(), steep))
+  book.handovers.truncate(each(0, 9))
+  settled = settle(book)
+  for cover in settled.own.filter(each => each.from != each.stock) {
+    left = settled.remaining.filter(row => row.boat == cover.boat and row.stock == cover.stock)
+    lent =
+      settled.loans.filter(loan => loan.lender == cover.boat and loan.cover.from == cover.stock)
+    unused = Quota.units(left.sum(row => row.kg.units) + lent.sum(loan => loan.cover.quota.units))
+    expect unused < 0.01
+  }
 }

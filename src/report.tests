@@ -44,11 +44,6 @@ test "every table shows the right amounts, down to parts of a gram" {
     """
 }
 
-test "a name can't forge a line of the report" {
-  expect stocks.Name.of(each("Ada\nLoans", "Ada\rLoans", "Ada\u{85}Loans", "Ada\u{2028}Loans"))
-    is none
-}
-
 test "what corrections undid comes first, with each refund" {
   loan = lent(converted("Ada", cod, 4, ling, 1.5), "Pia", 2.5, 15)
   settled = settle(Book {

@@ -35,3 +35,7 @@ test "up to U+00FF, a name may have just the characters that can be seen, and a 
     expect (Stock.read("{start}/4{c}a") is not none) == is_visible
   }
 }
+
+test "a name can't have a line break of any kind" {
+  expect Name.of(each("Ada\nLoans", "Ada\rLoans", "Ada\u{85}Loans", "Ada\u{2028}Loans")) is none
+}
