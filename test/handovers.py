@@ -1,17 +1,13 @@
 #!/usr/bin/env python3
 """Makes 10,000 handovers in a large harbor whose conversions are linked, and audits them."""
-import json
-import os
 import random
-import subprocess
 from collections import Counter
 from decimal import Decimal
 
+from harbor import accounts, boats, settle, stock_pairs, stocks
+
 rng = random.Random(4)
-boats = [f"Boat {n}" for n in range(200)]
-stocks = [f"fish{n // 4}/area{n % 4}" for n in range(40)]
-accounts = [{"boat": boat, "stock": stock} for boat in boats for stock in stocks]
-pairs = rng.sample([(a, b) for a in stocks for b in stocks if a != b], 100)
+pairs = rng.sample(stock_pairs, 100)
 rates = {pair: rng.choice([0.9, 1, 1.333]) for pair in pairs}
 book = {
     "boats": boats,
@@ -28,11 +24,7 @@ book = {
     ],
 }
 
-printed = subprocess.run(
-    [os.environ["PROGRAM"], "--output", "json"],
-    input=json.dumps(book), stdout=subprocess.PIPE, text=True, check=True,
-).stdout
-settled = json.loads(printed, parse_float=Decimal)
+settled = settle(book)
 short = {(row["boat"], row["stock"]) for row in settled["uncovered"]}
 assert short and len(settled["handed_over"]) == len(book["handovers"])
 

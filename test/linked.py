@@ -1,17 +1,14 @@
 #!/usr/bin/env python3
 """Settles a large harbor whose conversions are linked, and audits the pool's swaps."""
-import json
-import os
 import random
-import subprocess
 from collections import Counter
-from decimal import Decimal
+
+from harbor import settle, stock_pairs, stocks
 
 rng = random.Random(2)
-stocks = [f"fish{n // 4}/area{n % 4}" for n in range(40)]
 lenders = [f"Lender {n}" for n in range(200)]
 borrowers = [f"Borrower {n}" for n in range(200)]
-rules = rng.sample([(a, b) for a in stocks for b in stocks if a != b], 100)
+rules = rng.sample(stock_pairs, 100)
 plenty = {stock: rng.choice([0, 500, 2500, 8000]) for stock in stocks}
 holdings = [
     {"boat": boat, "stock": stock, "kg": rng.randint(0, plenty[stock])}
@@ -30,11 +27,7 @@ book = {
     "conversions": [{"from": a, "to": b, "rate": rng.choice([0.9, 1, 1.333])} for a, b in rules],
 }
 
-printed = subprocess.run(
-    [os.environ["PROGRAM"], "--output", "json"],
-    input=json.dumps(book), stdout=subprocess.PIPE, text=True, check=True,
-).stdout
-settled = json.loads(printed, parse_float=Decimal)
+settled = settle(book)
 
 covered, on_offer, for_targeted = Counter(), Counter(), Counter()
 for cover in (loan["cover"] for loan in settled["loans"]):

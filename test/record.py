@@ -1,16 +1,12 @@
 #!/usr/bin/env python3
 """Corrects a large harbor's record of 200,000 rows, and audits the next book and the statement."""
-import json
-import os
 import random
-import subprocess
 from collections import Counter
 from decimal import Decimal
 
+from harbor import accounts, boats, exact, parse, run, stocks
+
 rng = random.Random(3)
-boats = [f"Boat {n}" for n in range(200)]
-stocks = [f"fish{n // 4}/area{n % 4}" for n in range(40)]
-accounts = [{"boat": boat, "stock": stock} for boat in boats for stock in stocks]
 
 
 def recorded_row():
@@ -28,7 +24,7 @@ def weighing(row, kg):
 
 
 record = [recorded_row() for _ in range(200_000)]
-book_text = json.dumps({
+book = {
     "boats": boats,
     "stocks": stocks,
     "max_prices": {stock: 4 for stock in stocks},
@@ -36,14 +32,7 @@ book_text = json.dumps({
     "landings": [weighing(row, rng.randrange(900)) for row in record[:5000]],
     "record": record,
     "corrections": [weighing(row, row["kg"]) for row in record[::4]],
-})
-
-
-def run(output):
-    return subprocess.run(
-        [os.environ["PROGRAM"], "--output", output],
-        input=book_text, stdout=subprocess.PIPE, text=True, check=True,
-    ).stdout
+}
 
 
 def totals(book):
@@ -63,8 +52,8 @@ def totals(book):
     return fish, quota, money
 
 
-fish, quota, _ = totals(json.loads(book_text, parse_float=Decimal))
-following = json.loads(run("next"), parse_float=Decimal)
+fish, quota, _ = totals(exact(book))
+following = parse(run(book, "next"))
 next_fish, next_quota, money = totals(following)
 assert following["offers"] and following["uncovered"] and not following["corrections"]
 assert all(offer["price"] <= 4 for offer in following["offers"])
@@ -72,7 +61,7 @@ assert next_fish == fish, "some fish was lost or recorded twice"
 assert next_quota == quota, "some quota was lost or spent twice"
 
 lines, balances = ([line.split() for line in table.splitlines()[2:]]
-                   for table in run("statement").split("\n\n"))
+                   for table in run(book, "statement").split("\n\n"))
 for _, number, stock, *amounts in lines:
     caught, own, borrowed, uncovered = map(Decimal, amounts[:4])
     assert caught == own + borrowed + uncovered

@@ -2,10 +2,11 @@
 """Settles books of two boats and four stocks, at any weights and rates, each within a second."""
 import itertools
 import json
-import os
 import random
 import resource
 import subprocess
+
+from harbor import program
 
 rng = random.Random(5)
 stocks = ["cod/4a", "hake/4a", "ling/4a", "saithe/4a"]
@@ -49,6 +50,6 @@ def allow_a_second():
 for _ in range(2000):
     book = json.dumps(draw_book())
     run = subprocess.run(
-        [os.environ["PROGRAM"]], input=book, stdout=subprocess.DEVNULL, text=True, preexec_fn=allow_a_second,
+        [program], input=book, stdout=subprocess.DEVNULL, text=True, preexec_fn=allow_a_second,
     )
     assert run.returncode == 0, f"this book wasn't settled within a second: {book}"

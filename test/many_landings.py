@@ -1,18 +1,14 @@
 #!/usr/bin/env python3
-"""Settles a large harbor's whole year in one book, and audits the printed JSON."""
-import json
-import os
+"""Settles a large harbor's 200,000 landings in one book, and audits the printed JSON."""
 import random
-import subprocess
 from collections import Counter
 from decimal import Decimal
 
+from harbor import accounts, boats, exact, settle, stocks
+
 rng = random.Random(1)
-boats = [f"Boat {n}" for n in range(200)]
-stocks = [f"fish{n // 4}/area{n % 4}" for n in range(40)]
-accounts = [{"boat": boat, "stock": stock} for boat in boats for stock in stocks]
 rules = {(stocks[n], stocks[n + 1]): 1.333 for n in range(0, 40, 2)}
-book_text = json.dumps({
+book = {
     "holdings": [{**account, "kg": rng.randrange(2700)} for account in accounts],
     "landings": [
         {
@@ -27,18 +23,13 @@ book_text = json.dumps({
     "offers": [{**account, "kg": 2000, "price": rng.randrange(20) / 4} for account in accounts],
     "conversions": [{"from": a, "to": b, "rate": rate} for (a, b), rate in rules.items()],
     "times_borrowed": {boat: rng.randrange(30) for boat in boats},
-})
+}
 
-printed = subprocess.run(
-    [os.environ["PROGRAM"], "--output", "json"],
-    input=book_text, stdout=subprocess.PIPE, text=True, check=True,
-).stdout
-book = json.loads(book_text, parse_float=Decimal)
-settled = json.loads(printed, parse_float=Decimal)
+settled = settle(book)
 assert settled["loans"] and settled["uncovered"] and settled["remaining"]
 
 fish, quota, money = Counter(), Counter(), Counter()
-for row in book["landings"]:
+for row in exact(book)["landings"]:
     factor = Decimal("1.17") if row["form"] == "gutted" else 1
     fish[row["boat"], row["stock"], row["accidental"]] += row["kg"] * factor
 for row in settled["own"] + [loan["cover"] for loan in settled["loans"]] + settled["uncovered"]:
