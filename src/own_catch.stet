@@ -159,6 +159,7 @@ Boat is Swapper {
     if grams <= @books.covered_by(draw).units { Kg.units(Int(grams)) } else { none }
   }
 
+  // swaps.stet says why, under "Second tries".
   fn saving(self, least: Kg) -> Saving {
     if least > gram { 2 } else { 1000 }
   }

@@ -50,7 +50,7 @@ pub spec fn Routes.are_lawful(self, conversions: [Conversion]) -> Bool {
   }
 }
 
-pub spec fn Routes.lead_to(self, stock: Stock, route: Conversion) -> Bool {
+pub spec fn Routes.has_route_to(self, stock: Stock, route: Conversion) -> Bool {
   @to.get(stock) is some(routes) and routes.has(route)
 }
 

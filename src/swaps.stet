@@ -17,8 +17,8 @@
 //   all that a chain has to cover, that could only find a few grams, which a boat's covers aren't
 //   rearranged for. So there a boat's chain has to need a thousandth as much.
 // - Moving catch back to an earlier route. A boat does so if 10 g of a stock is spare while that
-//   stock's catch is converted, or if it's handed quota after it has lent. The pool does so for any
-//   earlier stock of which an offer has more than a sliver left.
+//   stock's catch is converted, or if it's handed quota after it has handed some over. The pool
+//   does so for any earlier stock of which an offer has more than a sliver left.
 import ./book { Conversion, allows }
 import ./ledger { Draw }
 import ./routes { Routes }
@@ -48,7 +48,8 @@ pub spec fn Chain.is_lawful(self, stock: Stock, conversions: [Conversion]) -> Bo
 }
 
 pub spec fn Chain.keeps_to(self, routes: Routes, stock: Stock) -> Bool {
-  routes.lead_to(stock, @route) and every swap in @swaps { routes.lead_to(swap.off.to, swap.onto) }
+  routes.has_route_to(stock, @route)
+    and every swap in @swaps { routes.has_route_to(swap.off.to, swap.onto) }
 }
 
 fn Chain.draws_on(self, stock: Stock) -> Bool {
