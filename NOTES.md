@@ -26,30 +26,29 @@ README.md explains the words that are used here.
 
 ### Covering catch
 - A conversion works one way, and each cover uses just one.
-- A boat's quota covers its own stock before it's converted, and a stock's targeted catch before its accidental catch.
+- A boat's quota covers a stock's targeted catch before its accidental catch, and the boat swaps for them in that order too.
 - Catch is covered in whole grams, so a conversion can leave quota that's too little to use.
 - A short boat may lend quota that's no use for its shortage.
 - A boat that's over its limit borrows without being asked, and needn't hold any quota to do so.
 - An odd gram goes to the boat whose name sorts first. Each loan's fee is rounded by itself, and half a cent goes to the even cent.
 
 ### Swaps
-- Swaps may link conversions: if cod may cover hake, and saithe cod, then saithe can in effect pay for hake. Neither a boat nor the pool swaps just for better rates, so list the better rates first.
-- A boat swaps no more than it needs, by the shortest chain first, and takes its shortages in order of stock, with a stock's targeted catch first. No covered catch becomes uncovered.
+- Neither a boat nor the pool swaps just for better rates, so list the better rates first.
+- A boat's swaps leave none of its covered catch uncovered.
 - If a boat's swaps leave 10 g or more of a stock spare while that stock's catch is on converted quota, its covers go back to the usual order as far as they can, and it swaps again. The chains of each such round must cover twice as much as the last round's. Less than 10 g stays spare.
 - The pool's swaps leave no stock with less of that kind of catch covered than the listed order gave it. They never move a boat's own cover, and one for targeted catch never moves a loan for accidental catch. If no swap covers more, the listed order stands.
-- The pool's swaps only decide how much each conversion covers. The loans are then made in the usual order, so an earlier conversion gets a stock's cheaper offers, and a borrower pays the price of the quota that it ends up with.
+- The pool's swaps only decide how much each conversion covers. The loans are then made in the usual order, so an earlier conversion gets a stock's cheaper offers.
 - If a chain is too steep to move a gram, another to the same quota is only tried if it needs at most half as much, or for a boat's own quota, a thousandth. Once a boat's chains must cover more than a gram, it's half for those too.
 - Each time that one chain is needed again for a shortage, that shortage's later chains must cover twice as much, starting from a gram, or else all that's left of it.
 - A swap can free a few grams more than it needs, and those cover uncovered catch if they can.
 
 ### Handovers
-- What a handover can't move lapses, even if a later one brings its lender more.
 - A boat that's handed quota spends it in the usual order, as if it had held it all morning. If it has already handed some over that morning, the new quota takes over from its later conversions, and so does the quota that this frees, to the gram. None of its covered catch becomes uncovered.
 - Handed quota isn't kept for another boat's accidental catch. A correction returns it to the boat that was handed it, and not to the lender.
 - Lenders whose handovers move any quota come first among the settlement's own covers.
 
 ### From one morning to the next
-- Uncovered catch stays in the next book until it's covered, so it's a running balance, not to be added up across mornings.
+- Uncovered catch is a running balance, not to be added up across mornings.
 - Quota that's lent today is gone tomorrow, unless a correction returns it, so a member keeps a reserve by offering less.
 - History counts the mornings with any loans, whatever weight was borrowed, and doesn't fade.
 - The record is in order of boat and catch. Rows that differ only in `kg` and `fee` are added together, also before a correction undoes any.
