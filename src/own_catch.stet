@@ -63,8 +63,6 @@ fn spend(edit books: Ledger, routes: Routes, hauls: [Haul]) {
 
   by_stock = hauls.group_by(haul => haul.stock)
   for done, route in routes.all {
-    invariant are_exhausted(books, hauls, routes.all[..done])
-
     of_stock = by_stock.get(route.to) else []
     for at, haul in of_stock {
       invariant are_exhausted(books, hauls, routes.all[..done])

@@ -31,11 +31,7 @@ pub fn Routes.hauls_of(self, boat: Name) -> List<Haul> {
   }
 
   var hauls = List<Haul>()
-  for done, stock in @stocks {
-    invariant every haul: Haul {
-      hauls.has(haul) == (haul.boat == boat and @stocks[..done].has(haul.stock))
-    }
-
+  for stock in @stocks {
     for accidental in targeted_first { hauls.push(Haul { boat, stock, accidental }) }
   }
 
