@@ -120,7 +120,7 @@ pub fn Ledger.spare_in(self, account: Account) -> Quota { @spare.get(account) el
 pub fn Ledger.covered_by(self, draw: Draw) -> Kg { @own.get(draw) else 0 }
 
 // The stocks that any boat has caught, in order.
-pub fn Ledger.stocks(self) -> List<Stock> {
+fn Ledger.stocks(self) -> List<Stock> {
   Set.of(@caught.keys().map(haul => haul.stock)).keys().sorted()
 }
 

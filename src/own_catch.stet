@@ -103,9 +103,7 @@ fn converts_needlessly(books: Ledger, boat: Name) -> Bool {
 // copy.
 pub fn would_leave_none(books: Ledger, routes: Routes, account: Account) -> Bool {
   proved require routes.are_lawful(books.conversions)
-  claim if every haul: Haul {
-    if haul.boat == account.boat { books.shortfall(haul) == 0 }
-  } {
+  claim if every haul in routes.hauls_of(account.boat) { books.shortfall(haul) == 0 } {
     result == (books.spare_in(account) == 0)
   }
 

@@ -1,14 +1,15 @@
 // The ways to cover catch, arranged for a search along chains of swaps.
 import ./book { Conversion, allows }
 import ./ledger { Ledger }
-import ./stocks { Haul, Name, Stock, targeted_first }
+import ./stocks { Haul, Name, Stock }
 
-// The ledger's routes, in their order, and by the stock at each end.
+// The ledger's routes, in their order, and by the stock at each end. It also has each boat's hauls,
+// so that a handover needn't go through the other boats' catch.
 pub data Routes {
   all: List<Conversion>,
   from: Map<Stock, List<Conversion>>,
   to: Map<Stock, List<Conversion>>,
-  stocks: List<Stock>,  // those that any boat has caught, in order
+  hauls: Map<Name, List<Haul>>,
 }
 
 pub fn Routes.new(books: Ledger) -> Routes {
@@ -19,23 +20,15 @@ pub fn Routes.new(books: Ledger) -> Routes {
     from: all.group_by(route => route.from),
     to: all.group_by(route => route.to),
     all,
-    stocks: books.stocks(),
+    hauls: books.caught.keys().group_by(haul => haul.boat),
   }
 }
 
-// Each haul that the boat could have, in the order to cover them. The ledger has all the boats'
-// catch, so looking these up is quicker than going through it.
-pub fn Routes.hauls_of(self, boat: Name) -> List<Haul> {
-  claim every haul: Haul {
-    result.has(haul) == (haul.boat == boat and @stocks.has(haul.stock))
-  }
+// In order of stock, with targeted catch first.
+pub fn Routes.hauls_of(self, boat: Name) -> [Haul] {
+  from self
 
-  var hauls = List<Haul>()
-  for stock in @stocks {
-    for accidental in targeted_first { hauls.push(Haul { boat, stock, accidental }) }
-  }
-
-  hauls
+  @hauls.get(boat) else []
 }
 
 pub spec fn Routes.are_lawful(self, conversions: [Conversion]) -> Bool {
@@ -50,9 +43,14 @@ pub spec fn Routes.has_route_to(self, stock: Stock, route: Conversion) -> Bool {
   @to.get(stock) is some(routes) and routes.has(route)
 }
 
-// No way to cover any of the ledger's catch is missing.
+// No way to cover any of the ledger's catch is missing, and each haul is under its own boat.
 pub spec fn Routes.are_all_for(self, books: Ledger) -> Bool {
-  (every route in books.conversions { @all.has(route) }) and every haul, _ in books.caught {
-    @stocks.has(haul.stock) and @all.has(Conversion { from: haul.stock, to: haul.stock, rate: 1 })
-  }
+  (every route in books.conversions { @all.has(route) })
+    and (every boat: Name {
+      every haul in @hauls_of(boat) { haul.boat == boat }
+    })
+    and every haul, _ in books.caught {
+      @hauls_of(haul.boat).has(haul)
+        and @all.has(Conversion { from: haul.stock, to: haul.stock, rate: 1 })
+    }
 }
